@@ -1,0 +1,92 @@
+// Every duck that has left the container, and the gates that they ring.
+import ./line { Line }
+import ./point { Point }
+import ./waters { Waters }
+
+// More than this would be a din, so the oldest is collected to make room for another.
+pub const max_in_sight = 84
+
+// Ducks are numbered from 0, in the order of their release.
+pub data Duck { key number: Int, at: Point }
+
+// `gate` is a position in the list of gates, and `move` is the one that took the duck through.
+pub data Ring { duck: Int, gate: Int, move: Line }
+
+pub type Flotilla {
+  pub readonly released: Int = 0,
+  pub readonly afloat: List<Duck> = [],
+  pub readonly beached: List<Duck> = [],
+  pub readonly collected: Int = 0,
+}
+  claim @released == @afloat.size + @beached.size + @collected
+  claim @collected >= 0 and @afloat.size + @beached.size <= max_in_sight
+
+pub fn Flotilla.new() -> Flotilla { Flotilla {} }
+
+pub fn Flotilla.release(edit self, at: Point) -> Duck {
+  claim @released == old @released + 1
+  claim result == Duck { number: old @released, at } and @afloat.last() == result
+  claim (@collected == old @collected) == (old @afloat.size + old @beached.size < max_in_sight)
+
+  if @afloat.size + @beached.size == max_in_sight {
+    _ = if @beached.is_empty() { @afloat.remove(0) } else { @beached.remove(0) }
+    @collected += 1
+  }
+
+  duck = Duck { number: @released, at }
+  @afloat.push(duck)
+  @released += 1
+  duck
+}
+
+// Collects the ducks that are under a net, whether they're afloat or beached.
+pub fn Flotilla.collect_near(edit self, net: Point, radius: F64) {
+  claim @released == old @released and @collected >= old @collected
+
+  in_sight = @afloat.size + @beached.size
+  @afloat.retain(duck => duck.at.distance_to(net) > radius)
+  @beached.retain(duck => duck.at.distance_to(net) > radius)
+  @collected += in_sight - @afloat.size - @beached.size
+}
+
+pub fn Flotilla.collect_all(edit self) {
+  claim @released == old @released and @collected == @released
+
+  @collected += @afloat.size + @beached.size
+  @afloat.clear()
+  @beached.clear()
+}
+
+// Carries each duck that's afloat on by one tick, and returns the rings.
+pub fn Flotilla.drift(edit self, waters: Waters, gates: [Line]) -> List<Ring> {
+  claim @released == old @released and @collected == old @collected
+  claim result == (old @afloat).flat_map(duck => rings_of(duck, waters.move_from(duck.at), gates))
+
+  adrift = replace(edit @afloat, [])
+  var rings = List<Ring>()
+  for done, duck in adrift {
+    invariant @afloat.size + @beached.size == old @beached.size + done
+
+    move = waters.move_from(duck.at)
+    rings.append(rings_of(duck, move, gates))
+    moved = Duck { ..duck, at: move.end }
+    if waters.is_land(moved.at) { @beached.push(moved) } else { @afloat.push(moved) }
+  }
+
+  rings
+}
+
+fn rings_of(duck: Duck, move: Line, gates: [Line]) -> List<Ring> {
+  claim every gate in 0..gates.size {
+    result.count(ring => ring.gate == gate) == if gates[gate].is_crossed_by(move) { 1 } else { 0 }
+  }
+
+  claim every ring in result { ring.duck == duck.number and 0 <= ring.gate < gates.size }
+
+  var rings = List<Ring>()
+  for gate, line in gates {
+    if line.is_crossed_by(move) { rings.push(Ring { duck: duck.number, gate, move }) }
+  }
+
+  rings
+}
