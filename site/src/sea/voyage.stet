@@ -1,0 +1,66 @@
+// Plays a chart: the container spills ducks in rhythm, and the sea carries them.
+import ../music/rhythm { Playhead }
+import ./chart { Chart, Gate }
+import ./flotilla { Flotilla }
+import ./point { Point }
+import ./waters { Waters, slot_count, tick_ms }
+
+// Each duck leaves this many slots along from the one before. If they went in order, the phrase
+// would only stretch, and never scramble.
+const slot_stride = 3
+
+pub type Cause = spilled | rang(Gate) | beached
+
+// Something to be seen and heard. `ms` is on the voyage's own clock.
+pub data Happening { ms: Int, at: Point, cause: Cause }
+
+pub data Voyage {
+  ms: Int = 0,
+  ducks: Flotilla = Flotilla(),
+  // This is none unless the container is spilling.
+  playhead: Playhead? = none,
+  repeats: Bool = false,
+}
+
+pub fn Voyage.spill(edit self) { @playhead = Playhead() }
+
+// Runs every tick that ends by `until_ms`.
+pub fn Voyage.advance(edit self, until_ms: Int, chart: Chart, waters: Waters) -> List<Happening> {
+  var happenings = List<Happening>()
+  while @ms + tick_ms <= until_ms {
+    if @release_if_due(chart, waters) is some(at) {
+      happenings.push(Happening { ms: @ms, at, cause: :spilled })
+    }
+
+    @ms += tick_ms
+    happenings.append(@drift(chart, waters))
+  }
+
+  happenings
+}
+
+// Returns where a duck was released, if one was.
+fn Voyage.release_if_due(edit self, chart: Chart, waters: Waters) -> Point? {
+  var playhead = try @playhead
+  beat = playhead.step(tick_ms, chart.tempo, @repeats)
+  @playhead = if beat == :finished { none } else { playhead }
+  :begins(box) = beat else return none
+  if not chart.rhythm[box] { return none }
+  slot = @ducks.released * slot_stride % slot_count
+  @ducks.release(waters.slots(chart.container, chart.crack)[slot]).at
+}
+
+fn Voyage.drift(edit self, chart: Chart, waters: Waters) -> List<Happening> {
+  beached_before = @ducks.beached.size
+  rings = @ducks.drift(waters, chart.gate_lines())
+  var happenings = List<Happening>()
+  for ring in rings {
+    happenings.push(Happening { ms: @ms, at: ring.move.end, cause: :rang(chart.gates[ring.gate]) })
+  }
+
+  for duck in @ducks.beached[beached_before..] {
+    happenings.push(Happening { ms: @ms, at: duck.at, cause: :beached })
+  }
+
+  happenings
+}

@@ -1,0 +1,46 @@
+import ../music/rhythm { rhythm_of }
+import ./current { oval }
+import ./line { Line }
+
+const sample = Chart {
+  currents: [oval(Point(500.0, 300.0), 150.0, 150.0)],
+  gates: [Gate { line: Line { start: Point(500.0, 350.0), end: Point(500.0, 450.0) }, note: 3 }],
+  container: Point(500.0, 200.0),
+  rhythm: rhythm_of("xx.x...........x"),
+  tempo: 120,
+}
+
+fn play(chart: Chart, frame_times: [Int], repeats: Bool = false) -> List<Happening> {
+  waters = Waters(chart.currents, chart.islands)
+  var voyage = Voyage { repeats }, happenings = List<Happening>()
+  voyage.spill()
+  for ms in frame_times { happenings.append(voyage.advance(ms, chart, waters)) }
+  happenings
+}
+
+fn times_of(happenings: [Happening], cause: Cause) -> List<Int> {
+  happenings.filter(it => it.cause == cause).map(it => it.ms)
+}
+
+test "ducks leave on the beats of their boxes, once unless the spill repeats" {
+  expect times_of(play(sample, [4300]), :spilled) == [0, 250, 750, 3750]
+  expect times_of(play(sample, [4300], repeats: true), :spilled) == [0, 250, 750, 3750, 4000, 4250]
+}
+
+test "a tempo that doesn't fit the ticks doesn't drift" {
+  chart = Chart { ..sample, rhythm: rhythm_of("x"), tempo: 136 }
+
+  // At 136 beats a minute, 17 phrases of eight beats take one minute.
+  expect times_of(play(chart, [60_100], repeats: true), :spilled)[17] == 60_000
+}
+
+test "the same things happen at the same times, however the frames fall" (frames: List<u8>) {
+  expected = play(sample, [9000])
+  expect times_of(expected, :rang(sample.gates[0])).size == 7
+  expect play(sample, frames.map(n => Int(n) * 31) + [9000]) == expected
+}
+
+test "ducks that are spilled on land are beached at once" {
+  chart = Chart { ..sample, container: Point(0.0, 0.0) }
+  expect times_of(play(chart, [5000]), :beached) == [5, 255, 755, 3755]
+}
