@@ -1,0 +1,86 @@
+// Tests several spill points, and recommends the one where the phrase should hold together longest.
+import ./chart { Chart }
+import ./current { Current }
+import ./line { Line }
+import ./point { Point }
+import ./trial { Trial }
+import ./waters { Waters }
+
+const fewest_sites = 7
+
+// `recommended` is a position in `trials`.
+pub type Survey { pub readonly trials: List<Trial>, pub readonly recommended: Size? }
+  claim if @recommended is some(best) { has_smallest_spread(@trials, best) }
+  claim if @recommended is none {
+    every trial in @trials { trial.spread() is none }
+  }
+  // Nobody is sent to a place where a trial duck was beached or never came round.
+  claim if @recommended is some(best) { @trials[best].outcome is :lapped(_) }
+
+spec fn has_smallest_spread(trials: [Trial], best: Size) -> Bool {
+  smallest = trials.get(best)?.spread() else return false
+  every trial in trials {
+    if trial.spread() is some(spread) { smallest <= spread }
+  }
+}
+
+// A tie goes to the earliest trial.
+pub fn Survey.of(take trials: List<Trial>) -> Survey {
+  claim result.trials == old trials
+
+  var recommended: Size? = none, smallest = 0
+  for i, trial in trials {
+    spread = trial.spread() else continue
+    if recommended is none or spread < smallest { (recommended, smallest) = (i, spread) }
+  }
+
+  Survey { trials, recommended }
+}
+
+pub fn Survey.run(chart: Chart) -> Survey {
+  waters = Waters(chart.currents, chart.islands)
+  var sites = sites_for(chart, waters)
+  if not sites.has(chart.container) { sites.push(chart.container) }
+  Survey.of(sites.map(site => Trial.run(waters, site, chart.crack)))
+}
+
+// A lane that passes no gate makes no music, so the sites are just upstream of the gates. Each is
+// at a different place along its gate, which puts them in different lanes.
+fn sites_for(chart: Chart, waters: Waters) -> List<Point> {
+  lines = if chart.gates.is_empty() { chart.currents.map(cut_across) } else { chart.gate_lines() }
+  if lines.is_empty() { return [] }
+  count = max(fewest_sites, lines.size)
+  var sites = List<Point>()
+  for i in 0..count {
+    on_gate = lines[i % lines.size].along((F64(i) + 1.0) / (F64(count) + 1.0))
+    site = upstream_of(waters, on_gate, 48 + 24 * (i / lines.size))
+    if not sites.has(site) { sites.push(site) }
+  }
+
+  sites
+}
+
+// A line across a current's lanes, which stands in for a gate until there is one.
+fn cut_across(current: Current) -> Line {
+  outline = current.outline()
+  middle = Point.nearest(outline[outline.size / 2])
+  match current.shape {
+    :swirl(_) => Line { start: current.anchor, end: middle }
+    :stream(_) => {
+      aside = (middle.place() - current.anchor.place()).direction().turned_right() * 50.0
+      Line { start: middle.moved(-aside), end: middle.moved(aside) }
+    }
+  }
+}
+
+fn upstream_of(waters: Waters, start: Point, distance: Int) -> Point {
+  var here = start
+  for _ in 0..distance {
+    velocity = waters.flow.velocity_at(here.place())
+    behind = here.moved(-velocity.direction())
+    if velocity.length() < 1.0 or waters.is_land(behind) { break }
+    here = behind
+  }
+
+  here
+}

@@ -1,0 +1,85 @@
+// Traces trial ducks round one lap from a possible spill point. They aren't counted as released.
+import ./line { Line }
+import ./point { Point }
+import ./waters { CrackWidth, Waters, tick_ms }
+
+// A duck that isn't back by then is given up as becalmed.
+pub const longest_lap_ms = 60_000
+
+const ticks_between_marks = 10
+
+// A lane is a closed loop, so a short finish line is enough, and a long one could catch a far part
+// of a winding lane.
+const finish_width = 4.0
+
+pub type LapTime = Int where 0 <= it <= longest_lap_ms
+pub type LapTimes = List<LapTime> where it.size > 0
+
+pub type Outcome = lapped(LapTimes) | beached | becalmed
+
+// `lane` is the path of a duck from the very middle of the site.
+pub data Trial { site: Point, outcome: Outcome, lane: List<Point> = [] }
+
+// The gap between the fastest and the slowest lap. There's none unless every duck came round.
+pub fn Trial.spread(self) -> Int? {
+  claim (result is none) == (@outcome is not :lapped(_))
+
+  :lapped(times) = @outcome else return none
+  spread_of(times)
+}
+
+pub fn spread_of(times: LapTimes) -> Int {
+  claim every one in times {
+    every other in times { one - other <= result }
+  }
+
+  claim any one in times {
+    any other in times { one - other == result }
+  }
+
+  slowest = times.max() else panic("there's always a lap time")
+  fastest = times.min() else panic("there's always a lap time")
+  slowest - fastest
+}
+
+// Sends one trial duck from each of the slots that the real ones would use.
+pub fn Trial.run(waters: Waters, site: Point, crack: CrackWidth) -> Trial {
+  lane = follow(waters, site).lane
+  var times = List<LapTime>()
+  for start in waters.slots(site, crack) {
+    outcome = follow(waters, start).outcome
+    :lapped(time) = outcome else return Trial { site, outcome, lane }
+    times.extend(time)
+  }
+
+  Trial { site, outcome: :lapped(times), lane }
+}
+
+// The trial of a single duck.
+fn follow(waters: Waters, site: Point) -> Trial {
+  finish = waters.line_across(site, finish_width)
+  var here = site, lane = List<Point>()
+  for tick in 0..longest_lap_ms / tick_ms {
+    if tick % ticks_between_marks == 0 { lane.push(here) }
+    move = waters.move_from(here)
+    if waters.is_land(move.end) {
+      return Trial { site, outcome: :beached, lane: lane + [move.end] }
+    }
+
+    if move.end == here { break }
+    if tick > 0 and finish.has_on_right(here) and finish.is_crossed_by(move) {
+      time: LapTime = tick * tick_ms + ms_to_reach(finish, move)
+      return Trial { site, outcome: :lapped([time]), lane: lane + [site] }
+    }
+
+    here = move.end
+  }
+
+  Trial { site, outcome: :becalmed, lane }
+}
+
+// How far into its tick a move crosses a line.
+fn ms_to_reach(line: Line, move: Line) -> Int {
+  (before, after) = (line.offset_of(move.start), line.offset_of(move.end))
+  tick_ms * before / (before - after)
+}
