@@ -1,0 +1,10 @@
+.current circle { fill: #0a3a52; stroke: #7fd8ea66; }
+.current path { fill: none; stroke: #a5e8f5; stroke-width: 1.7; stroke-linecap: round; }
+
+.rope { fill: none; stroke: currentColor; stroke-width: 2.2; stroke-linecap: round; }
+.buoy { fill: currentColor; stroke: #06202f; stroke-width: 2.5; }
+.chime text { fill: #06202f; font-size: 11.5px; font-weight: 700; }
+
+.hull { fill: #e0563c; stroke: #5e1c12; stroke-width: 2; }
+.ribs { stroke: #a53622; stroke-width: 2.5; }
+.crack { fill: #ffd43b; stroke: #3b0f08; stroke-width: 1.2; stroke-linejoin: round; }
