@@ -10,6 +10,7 @@
   --deep: #051622;
   --panel: #0b2434;
   --rule: #1d4157;
+  --faint: #9dbccd;
   --advice: #8ff5c4;
 }
 
@@ -32,3 +33,11 @@ body { background: var(--deep); }
 .masthead { grid-column: 1 / -1; display: flex; flex-wrap: wrap; gap: 8px; justify-content: space-between; align-items: center; }
 .masthead hgroup { display: flex; flex-flow: row wrap; align-items: baseline; gap: 0 14px; }
 .masthead h1 { color: var(--duck); font-size: 1.7rem; }
+
+.app > aside { display: flex; flex-direction: column; gap: 8px; min-width: 0; }
+
+.panel { display: grid; gap: 6px; align-content: start; padding: 10px 12px; border: 1px solid var(--rule); border-radius: 12px; background: var(--panel); }
+.panel > header { display: flex; align-items: center; justify-content: space-between; }
+.panel h2 { font-size: 1.2rem; }
+
+.setting { display: flex; align-items: center; gap: 7px; white-space: nowrap; }

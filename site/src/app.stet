@@ -1,3 +1,5 @@
+import ./views/ledger { Ledger }
+import ./views/rhythm_bar { RhythmBar }
 import ./views/sea { Sea }
 
 view Page() {
@@ -8,6 +10,7 @@ view Page() {
         <p>"Spill a rhythm into the sea, and hear it unravel with every lap."</p>
       </hgroup>
     </header>
-    <main><Sea/></main>
+    <main><Sea/><RhythmBar/></main>
+    <aside><Ledger/></aside>
   </div>
 }

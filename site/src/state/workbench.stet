@@ -1,4 +1,5 @@
 // The chart that's being composed.
+import ../sea/chart { Chart }
 import ../sea/flow { Flow }
 import ../sea/presets
 import ../sea/waters { Waters }
@@ -9,3 +10,9 @@ pub var chart = presets.north_pacific()
 live currents = @chart.currents
 pub live flow = Flow(@currents)
 pub live waters = Waters { flow: @flow, islands: @chart.islands }
+
+pub fn change(make_change: fn(edit Chart)) {
+  var changed = @chart
+  make_change(edit changed)
+  @chart = changed
+}

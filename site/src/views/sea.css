@@ -16,3 +16,4 @@
 }
 
 .sea :global(text) { text-anchor: middle; dominant-baseline: central; }
+.ducks { pointer-events: none; }

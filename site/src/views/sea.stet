@@ -1,5 +1,6 @@
 // The picture of the sea. It's in layers, so that a moving duck doesn't repaint the scenery.
 import ../sea/point { sea_height, sea_width }
+import ./ducks { Ducks }
 import ./pieces { Pieces }
 import ./scenery { Land, Lanes }
 
@@ -10,5 +11,6 @@ pub view Sea() {
     <svg id="sea" viewBox="0 0 {sea_width} {sea_height}" role="group" aria-label="The sea">
       <Pieces/>
     </svg>
+    <svg class="ducks" viewBox="0 0 {sea_width} {sea_height}" aria-hidden="true"><Ducks/></svg>
   </div>
 }

@@ -1,0 +1,56 @@
+// The voyage that's under way, and the frames that drive it.
+import ../sea/voyage { Happening, Voyage }
+import ./workbench
+
+// How long a happening leaves a mark on the water.
+pub const ripple_ms = 900
+
+// A hidden tab gets no frames, so a longer gap than this counts as a pause.
+const longest_frame_ms = 250.0
+
+var voyage = Voyage {}
+pub var recent: List<Happening> = []
+pub var is_paused = false
+
+pub live now_ms = @voyage.ms
+pub live ducks = @voyage.ducks
+pub live repeats = @voyage.repeats
+pub live playing_box = @voyage.playhead?.box()
+
+pub live is_under_way =
+  @playing_box is not none or not @ducks.afloat.is_empty() or not @recent.is_empty()
+
+pub fn spill() {
+  @voyage.spill()
+  @is_paused = false
+}
+
+pub fn set_repeats(repeats: Bool) { @voyage.repeats = repeats }
+
+pub fn toggle_pause() { @is_paused = @is_under_way and not @is_paused }
+
+// This also stops the spill, so that the sea falls quiet.
+pub fn collect_all() {
+  @voyage.playhead = none
+  @voyage.ducks.collect_all()
+  @is_paused = false
+}
+
+task sail {
+  run while @is_under_way and not @is_paused
+
+  var clock = F64(@voyage.ms)
+  var last_frame = await Window.next_frame()
+  loop {
+    frame = await Window.next_frame()
+    clock += min(frame - last_frame, longest_frame_ms)
+    last_frame = frame
+    advance_to(clock.to_int_clamped())
+  }
+}
+
+fn advance_to(ms: Int) {
+  happenings = @voyage.advance(ms, workbench.chart, workbench.waters)
+  @recent.retain(happening => happening.ms > ms - ripple_ms)
+  @recent.append(happenings)
+}

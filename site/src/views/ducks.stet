@@ -1,0 +1,54 @@
+// The ducks, and the ripples that they make.
+import ../sea/flotilla { Duck }
+import ../sea/voyage { Happening }
+import ../state/playback { ripple_ms }
+import ../state/workbench
+import ./shapes { hue_of, placed_at }
+
+const duck_hue = 48
+
+pub view Ducks() {
+  for i, happening in playback.recent key i { <Ripple happening={happening}/> }
+  for duck in playback.ducks.beached {
+    <g class="duck beached" transform="{placed_at(duck.at)} rotate({duck.number * 67 % 200 - 100})">
+      <RubberDuck/>
+    </g>
+  }
+  for duck in playback.ducks.afloat { <Swimmer duck={duck}/> }
+}
+
+// A duck faces the way that it's going, and rocks in its own time.
+view Swimmer(duck: Duck) {
+  heading = workbench.flow.velocity_at(duck.at.place()).direction()
+  facing = if heading.x < 0.0 { -1 } else { 1 }
+  tilt = 22.0 * heading.y + 8.0 * (F64(playback.now_ms) / 190.0 + F64(duck.number)).sin()
+
+  <g class="duck afloat" transform="{placed_at(duck.at)} scale({facing} 1) rotate({tilt.round()})">
+    <RubberDuck/>
+  </g>
+}
+
+pub view RubberDuck() {
+  <g class="token">
+    <path class="beak" d="M9 -9.5Q16 -9.5 15.5 -7Q13 -4.5 9 -5.5Z"/>
+    <path class="body" d="M-13 -5Q-7 0 0 -3.5A6 6 0 1 1 8 -2.7Q12 0 10.5 4Q9 8 0 8Q-13 8 -13 -5Z"/>
+    <path class="wing" d="M-7 1Q-2 1 3 0.5Q3 5.5 -2 5Q-6 4.5 -7 1Z"/>
+    <circle class="eye" cx="6.3" cy="-9" r="1.2"/>
+  </g>
+}
+
+view Ripple(happening: Happening) {
+  age = F64(playback.now_ms - happening.ms) / F64(ripple_ms)
+  (hue, reach) = match happening.cause {
+    :rang(gate) => (hue_of(gate.note), 46.0)
+    :spilled | :beached => (duck_hue, 18.0)
+  }
+
+  <circle
+    class="ripple"
+    transform={placed_at(happening.at)}
+    r={6.0 + reach * age.sqrt()}
+    opacity={(1.0 - age) * (1.0 - age)}
+    style.color="hsl({hue} 95% 76%)"
+  />
+}

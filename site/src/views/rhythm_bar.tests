@@ -1,0 +1,62 @@
+import test_tabs { BrowserTab, css, wait }
+import ../helpers { duck_count, open_page }
+
+with test_tabs
+
+fn pattern(tab: BrowserTab) -> Text {
+  List
+    .filled_by(16, i => if tab.attribute("Box {i + 1}", "aria-pressed") == "true" {
+      "x"
+    } else {
+      "."
+    })
+    .join("")
+}
+
+test "a spill releases one duck for each filled box, as the playhead reaches it" {
+  tab = open_page()
+  for box in [2, 3, 15] { tab.click("Box {box}") }
+  expect pattern(tab) == "xxxx..x.x.xx...." and duck_count(tab) == [0, 0, 0, 0]
+  tab.click("Spill the ducks")
+  wait(1150ms)
+  expect tab.name_of(css(".box.playing")) == "Box 6" and duck_count(tab) == [4, 4, 0, 0]
+  wait(6s)
+  expect duck_count(tab) == [8, 8, 0, 0] and tab.count(css(".duck.afloat")) == 8
+  expect tab.count(css(".box.playing")) == 0
+}
+
+test "Repeat spills again and again, and turning it off finishes the phrase" {
+  tab = open_page()
+  tab.click("Repeat")
+  tab.click("Spill the ducks")
+  wait(7s)
+  tab.click("Repeat")
+  wait(7s)
+  expect duck_count(tab) == [21, 21, 0, 0]
+}
+
+test "Pause holds the spill where it is, and so does a hidden tab" {
+  tab = open_page()
+  is_hidden = each(false, true)
+  tab.click("Spill the ducks")
+  wait(850ms)
+  if is_hidden { tab.hide() } else { tab.click("Pause") }
+  wait(1m)
+  if is_hidden { tab.show() } else { tab.click("Resume") }
+  wait(100ms)
+  expect duck_count(tab) == [2, 2, 0, 0]
+  wait(3s)
+  expect duck_count(tab) == [7, 7, 0, 0]
+}
+
+test "Collect all empties the sea, even in the middle of a paused spill" {
+  tab = open_page()
+  expect tab.is_disabled("Collect all") and tab.is_disabled("Pause")
+  tab.click("Spill the ducks")
+  wait(1s)
+  tab.click("Pause")
+  tab.click("Collect all")
+  wait(3s)
+  expect duck_count(tab) == [2, 0, 0, 2] and tab.count(css(".duck, .ripple")) == 0
+  expect tab.texts(css(".ledger dt")) == ["released", "afloat", "beached", "collected"]
+}
