@@ -41,3 +41,4 @@ body { background: var(--deep); }
 .panel h2 { font-size: 1.2rem; }
 
 .setting { display: flex; align-items: center; gap: 7px; white-space: nowrap; }
+.setting input[type="range"] { width: 76px; }

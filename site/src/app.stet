@@ -1,6 +1,9 @@
+import ./music/speaker { BrowserSpeaker, Speaker }
 import ./views/ledger { Ledger }
 import ./views/rhythm_bar { RhythmBar }
 import ./views/sea { Sea }
+
+with Speaker = BrowserSpeaker {}
 
 view Page() {
   <div class="app dark">

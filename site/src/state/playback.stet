@@ -1,5 +1,6 @@
 // The voyage that's under way, and the frames that drive it.
 import ../sea/voyage { Happening, Voyage }
+import ./audio
 import ./workbench
 
 // How long a happening leaves a mark on the water.
@@ -21,13 +22,17 @@ pub live is_under_way =
   @playing_box is not none or not @ducks.afloat.is_empty() or not @recent.is_empty()
 
 pub fn spill() {
+  audio.wake()
   @voyage.spill()
   @is_paused = false
 }
 
 pub fn set_repeats(repeats: Bool) { @voyage.repeats = repeats }
 
-pub fn toggle_pause() { @is_paused = @is_under_way and not @is_paused }
+pub fn toggle_pause() {
+  audio.wake()
+  @is_paused = @is_under_way and not @is_paused
+}
 
 // This also stops the spill, so that the sea falls quiet.
 pub fn collect_all() {
@@ -51,6 +56,7 @@ task sail {
 
 fn advance_to(ms: Int) {
   happenings = @voyage.advance(ms, workbench.chart, workbench.waters)
+  audio.play(happenings, ms)
   @recent.retain(happening => happening.ms > ms - ripple_ms)
   @recent.append(happenings)
 }

@@ -1,5 +1,6 @@
 // The row of boxes, and the buttons that spill it.
 import icons { Icon }
+import ../state/audio
 import ../state/playback
 import ../state/workbench
 import ./ducks { RubberDuck }
@@ -32,6 +33,17 @@ view RhythmBox(index: Int, has_duck: Bool) {
 
 view Transport() {
   <div class="transport">
+    <label class="setting">
+      <Icon name={if audio.volume_percent == 0 { icons.volume_x } else { icons.volume_2 }}/>
+      <input
+        type="range"
+        aria-label="Volume"
+        min="0"
+        max="100"
+        value={audio.volume_percent}
+        on.input={audio.set_volume(value)}
+      />
+    </label>
     <label class="setting">
       <input
         type="checkbox"

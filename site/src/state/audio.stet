@@ -1,0 +1,40 @@
+// Which sound goes with each thing that happens, and how loud it is.
+import ../music/speaker { Cue, Speaker }
+import ../music/synth { Sound }
+import ../sea/point { sea_width }
+import ../sea/voyage { Cause, Happening }
+import ./workbench
+
+// A sound at the sea's edge is still heard a little in the other ear.
+const widest_pan = 0.8
+
+pub var volume_percent = 80
+
+pub fn wake() {
+  Speaker.wake()
+  Speaker.set_volume(F64(@volume_percent) / 100.0)
+}
+
+pub fn set_volume(percent: Int) {
+  @volume_percent = percent
+  wake()
+}
+
+pub fn play(happenings: [Happening], now_ms: Int) {
+  if happenings.is_empty() { return }
+  cues = happenings.map(it => Cue {
+    sound: sound_of(it.cause),
+    ms: it.ms,
+    pan: widest_pan * (2.0 * it.at.place().x / sea_width - 1.0),
+  })
+
+  Speaker.play(cues, now_ms)
+}
+
+fn sound_of(cause: Cause) -> Sound {
+  match cause {
+    :spilled => :squeak
+    :rang(gate) => :chime(gate.voice, workbench.chart.scale, gate.note)
+    :beached => :thud
+  }
+}

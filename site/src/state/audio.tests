@@ -1,0 +1,30 @@
+import test_tabs { wait }
+import ../helpers { SilentSpeaker, chimes_heard, cues_heard, open_page }
+
+with test_tabs, Speaker = SilentSpeaker {}
+
+test "each duck squeaks on the beat of its box" {
+  tab = open_page()
+  expect Speaker.wake.calls.is_empty()
+  tab.click("Spill the ducks")
+  expect Speaker.wake.calls.size == 1
+  wait(4s)
+  squeaks = cues_heard().filter(cue => cue.sound == :squeak)
+  expect squeaks.map(cue => cue.ms) == [0, 600, 1200, 1600, 2000, 2200, 2800]
+}
+
+test "a lone duck plays each chime once a lap, from its own side, at any frame rate" {
+  tab = open_page()
+  tab.set_frame_rate(each(4, 30))
+  for box in [4, 7, 9, 11, 12, 15] { tab.click("Box {box}") }
+  tab.click("Spill the ducks")
+  wait(17s)
+  lap: List<Text> = ["C5 bell", "G4 wood", "E5 glass", "C4 gong", "A4 bell"]
+  expect chimes_heard() == lap + lap
+  expect cues_heard()[2].pan > 0.0 and cues_heard()[5].pan < 0.0
+}
+
+test "the volume slider sets the speaker's volume" {
+  open_page().type("Volume", "25")
+  expect Speaker.set_volume.calls.last()?.args.volume == 0.25
+}
