@@ -30,9 +30,6 @@ body { background: var(--deep); }
 
 .app > main { display: grid; grid-template-columns: minmax(0, 1fr); gap: 8px; align-content: start; }
 
-.masthead { grid-column: 1 / -1; display: flex; flex-wrap: wrap; gap: 8px; justify-content: space-between; align-items: center; }
-.masthead hgroup { display: flex; flex-flow: row wrap; align-items: baseline; gap: 0 14px; }
-.masthead h1 { color: var(--duck); font-size: 1.7rem; }
 
 .app > aside { display: flex; flex-direction: column; gap: 8px; min-width: 0; }
 
@@ -42,3 +39,4 @@ body { background: var(--deep); }
 
 .setting { display: flex; align-items: center; gap: 7px; white-space: nowrap; }
 .setting input[type="range"] { width: 76px; }
+.hint { margin: 0; color: var(--faint); font-size: 0.92rem; line-height: 1.35; }

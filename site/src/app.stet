@@ -1,19 +1,20 @@
+import widgets/toasts
+import widgets/tooltips
 import ./music/speaker { BrowserSpeaker, Speaker }
 import ./views/ledger { Ledger }
+import ./views/masthead { Masthead }
 import ./views/rhythm_bar { RhythmBar }
 import ./views/sea { Sea }
+import ./views/toolbar { Toolbar }
 
 with Speaker = BrowserSpeaker {}
 
 view Page() {
   <div class="app dark">
-    <header class="masthead">
-      <hgroup>
-        <h1>"Ducks on the Gyre"</h1>
-        <p>"Spill a rhythm into the sea, and hear it unravel with every lap."</p>
-      </hgroup>
-    </header>
-    <main><Sea/><RhythmBar/></main>
+    <Masthead/>
+    <main><Sea/><Toolbar/><RhythmBar/></main>
     <aside><Ledger/></aside>
+    <toasts.ToastList/>
+    <tooltips.Tooltips/>
   </div>
 }

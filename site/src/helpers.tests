@@ -31,3 +31,29 @@ pub fn chimes_heard() -> List<Text> {
     some("{scale.note_name(note)} {voice.name}")
   })
 }
+
+// Presses at the first place and drags through the rest, without letting go.
+pub fn drag_through(tab: BrowserTab, places: [(F64, F64)]) {
+  for i, (x, y) in places {
+    tab.point_at(css("#sea"), x, y)
+    if i == 0 { tab.pointer_down() }
+  }
+}
+
+pub fn draw(tab: BrowserTab, places: [(F64, F64)]) {
+  drag_through(tab, places)
+  tab.pointer_up()
+}
+
+// Whether an element's transform puts it at this place, give or take a pixel of the screen.
+pub fn is_drawn_at(tab: BrowserTab, selector: Str, x: F64, y: F64) -> Bool {
+  (drawn_x, drawn_y) = place_of(tab, selector)
+  drawn_x.is_near(x, 1.5) and drawn_y.is_near(y, 1.5)
+}
+
+pub fn place_of(tab: BrowserTab, selector: Str) -> (F64, F64) {
+  transform = tab.attribute(css(selector), "transform") else panic("it has no transform")
+  numbers = transform.replace("translate(", "").cut(')').0.split(' ').list()
+  [some(x), some(y)] = numbers.map(it => it.to_float()) else panic("it isn't a translation")
+  (x, y)
+}

@@ -1,18 +1,72 @@
-// The chart that's being composed.
+// The chart that's being composed, and its history.
+import extra/undo { History }
 import ../sea/chart { Chart }
+import ../sea/editing { Piece }
 import ../sea/flow { Flow }
 import ../sea/presets
 import ../sea/waters { Waters }
 
-pub var chart = presets.north_pacific()
+const undo_steps = 200
+
+pub var settled = presets.north_pacific()
+pub var selected: Piece? = none
+
+// The chart as it would be if the drag that's under way ended now.
+var draft: Chart? = none
+var history = History<Chart>.new(undo_steps)
+
+pub live chart = @draft else @settled
+pub live can_undo = @history.can_undo()
+pub live can_redo = @history.can_redo()
 
 // The flow is slow to work out, so it follows the currents and not the whole chart.
 live currents = @chart.currents
 pub live flow = Flow(@currents)
 pub live waters = Waters { flow: @flow, islands: @chart.islands }
 
-pub fn change(make_change: fn(edit Chart)) {
-  var changed = @chart
+pub fn select(piece: Piece?) { @selected = piece }
+
+// Shows a change to the settled chart, in place of any that was being shown.
+pub fn preview(make_change: fn(edit Chart)) {
+  var changed = @settled
   make_change(edit changed)
-  @chart = changed
+  @draft = changed
+}
+
+pub fn discard_preview() { @draft = none }
+
+// Keeps what's being shown, as one step to undo.
+pub fn keep_preview() { settle(@chart) }
+
+pub fn change(make_change: fn(edit Chart)) {
+  preview(make_change)
+  keep_preview()
+}
+
+pub fn settle(take next: Chart) {
+  @draft = none
+  if next == @settled { return }
+  @history.record(replace(edit @settled, next))
+}
+
+pub fn remove_selected() {
+  piece = @selected else return
+  @selected = none
+  change(it => editing.remove(edit it, piece))
+}
+
+pub fn step_back() {
+  let_go()
+  @history.undo(edit @settled)
+}
+
+pub fn step_forward() {
+  let_go()
+  @history.redo(edit @settled)
+}
+
+// A piece is known by its position, which means nothing in another chart.
+fn let_go() {
+  @draft = none
+  @selected = none
 }

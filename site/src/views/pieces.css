@@ -8,3 +8,8 @@
 .hull { fill: #e0563c; stroke: #5e1c12; stroke-width: 2; }
 .ribs { stroke: #a53622; stroke-width: 2.5; }
 .crack { fill: #ffd43b; stroke: #3b0f08; stroke-width: 1.2; stroke-linejoin: round; }
+
+.piece { cursor: grab; outline: none; }
+.reach { fill: transparent; stroke: transparent; stroke-width: 14; }
+.course { fill: none; stroke: white; stroke-width: 1.5; stroke-dasharray: 5 7; pointer-events: none; }
+.selected :is(.buoy, .hull), .current.selected circle { stroke: white; stroke-width: 3; }

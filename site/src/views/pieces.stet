@@ -1,40 +1,90 @@
 // The things that the listener anchors in the sea.
 import ../sea/chart { Gate }
 import ../sea/current { Current }
+import ../sea/editing { Piece }
+import ../sea/land { Island }
+import ../state/gestures
 import ../state/workbench
 import ./shapes { hue_of, path_through, placed_at }
 
+const spiral = "M-2 -1a2 2 0 0 1 4 0a4 4 0 0 1 -8 0a6 6 0 0 1 12 0a8 8 0 0 1 -12 7"
+const waves = "M-8 -3q4 -5 8 0t8 0M-8 4q4 -5 8 0t8 0"
+
 pub view Pieces() {
-  for i, current in workbench.chart.currents key i { <CurrentMark current={current}/> }
-  for i, gate in workbench.chart.gates key i { <Chime gate={gate}/> }
+  for i, island in workbench.chart.islands key i { <IslandMark index={i} island={island}/> }
+  for i, current in workbench.chart.currents key i { <CurrentMark index={i} current={current}/> }
+  for i, gate in workbench.chart.gates key i { <Chime index={i} gate={gate}/> }
   <Container/>
 }
 
-view CurrentMark(current: Current) {
-  <g class="current" transform={placed_at(current.anchor)}>
-    <g class="token">
-      <circle r="15"/>
-      <path
-        d="M0 0a2 2 0 0 1 4 0a4 4 0 0 1 -8 0a6 6 0 0 1 12 0a8 8 0 0 1 -13 6"
-        transform="scale({if current.is_reversed { -1 } else { 1 }} 1)"
-      />
-    </g>
+view Movable(piece: Piece, children: view(), ...g) {
+  <g
+    class="piece"
+    class.selected={workbench.selected == piece}
+    role="button"
+    on.pointerdown={gestures.take_hold(:whole(piece))}
+    ...
+  >
+    children()
   </g>
 }
 
-view Chime(gate: Gate) {
-  line = gate.line
+view IslandMark(index: Size, island: Island) {
+  shore = path_through(island.outline()) + "Z"
 
-  <g class="chime" style.color="hsl({hue_of(gate.note)} 95% 76%)">
-    <path class="rope" d={path_through([line.start.place(), line.end.place()])}/>
-    <g transform={placed_at(line.start)}><circle class="buoy token" r="7"/></g>
-    <g transform={placed_at(line.end)}>
+  <Movable piece={:island(index)} aria-label="Island {index + 1}">
+    <path class="reach" d={shore}/>
+  </Movable>
+  if workbench.selected == Piece.island(index) {
+    <path class="course" d="{path_through(island.outline(scale: 1.15))}Z"/>
+  }
+}
+
+view CurrentMark(index: Size, current: Current) {
+  kind = if current.shape is :swirl(_) { "Swirl" } else { "Stream" }
+
+  if workbench.selected == Piece.current(index) {
+    <path class="course" d={path_through(current.outline())}/>
+  }
+  <Movable
+    piece={:current(index)}
+    class="current"
+    aria-label="{kind} {index + 1}"
+    transform={placed_at(current.anchor)}
+  >
+    <g class="token">
+      <circle r="15"/>
+      <path
+        d={if current.shape is :swirl(_) { spiral } else { waves }}
+        transform="scale({if current.is_reversed { -1 } else { 1 }} 1)"
+      />
+    </g>
+  </Movable>
+}
+
+view Chime(index: Size, gate: Gate) {
+  line = gate.line
+  rope = path_through([line.start.place(), line.end.place()])
+  note = workbench.chart.scale.note_name(gate.note)
+
+  <Movable
+    piece={:gate(index)}
+    class="chime"
+    aria-label="Chime {index + 1}, {note}"
+    style.color="hsl({hue_of(gate.note)} 95% 76%)"
+  >
+    <path class="reach" d={rope}/>
+    <path class="rope" d={rope}/>
+    <g transform={placed_at(line.start)} on.pointerdown={gestures.take_hold(:start_buoy(index))}>
+      <circle class="buoy token" r="7"/>
+    </g>
+    <g transform={placed_at(line.end)} on.pointerdown={gestures.take_hold(:end_buoy(index))}>
       <g class="token">
         <circle class="buoy" r="15"/>
-        <text>{workbench.chart.scale.note_name(gate.note)}</text>
+        <text>{note}</text>
       </g>
     </g>
-  </g>
+  </Movable>
 }
 
 // The crack is at the spill point, and faces downstream.
@@ -43,7 +93,12 @@ view Container() {
   heading = workbench.flow.velocity_at(at.place()).direction().angle().to_degrees()
   crack = F64(workbench.chart.crack) / 2.0
 
-  <g class="container" transform="{placed_at(at)} rotate({heading.round()})">
+  <Movable
+    piece={:container}
+    class="container"
+    aria-label="Container"
+    transform="{placed_at(at)} rotate({heading.round()})"
+  >
     <g class="token">
       <rect class="hull" x="-54" y="-16" width="54" height="32" rx="2"/>
       <path class="ribs" d="M-47 -12v24m7 0v-24m7 0v24m7 0v-24m7 0v24"/>
@@ -52,5 +107,5 @@ view Container() {
         d="M1 {-crack}L-8 {-crack / 2.0}L-12 -5L-24 1L-13 0L-9 {crack / 2.0 + 2.0}L1 {crack}Z"
       />
     </g>
-  </g>
+  </Movable>
 }

@@ -17,3 +17,4 @@
 
 .sea :global(text) { text-anchor: middle; dominant-baseline: central; }
 .ducks { pointer-events: none; }
+#sea { cursor: crosshair; touch-action: none; }

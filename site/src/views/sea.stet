@@ -1,16 +1,29 @@
 // The picture of the sea. It's in layers, so that a moving duck doesn't repaint the scenery.
 import ../sea/point { sea_height, sea_width }
+import ../state/gestures
 import ./ducks { Ducks }
 import ./pieces { Pieces }
 import ./scenery { Land, Lanes }
+import ./sketch { Sketch }
 
 pub view Sea() {
   <div class="sea">
     <Lanes/>
     <Land/>
-    <svg id="sea" viewBox="0 0 {sea_width} {sea_height}" role="group" aria-label="The sea">
+    <svg
+      id="sea"
+      viewBox="0 0 {sea_width} {sea_height}"
+      role="group"
+      aria-label="The sea"
+      on.pointerdown={gestures.begin(event)}
+      on.pointermove={gestures.follow(event)}
+      on.pointerup={gestures.finish(event)}
+      on.pointercancel={gestures.cancel()}
+    >
       <Pieces/>
     </svg>
-    <svg class="ducks" viewBox="0 0 {sea_width} {sea_height}" aria-hidden="true"><Ducks/></svg>
+    <svg class="ducks" viewBox="0 0 {sea_width} {sea_height}" aria-hidden="true">
+      <Ducks/><Sketch/>
+    </svg>
   </div>
 }

@@ -1,0 +1,102 @@
+// What the pointer does on the sea. Nothing is kept until it's lifted, so a gesture that's
+// interrupted leaves the chart as it was.
+import widgets/toasts
+import ../sea/chart { Chart }
+import ../sea/editing { Grip, Piece, Refusal }
+import ../sea/line { Line }
+import ../sea/point { Point, sea_width }
+import ../sea/vector { Vector }
+import ./workbench
+
+// A press that strays less than this is a click, which selects a piece and doesn't move it.
+const click_slack = 3.0
+
+pub type Tool = current | chime | island
+
+// `grip` is what the press landed on, and `chart` is the one that it was pressed in.
+pub data Gesture { pointer: Int, tool: Tool, grip: Grip?, chart: Chart, trail: List<Vector> }
+
+// From where it began to where it is now.
+pub fn Gesture.line(self) -> Line {
+  Line { start: Point.nearest(@trail[0]), end: Point.nearest(@trail[@trail.size - 1]) }
+}
+
+fn Gesture.is_click(self) -> Bool {
+  @trail.all(place => (place - @trail[0]).length() < click_slack)
+}
+
+pub var tool = Tool.current
+pub var gesture: Gesture? = none
+
+// A piece hears a press just before the sea does, and leaves its name here.
+var pressed: Grip? = none
+
+pub fn choose(chosen: Tool) {
+  cancel()
+  @tool = chosen
+  workbench.select(none)
+}
+
+// The first to hear a press keeps it, so a buoy wins over its whole gate.
+pub fn take_hold(grip: Grip) { @pressed = @pressed else grip }
+
+pub fn begin(event: PointerEvent) {
+  grip = @pressed.take()
+  if event.button != 0 or (@gesture is some(other) and other.pointer != event.id) { return }
+  trail: List<Vector> = [place_of(event)]
+  @gesture = Gesture { pointer: event.id, tool: @tool, grip, chart: workbench.settled, trail }
+  if grip is some(held) { workbench.select(held.piece()) }
+}
+
+pub fn follow(event: PointerEvent) {
+  var moving = gesture_of(event) else return
+  moving.trail.push(place_of(event))
+  if moving.grip is some(grip) and not moving.is_click() {
+    workbench.preview(chart => editing.move(edit chart, grip, place_of(event) - moving.trail[0]))
+  }
+
+  @gesture = moving
+}
+
+pub fn finish(event: PointerEvent) {
+  ended = gesture_of(event) else return
+  @gesture = none
+  if ended.grip is not none {
+    workbench.keep_preview()
+  } else if ended.is_click() and ended.tool != :island and workbench.selected is not none {
+    workbench.select(none)
+  } else {
+    add_piece(ended) catch refusal { toasts.show(refusal.message) }
+  }
+}
+
+pub fn cancel() {
+  @gesture = none
+  workbench.discard_preview()
+}
+
+// The gesture that this pointer is making. It's over if a key or another finger has changed the
+// chart meanwhile, since what it held may have gone.
+fn gesture_of(event: PointerEvent) -> Gesture? {
+  under_way = try @gesture
+  if under_way.pointer != event.id { return none }
+  if under_way.chart == workbench.settled { return under_way }
+  cancel()
+  none
+}
+
+fn add_piece(drawn: Gesture) {
+  var chart = drawn.chart
+  piece = match drawn.tool {
+    :current => editing.add_current(edit chart, drawn.trail)
+    :chime => editing.add_gate(edit chart, drawn.line())
+    :island => editing.add_island(edit chart, drawn.line())
+  }
+
+  workbench.settle(chart)
+  workbench.select(piece)
+}
+
+fn place_of(event: PointerEvent) -> Vector {
+  Point.nearest(Vector { x: event.x, y: event.y } * (sea_width / event.width)).place()
+}

@@ -1,0 +1,67 @@
+import test_tabs { css, wait }
+import ../helpers {
+  SilentSpeaker, chimes_heard, drag_through, draw, duck_count, is_drawn_at, open_page,
+}
+import ../music/speaker { Speaker }
+
+with test_tabs, Speaker = SilentSpeaker {}
+
+test "a painted loop becomes a swirl, and a line a stream, and each is one step to undo" {
+  tab = open_page()
+  draw(tab, [(700.0, 260.0), (800.0, 260.0), (800.0, 360.0), (700.0, 360.0), (700.0, 260.0)])
+  expect tab.name_of(css(".selected")) == "Swirl 3"
+  expect is_drawn_at(tab, ".selected", 750.0, 310.0)
+  draw(tab, [(60.0, 550.0), (260.0, 550.0)])
+  expect tab.name_of(css(".selected")) == "Stream 4"
+  for _ in 0..2 { tab.click("Undo") }
+  expect tab.count(css(".current")) == 2 and tab.is_disabled("Undo")
+  tab.click("Redo")
+  expect tab.count(css(".current")) == 3
+}
+
+test "a new chime rings for every duck that passes" {
+  tab = open_page()
+  tab.click("Chime")
+  draw(tab, [(330.0, 120.0), (330.0, 260.0)])
+  tab.click("Spill the ducks")
+  wait(5s)
+  expect chimes_heard().count(chime => chime == "G5 bell") == 7
+}
+
+test "an island in their lane beaches the ducks" {
+  tab = open_page()
+  tab.click("Island")
+  draw(tab, [(560.0, 310.0)])
+  tab.click("Spill the ducks")
+  wait(8s)
+  expect duck_count(tab) == [7, 0, 7, 0] and tab.count(css(".duck.beached")) == 7
+}
+
+test "a click on open water says how to draw, and changes nothing" {
+  tab = open_page()
+  tab.click("Chime")
+  draw(tab, [(750.0, 330.0)])
+  expect tab.has_text(css(".toast"), "Hold and drag across the lanes") and tab.is_disabled("Undo")
+}
+
+test "a drag moves a piece in one step, and a shaky click only selects it" {
+  tab = open_page()
+  draw(tab, [(245.0, 250.0), (246.0, 251.0)])
+  expect tab.name_of(css(".selected")) == "Container" and tab.is_disabled("Undo")
+  draw(tab, [(245.0, 250.0), (200.0, 250.0), (145.0, 200.0)])
+  expect is_drawn_at(tab, ".container", 162.0, 182.0) and tab.count(css(".current")) == 2
+  tab.click("Undo")
+  expect is_drawn_at(tab, ".container", 262.0, 232.0) and tab.is_disabled("Undo")
+}
+
+test "a second finger is ignored, and an interrupted drag puts the piece back" {
+  tab = open_page()
+  tab.finger_down(css("#sea"), 245.0, 250.0)
+  tab.finger_move(css("#sea"), 145.0, 200.0)
+  tab.finger_down(css("#sea"), 750.0, 330.0, finger: 2)
+  tab.finger_move(css("#sea"), 750.0, 550.0, finger: 2)
+  tab.finger_up(finger: 2)
+  expect is_drawn_at(tab, ".container", 162.0, 182.0)
+  tab.cancel_touch()
+  expect is_drawn_at(tab, ".container", 262.0, 232.0) and tab.is_disabled("Undo")
+}

@@ -1,0 +1,32 @@
+// The page's title, and the buttons that act on the whole chart.
+import icons { Icon }
+import ../state/workbench
+
+pub view Masthead() {
+  <header class="masthead">
+    <hgroup>
+      <h1>"Ducks on the Gyre"</h1>
+      <p>"Spill a rhythm into the sea, and hear it unravel with every lap."</p>
+    </hgroup>
+    <div class="actions">
+      <button
+        class="ghost icon"
+        aria-label="Undo"
+        data-tip="Undo"
+        disabled={not workbench.can_undo}
+        on.click={workbench.step_back()}
+      >
+        <Icon name={icons.undo_2}/>
+      </button>
+      <button
+        class="ghost icon"
+        aria-label="Redo"
+        data-tip="Redo"
+        disabled={not workbench.can_redo}
+        on.click={workbench.step_forward()}
+      >
+        <Icon name={icons.redo_2}/>
+      </button>
+    </div>
+  </header>
+}

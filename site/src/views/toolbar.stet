@@ -1,0 +1,40 @@
+// The tools, with a hint for the one that's chosen.
+import icons { Icon }
+import ../state/gestures { Tool }
+
+table label_of(tool: Tool) -> Str {
+  :current => "Current"
+  :chime   => "Chime"
+  :island  => "Island"
+}
+
+table hint_for(tool: Tool) -> Str {
+  :current => "Paint a loop for a swirl, or a line for a stream. Drag anything to move it, or click a buoy to tune it."
+  :chime   => "Drag across the lanes to string a chime between two buoys."
+  :island  => "Click or drag to raise an island. Ducks that meet it are beached."
+}
+
+pub view Toolbar() {
+  <section class="panel toolbar" aria-label="Tools">
+    <div class="tools">
+      for tool in Tool.all {
+        <button
+          class="ghost small"
+          aria-pressed={gestures.tool == tool}
+          on.click={gestures.choose(tool)}
+        >
+          <ToolIcon tool={tool}/>{label_of(tool)}
+        </button>
+      }
+    </div>
+    <p class="hint">{hint_for(gestures.tool)}</p>
+  </section>
+}
+
+view ToolIcon(tool: Tool) {
+  match tool {
+    :current => <Icon name={icons.shell}/>
+    :chime => <Icon name={icons.bell}/>
+    :island => <Icon name={icons.tree_palm}/>
+  }
+}
