@@ -40,3 +40,5 @@ body { background: var(--deep); }
 .setting { display: flex; align-items: center; gap: 7px; white-space: nowrap; }
 .setting input[type="range"] { width: 76px; }
 .hint { margin: 0; color: var(--faint); font-size: 0.92rem; line-height: 1.35; }
+.reading { min-width: 3ch; color: var(--faint); font-variant-numeric: tabular-nums; }
+select.compact { width: auto; min-height: 30px; padding-block: 0; border-color: #3d7392; background-color: #0a2c42; }

@@ -8,7 +8,10 @@ const half_minute = 30_000
 pub type Rhythm = List<Bool> where it.size == box_count
 
 // In beats a minute.
-pub type Tempo = Int where 60 <= it <= 200
+pub const slowest_tempo = 60
+pub const fastest_tempo = 200
+
+pub type Tempo = Int where slowest_tempo <= it <= fastest_tempo
 
 pub fn box_ms(tempo: Tempo) -> F64 { F64(half_minute) / F64(tempo) }
 

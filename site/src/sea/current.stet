@@ -11,6 +11,8 @@ import ./vector { Vector }
 pub const spoke_count = 16
 pub const shortest_spoke = 30
 pub const longest_spoke = 700
+pub const slowest_pace = 1
+pub const fastest_pace = 10
 pub const max_legs = 60
 pub const leg_length = 30.0
 
@@ -21,7 +23,7 @@ const stream_width = 60.0
 // Each notch of pace adds this many units a second.
 const speed_per_pace = 36.0
 
-pub type Pace = Int where 1 <= it <= 10
+pub type Pace = Int where slowest_pace <= it <= fastest_pace
 pub type Spoke = Int where shortest_spoke <= it <= longest_spoke
 
 // In degrees, clockwise from the east.

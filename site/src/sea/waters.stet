@@ -13,7 +13,10 @@ const tick_seconds = F64(tick_ms) / 1000.0
 pub const slot_count = 7
 
 // In the picture's units.
-pub type CrackWidth = Int where 2 <= it <= 30
+pub const narrowest_crack = 2
+pub const widest_crack = 30
+
+pub type CrackWidth = Int where narrowest_crack <= it <= widest_crack
 
 pub data Waters { flow: Flow, islands: List<Island> }
 

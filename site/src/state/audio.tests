@@ -28,3 +28,11 @@ test "the volume slider sets the speaker's volume" {
   open_page().type("Volume", "25")
   expect Speaker.set_volume.calls.last()?.args.volume == 0.25
 }
+
+test "the tempo sets how far apart the squeaks are" {
+  tab = open_page()
+  tab.type("Tempo", "60")
+  tab.click("Spill the ducks")
+  wait(3500ms)
+  expect cues_heard().filter(cue => cue.sound == :squeak).map(cue => cue.ms) == [0, 1500, 3000]
+}

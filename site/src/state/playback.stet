@@ -1,5 +1,6 @@
 // The voyage that's under way, and the frames that drive it.
-import ../sea/voyage { Happening, Voyage }
+import ../sea/point { Point }
+import ../sea/voyage { Cause, Happening, Voyage }
 import ./audio
 import ./workbench
 
@@ -39,6 +40,12 @@ pub fn collect_all() {
   @voyage.playhead = none
   @voyage.ducks.collect_all()
   @is_paused = false
+}
+
+// Plays the sound of something that hasn't happened, so that the listener can try it.
+pub fn audition(cause: Cause, at: Point) {
+  audio.wake()
+  audio.play([Happening { ms: @now_ms, at, cause }], @now_ms)
 }
 
 task sail {

@@ -1,5 +1,6 @@
 // The page's title, and the buttons that act on the whole chart.
 import icons { Icon }
+import ../state/audio
 import ../state/workbench
 
 pub view Masthead() {
@@ -9,6 +10,7 @@ pub view Masthead() {
       <p>"Spill a rhythm into the sea, and hear it unravel with every lap."</p>
     </hgroup>
     <div class="actions">
+      <Volume/>
       <button
         class="ghost icon"
         aria-label="Undo"
@@ -29,4 +31,18 @@ pub view Masthead() {
       </button>
     </div>
   </header>
+}
+
+view Volume() {
+  <label class="setting">
+    <Icon name={if audio.volume_percent == 0 { icons.volume_x } else { icons.volume_2 }}/>
+    <input
+      type="range"
+      aria-label="Volume"
+      min="0"
+      max="100"
+      value={audio.volume_percent}
+      on.input={audio.set_volume(value)}
+    />
+  </label>
 }

@@ -1,9 +1,12 @@
 // The row of boxes, and the buttons that spill it.
 import icons { Icon }
-import ../state/audio
+import ../music/rhythm { fastest_tempo, slowest_tempo }
+import ../music/tuning { Scale }
+import ../sea/waters { narrowest_crack, widest_crack }
 import ../state/playback
 import ../state/workbench
 import ./ducks { RubberDuck }
+import ./slider { Slider }
 
 pub view RhythmBar() {
   <section class="panel rhythm" aria-label="Rhythm">
@@ -33,17 +36,7 @@ view RhythmBox(index: Int, has_duck: Bool) {
 
 view Transport() {
   <div class="transport">
-    <label class="setting">
-      <Icon name={if audio.volume_percent == 0 { icons.volume_x } else { icons.volume_2 }}/>
-      <input
-        type="range"
-        aria-label="Volume"
-        min="0"
-        max="100"
-        value={audio.volume_percent}
-        on.input={audio.set_volume(value)}
-      />
-    </label>
+    <PhraseSettings/>
     <label class="setting">
       <input
         type="checkbox"
@@ -65,4 +58,30 @@ view Transport() {
       }
     </button>
   </div>
+}
+
+view PhraseSettings() {
+  <Slider
+    label="Tempo"
+    amount={workbench.chart.tempo}
+    least={slowest_tempo}
+    most={fastest_tempo}
+    on.slide={workbench.preview(chart => chart.tempo = value)}
+  />
+  <Slider
+    label="Crack"
+    amount={workbench.chart.crack}
+    least={narrowest_crack}
+    most={widest_crack}
+    on.slide={workbench.preview(chart => chart.crack = value)}
+  />
+  <select
+    class="compact"
+    aria-label="Scale"
+    data-tip="Scale"
+    value={workbench.chart.scale}
+    on.change={workbench.change(chart => chart.scale = value)}
+  >
+    for scale in Scale.all { <option value={scale.name}>{scale.label}</option> }
+  </select>
 }

@@ -1,6 +1,8 @@
 // The tools, with a hint for the one that's chosen.
 import icons { Icon }
 import ../state/gestures { Tool }
+import ../state/workbench
+import ./inspector { Inspector }
 
 table label_of(tool: Tool) -> Str {
   :current => "Current"
@@ -27,7 +29,11 @@ pub view Toolbar() {
         </button>
       }
     </div>
-    <p class="hint">{hint_for(gestures.tool)}</p>
+    if workbench.selected is some(piece) {
+      <Inspector piece={piece}/>
+    } else {
+      <p class="hint">{hint_for(gestures.tool)}</p>
+    }
   </section>
 }
 
