@@ -19,7 +19,7 @@ body { background: var(--deep); }
 /* The sea is as wide as it can be while the controls below it stay in the window. */
 .app {
   display: grid;
-  grid-template-columns: minmax(0, max(720px, (100dvh - 262px) * 5 / 3)) 330px;
+  grid-template-columns: minmax(0, max(720px, (100dvh - 238px) * 5 / 3)) 330px;
   justify-content: center;
   align-content: start;
   gap: 10px 16px;
@@ -35,7 +35,7 @@ body { background: var(--deep); }
 
 .panel { display: grid; gap: 6px; align-content: start; padding: 10px 12px; border: 1px solid var(--rule); border-radius: 12px; background: var(--panel); }
 .panel > header { display: flex; align-items: center; justify-content: space-between; }
-.panel h2 { font-size: 1.2rem; }
+.panel h2 { margin: 0; font-size: 1.2rem; }
 
 .setting { display: flex; align-items: center; gap: 7px; white-space: nowrap; }
 .setting input[type="range"] { width: 76px; }

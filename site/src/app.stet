@@ -6,6 +6,7 @@ import ./views/masthead { Masthead }
 import ./views/rhythm_bar { RhythmBar }
 import ./views/sea { Sea }
 import ./views/toolbar { Toolbar }
+import ./views/trials { Trials }
 
 with Speaker = BrowserSpeaker {}
 
@@ -13,7 +14,7 @@ view Page() {
   <div class="app dark">
     <Masthead/>
     <main><Sea/><Toolbar/><RhythmBar/></main>
-    <aside><Ledger/></aside>
+    <aside><Ledger/><Trials/></aside>
     <toasts.ToastList/>
     <tooltips.Tooltips/>
   </div>

@@ -23,7 +23,7 @@ pub data Chart {
   gates: Gates = [],
   islands: Islands = [],
   container: Point = Point(500.0, 150.0),
-  crack: CrackWidth = 8,
+  crack: CrackWidth = 4,
   rhythm: Rhythm = rhythm_of("x..x..x.x.xx..x."),
   tempo: Tempo = 150,
   scale: Scale = :major,

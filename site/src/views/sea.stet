@@ -4,12 +4,14 @@ import ../state/gestures
 import ./ducks { Ducks }
 import ./pieces { Pieces }
 import ./scenery { Land, Lanes }
+import ./sites { Sites }
 import ./sketch { Sketch }
 
 pub view Sea() {
   <div class="sea">
     <Lanes/>
     <Land/>
+    <svg viewBox="0 0 {sea_width} {sea_height}" aria-hidden="true"><Sites/></svg>
     <svg
       id="sea"
       viewBox="0 0 {sea_width} {sea_height}"

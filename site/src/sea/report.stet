@@ -1,0 +1,46 @@
+// Puts a survey's findings into words.
+import fields { Fields }
+import ../music/rhythm { Tempo, box_ms }
+import ./trial { LapTimes, Trial, spread_of }
+
+const most_laps_foretold = 99
+
+pub data TrialRow { index: Size, site: Text, lap: Text, spread: Text = "–", holds: Text = "–" }
+pub TrialRow is Fields
+
+pub fn site_letter(index: Size) -> Text { "ABCDEFGHIJKLMNOPQRSTUVWXYZ"[index..index + 1] }
+
+pub fn row_for(index: Size, trial: Trial, tempo: Tempo) -> TrialRow {
+  site = site_letter(index)
+  match trial.outcome {
+    :beached => TrialRow { index, site, lap: "beached" }
+    :becalmed => TrialRow { index, site, lap: "becalmed" }
+    :lapped(times) => TrialRow {
+      index,
+      site,
+      lap: mean_lap(times),
+      spread: "{spread_of(times).with_commas()} ms",
+      holds: laps_held(spread_of(times), tempo),
+    }
+  }
+}
+
+pub fn seconds_text(ms: Int) -> Text { "{(F64(ms) / 1000.0).to_fixed(1)} s" }
+
+pub fn mean_lap(times: LapTimes) -> Text { seconds_text(times.sum() / times.size) }
+
+// A phrase holds together until its fastest duck has gained a whole box on its slowest.
+pub fn laps_held(spread_ms: Int, tempo: Tempo) -> Text {
+  laps = (box_ms(tempo) / F64(spread_ms)).to_int_clamped(0, most_laps_foretold + 1)
+  if laps == 0 { return "<1 lap" }
+  if laps > most_laps_foretold {
+    "{most_laps_foretold}+ laps"
+  } else {
+    laps.with_noun("lap", "laps")
+  }
+}
+
+expect mean_lap([7000, 7100, 7500]) == "7.2 s"
+
+// At 120 beats a minute, a box lasts 250 ms.
+expect [0, 60, 250, 251].map(ms => laps_held(ms, 120)) == ["99+ laps", "4 laps", "1 lap", "<1 lap"]

@@ -1,0 +1,41 @@
+// Keeps the trial ducks' survey up to date with the chart.
+import worker
+import ../sea/chart { Chart, Gate }
+import ../sea/survey { Survey }
+import ./workbench
+
+// A drag changes the chart in every frame, so the survey waits for a lull.
+const lull = 150ms
+
+pub var findings = Survey.of([])
+pub var is_shown = true
+var surveyed: Chart? = none
+
+// Just the parts of the chart that can change a survey.
+live layout = Chart {
+  currents: workbench.chart.currents,
+  gates: workbench.chart.gates.map(gate => Gate { line: gate.line, note: 0 }),
+  islands: workbench.chart.islands,
+  container: workbench.chart.container,
+  crack: workbench.chart.crack,
+}
+
+pub live is_stale = @surveyed != @layout
+
+pub fn set_shown(is_on: Bool) { @is_shown = is_on }
+
+pub fn move_container_to(index: Size) {
+  site = @findings.trials[index].site
+  workbench.change(chart => chart.container = site)
+}
+
+task trace_trial_ducks {
+  restart on @layout
+
+  await sleep(lull)
+  chart = @layout
+
+  // If the worker can't be loaded, the page does the work itself.
+  @findings = (await worker.run(() => Survey.run(chart))) else Survey.run(chart)
+  @surveyed = chart
+}
