@@ -1,6 +1,7 @@
 import widgets/toasts
 import widgets/tooltips
 import ./music/speaker { BrowserSpeaker, Speaker }
+import ./views/lap_chart { LapChart }
 import ./views/ledger { Ledger }
 import ./views/masthead { Masthead }
 import ./views/rhythm_bar { RhythmBar }
@@ -14,7 +15,7 @@ view Page() {
   <div class="app dark">
     <Masthead/>
     <main><Sea/><Toolbar/><RhythmBar/></main>
-    <aside><Ledger/><Trials/></aside>
+    <aside><Ledger/><Trials/><LapChart/></aside>
     <toasts.ToastList/>
     <tooltips.Tooltips/>
   </div>

@@ -1,7 +1,8 @@
 // Plays a chart: the container spills ducks in rhythm, and the sea carries them.
-import ../music/rhythm { Playhead }
+import ../music/rhythm { Playhead, box_count }
 import ./chart { Chart, Gate }
 import ./flotilla { Flotilla }
+import ./logbook { Logbook }
 import ./point { Point }
 import ./waters { Waters, slot_count, tick_ms }
 
@@ -20,9 +21,14 @@ pub data Voyage {
   // This is none unless the container is spilling.
   playhead: Playhead? = none,
   repeats: Bool = false,
+  // This follows the first phrase of the latest spill.
+  logbook: Logbook = Logbook(),
 }
 
-pub fn Voyage.spill(edit self) { @playhead = Playhead() }
+pub fn Voyage.spill(edit self) {
+  @playhead = Playhead()
+  @logbook = Logbook()
+}
 
 // Runs every tick that ends by `until_ms`.
 pub fn Voyage.advance(edit self, until_ms: Int, chart: Chart, waters: Waters) -> List<Happening> {
@@ -45,9 +51,12 @@ fn Voyage.release_if_due(edit self, chart: Chart, waters: Waters) -> Point? {
   beat = playhead.step(tick_ms, chart.tempo, @repeats)
   @playhead = if beat == :finished { none } else { playhead }
   :begins(box) = beat else return none
+  if box == 0 { @logbook.end_phrase() }
   if not chart.rhythm[box] { return none }
   slot = @ducks.released * slot_stride % slot_count
-  @ducks.release(waters.slots(chart.container, chart.crack)[slot]).at
+  duck = @ducks.release(waters.slots(chart.container, chart.crack)[slot])
+  @logbook.follow(duck.number)
+  duck.at
 }
 
 fn Voyage.drift(edit self, chart: Chart, waters: Waters) -> List<Happening> {
@@ -55,7 +64,9 @@ fn Voyage.drift(edit self, chart: Chart, waters: Waters) -> List<Happening> {
   rings = @ducks.drift(waters, chart.gate_lines())
   var happenings = List<Happening>()
   for ring in rings {
-    happenings.push(Happening { ms: @ms, at: ring.move.end, cause: :rang(chart.gates[ring.gate]) })
+    gate = chart.gates[ring.gate]
+    @logbook.note(ring, gate.line, @ms)
+    happenings.push(Happening { ms: @ms, at: ring.move.end, cause: :rang(gate) })
   }
 
   for duck in @ducks.beached[beached_before..] {

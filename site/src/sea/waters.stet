@@ -41,8 +41,15 @@ pub fn Waters.line_across(self, middle: Point, width: F64) -> Line {
   Line { start: middle.moved(-half), end: middle.moved(half) }
 }
 
-// The crack lies across the flow, so each of its slots opens on a slightly different lane.
+// The crack lies across the flow, so each of its slots opens on a slightly different lane. They run
+// from the inside of the bend outward, so the first duck pulls ahead and the phrase stretches.
 pub fn Waters.slots(self, container: Point, crack: CrackWidth) -> List<Point> {
   opening = @line_across(container, F64(crack))
-  List.filled_by(slot_count, i => opening.along(F64(i) / F64(slot_count - 1)))
+  from_left = List.filled_by(slot_count, i => opening.along(F64(i) / F64(slot_count - 1)))
+  if @bends_right_at(container) { from_left.reversed() } else { from_left }
+}
+
+fn Waters.bends_right_at(self, point: Point) -> Bool {
+  velocity = @flow.velocity_at(point.place())
+  velocity.cross(@flow.velocity_at(point.place() + velocity.direction())) > 0.0
 }

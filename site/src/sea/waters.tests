@@ -9,7 +9,8 @@ test "a duck is still in its lane after ten minutes in the fastest swirl" {
   expect duck.distance_to(eye).is_near(100.0, 0.5)
 }
 
-test "the slots span the crack, across the flow" {
-  slots = Waters([oval(eye, 150.0, 150.0)], []).slots(Point(500.0, 200.0), 12)
-  expect slots == [194.0, 196.0, 198.0, 200.0, 202.0, 204.0, 206.0].map(y => Point(500.0, y))
+test "the slots span the crack, from the inner lane to the outer" {
+  swirl = Current { ..oval(eye, 150.0, 150.0), is_reversed: each(false, true) }
+  slots = Waters([swirl], []).slots(Point(500.0, 200.0), 12)
+  expect slots == [206.0, 204.0, 202.0, 200.0, 198.0, 196.0, 194.0].map(y => Point(500.0, y))
 }

@@ -16,6 +16,7 @@ pub var is_paused = false
 
 pub live now_ms = @voyage.ms
 pub live ducks = @voyage.ducks
+pub live logbook = @voyage.logbook
 pub live repeats = @voyage.repeats
 pub live playing_box = @voyage.playhead?.box()
 
