@@ -6,12 +6,13 @@ import ../sea/editing { Grip, Piece, Refusal }
 import ../sea/line { Line }
 import ../sea/point { Point, sea_width }
 import ../sea/vector { Vector }
+import ./playback
 import ./workbench
 
 // A press that strays less than this is a click, which selects a piece and doesn't move it.
 const click_slack = 3.0
 
-pub type Tool = current | chime | island
+pub type Tool = current | chime | island | net
 
 // `grip` is what the press landed on, and `chart` is the one that it was pressed in.
 pub data Gesture { pointer: Int, tool: Tool, grip: Grip?, chart: Chart, trail: List<Vector> }
@@ -41,16 +42,19 @@ pub fn choose(chosen: Tool) {
 pub fn take_hold(grip: Grip) { @pressed = @pressed else grip }
 
 pub fn begin(event: PointerEvent) {
-  grip = @pressed.take()
+  under_pointer = @pressed.take()
   if event.button != 0 or (@gesture is some(other) and other.pointer != event.id) { return }
+  grip = if @tool == :net { none } else { under_pointer }
   trail: List<Vector> = [place_of(event)]
   @gesture = Gesture { pointer: event.id, tool: @tool, grip, chart: workbench.settled, trail }
   if grip is some(held) { workbench.select(held.piece()) }
+  follow(event)
 }
 
 pub fn follow(event: PointerEvent) {
   var moving = gesture_of(event) else return
   moving.trail.push(place_of(event))
+  if moving.tool == :net { playback.lower_net(moving.line().end) }
   if moving.grip is some(grip) and not moving.is_click() {
     workbench.preview(chart => editing.move(edit chart, grip, place_of(event) - moving.trail[0]))
   }
@@ -61,6 +65,7 @@ pub fn follow(event: PointerEvent) {
 pub fn finish(event: PointerEvent) {
   ended = gesture_of(event) else return
   @gesture = none
+  playback.lift_net()
   if ended.grip is not none {
     workbench.keep_preview()
   } else if ended.is_click() and ended.tool != :island and workbench.selected is not none {
@@ -72,6 +77,7 @@ pub fn finish(event: PointerEvent) {
 
 pub fn cancel() {
   @gesture = none
+  playback.lift_net()
   workbench.discard_preview()
 }
 
@@ -91,6 +97,7 @@ fn add_piece(drawn: Gesture) {
     :current => editing.add_current(edit chart, drawn.trail)
     :chime => editing.add_gate(edit chart, drawn.line())
     :island => editing.add_island(edit chart, drawn.line())
+    :net => return
   }
 
   workbench.settle(chart)

@@ -65,3 +65,16 @@ test "a second finger is ignored, and an interrupted drag puts the piece back" {
   tab.cancel_touch()
   expect is_drawn_at(tab, ".container", 262.0, 232.0) and tab.is_disabled("Undo")
 }
+
+test "a net that's held in a lane collects ducks until it's lifted, and moves no chime" {
+  tab = open_page()
+  tab.click("Net")
+  tab.click("Spill the ducks")
+
+  // The ducks reach a net on the first chime about 0.7 s after they leave.
+  drag_through(tab, [(392.0, 185.0), (392.0, 180.0)])
+  wait(1700ms)
+  tab.pointer_up()
+  wait(4s)
+  expect duck_count(tab) == [7, 5, 0, 2] and tab.is_disabled("Undo")
+}

@@ -10,9 +10,12 @@ pub const ripple_ms = 900
 // A hidden tab gets no frames, so a longer gap than this counts as a pause.
 const longest_frame_ms = 250.0
 
+pub const net_radius = 46.0
+
 var voyage = Voyage {}
 pub var recent: List<Happening> = []
 pub var is_paused = false
+var net: Point? = none
 
 pub live now_ms = @voyage.ms
 pub live ducks = @voyage.ducks
@@ -43,6 +46,17 @@ pub fn collect_all() {
   @is_paused = false
 }
 
+pub fn lower_net(at: Point) {
+  @net = at
+  haul_net()
+}
+
+pub fn lift_net() { @net = none }
+
+fn haul_net() {
+  if @net is some(at) { @voyage.ducks.collect_near(at, net_radius) }
+}
+
 // Plays the sound of something that hasn't happened, so that the listener can try it.
 pub fn audition(cause: Cause, at: Point) {
   audio.wake()
@@ -64,6 +78,7 @@ task sail {
 
 fn advance_to(ms: Int) {
   happenings = @voyage.advance(ms, workbench.chart, workbench.waters)
+  haul_net()
   audio.play(happenings, ms)
   @recent.retain(happening => happening.ms > ms - ripple_ms)
   @recent.append(happenings)

@@ -1,7 +1,8 @@
 // What the pointer is in the middle of drawing.
 import ../sea/editing { island_from }
 import ../state/gestures
-import ./shapes { path_through }
+import ../state/playback { net_radius }
+import ./shapes { path_through, placed_at }
 
 pub view Sketch() {
   gesture = gestures.gesture else return
@@ -14,5 +15,13 @@ pub view Sketch() {
     :current => <path class="sketch brush" d={path_through(gesture.trail)}/>
     :chime => <path class="sketch" d={path_through([line.start.place(), line.end.place()])}/>
     :island => <path class="sketch land" d="{path_through(island_from(line).outline())}Z"/>
+    :net => <g transform={placed_at(line.end)}><Net/></g>
   }
+}
+
+view Net() {
+  <pattern id="mesh" width="11" height="11" patternUnits="userSpaceOnUse">
+    <path class="mesh" d="M0 0L11 11M11 0L0 11"/>
+  </pattern>
+  <circle class="sketch net" r={net_radius}/>
 }

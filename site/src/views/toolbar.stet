@@ -8,12 +8,14 @@ table label_of(tool: Tool) -> Str {
   :current => "Current"
   :chime   => "Chime"
   :island  => "Island"
+  :net     => "Net"
 }
 
 table hint_for(tool: Tool) -> Str {
   :current => "Paint a loop for a swirl, or a line for a stream. Drag anything to move it, or click a buoy to tune it."
   :chime   => "Drag across the lanes to string a chime between two buoys."
   :island  => "Click or drag to raise an island. Ducks that meet it are beached."
+  :net     => "Hold the net in a lane, or sweep it along a beach, to collect ducks."
 }
 
 pub view Toolbar() {
@@ -42,5 +44,6 @@ view ToolIcon(tool: Tool) {
     :current => <Icon name={icons.shell}/>
     :chime => <Icon name={icons.bell}/>
     :island => <Icon name={icons.tree_palm}/>
+    :net => <Icon name={icons.lasso}/>
   }
 }
