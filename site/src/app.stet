@@ -1,6 +1,7 @@
 import widgets/toasts
 import widgets/tooltips
 import ./music/speaker { BrowserSpeaker, Speaker }
+import ./state/commands
 import ./views/lap_chart { LapChart }
 import ./views/ledger { Ledger }
 import ./views/masthead { Masthead }
@@ -12,7 +13,7 @@ import ./views/trials { Trials }
 with Speaker = BrowserSpeaker {}
 
 view Page() {
-  <div class="app dark">
+  <div class="app dark" on.keydown={commands.press(event)}>
     <Masthead/>
     <main><Sea/><Toolbar/><RhythmBar/></main>
     <aside><Ledger/><Trials/><LapChart/></aside>

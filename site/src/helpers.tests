@@ -57,3 +57,9 @@ pub fn place_of(tab: BrowserTab, selector: Str) -> (F64, F64) {
   [some(x), some(y)] = numbers.map(it => it.to_float()) else panic("it isn't a translation")
   (x, y)
 }
+
+// The row of boxes, with an x for each duck.
+pub fn pattern(tab: BrowserTab) -> Text {
+  states = List.filled_by(16, i => tab.attribute("Box {i + 1}", "aria-pressed"))
+  states.map(state => if state == "true" { "x" } else { "." }).join("")
+}

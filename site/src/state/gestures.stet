@@ -12,6 +12,9 @@ import ./workbench
 // A press that strays less than this is a click, which selects a piece and doesn't move it.
 const click_slack = 3.0
 
+const short_nudge = 5.0
+const long_nudge = 25.0
+
 pub type Tool = current | chime | island | net
 
 // `grip` is what the press landed on, and `chart` is the one that it was pressed in.
@@ -33,8 +36,12 @@ pub var gesture: Gesture? = none
 var pressed: Grip? = none
 
 pub fn choose(chosen: Tool) {
-  cancel()
+  let_go()
   @tool = chosen
+}
+
+pub fn let_go() {
+  cancel()
   workbench.select(none)
 }
 
@@ -79,6 +86,23 @@ pub fn cancel() {
   @gesture = none
   playback.lift_net()
   workbench.discard_preview()
+}
+
+// Enter or Space selects the piece that has the focus. The arrows move it, and further with Shift.
+pub fn press_key_on(piece: Piece, key: KeyEvent) {
+  way = match key.key {
+    "Enter" | " " => Vector {}
+    "ArrowLeft" => Vector { x: -1.0 }
+    "ArrowRight" => Vector { x: 1.0 }
+    "ArrowUp" => Vector { y: -1.0 }
+    "ArrowDown" => Vector { y: 1.0 }
+    else => return
+  }
+
+  key.prevent_default()
+  offset = way * (if key.shift { long_nudge } else { short_nudge })
+  workbench.select(piece)
+  workbench.change(chart => editing.move(edit chart, :whole(piece), offset))
 }
 
 // The gesture that this pointer is making. It's over if a key or another finger has changed the

@@ -15,6 +15,9 @@ pub var selected: Piece? = none
 var draft: Chart? = none
 var history = History<Chart>.new(undo_steps)
 
+// Whether the latest step to undo was made by `amend`, and can take more changes.
+var is_amending = false
+
 pub live chart = @draft else @settled
 pub live can_undo = @history.can_undo()
 pub live can_redo = @history.can_redo()
@@ -46,8 +49,20 @@ pub fn change(make_change: fn(edit Chart)) {
 pub fn settle(take next: Chart) {
   @draft = none
   if next == @settled { return }
+  @is_amending = false
   @history.record(replace(edit @settled, next))
 }
+
+// An unbroken run of these changes is one step to undo.
+pub fn amend(make_change: fn(edit Chart)) {
+  preview(make_change)
+  if not @is_amending { @history.record(@settled) }
+  @is_amending = true
+  @settled = @chart
+  @draft = none
+}
+
+pub fn end_amending() { @is_amending = false }
 
 pub fn remove_selected() {
   piece = @selected else return
@@ -69,4 +84,5 @@ pub fn step_forward() {
 fn let_go() {
   @draft = none
   @selected = none
+  @is_amending = false
 }

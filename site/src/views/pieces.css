@@ -13,3 +13,5 @@
 .reach { fill: transparent; stroke: transparent; stroke-width: 14; }
 .course { fill: none; stroke: white; stroke-width: 1.5; stroke-dasharray: 5 7; pointer-events: none; }
 .selected :is(.buoy, .hull), .current.selected circle { stroke: white; stroke-width: 3; }
+.piece:focus-visible { filter: drop-shadow(0 0 5px white); }
+.piece:focus-visible .reach { stroke: #ffffff30; }

@@ -22,6 +22,9 @@ view Movable(piece: Piece, children: view(), ...g) {
     class="piece"
     class.selected={workbench.selected == piece}
     role="button"
+    tabindex="0"
+    aria-pressed={workbench.selected == piece}
+    on.keydown={gestures.press_key_on(piece, event)}
     on.pointerdown={gestures.take_hold(:whole(piece))}
     ...
   >

@@ -28,6 +28,7 @@
 .box:nth-child(4n + 1) { background: #14425e; }
 .box:hover { border-color: var(--duck); }
 .box.playing { border-color: white; background: #2b7ba3; }
+.box.listening { border-color: white; background: #b93d26; }
 .box svg { width: min(100%, 36px); transition: scale 120ms; }
 .box.playing svg { scale: 1.25; }
 

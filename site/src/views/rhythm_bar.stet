@@ -4,6 +4,7 @@ import ../music/rhythm { fastest_tempo, slowest_tempo }
 import ../music/tuning { Scale }
 import ../sea/waters { narrowest_crack, widest_crack }
 import ../state/playback
+import ../state/tapping
 import ../state/workbench
 import ./ducks { RubberDuck }
 import ./slider { Slider }
@@ -24,6 +25,7 @@ view RhythmBox(index: Int, has_duck: Bool) {
   <button
     class="plain box"
     class.playing={playback.playing_box == index}
+    class.listening={tapping.open_box == index}
     aria-label="Box {index + 1}"
     aria-pressed={has_duck}
     on.click={workbench.change(chart => chart.rhythm[index] = not chart.rhythm[index])}
@@ -36,6 +38,14 @@ view RhythmBox(index: Int, has_duck: Bool) {
 
 view Transport() {
   <div class="transport">
+    <button
+      class="ghost small"
+      data-tip="Tap out a rhythm in time"
+      data-tip-keys="T"
+      on.click={tapping.tap()}
+    >
+      <Icon name={icons.pointer}/>"Tap"
+    </button>
     <PhraseSettings/>
     <label class="setting">
       <input

@@ -1,17 +1,7 @@
-import test_tabs { BrowserTab, css, wait }
-import ../helpers { duck_count, open_page }
+import test_tabs { css, wait }
+import ../helpers { duck_count, open_page, pattern }
 
 with test_tabs
-
-fn pattern(tab: BrowserTab) -> Text {
-  List
-    .filled_by(16, i => if tab.attribute("Box {i + 1}", "aria-pressed") == "true" {
-      "x"
-    } else {
-      "."
-    })
-    .join("")
-}
 
 test "a spill releases one duck for each filled box, as the playhead reaches it" {
   tab = open_page()

@@ -1,0 +1,77 @@
+import test_tabs { css, role, wait }
+import ../helpers { SilentSpeaker, drag_through, duck_count, is_drawn_at, open_page, pattern }
+import ../music/speaker { Speaker }
+
+with test_tabs, Speaker = SilentSpeaker {}
+
+test "taps land in the nearest boxes, and the take is one step to undo" {
+  tab = open_page()
+  tab.click("Tap")
+
+  // A box lasts 200 ms, so these fall at 2.3, 2.8 and 15.2 boxes.
+  for gap in [460ms, 100ms, 2480ms] {
+    wait(gap)
+    tab.press("t")
+  }
+
+  expect pattern(tab) == "x.xx...........x"
+  tab.click("Undo")
+  expect pattern(tab) == "x..x..x.x.xx..x." and tab.is_disabled("Undo")
+}
+
+test "a tap that runs just past the last box is ignored, but a later one starts a new take" {
+  tab = open_page()
+  for gap in [0s, 1s, 2200ms] {
+    wait(gap)
+    tab.press("t")
+  }
+
+  expect pattern(tab) == "x....x.........."
+  wait(2s)
+  tab.press("t")
+  expect pattern(tab) == "x..............."
+  tab.press("ctrl+z")
+  expect pattern(tab) == "x....x.........."
+}
+
+test "keys spill, pause and collect, and a key that's held acts once" {
+  tab = open_page()
+  tab.key_down("s")
+  wait(350ms)
+  tab.key_repeat("s")
+  wait(100ms)
+  tab.key_up("s")
+  tab.press("p")
+  wait(5s)
+  tab.press("c")
+  expect duck_count(tab) == [1, 0, 0, 1]
+}
+
+test "a piece that has the focus can be nudged and deleted" {
+  tab = open_page()
+  tab.press_in(role(:button, "Container"), "right")
+  tab.press("shift+up")
+  tab.press("delete")
+  expect is_drawn_at(tab, ".container", 267.0, 207.0)
+  tab.press_in(role(:button, "Chime 2, G4"), "enter")
+  tab.press(each("delete", "backspace"))
+  tab.press("delete")
+  expect tab.texts(css(".chime text")) == ["C5", "E5", "C4", "A4"]
+}
+
+test "Escape cancels a drag" {
+  tab = open_page()
+  drag_through(tab, [each((245.0, 250.0), (750.0, 330.0)), (100.0, 100.0)])
+  tab.press("escape")
+  tab.pointer_up()
+  expect is_drawn_at(tab, ".container", 262.0, 232.0) and tab.is_disabled("Undo")
+}
+
+test "deleting a piece in the middle of its drag doesn't drag the next one" {
+  tab = open_page()
+  drag_through(tab, [(392.0, 300.0), (420.0, 300.0)])
+  tab.press("delete")
+  tab.point_at(css("#sea"), 300.0, 400.0)
+  tab.pointer_up()
+  expect is_drawn_at(tab, ".current", 862.0, 178.0)
+}
