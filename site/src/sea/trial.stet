@@ -1,6 +1,7 @@
 // Traces trial ducks round one lap from a possible spill point. They aren't counted as released.
 import ./line { Line }
 import ./point { Point }
+import ./vector { Vector }
 import ./waters { CrackWidth, Waters, tick_ms }
 
 // A duck that isn't back by then is given up as becalmed.
@@ -40,6 +41,14 @@ pub fn spread_of(times: LapTimes) -> Int {
   slowest = times.max() else panic("there's always a lap time")
   fastest = times.min() else panic("there's always a lap time")
   slowest - fastest
+}
+
+// Where a duck is that runs this lane over and over. There's none if the lane goes nowhere.
+pub fn Trial.place_after(self, ms: F64) -> Vector? {
+  if @lane.size < 2 { return none }
+  marks = (ms / F64(ticks_between_marks * tick_ms)).floor_mod(F64(@lane.size - 1))
+  passed = marks.to_int_clamped(0, @lane.size - 2)
+  Line { start: @lane[passed], end: @lane[passed + 1] }.along(marks - F64(passed)).place()
 }
 
 // Sends one trial duck from each of the slots that the real ones would use.

@@ -52,3 +52,9 @@ test "ducks in still water are becalmed, and ducks on land are beached" {
 }
 
 expect spread_of([7000, 6900, 7250, 7100]) == 350
+
+test "a trial duck is shown on the far side of its swirl after a lap and a half" {
+  trial = Trial.run(Waters([swirl], []), Point(500.0, 150.0), 8)
+  place = trial.place_after(1.5 * 6926.0) else panic("it has no lane")
+  expect (place - Vector { x: 500.0, y: 450.0 }).length() < 7.0
+}

@@ -1,4 +1,5 @@
 .sea {
+  --token-scale: 1;
   position: relative;
   aspect-ratio: 5 / 3;
   overflow: hidden;

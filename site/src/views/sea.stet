@@ -6,10 +6,12 @@ import ./pieces { Pieces }
 import ./scenery { Land, Lanes }
 import ./sites { Sites }
 import ./sketch { Sketch }
+import ./water { Water }
 
 pub view Sea() {
   <div class="sea">
     <Lanes/>
+    <Water/>
     <Land/>
     <svg viewBox="0 0 {sea_width} {sea_height}" aria-hidden="true"><Sites/></svg>
     <svg
