@@ -12,6 +12,10 @@
   --rule: #1d4157;
   --faint: #9dbccd;
   --advice: #8ff5c4;
+  --popover: #0f3044;
+  --popover-foreground: #eef7fb;
+  --accent: #17465f;
+  --accent-foreground: white;
 }
 
 body { background: var(--deep); }

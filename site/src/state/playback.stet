@@ -1,4 +1,6 @@
 // The voyage that's under way, and the frames that drive it.
+import ../sea/chart { Chart }
+import ../sea/logbook { Logbook }
 import ../sea/point { Point }
 import ../sea/voyage { Cause, Happening, Voyage }
 import ./audio
@@ -44,6 +46,14 @@ pub fn collect_all() {
   @voyage.playhead = none
   @voyage.ducks.collect_all()
   @is_paused = false
+}
+
+// Moves to another sea, as one step to undo. The ducks from this one are collected.
+pub fn open(take chart: Chart) {
+  collect_all()
+  @voyage.logbook = Logbook()
+  workbench.select(none)
+  workbench.settle(chart)
 }
 
 pub fn lower_net(at: Point) {

@@ -3,12 +3,12 @@ import extra/undo { History }
 import ../sea/chart { Chart }
 import ../sea/editing { Piece }
 import ../sea/flow { Flow }
-import ../sea/presets
+import ../sea/presets { Preset }
 import ../sea/waters { Waters }
 
 const undo_steps = 200
 
-pub var settled = presets.north_pacific()
+pub var settled = Preset.north_pacific.chart()
 pub var selected: Piece? = none
 
 // The chart as it would be if the drag that's under way ended now.

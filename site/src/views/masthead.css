@@ -2,3 +2,5 @@
 .masthead hgroup { display: flex; flex-flow: row wrap; align-items: baseline; gap: 0 14px; }
 .masthead h1 { color: var(--duck); font-size: 1.7rem; }
 .actions { display: flex; flex-wrap: wrap; align-items: center; gap: 2px; }
+.actions .setting { margin-right: 8px; }
+.preset { display: grid; padding-block: 3px; }

@@ -1,6 +1,9 @@
 // The page's title, and the buttons that act on the whole chart.
 import icons { Icon }
+import widgets/menus
+import ../sea/presets { Preset }
 import ../state/audio
+import ../state/playback
 import ../state/workbench
 
 pub view Masthead() {
@@ -11,6 +14,7 @@ pub view Masthead() {
     </hgroup>
     <div class="actions">
       <Volume/>
+      <SeaMenu/>
       <button
         class="ghost icon"
         aria-label="Undo"
@@ -45,4 +49,15 @@ view Volume() {
       on.input={audio.set_volume(value)}
     />
   </label>
+}
+
+view SeaMenu() {
+  <menus.Menu class="ghost">
+    view label() { <Icon name={icons.map}/>"Seas" }
+    for preset in Preset.all {
+      <menus.MenuItem aria-label={preset.label} on.click={playback.open(preset.chart())}>
+        <span class="preset">{preset.label}<small class="hint">{preset.blurb}</small></span>
+      </menus.MenuItem>
+    }
+  </menus.Menu>
 }
