@@ -31,16 +31,16 @@ pub fn mean_lap(times: LapTimes) -> Text { seconds_text(times.sum() / times.size
 
 // A phrase holds together until its fastest duck has gained a whole box on its slowest.
 pub fn laps_held(spread_ms: Int, tempo: Tempo) -> Text {
-  laps = (box_ms(tempo) / F64(spread_ms)).to_int_clamped(0, most_laps_foretold + 1)
-  if laps == 0 { return "<1 lap" }
-  if laps > most_laps_foretold {
+  laps = box_ms(tempo) / F64(spread_ms)
+  if laps > F64(most_laps_foretold) {
     "{most_laps_foretold}+ laps"
   } else {
-    laps.with_noun("lap", "laps")
+    "{laps.to_fixed(1)} laps"
   }
 }
 
 expect mean_lap([7000, 7100, 7500]) == "7.2 s"
 
 // At 120 beats a minute, a box lasts 250 ms.
-expect [0, 60, 250, 251].map(ms => laps_held(ms, 120)) == ["99+ laps", "4 laps", "1 lap", "<1 lap"]
+expect [0, 60, 250, 900].map(ms => laps_held(ms, 120))
+  == ["99+ laps", "4.2 laps", "1.0 laps", "0.3 laps"]

@@ -6,7 +6,12 @@ import ./point { Point }
 import ./trial { Trial }
 import ./waters { Waters }
 
-const fewest_sites = 7
+// The container's own place is tested as well.
+const site_count = 7
+
+// How far a site is upstream of its gate, and how much further for each site that shares the gate.
+const run_up = 48
+const run_up_stagger = 24
 
 // `recommended` is a position in `trials`.
 pub type Survey { pub readonly trials: List<Trial>, pub readonly recommended: Size? }
@@ -49,11 +54,12 @@ pub fn Survey.run(chart: Chart) -> Survey {
 fn sites_for(chart: Chart, waters: Waters) -> List<Point> {
   lines = if chart.gates.is_empty() { chart.currents.map(cut_across) } else { chart.gate_lines() }
   if lines.is_empty() { return [] }
-  count = max(fewest_sites, lines.size)
   var sites = List<Point>()
-  for i in 0..count {
-    on_gate = lines[i % lines.size].along((F64(i) + 1.0) / (F64(count) + 1.0))
-    site = upstream_of(waters, on_gate, 48 + 24 * (i / lines.size))
+  for i in 0..site_count {
+    // A few gates take turns, and many are sampled evenly.
+    line = lines[max(i, i * lines.size / site_count) % lines.size]
+    on_gate = line.along(F64(i + 1) / F64(site_count + 1))
+    site = upstream_of(waters, on_gate, run_up + run_up_stagger * (i / lines.size))
     if not sites.has(site) { sites.push(site) }
   }
 

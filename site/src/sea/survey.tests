@@ -40,3 +40,7 @@ test "taking the advice doesn't change it" {
   after = Survey.run(Chart { ..chart, container: before.trials[best].site })
   expect after.recommended == best and after.trials == before.trials[..7]
 }
+
+test "a dozen gates still have seven sites" {
+  expect Survey.run(Chart { ..sample, gates: List.filled(12, gate) }).trials.size == 7 + 1
+}

@@ -46,7 +46,7 @@ view Recommendation() {
 view TrialTable() {
   live columns = [
     data_table.column("site", "Site", sortable: false),
-    data_table.column("lap", "Lap", sortable: false, numeric: true),
+    data_table.column("lap", "Mean lap", sortable: false, numeric: true),
     data_table.column("spread", "Spread", sortable: false, numeric: true),
     data_table.column("holds", "Holds", sortable: false, numeric: true),
   ]

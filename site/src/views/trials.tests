@@ -20,7 +20,7 @@ test "the table and the sea show the lap times that the swirl's formula gives" {
   expect column(tab, 2) == ["7.9 s", "8.4 s", "8.7 s", "9.0 s", "9.2 s", "9.5 s", "9.9 s", "8.3 s"]
   expect tab.texts(css(".site .lap")) == column(tab, 2)[..7]
   expect column(tab, 1)[7].ends_with("here")
-  expect 70 <= spreads(tab)[7] <= 78 and column(tab, 4)[7] == "2 laps"
+  expect 70 <= spreads(tab)[7] <= 78 and column(tab, 4)[7] == "2.7 laps"
 }
 
 test "the site with the smallest spread is recommended, and Move there takes the container to it" {
@@ -53,7 +53,7 @@ test "old advice is withdrawn at once, and a crack five times as wide has five t
   expect tab.is_visible("Tracing trial ducks…") and not tab.is_visible("Move there")
   expect tab.count(css(".site")) == 0
   wait(1s)
-  expect (spreads(tab)[7] - 5 * narrow).abs() < 15 and column(tab, 4)[7] == "<1 lap"
+  expect (spreads(tab)[7] - 5 * narrow).abs() < 15 and column(tab, 4)[7] == "0.5 laps"
 }
 
 test "without the gyre, every site is becalmed and none is recommended" {
