@@ -1,5 +1,7 @@
 // What a gate can be tuned to. Every scale is pentatonic, so the notes agree in whatever order the
 // ducks play them.
+import json { Json }
+
 pub const note_count = 11
 
 // A step of the scale, over two octaves from middle C.
@@ -18,6 +20,9 @@ pub table Voice | label: Str {
   wood          | "Wood"
   gong          | "Gong"
 }
+
+pub Scale is Json
+pub Voice is Json
 
 const letters: List<Text> = ["C", "D♭", "D", "E♭", "E", "F", "G♭", "G", "A♭", "A", "B♭", "B"]
 

@@ -1,4 +1,5 @@
 // Everything that the listener composes. The ducks aren't part of it.
+import json { Json }
 import ../music/rhythm { Rhythm, Tempo, rhythm_of }
 import ../music/tuning { Note, Scale, Voice }
 import ./current { Current }
@@ -12,13 +13,13 @@ pub const max_gates = 12
 pub const max_islands = 6
 
 // There's a buoy at each end of the line.
-pub data Gate { line: Line, note: Note, voice: Voice = :bell }
+pub data Gate is Json { line: Line, note: Note, voice: Voice = :bell }
 
 pub type Currents = List<Current> where it.size <= max_currents
 pub type Gates = List<Gate> where it.size <= max_gates
 pub type Islands = List<Island> where it.size <= max_islands
 
-pub data Chart {
+pub data Chart is Json {
   currents: Currents = [],
   gates: Gates = [],
   islands: Islands = [],

@@ -3,6 +3,7 @@
 // As in a real gyre, a current is a gentle hill or hollow in the sea's surface, and the water runs
 // along its contours, fastest where they're steepest. Heights add up, so currents can overlap in
 // any way, and every lane is still a closed loop unless it meets land.
+import json { Json }
 import math { pi, tau }
 import ./point { Point }
 import ./spline { Spline }
@@ -36,9 +37,10 @@ pub type Spokes = List<Spoke> where it.size == spoke_count
 pub type Legs = List<Bearing> where it.size <= max_legs
 
 pub type Shape = swirl(spokes: Spokes) | stream(legs: Legs)
+pub Shape is Json
 
 // `anchor` is a swirl's eye, or a stream's source. A swirl turns clockwise unless it's reversed.
-pub data Current { anchor: Point, shape: Shape, pace: Pace = 5, is_reversed: Bool = false }
+pub data Current is Json { anchor: Point, shape: Shape, pace: Pace = 5, is_reversed: Bool = false }
 
 // How far the current raises the sea at each of these places.
 pub fn Current.heights_at(self, places: [Vector]) -> List<F64> {

@@ -1,4 +1,5 @@
 // Where a duck runs aground: on an island, or on the coast that rings the sea.
+import json { Json }
 import math { tau }
 import ./point { Point, sea_height, sea_width }
 import ./vector { Vector }
@@ -11,7 +12,7 @@ const widest_beach = 22.0
 const corner_radius = 60.0
 
 pub type IslandRadius = Int where smallest_island <= it <= largest_island
-pub data Island { center: Point, radius: IslandRadius }
+pub data Island is Json { center: Point, radius: IslandRadius }
 
 pub fn Island.covers(self, point: Point) -> Bool {
   away = point.place() - @center.place()

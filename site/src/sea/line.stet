@@ -1,10 +1,11 @@
 // When a move crosses a line. The whole move is tested, and not just where it ends, so no duck is
 // fast enough to jump a gate.
+import json { Json }
 import ./point { Point }
 
 part lemmas/line
 
-pub data Line { start: Point, end: Point }
+pub data Line is Json { start: Point, end: Point }
 
 pub fn Line.length(self) -> F64 { @start.distance_to(@end) }
 

@@ -1,5 +1,6 @@
 // Places on the sea. They're whole numbers, so that rounding can never leave it in doubt which side
 // of a gate a duck is on.
+import json { Json }
 import ./vector { Vector }
 
 // The sea's size, in the picture's units.
@@ -13,7 +14,7 @@ const max_y = 600_000
 
 pub type Easting = Int where 0 <= it <= max_x
 pub type Southing = Int where 0 <= it <= max_y
-pub data Point { x: Easting, y: Southing }
+pub data Point is Json { x: Easting, y: Southing }
 
 // A place that's off the sea gives the nearest point on its edge.
 pub fn Point.nearest(place: Vector) -> Point {

@@ -50,10 +50,14 @@ pub fn collect_all() {
 
 // Moves to another sea, as one step to undo. The ducks from this one are collected.
 pub fn open(take chart: Chart) {
-  collect_all()
-  @voyage.logbook = Logbook()
+  clear_sea()
   workbench.select(none)
   workbench.settle(chart)
+}
+
+pub fn clear_sea() {
+  collect_all()
+  @voyage.logbook = Logbook()
 }
 
 pub fn lower_net(at: Point) {

@@ -1,4 +1,6 @@
 // The chart that's being composed, and its history.
+import router
+import storage
 import extra/undo { History }
 import ../sea/chart { Chart }
 import ../sea/editing { Piece }
@@ -8,7 +10,11 @@ import ../sea/waters { Waters }
 
 const undo_steps = 200
 
-pub var settled = Preset.north_pacific.chart()
+live saved =
+  storage.slot("chart", Preset.north_pacific.chart(), on.outside_change: follow_other_tab())
+
+// This is the saved chart, except while a shared one is being visited.
+pub var settled = @saved.value
 pub var selected: Piece? = none
 
 // The chart as it would be if the drag that's under way ended now.
@@ -51,6 +57,13 @@ pub fn settle(take next: Chart) {
   if next == @settled { return }
   @is_amending = false
   @history.record(replace(edit @settled, next))
+  save()
+}
+
+// Shows someone else's chart. It isn't saved over the listener's own until they change it.
+pub fn visit(take shared: Chart) {
+  let_go()
+  @history.record(replace(edit @settled, shared))
 }
 
 // An unbroken run of these changes is one step to undo.
@@ -60,6 +73,7 @@ pub fn amend(make_change: fn(edit Chart)) {
   @is_amending = true
   @settled = @chart
   @draft = none
+  save()
 }
 
 pub fn end_amending() { @is_amending = false }
@@ -72,12 +86,12 @@ pub fn remove_selected() {
 
 pub fn step_back() {
   let_go()
-  @history.undo(edit @settled)
+  if @history.undo(edit @settled) { save() }
 }
 
 pub fn step_forward() {
   let_go()
-  @history.redo(edit @settled)
+  if @history.redo(edit @settled) { save() }
 }
 
 // A piece is known by its position, which means nothing in another chart.
@@ -85,4 +99,18 @@ fn let_go() {
   @draft = none
   @selected = none
   @is_amending = false
+}
+
+fn save() {
+  @saved.set(@settled)
+
+  // A shared link that stayed in the address would hide this change after a reload.
+  if not router.fragment().is_empty() { router.replace("#") }
+}
+
+// Undo would otherwise erase the other tab's work.
+fn follow_other_tab() {
+  let_go()
+  @history.clear()
+  @settled = @saved.value
 }

@@ -3,6 +3,7 @@ import icons { Icon }
 import widgets/menus
 import ../sea/presets { Preset }
 import ../state/audio
+import ../state/links
 import ../state/playback
 import ../state/workbench
 
@@ -15,6 +16,7 @@ pub view Masthead() {
     <div class="actions">
       <Volume/>
       <SeaMenu/>
+      <button class="ghost" on.click={links.copy_link()}><Icon name={icons.link}/>"Share"</button>
       <button
         class="ghost icon"
         aria-label="Undo"

@@ -1,0 +1,32 @@
+// Shares a sea by a link, and opens one that was shared.
+import browser
+import router
+import widgets/toasts
+import ../sea/sharing { chart_in, fragment_for, fragment_prefix }
+import ./playback
+import ./workbench
+
+pub action copy_link() {
+  skip if running
+
+  link = "{window.location.href.cut('#').0}#{fragment_for(workbench.chart)}"
+  if await Clipboard.write(link) {
+    toasts.show("Copied a link to this sea.", kind: :success)
+  } else {
+    toasts.show("This browser wouldn't copy the link.", kind: :error)
+  }
+}
+
+task open_shared_sea {
+  restart on router.url
+
+  fragment = router.fragment()
+  if not fragment.starts_with(fragment_prefix) { return }
+  if chart_in(fragment) is some(chart) {
+    playback.clear_sea()
+    workbench.visit(chart)
+    toasts.show("This sea was shared with you. Undo goes back to your own.")
+  } else {
+    toasts.show("That link is damaged, so here is your own sea.", kind: :warning)
+  }
+}

@@ -1,0 +1,59 @@
+import test_tabs { BrowserTab, css, open_tab }
+import ../helpers { open_page, pattern }
+
+with test_tabs
+
+const usual = "x..x..x.x.xx..x."
+
+// A link to the usual sea, with a duck added in box 2.
+fn shared_address() -> Text {
+  tab = open_tab("/", browser: "friend")
+  tab.click("Box 2")
+  tab.click("Share")
+  "/#" + (tab.copied()?.cut('#').1 else panic("no link was copied"))
+}
+
+test "a sea is still there after a reload, and so is an undo" {
+  tab = open_page()
+  for box in [2, 3] { tab.click("Box {box}") }
+  tab.click("Undo")
+  tab.reload()
+  expect pattern(tab) == "xx.x..x.x.xx..x."
+}
+
+test "a change in another tab shows here, and can't be undone from here" {
+  (tab, other) = (open_page(), open_page())
+  tab.click("Box 2")
+  tab.click(css(".chime text", text: "A4"))
+  other.click("Seas")
+  other.click("Open Water")
+  expect tab.count(css(".chime")) == 0 and tab.is_disabled("Undo") and not tab.is_visible("Remove")
+}
+
+test "a saved sea that can't be read gives the usual one" {
+  tab = open_page()
+  tab.store(:local, "chart", `{"rhythm":[]}`)
+  tab.reload()
+  expect pattern(tab) == usual
+}
+
+test "looking at a shared sea doesn't replace your own" {
+  tab = open_page()
+  tab.click("Box 16")
+  tab.visit(shared_address())
+  expect pattern(tab) == "xx.x..x.x.xx..x."
+  if each(false, true) { tab.click("Undo") } else { tab.visit("/") }
+  expect pattern(tab) == "x..x..x.x.xx..xx"
+}
+
+test "changing a shared sea makes it your own, even after a reload" {
+  tab = open_tab(shared_address())
+  tab.click("Box 3")
+  tab.reload()
+  expect pattern(tab) == "xxxx..x.x.xx..x."
+}
+
+test "a link that's cut short is refused" {
+  tab = open_tab(shared_address()[..60])
+  expect tab.has_text(css(".toast"), "That link is damaged") and pattern(tab) == usual
+}
