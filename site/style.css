@@ -12,18 +12,18 @@
   --rule: #1d4157;
   --faint: #9dbccd;
   --advice: #8ff5c4;
-  --popover: #0f3044;
-  --popover-foreground: #eef7fb;
-  --accent: #17465f;
-  --accent-foreground: white;
+  --popover: light-dark(white, #0f3044);
+  --accent: light-dark(#e3f1f7, #143c53);
+
+  /* The sea is as wide as it can be while the controls below it stay in the window. */
+  --sea-width: max(520px, (100dvh - 238px) * 5 / 3);
 }
 
 body { background: var(--deep); }
 
-/* The sea is as wide as it can be while the controls below it stay in the window. */
 .app {
   display: grid;
-  grid-template-columns: minmax(0, max(720px, (100dvh - 238px) * 5 / 3)) 330px;
+  grid-template-columns: minmax(0, max(900px, var(--sea-width))) 330px;
   justify-content: center;
   align-content: start;
   gap: 10px 16px;
@@ -46,3 +46,12 @@ body { background: var(--deep); }
 .hint { margin: 0; color: var(--faint); font-size: 0.92rem; line-height: 1.35; }
 .reading { min-width: 3ch; color: var(--faint); font-variant-numeric: tabular-nums; }
 select.compact { width: auto; min-height: 30px; padding-block: 0; border-color: #3d7392; background-color: #0a2c42; }
+
+@media (width < 1040px) {
+  .app { grid-template-columns: minmax(0, 1fr); }
+  .app > aside { display: grid; grid-template-columns: repeat(auto-fit, minmax(290px, 1fr)); }
+}
+
+@media (width < 640px) {
+  .app { padding: 10px 8px; }
+}

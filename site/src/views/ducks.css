@@ -1,4 +1,3 @@
-.duck .token { scale: calc(1.15 * var(--token-scale)); }
 .beached { opacity: 0.8; }
 .body { fill: var(--duck); stroke: #5a3d00; stroke-width: 0.9; stroke-linejoin: round; }
 .wing { fill: #f2ac12; }

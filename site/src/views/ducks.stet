@@ -34,7 +34,7 @@ view Swimmer(duck: Duck) {
 }
 
 pub view RubberDuck() {
-  <g class="token">
+  <g class="token" transform="scale(1.12)">
     <path class="beak" d={beak_shape}/>
     <path class="body" d={body_shape}/>
     <path class="wing" d="M-7 1Q-2 1 3 0.5Q3 5.5 -2 5Q-6 4.5 -7 1Z"/>

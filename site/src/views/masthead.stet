@@ -6,6 +6,7 @@ import ../state/audio
 import ../state/links
 import ../state/playback
 import ../state/workbench
+import ./help { Help }
 
 pub view Masthead() {
   <header class="masthead">
@@ -35,6 +36,7 @@ pub view Masthead() {
       >
         <Icon name={icons.redo_2}/>
       </button>
+      <Help/>
     </div>
   </header>
 }

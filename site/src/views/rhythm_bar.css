@@ -34,3 +34,9 @@
 
 .transport { display: flex; flex-wrap: wrap; align-items: center; justify-content: space-between; gap: 6px 10px; }
 .pause { width: 6.4em; }
+
+@media (width < 640px) {
+  .rhythm { grid-template-columns: minmax(0, 1fr); }
+  .spill { grid-row: auto; flex-direction: row; }
+  .boxes { grid-template-columns: repeat(8, minmax(0, 1fr)); }
+}

@@ -1,6 +1,8 @@
 .sea {
   --token-scale: 1;
   position: relative;
+  justify-self: center;
+  width: min(100%, var(--sea-width));
   aspect-ratio: 5 / 3;
   overflow: hidden;
   border-radius: 14px;
@@ -19,3 +21,10 @@
 .sea :global(text) { text-anchor: middle; dominant-baseline: central; }
 .ducks { pointer-events: none; }
 #sea { cursor: crosshair; touch-action: none; }
+
+/* On a small screen, the ducks and buoys are drawn larger so that they can be seen and held. */
+.sea :global(.token) { scale: var(--token-scale); }
+
+@media (width < 640px) {
+  .sea { --token-scale: 1.75; }
+}

@@ -12,7 +12,7 @@ table label_of(tool: Tool) -> Str {
 }
 
 table hint_for(tool: Tool) -> Str {
-  :current => "Paint a loop for a swirl, or a line for a stream. Drag anything to move it, or click a buoy to tune it."
+  :current => "Paint a loop for a swirl, or a line for a stream. Drag anything in the sea to move it, and click a buoy to tune its chime."
   :chime   => "Drag across the lanes to string a chime between two buoys."
   :island  => "Click or drag to raise an island. Ducks that meet it are beached."
   :net     => "Hold the net in a lane, or sweep it along a beach, to collect ducks."
