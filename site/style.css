@@ -13,7 +13,7 @@
   --faint: #9dbccd;
   --advice: #8ff5c4;
   --popover: light-dark(white, #0f3044);
-  --accent: light-dark(#e3f1f7, #143c53);
+  --accent: light-dark(#e3f1f7, #071f2e);
 
   /* The sea is as wide as it can be while the controls below it stay in the window. */
   --sea-width: max(520px, (100dvh - 238px) * 5 / 3);

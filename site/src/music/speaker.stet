@@ -6,6 +6,9 @@ import ./timeline { Timeline }
 // Beyond this many sounds at once, the oldest is cut short to make way.
 const max_sounding = 96
 
+// Stacked swirls can ring thousands of times a second, which would bring the page to a halt.
+const max_started_at_once = 48
+
 // `ms` is on the voyage's clock, and `pan` runs from -1 on the left to 1 on the right.
 pub data Cue { sound: Sound, ms: Int, pan: F64 = 0.0 }
 
@@ -74,7 +77,7 @@ fn Mixer.play(edit self, cues: [Cue], now_ms: Int) {
   // Cues would pile up in a context that's stopped. But the first may come while it's starting.
   if @context.state != :running and not @sounding.is_empty() { return }
   @timeline.align(F64(now_ms) / 1000.0, @context.current_time)
-  for cue in cues { @start(cue) }
+  for cue in cues[..min(cues.size, max_started_at_once)] { @start(cue) }
 }
 
 fn Mixer.start(edit self, cue: Cue) {
@@ -82,9 +85,10 @@ fn Mixer.start(edit self, cue: Cue) {
   panner = StereoPannerNode(@context, pan: cue.pan)
   source.connect(panner)
   panner.connect(@input)
-  source.start(max(@timeline.speaker_time(F64(cue.ms) / 1000.0), 0.0))
+  time = max(@timeline.speaker_time(F64(cue.ms) / 1000.0), 0.0)
+  source.start(time)
   @sounding.push_back(source)
-  if @sounding.size > max_sounding and @sounding.pop_front() is some(oldest) { oldest.stop() }
+  if @sounding.size > max_sounding and @sounding.pop_front() is some(oldest) { oldest.stop(time) }
 }
 
 fn Mixer.buffer_for(edit self, sound: Sound) -> AudioBuffer {

@@ -8,6 +8,7 @@ import ./workbench
 
 // How long a happening leaves a mark on the water.
 pub const ripple_ms = 900
+const max_ripples = 80
 
 // A hidden tab gets no frames, so a longer gap than this counts as a pause.
 const longest_frame_ms = 250.0
@@ -96,4 +97,5 @@ fn advance_to(ms: Int) {
   audio.play(happenings, ms)
   @recent.retain(happening => happening.ms > ms - ripple_ms)
   @recent.append(happenings)
+  @recent.remove_range(0, max(@recent.size - max_ripples, 0))
 }
