@@ -75,3 +75,14 @@ test "deleting a piece in the middle of its drag doesn't drag the next one" {
   tab.pointer_up()
   expect is_drawn_at(tab, ".current", 862.0, 178.0)
 }
+
+test "an arrow key that's held is one step to undo" {
+  tab = open_page()
+  tab.press_in(role(:button, "Container"), "down")
+  tab.key_down("left")
+  for _ in 0..3 { tab.key_repeat("left") }
+  tab.key_up("left")
+  expect is_drawn_at(tab, ".container", 242.0, 237.0)
+  tab.click("Undo")
+  expect is_drawn_at(tab, ".container", 262.0, 237.0)
+}

@@ -102,7 +102,10 @@ pub fn press_key_on(piece: Piece, key: KeyEvent) {
   key.prevent_default()
   offset = way * (if key.shift { long_nudge } else { short_nudge })
   workbench.select(piece)
-  workbench.change(chart => editing.move(edit chart, :whole(piece), offset))
+
+  // A key that's held makes one step to undo, however far the piece goes.
+  if not key.repeat { workbench.end_amending() }
+  workbench.amend(chart => editing.move(edit chart, :whole(piece), offset))
 }
 
 // The gesture that this pointer is making. It's over if a key or another finger has changed the

@@ -57,3 +57,13 @@ test "a link that's cut short is refused" {
   tab = open_tab(shared_address()[..60])
   expect tab.has_text(css(".toast"), "That link is damaged") and pattern(tab) == usual
 }
+
+test "after two shared seas in a row, Undo still goes back to your own" {
+  tab = open_tab(shared_address())
+
+  // This is the link to an empty sea.
+  tab.visit("/#sea=e30")
+  expect tab.count(css(".chime")) == 0
+  tab.click("Undo")
+  expect tab.count(css(".chime")) == 5 and pattern(tab) == usual
+}

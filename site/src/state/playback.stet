@@ -1,4 +1,5 @@
 // The voyage that's under way, and the frames that drive it.
+import widgets/toasts
 import ../sea/chart { Chart }
 import ../sea/logbook { Logbook }
 import ../sea/point { Point }
@@ -30,6 +31,10 @@ pub live is_under_way =
   @playing_box is not none or not @ducks.afloat.is_empty() or not @recent.is_empty()
 
 pub fn spill() {
+  if not workbench.chart.rhythm.has(true) {
+    return toasts.show("The boxes are all empty. Click a few to put ducks in them.")
+  }
+
   audio.wake()
   @voyage.spill()
   @is_paused = false

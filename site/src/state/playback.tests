@@ -1,5 +1,5 @@
 import test_tabs { css, wait }
-import ../helpers { SilentSpeaker, chimes_heard, open_page }
+import ../helpers { SilentSpeaker, chimes_heard, draw, duck_count, open_page, place_of }
 import ../music/speaker { Speaker }
 import ../sea/chart { Chart, Gate }
 import ../sea/current { Current, oval }
@@ -21,4 +21,23 @@ test "a whirlpool rings hundreds of times a second, but draws only the latest ri
   tab.click("Spill the ducks")
   wait(1500ms)
   expect chimes_heard().size > 300 and tab.count(css(".ripple")) == 80
+}
+
+test "spilling an empty row says what's missing" {
+  tab = open_page()
+  for box in [1, 4, 7, 9, 11, 12, 15] { tab.click("Box {box}") }
+  tab.click("Spill the ducks")
+  expect tab.has_text(css(".toast"), "The boxes are all empty") and tab.is_disabled("Pause")
+}
+
+test "the sea can be resumed after its last duck was netted in a pause" {
+  tab = open_page()
+  tab.click("Seas")
+  tab.click("Open Water")
+  tab.click("Spill the ducks")
+  wait(4500ms)
+  tab.click("Pause")
+  tab.click("Net")
+  draw(tab, [(500.0, 150.0)])
+  expect duck_count(tab) == [7, 0, 0, 7] and tab.is_enabled("Resume")
 }

@@ -63,12 +63,14 @@ pub fn settle(take next: Chart) {
 // Shows someone else's chart. It isn't saved over the listener's own until they change it.
 pub fn visit(take shared: Chart) {
   let_go()
-  @history.record(replace(edit @settled, shared))
+  if @settled == @saved.value { @history.record(@settled) }
+  @settled = shared
 }
 
 // An unbroken run of these changes is one step to undo.
 pub fn amend(make_change: fn(edit Chart)) {
   preview(make_change)
+  if @chart == @settled { return discard_preview() }
   if not @is_amending { @history.record(@settled) }
   @is_amending = true
   @settled = @chart

@@ -23,6 +23,7 @@
   border: 1px solid #2c5d79;
   border-radius: 7px;
   background: #0a2c42;
+  transition: none;
 }
 
 .box:nth-child(4n + 1) { background: #14425e; }

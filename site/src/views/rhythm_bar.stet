@@ -58,7 +58,7 @@ view Transport() {
     </label>
     <button
       class="ghost small pause"
-      disabled={not playback.is_under_way}
+      disabled={not playback.is_under_way and not playback.is_paused}
       on.click={playback.toggle_pause()}
     >
       if playback.is_paused {
