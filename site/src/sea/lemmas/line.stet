@@ -11,9 +11,8 @@ proof fn straddling_is_meeting(line: Line, move: Line) {
   (before, after) = (line.offset_of(move.start), line.offset_of(move.end))
   square = progress(line, line.end)
   prove square > 0
-  prove second == first + before - after
-  prove after * progress(line, move.start) - before * progress(line, move.end) == first * square
 
+  // The meeting is `share` parts along the line, out of the two offsets' sum.
   share = if after > 0 { first } else { -first }
   meeting = after.abs() * progress(line, move.start) + before.abs() * progress(line, move.end)
   prove meeting == share * square
@@ -41,6 +40,7 @@ proof fn sides_are_kept(
   claim (first > 0) == (full > 0) and (first < 0) == (full < 0)
   claim (second > 0) == (full > 0) and (second < 0) == (full < 0)
 
+  // Each half's offset is a positive share of the whole move's.
   prove first * whole == full * part
   prove second * whole == full * (whole - part)
 }
