@@ -62,6 +62,11 @@ pub fn Flotilla.drift(edit self, waters: Waters, gates: [Line]) -> List<Ring> {
   claim @released == old @released and @collected == old @collected
   claim result == (old @afloat).flat_map(duck => rings_of(duck, waters.move_from(duck.at), gates))
 
+  // Each duck ends where the move that was tested does, and is beached just when that's on land.
+  spec carried = (old @afloat).map(duck => Duck { ..duck, at: waters.move_from(duck.at).end })
+  claim @afloat == carried.filter(duck => not waters.is_land(duck.at))
+  claim @beached == old @beached + carried.filter(duck => waters.is_land(duck.at))
+
   adrift = replace(edit @afloat, [])
   var rings = List<Ring>()
   for done, duck in adrift {

@@ -81,3 +81,15 @@ pub proof fn speed_makes_no_difference(
   sides_are_kept(start, stop, end, part, whole, line.start)
   sides_are_kept(start, stop, end, part, whole, line.end)
 }
+
+// The claims above share `offset_of` with the code, so this one is in plain coordinates. A duck
+// that keeps level with a north-south gate can't get past it unheard, nor ring it from a distance.
+pub proof fn no_duck_jumps_a_gate(gate: Line, move: Line) {
+  require gate.start.x == gate.end.x
+  require gate.start.y < move.start.y < gate.end.y, gate.start.y < move.end.y < gate.end.y
+
+  spec west = min(move.start.x, move.end.x)
+  spec east = max(move.start.x, move.end.x)
+  claim if west < gate.start.x < east { gate.is_crossed_by(move) }
+  claim if east < gate.start.x or gate.start.x < west { not gate.is_crossed_by(move) }
+}

@@ -24,6 +24,7 @@ pub data Trial { site: Point, outcome: Outcome, lane: List<Point> = [] }
 // The gap between the fastest and the slowest lap. There's none unless every duck came round.
 pub fn Trial.spread(self) -> Int? {
   claim (result is none) == (@outcome is not :lapped(_))
+  claim if @outcome is :lapped(laps) { result == spread_of(laps) }
 
   :lapped(times) = @outcome else return none
   spread_of(times)
