@@ -78,3 +78,12 @@ test "a net that's held in a lane collects ducks until it's lifted, and moves no
   wait(4s)
   expect duck_count(tab) == [7, 5, 0, 2] and tab.is_disabled("Undo")
 }
+
+test "dragging a buoy moves just that end of its chime" {
+  tab = open_page()
+  tab.click("Chime")
+  draw(tab, [(750.0, 300.0), (750.0, 400.0)])
+  draw(tab, [(750.0, 400.0), (720.0, 520.0)])
+  expect is_drawn_at(tab, ".selected > g:first-of-type", 750.0, 300.0)
+  expect is_drawn_at(tab, ".selected > g:last-of-type", 720.0, 520.0)
+}

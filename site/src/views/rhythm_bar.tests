@@ -1,5 +1,5 @@
 import test_tabs { css, wait }
-import ../helpers { duck_count, open_page, pattern }
+import ../helpers { duck_count, open_page, pattern, place_of }
 
 with test_tabs
 
@@ -49,4 +49,15 @@ test "Collect all empties the sea, even in the middle of a paused spill" {
   wait(3s)
   expect duck_count(tab) == [2, 0, 0, 2] and tab.count(css(".duck, .ripple")) == 0
   expect tab.texts(css(".ledger dt")) == ["released", "afloat", "beached", "collected"]
+}
+
+test "after half a lap, a duck is drawn on the far side of the gyre" {
+  tab = open_page()
+  tab.press("t")
+  tab.click("Spill the ducks")
+  wait(4200ms)
+
+  // The container is at (262, 232), and the eye at (392, 300). A duck goes 11 units in a frame.
+  (x, y) = place_of(tab, ".duck.afloat")
+  expect (x - 522.0).hypot(y - 368.0) < 15.0
 }

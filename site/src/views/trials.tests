@@ -1,5 +1,5 @@
 import test_tabs { BrowserTab, css, role, wait }
-import ../helpers { is_drawn_at, open_page, place_of }
+import ../helpers { draw, is_drawn_at, open_page, place_of }
 
 with test_tabs
 
@@ -30,6 +30,7 @@ test "the site with the smallest spread is recommended, and Move there takes the
   expect tab.is_visible("Your phrase should hold together longest from E.")
   expect tab.texts(css(".site.best .letter, .letter.best")) == ["E", "E"]
   (x, y) = place_of(tab, ".site.best")
+  expect (tab.attribute(css(".trial-lane.best"), "d") else "").starts_with("M{x} {y}L")
   tab.click("Move there")
   wait(1s)
   expect is_drawn_at(tab, ".container", x, y)
@@ -71,4 +72,15 @@ test "the sites can be hidden from the sea" {
   expect tab.count(css(".trial-lane")) == 8
   tab.click("Show on sea")
   expect tab.count(css(".trial-lane, .site")) == 0 and column(tab, 1).size == 8
+}
+
+test "an island in the best lane beaches its trial ducks, and the advice moves to the next best" {
+  tab = open_page()
+  tab.click("Island")
+
+  // Due east of the eye, lanes D, E and F are at 618, 647 and 676.
+  draw(tab, [(655.0, 300.0), (665.0, 300.0)])
+  wait(1s)
+  expect column(tab, 2)[3..5] == ["9.0 s", "beached"]
+  expect tab.is_visible("Your phrase should hold together longest from D.")
 }
