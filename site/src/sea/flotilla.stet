@@ -20,6 +20,18 @@ pub type Flotilla {
 }
   claim @released == @afloat.size + @beached.size + @collected
   claim @collected >= 0 and @afloat.size + @beached.size <= max_in_sight
+  // The count can't be made up by one duck that's in sight twice, or one that was never released.
+  claim every number: Int {
+    times_in(@afloat, number) + times_in(@beached, number)
+      <= if 0 <= number < @released { 1 } else { 0 }
+  }
+  // The ducks afloat are in the order of their release, so the first is the oldest.
+  claim every duck in @afloat { duck.number < @released }
+  claim every later in 0..@afloat.size {
+    every earlier in 0..later { @afloat[earlier].number < @afloat[later].number }
+  }
+
+spec fn times_in(ducks: [Duck], number: Int) -> Int { ducks.count(duck => duck.number == number) }
 
 pub fn Flotilla.new() -> Flotilla { Flotilla {} }
 
@@ -27,6 +39,16 @@ pub fn Flotilla.release(edit self, at: Point) -> Duck {
   claim @released == old @released + 1
   claim result == Duck { number: old @released, at } and @afloat.last() == result
   claim (@collected == old @collected) == (old @afloat.size + old @beached.size < max_in_sight)
+
+  // The duck that makes room is the one that was beached first, or else the oldest afloat. All the
+  // others stay as they were.
+  claim if old @afloat.size + old @beached.size < max_in_sight {
+    @afloat == old @afloat + [result] and @beached == old @beached
+  } else if old @beached.size > 0 {
+    @afloat == old @afloat + [result] and @beached == (old @beached)[1..]
+  } else {
+    @afloat == (old @afloat)[1..] + [result] and @beached.is_empty()
+  }
 
   if @afloat.size + @beached.size == max_in_sight {
     _ = if @beached.is_empty() { @afloat.remove(0) } else { @beached.remove(0) }
@@ -71,6 +93,8 @@ pub fn Flotilla.drift(edit self, waters: Waters, gates: [Line]) -> List<Ring> {
   var rings = List<Ring>()
   for done, duck in adrift {
     invariant @afloat.size + @beached.size == old @beached.size + done
+    invariant @afloat == carried[..done].filter(it => not waters.is_land(it.at))
+    invariant @beached == old @beached + carried[..done].filter(it => waters.is_land(it.at))
 
     move = waters.move_from(duck.at)
     rings.append(rings_of(duck, move, gates))
