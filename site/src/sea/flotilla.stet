@@ -1,6 +1,6 @@
 // Every duck that has left the container, and the gates that they ring.
 import ./line { Line }
-import ./point { Point }
+import ./point { Point, Radius }
 import ./waters { Waters }
 
 // More than this would be a din, so the oldest is collected to make room for another.
@@ -62,12 +62,14 @@ pub fn Flotilla.release(edit self, at: Point) -> Duck {
 }
 
 // Collects the ducks that are under a net, whether they're afloat or beached.
-pub fn Flotilla.collect_near(edit self, net: Point, radius: F64) {
+pub fn Flotilla.collect_near(edit self, net: Point, radius: Radius) {
   claim @released == old @released and @collected >= old @collected
+  claim @afloat == (old @afloat).filter(duck => not duck.at.is_within(radius, net))
+  claim @beached == (old @beached).filter(duck => not duck.at.is_within(radius, net))
 
   in_sight = @afloat.size + @beached.size
-  @afloat.retain(duck => duck.at.distance_to(net) > radius)
-  @beached.retain(duck => duck.at.distance_to(net) > radius)
+  @afloat.retain(duck => not duck.at.is_within(radius, net))
+  @beached.retain(duck => not duck.at.is_within(radius, net))
   @collected += in_sight - @afloat.size - @beached.size
 }
 

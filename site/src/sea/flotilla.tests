@@ -58,10 +58,20 @@ test "a net takes only the ducks that are under it, even from a beach" {
   for x in [600.0, 560.0, 549.0] { _ = ducks.release(Point(x, 300.0)) }
   _ = ducks.drift(Waters([], [island]), [])
   expect tally(ducks) == [3, 2, 1, 0]
-  ducks.collect_near(Point(580.0, 300.0), 30.0)
+  ducks.collect_near(Point(580.0, 300.0), 30)
   expect tally(ducks) == [3, 1, 0, 2] and ducks.afloat[0].number == 2
   ducks.collect_all()
   expect tally(ducks) == [3, 0, 0, 3]
+}
+
+test "a net is round, and takes a duck on its rim but not one just beyond" {
+  var ducks = Flotilla()
+  for (x, y) in [(530.0, 340.0), (530.0, 340.001), (450.0, 300.0), (449.999, 300.0)] {
+    _ = ducks.release(Point(x, y))
+  }
+
+  ducks.collect_near(eye, 50)
+  expect ducks.afloat.map(duck => duck.number) == [1, 3]
 }
 
 test "a full sea makes room by collecting a beached duck, or else the oldest" {

@@ -14,7 +14,7 @@ const max_ripples = 80
 // A hidden tab gets no frames, so a longer gap than this counts as a pause.
 const longest_frame_ms = 250.0
 
-pub const net_radius = 46.0
+pub const net_radius = 46
 
 var voyage = Voyage {}
 pub var recent: List<Happening> = []
