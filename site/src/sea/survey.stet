@@ -3,7 +3,7 @@ import ./chart { Chart }
 import ./current { Current }
 import ./line { Line }
 import ./point { Point }
-import ./trial { Trial }
+import ./trial { Trial, comes_round }
 import ./waters { Waters }
 
 // The container's own place is tested as well.
@@ -43,6 +43,26 @@ pub fn Survey.of(take trials: List<Trial>) -> Survey {
 }
 
 pub fn Survey.run(chart: Chart) -> Survey {
+  claim any trial in result.trials { trial.site == chart.container }
+
+  // Every trial is run on this chart's own currents and islands, and with its crack.
+  spec sea = Waters(chart.currents, chart.islands)
+  claim every trial in result.trials { trial == Trial.run(sea, trial.site, chart.crack) }
+
+  // Taking the advice never strands a duck on its first lap, whichever slot it leaves by.
+  claim if result.recommended is some(best) {
+    every start in sea.slots(result.trials[best].site, chart.crack) { comes_round(sea, start) }
+  }
+
+  // No site is left out, and none is tested twice.
+  claim every site in sites_for(chart, sea) {
+    any trial in result.trials { trial.site == site }
+  }
+
+  claim every later in 0..result.trials.size {
+    every earlier in 0..later { result.trials[earlier].site != result.trials[later].site }
+  }
+
   waters = Waters(chart.currents, chart.islands)
   var sites = sites_for(chart, waters)
   if not sites.has(chart.container) { sites.push(chart.container) }

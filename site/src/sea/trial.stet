@@ -54,6 +54,18 @@ pub fn Trial.place_after(self, ms: F64) -> Vector? {
 
 // Sends one trial duck from each of the slots that the real ones would use.
 pub fn Trial.run(waters: Waters, site: Point, crack: CrackWidth) -> Trial {
+  claim result.site == site
+
+  // A site has the lap time of each of its seven ducks, or else the fate of one that didn't lap.
+  spec starts = waters.slots(site, crack)
+  claim (result.outcome is :lapped(_)) == every start in starts { comes_round(waters, start) }
+  claim if result.outcome is :lapped(laps) {
+    laps.size == 7
+      and every i, start in starts { follow(waters, start).outcome == :lapped([laps[i]]) }
+  } else {
+    any start in starts { follow(waters, start).outcome == result.outcome }
+  }
+
   lane = follow(waters, site).lane
   var times = List<LapTime>()
   for start in waters.slots(site, crack) {
@@ -65,8 +77,14 @@ pub fn Trial.run(waters: Waters, site: Point, crack: CrackWidth) -> Trial {
   Trial { site, outcome: :lapped(times), lane }
 }
 
+pub spec fn comes_round(waters: Waters, start: Point) -> Bool {
+  follow(waters, start).outcome is :lapped(_)
+}
+
 // The trial of a single duck.
 fn follow(waters: Waters, site: Point) -> Trial {
+  claim if result.outcome is :lapped(times) { times.size == 1 }
+
   finish = waters.line_across(site, finish_width)
   var here = site, lane = List<Point>()
   for tick in 0..longest_lap_ms / tick_ms {

@@ -46,6 +46,12 @@ test "a site has no spread if even one of its ducks is beached" {
   expect Trial.run(waters, Point(500.0, 150.0), 30).outcome == :beached
 }
 
+test "a site is becalmed if its outer ducks are, though its middle one comes round" {
+  (waters, site) = (Waters([oval(eye, 100.0, 100.0)], []), Point(635.0, 300.0))
+  expect Trial.run(waters, site, 2).spread() is not none
+  expect Trial.run(waters, site, 30).outcome == :becalmed
+}
+
 test "ducks in still water are becalmed, and ducks on land are beached" {
   expect Trial.run(Waters([], []), eye, 8).outcome == :becalmed
   expect Trial.run(Waters([], []), Point(0.0, 0.0), 8).outcome == :beached

@@ -31,6 +31,8 @@ pub fn Waters.is_land(self, point: Point) -> Bool {
 // The move that the water makes in one tick. It takes the velocity from halfway along, since the
 // one at the start would send every lap a little further out.
 pub fn Waters.move_from(self, start: Point) -> Line {
+  claim result.start == start
+
   halfway = start.place() + @flow.velocity_at(start.place()) * (tick_seconds / 2.0)
   Line { start, end: start.moved(@flow.velocity_at(halfway) * tick_seconds) }
 }
@@ -44,6 +46,8 @@ pub fn Waters.line_across(self, middle: Point, width: F64) -> Line {
 // The crack lies across the flow, so each of its slots opens on a slightly different lane. They run
 // from the inside of the bend outward, so the first duck pulls ahead and the phrase stretches.
 pub fn Waters.slots(self, container: Point, crack: CrackWidth) -> List<Point> {
+  claim result.size == 7
+
   opening = @line_across(container, F64(crack))
   from_left = List.filled_by(slot_count, i => opening.along(F64(i) / F64(slot_count - 1)))
   if @bends_right_at(container) { from_left.reversed() } else { from_left }
