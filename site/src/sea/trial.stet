@@ -4,9 +4,12 @@ import ./point { Point }
 import ./vector { Vector }
 import ./waters { CrackWidth, Waters, tick_ms }
 
+part lemmas/trial
+
 // A duck that isn't back by then is given up as becalmed.
 pub const longest_lap_ms = 60_000
 
+const most_ticks = longest_lap_ms / tick_ms
 const ticks_between_marks = 10
 
 // A lane is a closed loop, so a short finish line is enough, and a long one could catch a far part
@@ -83,18 +86,34 @@ pub spec fn comes_round(waters: Waters, start: Point) -> Bool {
 
 // The trial of a single duck.
 fn follow(waters: Waters, site: Point) -> Trial {
-  claim if result.outcome is :lapped(times) { times.size == 1 }
+  claim match result.outcome {
+    :lapped(times) => times.size == 1 and any tick in 0..most_ticks {
+      sails_until(waters, site, tick)
+        and fate_in(waters, site, tick) == :finishes
+        and tick * tick_ms <= times[0] <= (tick + 1) * tick_ms
+    }
+    :beached => any tick in 0..most_ticks {
+      sails_until(waters, site, tick) and fate_in(waters, site, tick) == :runs_aground
+    }
+    :becalmed => sails_until(waters, site, most_ticks)
+  }
 
   finish = waters.line_across(site, finish_width)
   var here = site, lane = List<Point>()
-  for tick in 0..longest_lap_ms / tick_ms {
+  for tick in 0..most_ticks {
+    invariant here == place_at(waters, site, tick) and sails_until(waters, site, tick)
+
     if tick % ticks_between_marks == 0 { lane.push(here) }
     move = waters.move_from(here)
     if waters.is_land(move.end) {
       return Trial { site, outcome: :beached, lane: lane + [move.end] }
     }
 
-    if move.end == here { break }
+    if move.end == here {
+      proof stays_still(waters, site, tick, most_ticks)
+      break
+    }
+
     if tick > 0 and finish.has_on_right(here) and finish.is_crossed_by(move) {
       time: LapTime = tick * tick_ms + ms_to_reach(finish, move)
       return Trial { site, outcome: :lapped([time]), lane: lane + [site] }
@@ -106,8 +125,30 @@ fn follow(waters: Waters, site: Point) -> Trial {
   Trial { site, outcome: :becalmed, lane }
 }
 
+// Where the water has carried a duck after some ticks, by the same moves as a real one makes.
+spec fn place_at(waters: Waters, start: Point, ticks: Int) -> Point {
+  if ticks <= 0 { start } else { waters.move_from(place_at(waters, start, ticks - 1)).end }
+}
+
+type Fate = sails_on | runs_aground | finishes
+
+spec fn fate_in(waters: Waters, start: Point, tick: Int) -> Fate {
+  move = waters.move_from(place_at(waters, start, tick))
+  finish = waters.line_across(start, finish_width)
+  if waters.is_land(move.end) { return :runs_aground }
+  is_back = tick > 0 and finish.has_on_right(move.start) and finish.is_crossed_by(move)
+  if is_back { :finishes } else { :sails_on }
+}
+
+spec fn sails_until(waters: Waters, start: Point, ticks: Int) -> Bool {
+  every tick in 0..ticks { fate_in(waters, start, tick) == :sails_on }
+}
+
 // How far into its tick a move crosses a line.
 fn ms_to_reach(line: Line, move: Line) -> Int {
+  require line.has_on_right(move.start) and not line.has_on_right(move.end)
+  claim 0 <= result <= tick_ms
+
   (before, after) = (line.offset_of(move.start), line.offset_of(move.end))
   tick_ms * before / (before - after)
 }
