@@ -84,7 +84,7 @@ pub fn Flotilla.collect_all(edit self) {
 // Carries each duck that's afloat on by one tick, and returns the rings.
 pub fn Flotilla.drift(edit self, waters: Waters, gates: [Line]) -> List<Ring> {
   claim @released == old @released and @collected == old @collected
-  claim result == (old @afloat).flat_map(duck => rings_of(duck, waters.move_from(duck.at), gates))
+  claim result == (old @afloat).flat_map(duck => rings_due(duck, waters.move_from(duck.at), gates))
 
   // Each duck ends where the move that was tested does, and is beached just when that's on land.
   spec carried = (old @afloat).map(duck => Duck { ..duck, at: waters.move_from(duck.at).end })
@@ -107,7 +107,20 @@ pub fn Flotilla.drift(edit self, waters: Waters, gates: [Line]) -> List<Ring> {
   rings
 }
 
+// A ring for each gate that a move crosses, in the order of the gates.
+pub spec fn rings_due(duck: Duck, move: Line, gates: [Line]) -> [Ring] {
+  line = gates.last() else return []
+  gate = gates.size - 1
+  earlier = rings_due(duck, move, gates[..gate])
+  if line.is_crossed_by(move) {
+    earlier + [Ring { duck: duck.number, gate, move }]
+  } else {
+    earlier
+  }
+}
+
 fn rings_of(duck: Duck, move: Line, gates: [Line]) -> List<Ring> {
+  claim result == rings_due(duck, move, gates)
   claim every gate in 0..gates.size {
     result.count(ring => ring.gate == gate) == if gates[gate].is_crossed_by(move) { 1 } else { 0 }
   }
@@ -116,6 +129,8 @@ fn rings_of(duck: Duck, move: Line, gates: [Line]) -> List<Ring> {
 
   var rings = List<Ring>()
   for gate, line in gates {
+    invariant rings == rings_due(duck, move, gates[..gate])
+
     if line.is_crossed_by(move) { rings.push(Ring { duck: duck.number, gate, move }) }
   }
 

@@ -1,10 +1,13 @@
 // Plays a chart: the container spills ducks in rhythm, and the sea carries them.
 import ../music/rhythm { Playhead, box_count }
 import ./chart { Chart, Gate }
-import ./flotilla { Flotilla }
+import ./flotilla { Duck, Flotilla, Ring, rings_due }
 import ./logbook { Logbook }
 import ./point { Point }
 import ./waters { Waters, slot_count, tick_ms }
+import ./line { Line }
+
+part lemmas/voyage
 
 // Each duck leaves this many slots along from the one before. If they went in order, the phrase
 // would only stretch, and never scramble.
@@ -60,18 +63,40 @@ fn Voyage.release_if_due(edit self, chart: Chart, waters: Waters) -> Point? {
 }
 
 fn Voyage.drift(edit self, chart: Chart, waters: Waters) -> List<Happening> {
+  claim result
+    == chimes(old @ducks.afloat, chart, waters, @ms) + landings(old @ducks.afloat, waters, @ms)
+
   beached_before = @ducks.beached.size
   rings = @ducks.drift(waters, chart.gate_lines())
   var happenings = List<Happening>()
-  for ring in rings {
+  proof rings_are_chimes(old @ducks.afloat, chart, waters, @ms)
+  for done, ring in rings {
+    invariant happenings == chimes_for(rings[..done], chart.gates, @ms)
+
     gate = chart.gates[ring.gate]
     @logbook.note(ring, gate.line, @ms)
     happenings.push(Happening { ms: @ms, at: ring.move.end, cause: :rang(gate) })
   }
 
-  for duck in @ducks.beached[beached_before..] {
-    happenings.push(Happening { ms: @ms, at: duck.at, cause: :beached })
-  }
+  castaways = @ducks.beached[beached_before..]
+  thuds = castaways.map(duck => Happening { ms: @ms, at: duck.at, cause: :beached })
+  prove thuds == landings(old @ducks.afloat, waters, @ms)
+  happenings + thuds
+}
 
-  happenings
+// One happening for each gate that each duck's next move crosses.
+spec fn chimes(ducks: [Duck], chart: Chart, waters: Waters, ms: Int) -> [Happening] {
+  ducks.flat_map(duck => chimes_of(waters.move_from(duck.at), chart.gates, ms))
+}
+
+spec fn chimes_of(move: Line, gates: [Gate], ms: Int) -> [Happening] {
+  crossed = gates.filter(gate => gate.line.is_crossed_by(move))
+  crossed.map(gate => Happening { ms, at: move.end, cause: :rang(gate) })
+}
+
+// One happening for each duck whose next move ends on land.
+spec fn landings(ducks: [Duck], waters: Waters, ms: Int) -> [Happening] {
+  carried = ducks.map(duck => Duck { ..duck, at: waters.move_from(duck.at).end })
+  aground = carried.filter(duck => waters.is_land(duck.at))
+  aground.map(duck => Happening { ms, at: duck.at, cause: :beached })
 }

@@ -44,3 +44,15 @@ test "ducks that are spilled on land are beached at once" {
   chart = Chart { ..sample, container: Point(0.0, 0.0) }
   expect times_of(play(chart, [5000]), :beached) == [5, 255, 755, 3755]
 }
+
+test "two ducks that pass two of three gates in one tick ring each with its own note" {
+  var gates = List<Gate>()
+  for note, x in [500.4, 700.0, 500.2] {
+    gates.push(Gate { line: Line { start: Point(x, 150.0), end: Point(x, 250.0) }, note })
+  }
+
+  var voyage = Voyage {}
+  for _ in 0..2 { _ = voyage.ducks.release(sample.container) }
+  happenings = voyage.advance(5, Chart { ..sample, gates }, Waters(sample.currents, []))
+  expect happenings.map(it => it.cause) == [0, 2, 0, 2].map(i => Cause.rang(gates[i]))
+}
