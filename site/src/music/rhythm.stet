@@ -23,6 +23,12 @@ pub fn rhythm_of(pattern: Str) -> Rhythm {
 // `wait` is what's left of the present box, in milliseconds times the tempo. What a step overshoots
 // is taken from the next box, so the beat never drifts.
 pub type Playhead { boxes_begun: Int = 0, wait: Int = 0 }
+  claim 0 <= @boxes_begun <= box_count
+  // It's never a whole box behind, so no two boxes fall in one step.
+  claim @wait > -half_minute
+
+// Even at the fastest tempo, a step is no longer than a box.
+pub type StepMs = Int where 0 < it <= half_minute / fastest_tempo
 
 pub type Beat = waiting | begins(box: Int) | finished
 
@@ -30,12 +36,51 @@ pub fn Playhead.new() -> Playhead { Playhead {} }
 
 pub fn Playhead.box(self) -> Int { max(@boxes_begun - 1, 0) }
 
-pub fn Playhead.step(edit self, ms: Int, tempo: Tempo, repeats: Bool) -> Beat {
+pub fn Playhead.step(edit self, ms: StepMs, tempo: Tempo, repeats: Bool) -> Beat {
   is_due = @wait <= 0
+  if is_due and @boxes_begun == box_count and not repeats { return :finished }
   @wait -= ms * tempo
   if not is_due { return :waiting }
-  if @boxes_begun == box_count and not repeats { return :finished }
   @boxes_begun = @boxes_begun % box_count + 1
   @wait += half_minute
   :begins(@box())
+}
+
+// How many of the boxes still to come hold a duck, and have their beat no more than `ms` from now.
+pub spec fn Playhead.ducks_within(
+  self,
+  ms: Int,
+  rhythm: Rhythm,
+  tempo: Tempo,
+  repeats: Bool,
+) -> Int {
+  beats = if ms * tempo < @wait { 0 } else { (ms * tempo - @wait) / half_minute + 1 }
+  full_boxes(
+    rhythm,
+    @boxes_begun,
+    if repeats { beats } else { min(beats, box_count - @boxes_begun) },
+  )
+}
+
+// Counts along the row from `first`, going back to the start after the last box.
+spec fn full_boxes(rhythm: Rhythm, first: Int, boxes: Int) -> Int {
+  if boxes <= 0 { return 0 }
+  box = first.floor_mod(box_count)
+  Int(rhythm[box]) + full_boxes(rhythm, box + 1, boxes - 1)
+}
+
+// A spill that doesn't repeat is over in eight seconds, and has one duck for each full box.
+pub proof fn a_phrase_is_spilled_whole(ms: Int, rhythm: Rhythm, tempo: Tempo) {
+  require ms >= 8000
+  claim Playhead().ducks_within(ms, rhythm, tempo, false) == rhythm.count(has_duck => has_duck)
+
+  the_row_is_counted(rhythm, 0)
+}
+
+proof fn the_row_is_counted(rhythm: Rhythm, first: Size) {
+  require first <= box_count
+  decreases box_count - first
+  claim full_boxes(rhythm, first, box_count - first) == rhythm[first..].count(has_duck => has_duck)
+
+  if first < box_count { the_row_is_counted(rhythm, first + 1) }
 }

@@ -2,10 +2,10 @@
 import ../music/rhythm { Playhead, box_count }
 import ./chart { Chart, Gate }
 import ./flotilla { Duck, Flotilla, Ring, rings_due }
+import ./line { Line }
 import ./logbook { Logbook }
 import ./point { Point }
 import ./waters { Waters, slot_count, tick_ms }
-import ./line { Line }
 
 part lemmas/voyage
 
@@ -29,23 +29,50 @@ pub data Voyage {
 }
 
 pub fn Voyage.spill(edit self) {
+  claim @playhead == Playhead() and @ducks == old @ducks and @ms == old @ms
+
   @playhead = Playhead()
   @logbook = Logbook()
 }
 
 // Runs every tick that ends by `until_ms`.
 pub fn Voyage.advance(edit self, until_ms: Int, chart: Chart, waters: Waters) -> List<Happening> {
-  var happenings = List<Happening>()
-  while @ms + tick_ms <= until_ms {
-    if @release_if_due(chart, waters) is some(at) {
-      happenings.push(Happening { ms: @ms, at, cause: :spilled })
-    }
+  spec ticks = max(until_ms - old @ms, 0) / tick_ms
+  claim @ms == old @ms + ticks * tick_ms
 
-    @ms += tick_ms
-    happenings.append(@drift(chart, waters))
+  // Each full box releases one duck, in the first tick that begins on its beat or after it.
+  claim @ducks.released == old @ducks.released + (old self).ducks_due(ticks, chart)
+  claim result.count(it => it.cause == :spilled) == @ducks.released - old @ducks.released
+
+  // Stopping here doesn't lose, repeat or shift any of the boxes that are still to come.
+  claim keeps_time(old self, self, ticks, chart)
+
+  var happenings = List<Happening>()
+  spec var done = 0
+  while @ms + tick_ms <= until_ms {
+    invariant 0 <= done <= ticks and @ms == old @ms + done * tick_ms
+    invariant happenings.count(it => it.cause == :spilled) == @ducks.released - old @ducks.released
+    invariant keeps_time(old self, self, done, chart)
+
+    happenings.append(@tick(chart, waters))
+    spec done += 1
   }
 
   happenings
+}
+
+fn Voyage.tick(edit self, chart: Chart, waters: Waters) -> List<Happening> {
+  claim @ms == old @ms + tick_ms
+  claim keeps_time(old self, self, 1, chart)
+  claim result.count(it => it.cause == :spilled) == @ducks.released - old @ducks.released
+
+  var happenings = List<Happening>()
+  if @release_if_due(chart, waters) is some(at) {
+    happenings.push(Happening { ms: @ms, at, cause: :spilled })
+  }
+
+  @ms += tick_ms
+  happenings + @drift(chart, waters)
 }
 
 // Returns where a duck was released, if one was.
@@ -99,4 +126,24 @@ spec fn landings(ducks: [Duck], waters: Waters, ms: Int) -> [Happening] {
   carried = ducks.map(duck => Duck { ..duck, at: waters.move_from(duck.at).end })
   aground = carried.filter(duck => waters.is_land(duck.at))
   aground.map(duck => Happening { ms, at: duck.at, cause: :beached })
+}
+
+// How many ducks the rhythm calls for in the next few ticks.
+spec fn Voyage.ducks_due(self, ticks: Int, chart: Chart) -> Int {
+  playhead = @playhead else return 0
+  if ticks <= 0 { return 0 }
+  playhead.ducks_within((ticks - 1) * tick_ms, chart.rhythm, chart.tempo, @repeats)
+}
+
+// Unlike an Int, this has no limit.
+spec data Ticks { count: Int }
+
+// From `later` on, as many ducks will have left by each tick as were due to, `ticks` earlier.
+spec fn keeps_time(earlier: Voyage, later: Voyage, ticks: Int, chart: Chart) -> Bool {
+  spilled = later.ducks.released - earlier.ducks.released
+  if spilled != earlier.ducks_due(ticks, chart) { return false }
+  every more: Ticks {
+    due = earlier.ducks_due(ticks + more.count, chart)
+    if more.count >= 0 { spilled + later.ducks_due(more.count, chart) == due }
+  }
 }

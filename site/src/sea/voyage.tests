@@ -1,4 +1,4 @@
-import ../music/rhythm { rhythm_of }
+import ../music/rhythm { Tempo, rhythm_of }
 import ./current { oval }
 import ./line { Line }
 
@@ -32,6 +32,21 @@ test "a tempo that doesn't fit the ticks doesn't drift" {
 
   // At 136 beats a minute, 17 phrases of eight beats take one minute.
   expect times_of(play(chart, [60_100], repeats: true), :spilled)[17] == 60_000
+}
+
+test "any row spills a duck for each full box, on its beat" (
+  row: u16,
+  tempo: Tempo,
+  repeats: Bool,
+) {
+  chart = Chart { rhythm: List.filled_by(16, box => (row >> box) & 1 == 1), tempo }
+  var expected = List<Int>()
+  for box in 0..if repeats { 200 } else { 16 } {
+    ms = (box * 30_000).ceil_div(tempo * 5) * 5
+    if chart.rhythm[box % 16] and ms < 17_000 { expected.push(ms) }
+  }
+
+  expect times_of(play(chart, [17_000], repeats: repeats), :spilled) == expected
 }
 
 test "the same things happen at the same times, however the frames fall" (frames: List<u8>) {
