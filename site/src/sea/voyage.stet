@@ -1,7 +1,7 @@
 // Plays a chart: the container spills ducks in rhythm, and the sea carries them.
 import ../music/rhythm { Playhead, box_count }
 import ./chart { Chart, Gate }
-import ./flotilla { Duck, Flotilla, Ring, rings_due }
+import ./flotilla { Duck, Flotilla, Ring, max_in_sight, rings_due }
 import ./line { Line }
 import ./logbook { Logbook }
 import ./point { Point }
@@ -40,6 +40,10 @@ pub fn Voyage.advance(edit self, until_ms: Int, chart: Chart, waters: Waters) ->
   spec ticks = max(until_ms - old @ms, 0) / tick_ms
   claim @ms == old @ms + ticks * tick_ms
 
+  // It returns the `next_happenings` of each of those ticks, in order, and nothing else.
+  claim result == (old self).happenings_over(ticks, chart, waters)
+  claim identical(some(self), (old self).after(ticks, chart, waters))
+
   // Each full box releases one duck, in the first tick that begins on its beat or after it.
   claim @ducks.released == old @ducks.released + (old self).ducks_due(ticks, chart)
   claim result.count(it => it.cause == :spilled) == @ducks.released - old @ducks.released
@@ -53,6 +57,8 @@ pub fn Voyage.advance(edit self, until_ms: Int, chart: Chart, waters: Waters) ->
     invariant 0 <= done <= ticks and @ms == old @ms + done * tick_ms
     invariant happenings.count(it => it.cause == :spilled) == @ducks.released - old @ducks.released
     invariant keeps_time(old self, self, done, chart)
+    invariant identical(some(self), (old self).after(done, chart, waters))
+    invariant happenings == (old self).happenings_over(done, chart, waters)
 
     happenings.append(@tick(chart, waters))
     spec done += 1
@@ -63,8 +69,13 @@ pub fn Voyage.advance(edit self, until_ms: Int, chart: Chart, waters: Waters) ->
 
 fn Voyage.tick(edit self, chart: Chart, waters: Waters) -> List<Happening> {
   claim @ms == old @ms + tick_ms
+  claim result == (old self).next_happenings(chart, waters)
   claim keeps_time(old self, self, 1, chart)
   claim result.count(it => it.cause == :spilled) == @ducks.released - old @ducks.released
+
+  // No duck moves but by the move that was tested, so none can slip past a gate between ticks.
+  spec ends = carried((old self).next_adrift(chart, waters), waters)
+  claim @ducks.afloat == ends.filter(duck => not waters.is_land(duck.at))
 
   var happenings = List<Happening>()
   if @release_if_due(chart, waters) is some(at) {
@@ -77,6 +88,11 @@ fn Voyage.tick(edit self, chart: Chart, waters: Waters) -> List<Happening> {
 
 // Returns where a duck was released, if one was.
 fn Voyage.release_if_due(edit self, chart: Chart, waters: Waters) -> Point? {
+  claim keeps_time(old self, self, 1, chart) and @ms == old @ms
+  claim result == (old self).next_spilled(chart, waters).first()?.at
+  claim @ducks.released == old @ducks.released + Int(result is not none)
+  claim @ducks.afloat == (old self).next_adrift(chart, waters)
+
   var playhead = try @playhead
   beat = playhead.step(tick_ms, chart.tempo, @repeats)
   @playhead = if beat == :finished { none } else { playhead }
@@ -92,6 +108,10 @@ fn Voyage.release_if_due(edit self, chart: Chart, waters: Waters) -> Point? {
 fn Voyage.drift(edit self, chart: Chart, waters: Waters) -> List<Happening> {
   claim result
     == chimes(old @ducks.afloat, chart, waters, @ms) + landings(old @ducks.afloat, waters, @ms)
+  claim result.count(it => it.cause == :spilled) == 0
+  claim @ducks.afloat == carried(old @ducks.afloat, waters).filter(it => not waters.is_land(it.at))
+  claim @ducks.released == old @ducks.released
+  claim self == Voyage { ..old self, ducks: @ducks, logbook: @logbook }
 
   beached_before = @ducks.beached.size
   rings = @ducks.drift(waters, chart.gate_lines())
@@ -111,6 +131,8 @@ fn Voyage.drift(edit self, chart: Chart, waters: Waters) -> List<Happening> {
   happenings + thuds
 }
 
+// The rest of this file is what the claims above are written in. None of it runs.
+
 // One happening for each gate that each duck's next move crosses.
 spec fn chimes(ducks: [Duck], chart: Chart, waters: Waters, ms: Int) -> [Happening] {
   ducks.flat_map(duck => chimes_of(waters.move_from(duck.at), chart.gates, ms))
@@ -123,9 +145,12 @@ spec fn chimes_of(move: Line, gates: [Gate], ms: Int) -> [Happening] {
 
 // One happening for each duck whose next move ends on land.
 spec fn landings(ducks: [Duck], waters: Waters, ms: Int) -> [Happening] {
-  carried = ducks.map(duck => Duck { ..duck, at: waters.move_from(duck.at).end })
-  aground = carried.filter(duck => waters.is_land(duck.at))
+  aground = carried(ducks, waters).filter(duck => waters.is_land(duck.at))
   aground.map(duck => Happening { ms, at: duck.at, cause: :beached })
+}
+
+spec fn carried(ducks: [Duck], waters: Waters) -> [Duck] {
+  ducks.map(duck => Duck { ..duck, at: waters.move_from(duck.at).end })
 }
 
 // How many ducks the rhythm calls for in the next few ticks.
@@ -145,5 +170,65 @@ spec fn keeps_time(earlier: Voyage, later: Voyage, ticks: Int, chart: Chart) -> 
   every more: Ticks {
     due = earlier.ducks_due(ticks + more.count, chart)
     if more.count >= 0 { spilled + later.ducks_due(more.count, chart) == due }
+  }
+}
+
+// The duck that leaves in the next tick, if one does.
+spec fn Voyage.next_spilled(self, chart: Chart, waters: Waters) -> [Duck] {
+  if @ducks_due(1, chart) == 0 { return [] }
+  slot = @ducks.released * slot_stride % slot_count
+  [Duck { number: @ducks.released, at: waters.slots(chart.container, chart.crack)[slot] }]
+}
+
+// The ducks that move in the next tick. That's all of those afloat, unless one has to make room.
+spec fn Voyage.next_adrift(self, chart: Chart, waters: Waters) -> [Duck] {
+  adrift = @ducks.afloat + @next_spilled(chart, waters)
+  if adrift.size > max_in_sight { adrift[1..] } else { adrift }
+}
+
+// All that happens in the next tick.
+spec fn Voyage.next_happenings(self, chart: Chart, waters: Waters) -> [Happening] {
+  end_ms = @ms.checked_add(tick_ms) else return []
+  adrift = @next_adrift(chart, waters)
+  @next_spilled(chart, waters).map(duck => Happening { ms: @ms, at: duck.at, cause: :spilled })
+    + chimes(adrift, chart, waters, end_ms)
+    + landings(adrift, waters, end_ms)
+}
+
+spec fn Voyage.happenings_over(self, ticks: Int, chart: Chart, waters: Waters) -> [Happening] {
+  if ticks <= 0 { return [] }
+  earlier = @happenings_over(ticks - 1, chart, waters)
+  latest = @after(ticks - 1, chart, waters) else return earlier
+  earlier + latest.next_happenings(chart, waters)
+}
+
+spec fn Voyage.after(self, ticks: Int, chart: Chart, waters: Waters) -> Voyage? {
+  if ticks <= 0 { return self }
+  (try @after(ticks - 1, chart, waters)).ticked(chart, waters)
+}
+
+// A claim can't call `tick`, which edits. To a proof, this is none if that call would panic.
+fn Voyage.ticked(self, chart: Chart, waters: Waters) -> Voyage? {
+  var next = self
+  _ = next.tick(chart, waters)
+  next
+}
+
+// One long frame has the same happenings as two short ones, and leaves the same voyage.
+pub proof fn frames_make_no_difference(
+  start: Voyage,
+  stop: Voyage,
+  first: Size,
+  second: Size,
+  chart: Chart,
+  waters: Waters,
+) {
+  require identical(start.after(first, chart, waters), some(stop))
+  claim identical(start.after(first + second, chart, waters), stop.after(second, chart, waters))
+  claim start.happenings_over(first + second, chart, waters)
+    == start.happenings_over(first, chart, waters) + stop.happenings_over(second, chart, waters)
+
+  if second > 0 {
+    frames_make_no_difference(start, stop, first, second - 1, chart, waters)
   }
 }
