@@ -1,6 +1,7 @@
 // What the page tests share.
 import test_tabs { BrowserTab, css, open_tab }
-import ./music/speaker { Cue, Speaker }
+import ./music/mixer { Cue }
+import ./music/speaker { Speaker }
 
 // A low frame rate keeps long waits quick, and doesn't change what happens on the sea.
 pub fn open_page() -> BrowserTab {

@@ -1,16 +1,7 @@
 // Plays sounds through the browser. It's a port, so that a test can listen in.
 import browser
+import ./mixer { Cue, Mixer, Start }
 import ./synth { Sound, echo_samples }
-import ./timeline { Timeline }
-
-// Beyond this many sounds at once, the oldest is cut short to make way.
-const max_sounding = 96
-
-// Stacked swirls can ring thousands of times a second, which would bring the page to a halt.
-const max_started_at_once = 48
-
-// `ms` is on the voyage's clock, and `pan` runs from -1 on the left to 1 on the right.
-pub data Cue { sound: Sound, ms: Int, pan: F64 = 0.0 }
 
 pub port Speaker {
   // A browser only allows sound once this has been called from a click or a key press.
@@ -21,25 +12,25 @@ pub port Speaker {
   play(cues: [Cue], now_ms: Int)
 }
 
-var mixer: Mixer? = none
+var wiring: Wiring? = none
 
 pub data BrowserSpeaker {}
 
 pub BrowserSpeaker is Speaker {
   fn wake(self) {
-    if speaker.mixer is none and window.supports("AudioContext") { speaker.mixer = Mixer() }
-    if speaker.mixer is some(awake) { resume(awake.context) }
+    if speaker.wiring is none and window.supports("AudioContext") { speaker.wiring = Wiring() }
+    if speaker.wiring is some(awake) { resume(awake.context) }
   }
 
   fn set_volume(self, volume: F64) {
-    awake = speaker.mixer else return
+    awake = speaker.wiring else return
 
     // Loudness seems to grow evenly when the gain grows by squares.
     awake.output.gain.set_target_at_time(volume * volume, awake.context.current_time, 0.01)
   }
 
   fn play(self, cues: [Cue], now_ms: Int) {
-    if edit speaker.mixer is some(awake) { awake.play(cues, now_ms) }
+    if edit speaker.wiring is some(awake) { awake.play(cues, now_ms) }
   }
 }
 
@@ -50,17 +41,18 @@ action resume(context: AudioContext) {
   await context.resume() catch _ {}
 }
 
-type Mixer {
+type Wiring {
   context: AudioContext,
   input: GainNode,
   output: GainNode,
-  timeline: Timeline = Timeline {},
+  mixer: Mixer = Mixer(),
   buffers: Map<Sound, AudioBuffer> = Map(),
-  sounding: Deque<AudioBufferSourceNode> = Deque(),
+  // The latest sound on each channel.
+  sources: Map<Size, AudioBufferSourceNode> = Map(),
 }
 
 // Sounds go both straight and through an echo to a compressor, which keeps a cascade from clipping.
-fn Mixer.new() -> Mixer {
+fn Wiring.new() -> Wiring {
   context = AudioContext()
   (input, output) = (GainNode(context, gain: 0.3), GainNode(context, gain: 0.0))
   echo = ConvolverNode(context, buffer: echo_buffer(context))
@@ -70,28 +62,26 @@ fn Mixer.new() -> Mixer {
   echo.connect(compressor)
   compressor.connect(output)
   output.connect(context.destination)
-  Mixer { context, input, output }
+  Wiring { context, input, output }
 }
 
-fn Mixer.play(edit self, cues: [Cue], now_ms: Int) {
-  // Cues would pile up in a context that's stopped. But the first may come while it's starting.
-  if @context.state != :running and not @sounding.is_empty() { return }
-  @timeline.align(F64(now_ms) / 1000.0, @context.current_time)
-  for cue in cues[..min(cues.size, max_started_at_once)] { @start(cue) }
+fn Wiring.play(edit self, cues: [Cue], now_ms: Int) {
+  is_running = @context.state == :running
+  starts = @mixer.play(cues, now_ms, @context.current_time, is_running: is_running)
+  for start in starts { @carry_out(start) }
 }
 
-fn Mixer.start(edit self, cue: Cue) {
-  source = AudioBufferSourceNode(@context, buffer: @buffer_for(cue.sound))
-  panner = StereoPannerNode(@context, pan: cue.pan)
+fn Wiring.carry_out(edit self, start: Start) {
+  source = AudioBufferSourceNode(@context, buffer: @buffer_for(start.cue.sound))
+  panner = StereoPannerNode(@context, pan: start.cue.pan)
   source.connect(panner)
   panner.connect(@input)
-  time = max(@timeline.speaker_time(F64(cue.ms) / 1000.0), 0.0)
-  source.start(time)
-  @sounding.push_back(source)
-  if @sounding.size > max_sounding and @sounding.pop_front() is some(oldest) { oldest.stop(time) }
+  source.start(start.time)
+  if start.cuts_short { @sources[start.channel].stop(start.time) }
+  @sources[start.channel] = source
 }
 
-fn Mixer.buffer_for(edit self, sound: Sound) -> AudioBuffer {
+fn Wiring.buffer_for(edit self, sound: Sound) -> AudioBuffer {
   if @buffers.get(sound) is some(known) { return known }
   buffer = buffer_of(@context, [sound.samples(@context.sample_rate)])
   @buffers[sound] = buffer

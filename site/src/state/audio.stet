@@ -1,5 +1,6 @@
 // Which sound goes with each thing that happens, and how loud it is.
-import ../music/speaker { Cue, Speaker }
+import ../music/mixer { Cue }
+import ../music/speaker { Speaker }
 import ../music/synth { Sound }
 import ../sea/point { sea_width }
 import ../sea/voyage { Cause, Happening }
