@@ -14,9 +14,23 @@ pub data Cue { sound: Sound, ms: Int, pan: F64 = 0.0 }
 // `time` is in seconds, on the speaker's clock. `cuts_short` ends the channel's last sound then.
 pub data Start { cue: Cue, time: F64, channel: Size, cuts_short: Bool }
 
-pub type Mixer { timeline: Timeline = Timeline {}, started: Size = 0 }
+// `end` is when its latest sound will have died away.
+data Channel { number: Size, end: F64 = 0.0 }
 
-pub fn Mixer.new() -> Mixer { Mixer {} }
+// The channels are in the order that they were last used, so the first has the oldest sound.
+pub type Mixer {
+  channels: List<Channel>,
+  timeline: Timeline = Timeline {},
+  has_played: Bool = false,
+}
+  claim @channels.size == 96
+  claim every later in 0..@channels.size {
+    every earlier in 0..later { @channels[earlier].number != @channels[later].number }
+  }
+
+pub fn Mixer.new() -> Mixer {
+  Mixer { channels: List.filled_by(channel_count, number => Channel { number }) }
+}
 
 // `clock` is the speaker's, which stands still unless it `is_running`.
 pub fn Mixer.play(
@@ -27,14 +41,14 @@ pub fn Mixer.play(
   is_running: Bool = true,
 ) -> List<Start> {
   // Each cue is started once, in order, up to the limit.
-  claim if is_running or old @started == 0 {
+  claim if is_running or not old @has_played {
     identical(result.map(start => start.cue), cues[..min(cues.size, 48)])
   } else {
     result.is_empty()
   }
 
   // Cues would pile up in a speaker that's stopped. But the first may come while it's starting.
-  if not is_running and @started > 0 { return [] }
+  if not is_running and @has_played { return [] }
   @timeline.align(F64(now_ms) / 1000.0, clock)
   var starts = List<Start>()
   for cue in cues[..min(cues.size, max_started_at_once)] { starts.push(@start(cue)) }
@@ -42,14 +56,27 @@ pub fn Mixer.play(
 }
 
 fn Mixer.start(edit self, cue: Cue) -> Start {
-  time = max(@timeline.speaker_time(F64(cue.ms) / 1000.0), 0.0)
-  start = Start {
-    cue,
-    time,
-    channel: @started % channel_count,
-    cuts_short: @started >= channel_count,
+  // A sound is cut short just when all the channels are still sounding, and then it's the oldest.
+  claim result.cuts_short == not any channel in old @channels { channel.end <= result.time }
+  claim if result.cuts_short {
+    result.channel == (old @channels)[0].number
+  } else {
+    any channel in old @channels {
+      channel.number == result.channel and channel.end <= result.time
+    }
   }
 
-  @started += 1
-  start
+  // The new sound has its channel for its whole length, and the others are left as they were.
+  spec was = old @channels
+  spec taken = Channel { number: result.channel, end: result.time + cue.sound.seconds() }
+  claim any i, channel in was {
+    channel.number == result.channel and identical(@channels, was[..i] + was[i + 1..] + [taken])
+  }
+
+  time = max(@timeline.speaker_time(F64(cue.ms) / 1000.0), 0.0)
+  silent = @channels.find_where(channel => channel.end <= time)
+  number = @channels.remove(silent else 0).number
+  @channels.push(Channel { number, end: time + cue.sound.seconds() })
+  @has_played = true
+  Start { cue, time, channel: number, cuts_short: silent is none }
 }

@@ -6,6 +6,8 @@ import ./tuning { Note, Scale, Voice }
 // A sound that starts any faster than this clicks.
 const attack_seconds = 0.003
 const echo_seconds = 2.6
+const squeak_seconds = 0.085
+const thud_seconds = 0.22
 
 // A sound is over once it has fallen to this share of its first level.
 const silence = 0.001
@@ -38,12 +40,23 @@ fn partials_of(voice: Voice) -> List<Partial> {
   }
 }
 
+fn longest_of(partials: [Partial]) -> F64 { partials.map(it => it.seconds).max() else 0.0 }
+
+// How long it lasts, unless it's cut short.
+pub fn Sound.seconds(self) -> F64 {
+  match self {
+    :chime(voice, _, _) => longest_of(partials_of(voice))
+    :squeak => squeak_seconds
+    :thud => thud_seconds
+  }
+}
+
 // `rate` is the number of samples in a second.
 pub fn Sound.samples(self, rate: F64) -> List<F32> {
   wave = match self {
     :chime(voice, scale, note) => strike(partials_of(voice), scale.hertz(note), rate)
     :squeak => squeak(rate)
-    :thud => strike([Partial(1.0, 0.5, 0.22), Partial(2.3, 0.2, 0.08)], 131.0, rate)
+    :thud => strike([Partial(1.0, 0.5, thud_seconds), Partial(2.3, 0.2, 0.08)], 131.0, rate)
   }
 
   wave.map(sample => F32(sample))
@@ -52,7 +65,7 @@ pub fn Sound.samples(self, rate: F64) -> List<F32> {
 fn sample_count(seconds: F64, rate: F64) -> Size { (seconds * rate).to_int_clamped(0, 10_000_000) }
 
 fn strike(partials: [Partial], hertz: F64, rate: F64) -> List<F64> {
-  var wave = List.filled(sample_count(partials.map(it => it.seconds).max() else 0.0, rate), 0.0)
+  var wave = List.filled(sample_count(longest_of(partials), rate), 0.0)
   for partial in partials {
     // A tone above half the rate would come out at the wrong pitch.
     if partial.ratio * hertz < rate / 2.0 { add_partial(edit wave, partial, hertz, rate) }
@@ -76,7 +89,7 @@ fn add_partial(edit wave: List<F64>, partial: Partial, hertz: F64, rate: F64) {
 
 // A reedy chirp that bends up to a G, which is in every scale.
 fn squeak(rate: F64) -> List<F64> {
-  count = sample_count(0.085, rate)
+  count = sample_count(squeak_seconds, rate)
   var wave = List<F64>(), phase = 0.0
   for i in 0..count {
     swell = (pi * (F64(i) / F64(count)).sqrt()).sin()

@@ -24,6 +24,10 @@ test "every sound can be heard, never clips, and starts and ends without a click
   expect wave[0] == 0.0 and wave[wave.size - 1].abs() < 0.002
 }
 
+test "a sound lasts as long as it says" (sound: Sound) {
+  expect F64(sound.samples(rate).size).is_near(sound.seconds() * rate, 1.0)
+}
+
 test "the echo dies away" {
   wave = echo_samples(rate, 1)
   expect wave[..1000].any(it => it > 0.3) and wave[wave.size - 1000..].all(it => it.abs() < 0.002)
