@@ -1,7 +1,10 @@
 import widgets/toasts
 import widgets/tooltips
 import ./music/speaker { BrowserSpeaker, Speaker }
+import ./sea/flotilla { Flotilla }
+import ./sea/voyage { Voyage }
 import ./state/commands
+import ./state/playback
 import ./views/lap_chart { LapChart }
 import ./views/ledger { Ledger }
 import ./views/masthead { Masthead }
@@ -11,6 +14,11 @@ import ./views/toolbar { Toolbar }
 import ./views/trials { Trials }
 
 with Speaker = BrowserSpeaker {}
+
+// No handler can release or move a duck except in a frame, where all that happens is played.
+claim never uses Flotilla.release except [Voyage.advance]
+claim never uses Flotilla.drift except [Voyage.advance]
+claim never uses Voyage.advance except [playback.advance_to]
 
 view Page() {
   <div class="app dark" on.keydown={commands.press(event)}>

@@ -66,20 +66,37 @@ fn Wiring.new() -> Wiring {
 }
 
 fn Wiring.play(edit self, cues: [Cue], now_ms: Int) {
+  // The mixer is asked once, and each of its starts is carried out once, in order.
+  claim before Mixer.play(_, asked) { identical(asked, cues) }
+  claim Mixer.play.calls.size == 1
+  claim last Mixer.play returned chosen and Wiring.carry_out.calls.size == chosen.size
+  claim before Wiring.carry_out(_, next) {
+    last Mixer.play returned chosen
+      and identical(chosen.get(Wiring.carry_out.calls.size), some(next))
+  }
+
   is_running = @context.state == :running
   starts = @mixer.play(cues, now_ms, @context.current_time, is_running: is_running)
   for start in starts { @carry_out(start) }
 }
 
 fn Wiring.carry_out(edit self, start: Start) {
+  claim begin.calls.size == 1 and cut_short.calls.size == Int(start.cuts_short)
+  claim before begin(_, time) { identical(time, start.time) }
+  claim before cut_short(_, time) { identical(time, start.time) }
+
   source = AudioBufferSourceNode(@context, buffer: @buffer_for(start.cue.sound))
   panner = StereoPannerNode(@context, pan: start.cue.pan)
   source.connect(panner)
   panner.connect(@input)
-  source.start(start.time)
-  if start.cuts_short { @sources[start.channel].stop(start.time) }
+  begin(source, start.time)
+  if start.cuts_short { cut_short(@sources[start.channel], start.time) }
   @sources[start.channel] = source
 }
+
+// A claim can't name the browser's own calls, so it names these.
+fn begin(source: AudioBufferSourceNode, time: F64) { source.start(time) }
+fn cut_short(source: AudioBufferSourceNode, time: F64) { source.stop(time) }
 
 fn Wiring.buffer_for(edit self, sound: Sound) -> AudioBuffer {
   if @buffers.get(sound) is some(known) { return known }

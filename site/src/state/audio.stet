@@ -22,6 +22,12 @@ pub fn set_volume(percent: Int) {
 }
 
 pub fn play(happenings: [Happening], now_ms: Int) {
+  // Each happening is sent to the speaker once, and a ring has its own gate's voice and note.
+  claim Speaker.play.calls.size == if happenings.is_empty() { 0 } else { 1 }
+  claim before Speaker.play(sent, _) {
+    sent.size == happenings.size and every i, it in happenings { is_cue_for(sent[i], it) }
+  }
+
   if happenings.is_empty() { return }
   cues = happenings.map(it => Cue {
     sound: sound_of(it.cause),
@@ -37,5 +43,13 @@ fn sound_of(cause: Cause) -> Sound {
     :spilled => :squeak
     :rang(gate) => :chime(gate.voice, workbench.chart.scale, gate.note)
     :beached => :thud
+  }
+}
+
+spec fn is_cue_for(cue: Cue, happening: Happening) -> Bool {
+  cue.ms == happening.ms and match happening.cause {
+    :spilled => cue.sound == :squeak
+    :rang(gate) => cue.sound is :chime(voice, _, note) and voice == gate.voice and note == gate.note
+    :beached => cue.sound == :thud
   }
 }

@@ -97,6 +97,10 @@ task sail {
 }
 
 fn advance_to(ms: Int) {
+  // All that happens in a frame is played, once.
+  claim Voyage.advance.calls.size == 1 and audio.play.calls.size == 1
+  claim before audio.play(played, _) { last Voyage.advance returned all and played == all }
+
   happenings = @voyage.advance(ms, workbench.chart, workbench.waters)
   haul_net()
   audio.play(happenings, ms)
