@@ -1,5 +1,5 @@
 import test_tabs { css, role, wait }
-import ./helpers { duck_count, open_page }
+import ./helpers { duck_count, open_page, open_whirlpool }
 
 with test_tabs
 
@@ -37,6 +37,13 @@ test "in a short window, the sea shrinks to keep the rhythm in sight" {
   tab.resize(1366, 650)
   rhythm = tab.bounding_box(css(".rhythm"))
   expect rhythm.y + rhythm.height <= 650.0
+}
+
+test "the page plays on through the browser's own speaker when it has to cut sounds short" {
+  tab = open_whirlpool()
+  tab.click("Spill the ducks")
+  for _ in 0..8 { wait(500ms) }
+  expect duck_count(tab) == [7, 7, 0, 0] and tab.count(css(".ripple")) == 80
 }
 
 test "the count of ducks adds up after random use" {

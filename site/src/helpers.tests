@@ -2,11 +2,30 @@
 import test_tabs { BrowserTab, css, open_tab }
 import ./music/mixer { Cue }
 import ./music/speaker { Speaker }
+import ./sea/chart { Chart, Gate }
+import ./sea/current { Current, oval }
+import ./sea/line { Line }
+import ./sea/point { Point }
+import ./sea/sharing { fragment_for }
 
 // A low frame rate keeps long waits quick, and doesn't change what happens on the sea.
 pub fn open_page() -> BrowserTab {
   tab = open_tab("/")
   tab.set_frame_rate(10)
+  tab
+}
+
+// A sea whose ducks ring hundreds of times a second.
+pub fn open_whirlpool() -> BrowserTab {
+  gate = Gate { line: Line { start: Point(500.0, 100.0), end: Point(500.0, 500.0) }, note: 0 }
+  whirlpool = Chart {
+    currents: List.filled(8, Current { ..oval(Point(500.0, 300.0), 60.0, 60.0), pace: 10 }),
+    gates: List.filled(12, gate),
+    container: Point(540.0, 300.0),
+  }
+
+  tab = open_page()
+  tab.visit("/#{fragment_for(whirlpool)}")
   tab
 }
 

@@ -85,6 +85,10 @@ fn Wiring.carry_out(edit self, start: Start) {
   claim before begin(_, time) { identical(time, start.time) }
   claim before cut_short(_, time) { identical(time, start.time) }
 
+  // The sound that's cut short is the last one that began on the same channel.
+  claim before cut_short(cut, _) { identical((old @sources).get(start.channel), some(cut)) }
+  claim any begin(begun, _) returned _ { identical(@sources.get(start.channel), some(begun)) }
+
   source = AudioBufferSourceNode(@context, buffer: @buffer_for(start.cue.sound))
   panner = StereoPannerNode(@context, pan: start.cue.pan)
   source.connect(panner)

@@ -49,6 +49,12 @@ test "any row spills a duck for each full box, on its beat" (
   expect times_of(play(chart, [17_000], repeats: repeats), :spilled) == expected
 }
 
+test "ducks leave by all seven of the slots that the trial ducks do, out of order" {
+  chart = Chart { ..sample, rhythm: rhythm_of("xxxxxxxx"), crack: 12 }
+  starts = play(chart, [2000]).filter(it => it.cause == :spilled).map(it => it.at)
+  expect starts == [206, 200, 194, 202, 196, 204, 198, 206].map(y => Point(500.0, F64(y)))
+}
+
 test "the same things happen at the same times, however the frames fall" (frames: List<u8>) {
   expected = play(sample, [9000])
   expect times_of(expected, :rang(sample.gates[0])).size == 7

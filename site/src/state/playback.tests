@@ -1,23 +1,13 @@
 import test_tabs { css, wait }
-import ../helpers { SilentSpeaker, chimes_heard, draw, duck_count, open_page, place_of }
+import ../helpers {
+  SilentSpeaker, chimes_heard, drag_through, draw, duck_count, open_page, open_whirlpool,
+}
 import ../music/speaker { Speaker }
-import ../sea/chart { Chart, Gate }
-import ../sea/current { Current, oval }
-import ../sea/line { Line }
-import ../sea/sharing { fragment_for }
 
 with test_tabs, Speaker = SilentSpeaker {}
 
 test "a whirlpool rings hundreds of times a second, but draws only the latest ripples" {
-  gate = Gate { line: Line { start: Point(500.0, 100.0), end: Point(500.0, 500.0) }, note: 0 }
-  whirlpool = Chart {
-    currents: List.filled(8, Current { ..oval(Point(500.0, 300.0), 60.0, 60.0), pace: 10 }),
-    gates: List.filled(12, gate),
-    container: Point(540.0, 300.0),
-  }
-
-  tab = open_page()
-  tab.visit("/#{fragment_for(whirlpool)}")
+  tab = open_whirlpool()
   tab.click("Spill the ducks")
   wait(1500ms)
   expect chimes_heard().size > 300 and tab.count(css(".ripple")) == 80
@@ -40,4 +30,20 @@ test "the sea can be resumed after its last duck was netted in a pause" {
   tab.click("Net")
   draw(tab, [(500.0, 150.0)])
   expect duck_count(tab) == [7, 0, 0, 7] and tab.is_enabled("Resume")
+}
+
+test "the net takes ducks as far out as it's drawn, and no further" {
+  tab = open_page()
+  tab.click("Seas")
+  tab.click("Open Water")
+  tab.click("Spill the ducks")
+  wait(4500ms)
+  tab.click("Net")
+
+  // In still water, the ducks stay by the container at (500, 150).
+  drag_through(tab, [(548.0, 150.0)])
+  expect tab.attribute(css(".sketch.net"), "r") == "46" and duck_count(tab) == [7, 7, 0, 0]
+  tab.pointer_up()
+  draw(tab, [(544.0, 150.0)])
+  expect duck_count(tab) == [7, 0, 0, 7]
 }

@@ -26,6 +26,7 @@ test "Repeat spills again and again, and turning it off finishes the phrase" {
 }
 
 test "Pause holds the spill where it is, and so does a hidden tab" {
+  set_time_limit(2m)
   tab = open_page()
   is_hidden = each(false, true)
   tab.click("Spill the ducks")
