@@ -1,4 +1,5 @@
-import ./current { Current, Spokes }
+import ./current { Current, Spoke, Spokes }
+import ./point { Point }
 import ./survey { Survey }
 import ./voyage { Voyage }
 import ./waters { Waters }
@@ -29,4 +30,11 @@ test "any chart that a link can hold can be played and surveyed" (generated: Cha
   _ = voyage.advance(8000, chart, Waters(chart.currents, chart.islands))
   expect voyage.ducks.released == chart.rhythm.count(has_duck => has_duck)
   expect Survey.run(chart).trials.any(trial => trial.site == chart.container)
+}
+
+// A generated Chart never has a swirl, so this one is made from an array.
+test "a swirl of any shape can be shared and surveyed" (spokes: [Spoke; 16], container: Point) {
+  chart = with_swirl(Chart { container }, spokes.map(spoke => spoke))
+  expect chart_in(fragment_for(chart)) == chart
+  expect 1 <= Survey.run(chart).trials.size <= 8
 }
