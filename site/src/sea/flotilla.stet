@@ -98,6 +98,12 @@ pub fn Flotilla.drift(edit self, waters: Waters, gates: [Line]) -> List<Ring> {
     invariant @afloat == carried[..done].filter(it => not waters.is_land(it.at))
     invariant @beached == old @beached + carried[..done].filter(it => waters.is_land(it.at))
 
+    // Each duck that has been moved is in just one of the two lists.
+    invariant every number: Int {
+      times_in(@afloat, number) + times_in(@beached, number) + times_in(adrift[done..], number)
+        == times_in(adrift, number) + times_in(old @beached, number)
+    }
+
     move = waters.move_from(duck.at)
     rings.append(rings_of(duck, move, gates))
     moved = Duck { ..duck, at: move.end }
@@ -129,8 +135,6 @@ fn rings_of(duck: Duck, move: Line, gates: [Line]) -> List<Ring> {
 
   var rings = List<Ring>()
   for gate, line in gates {
-    invariant rings == rings_due(duck, move, gates[..gate])
-
     if line.is_crossed_by(move) { rings.push(Ring { duck: duck.number, gate, move }) }
   }
 

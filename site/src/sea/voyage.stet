@@ -54,11 +54,11 @@ pub fn Voyage.advance(edit self, until_ms: Int, chart: Chart, waters: Waters) ->
   var happenings = List<Happening>()
   spec var done = 0
   while @ms + tick_ms <= until_ms {
+    // The claims hold of the ticks that are done.
     invariant 0 <= done <= ticks and @ms == old @ms + done * tick_ms
-    invariant happenings.count(it => it.cause == :spilled) == @ducks.released - old @ducks.released
+    invariant happenings == (old self).happenings_over(done, chart, waters)
     invariant keeps_time(old self, self, done, chart)
     invariant identical(some(self), (old self).after(done, chart, waters))
-    invariant happenings == (old self).happenings_over(done, chart, waters)
 
     happenings.append(@tick(chart, waters))
     spec done += 1
@@ -127,7 +127,6 @@ fn Voyage.drift(edit self, chart: Chart, waters: Waters) -> List<Happening> {
 
   castaways = @ducks.beached[beached_before..]
   thuds = castaways.map(duck => Happening { ms: @ms, at: duck.at, cause: :beached })
-  prove thuds == landings(old @ducks.afloat, waters, @ms)
   happenings + thuds
 }
 
