@@ -47,6 +47,9 @@ pub fn Mixer.play(
     result.is_empty()
   }
 
+  // The claims of `start` cover all that's cut short.
+  claim identical(result.map(it => some(it)), Mixer.start.calls.map(call => call.result))
+
   // Cues would pile up in a speaker that's stopped. But the first may come while it's starting.
   if not is_running and @has_played { return [] }
   @timeline.align(F64(now_ms) / 1000.0, clock)

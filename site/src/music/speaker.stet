@@ -30,8 +30,18 @@ pub BrowserSpeaker is Speaker {
   }
 
   fn play(self, cues: [Cue], now_ms: Int) {
-    if edit speaker.wiring is some(awake) { awake.play(cues, now_ms) }
+    claim play_if_awake.calls.size == 1
+    claim before play_if_awake(passed) { identical(passed, cues) }
+
+    play_if_awake(cues, now_ms)
   }
+}
+
+fn play_if_awake(cues: [Cue], now_ms: Int) {
+  claim Wiring.play.calls.size == Int(old @wiring is not none)
+  claim before Wiring.play(_, passed) { identical(passed, cues) }
+
+  if edit @wiring is some(awake) { awake.play(cues, now_ms) }
 }
 
 action resume(context: AudioContext) {
