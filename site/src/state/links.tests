@@ -67,3 +67,43 @@ test "after two shared seas in a row, Undo still goes back to your own" {
   tab.click("Undo")
   expect tab.count(css(".chime")) == 5 and pattern(tab) == usual
 }
+
+const own = "x..x..x.x.xx..xx"
+
+// The usual sea, with a duck added in box 16.
+fn open_own_sea() -> BrowserTab {
+  tab = open_page()
+  tab.click("Box 16")
+  tab
+}
+
+test "listening to a ready-made sea doesn't replace your own" {
+  tab = open_own_sea()
+  tab.click("Seas")
+  tab.click("Sea Harp")
+  tab.reload()
+  expect pattern(tab) == own
+}
+
+test "going back to a shared sea with Redo doesn't replace your own" {
+  tab = open_own_sea()
+  tab.visit(shared_address())
+  tab.click("Undo")
+  tab.click("Redo")
+  expect pattern(tab) == "xx.x..x.x.xx..x." and pattern(open_page()) == own
+}
+
+test "Back leaves a shared sea for your own, and so does a damaged link" {
+  tab = open_own_sea()
+  tab.visit(shared_address())
+  if each(false, true) { tab.back() } else { tab.visit("/#sea=e3") }
+  expect pattern(tab) == own
+}
+
+test "a shared sea stays open while your own is changed in another tab" {
+  tab = open_tab(shared_address())
+  _ = open_own_sea()
+  expect pattern(tab) == "xx.x..x.x.xx..x."
+  tab.click("Undo")
+  expect pattern(tab) == own
+}
