@@ -1,0 +1,35 @@
+import test_tabs { BrowserTab }
+import ../helpers { open_page, pattern }
+import ../sea/presets { Preset }
+import ../sea/sharing { fragment_for }
+
+with test_tabs
+
+// All the ways to go from one sea to another without changing any.
+type Look = choose(Preset) | follow_link(Preset) | follow_damaged_link | undo | redo | reload
+
+fn look_around(tab: BrowserTab, look: Look) {
+  match look {
+    :choose(preset) => {
+      tab.click("Seas")
+      tab.click(preset.label)
+    }
+    :follow_link(preset) => tab.visit("/#{fragment_for(preset.chart())}")
+    :follow_damaged_link => tab.visit("/#sea=e3")
+    :undo => tab.press("ctrl+z")
+    :redo => tab.press("ctrl+shift+z")
+    :reload => tab.reload()
+  }
+}
+
+test "no amount of looking at other seas changes the one that's saved" (looks: [Look; 6]) {
+  set_time_limit(3m)
+  tab = open_page()
+  tab.click("Box 16")
+  tab.reload()
+  own = tab.stored(:local, "chart") else panic("nothing was saved")
+  for look in looks {
+    look_around(tab, look)
+    expect tab.stored(:local, "chart") == own
+  }
+}
