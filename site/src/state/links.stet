@@ -20,13 +20,12 @@ pub action copy_link() {
 task open_shared_sea {
   restart on router.url
 
+  // That's the page tidying its own address, and not the listener going anywhere.
+  if router.arrival == :replaced { return }
   fragment = router.fragment()
-  if not fragment.starts_with(fragment_prefix) { return }
-  if chart_in(fragment) is some(chart) {
-    playback.clear_sea()
-    workbench.visit(chart)
-    toasts.show("This sea was shared with you. Undo goes back to your own.")
-  } else {
+  if chart_in(fragment) is some(chart) { return playback.visit(chart) }
+  workbench.end_visit()
+  if fragment.starts_with(fragment_prefix) {
     toasts.show("That link is damaged, so here is your own sea.", kind: :warning)
   }
 }

@@ -27,6 +27,7 @@ test "a change in another tab shows here, and can't be undone from here" {
   tab.click(css(".chime text", text: "A4"))
   other.click("Seas")
   other.click("Open Water")
+  other.click("Box 3")
   expect tab.count(css(".chime")) == 0 and tab.is_disabled("Undo") and not tab.is_visible("Remove")
 }
 
@@ -105,5 +106,18 @@ test "a shared sea stays open while your own is changed in another tab" {
   _ = open_own_sea()
   expect pattern(tab) == "xx.x..x.x.xx..x."
   tab.click("Undo")
+  expect pattern(tab) == own
+}
+
+test "a ready-made sea can follow a shared one, and undoing a change to it saves your own again" {
+  tab = open_own_sea()
+  tab.visit(shared_address())
+  tab.click("Seas")
+  tab.click("Sea Harp")
+  tab.click("Box 2")
+  expect pattern(open_page()) == "xx....x...x....."
+  tab.click("Undo")
+  expect pattern(tab) == "x.....x...x....."
+  tab.reload()
   expect pattern(tab) == own
 }

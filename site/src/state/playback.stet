@@ -54,16 +54,12 @@ pub fn collect_all() {
   @is_paused = false
 }
 
-// Moves to another sea, as one step to undo. The ducks from this one are collected.
-pub fn open(take chart: Chart) {
-  clear_sea()
-  workbench.select(none)
-  workbench.settle(chart)
-}
-
-pub fn clear_sea() {
+// Moves to a shared or ready-made sea. The ducks from this one are collected.
+pub fn visit(chart: Chart) {
   collect_all()
   @voyage.logbook = Logbook()
+  workbench.visit(chart)
+  toasts.show("If you change this sea, it replaces your own. Undo goes back to yours.")
 }
 
 pub fn lower_net(at: Point) {

@@ -3,6 +3,7 @@ import router
 import storage
 import extra/undo { History }
 import ../sea/chart { Chart }
+import ../sea/desk { Desk }
 import ../sea/editing { Piece }
 import ../sea/flow { Flow }
 import ../sea/presets { Preset }
@@ -13,17 +14,18 @@ const undo_steps = 200
 live saved =
   storage.slot("chart", Preset.north_pacific.chart(), on.outside_change: follow_other_tab())
 
-// This is the saved chart, except while a shared one is being visited.
-pub var settled = @saved.value
+// Only its own chart is ever saved.
+var desk = Desk(@saved.value)
 pub var selected: Piece? = none
 
 // The chart as it would be if the drag that's under way ended now.
 var draft: Chart? = none
-var history = History<Chart>.new(undo_steps)
+var history = History<Desk>.new(undo_steps)
 
 // Whether the latest step to undo was made by `amend`, and can take more changes.
 var is_amending = false
 
+pub live settled = @desk.shown()
 pub live chart = @draft else @settled
 pub live can_undo = @history.can_undo()
 pub live can_redo = @history.can_redo()
@@ -52,28 +54,36 @@ pub fn change(make_change: fn(edit Chart)) {
   keep_preview()
 }
 
-pub fn settle(take next: Chart) {
+pub fn settle(next: Chart) {
   @draft = none
   if next == @settled { return }
   @is_amending = false
-  @history.record(replace(edit @settled, next))
+  @history.record(@desk)
+  @desk.change_to(next)
   save()
 }
 
 // Shows someone else's chart. It isn't saved over the listener's own until they change it.
-pub fn visit(take shared: Chart) {
+pub fn visit(other: Chart) {
   let_go()
-  if @settled == @saved.value { @history.record(@settled) }
-  @settled = shared
+  if @desk.visited is none { @history.record(@desk) }
+  @desk.visit(other)
+}
+
+pub fn end_visit() {
+  if @desk.visited is none { return }
+  let_go()
+  @history.record(@desk)
+  @desk = Desk(@desk.own)
 }
 
 // An unbroken run of these changes is one step to undo.
 pub fn amend(make_change: fn(edit Chart)) {
   preview(make_change)
   if @chart == @settled { return discard_preview() }
-  if not @is_amending { @history.record(@settled) }
+  if not @is_amending { @history.record(@desk) }
   @is_amending = true
-  @settled = @chart
+  @desk.change_to(@chart)
   @draft = none
   save()
 }
@@ -88,12 +98,12 @@ pub fn remove_selected() {
 
 pub fn step_back() {
   let_go()
-  if @history.undo(edit @settled) { save() }
+  if @history.undo(edit @desk) { save() }
 }
 
 pub fn step_forward() {
   let_go()
-  if @history.redo(edit @settled) { save() }
+  if @history.redo(edit @desk) { save() }
 }
 
 // A piece is known by its position, which means nothing in another chart.
@@ -104,9 +114,12 @@ fn let_go() {
 }
 
 fn save() {
-  @saved.set(@settled)
+  @saved.set(@desk.own)
+  leave_link()
+}
 
-  // A shared link that stayed in the address would hide this change after a reload.
+// A shared link that stayed in the address would bring its sea back after a reload.
+pub fn leave_link() {
   if not router.fragment().is_empty() { router.replace("#") }
 }
 
@@ -114,5 +127,6 @@ fn save() {
 fn follow_other_tab() {
   let_go()
   @history.clear()
-  @settled = @saved.value
+  before = replace(edit @desk, Desk(@saved.value))
+  if before.visited is some(other) { visit(other) }
 }

@@ -1,3 +1,4 @@
+import random
 import test_tabs { BrowserTab }
 import ../helpers { open_page, pattern }
 import ../sea/presets { Preset }
@@ -22,14 +23,24 @@ fn look_around(tab: BrowserTab, look: Look) {
   }
 }
 
-test "no amount of looking at other seas changes the one that's saved" (looks: [Look; 6]) {
+test "no amount of looking at other seas changes the one that's saved" {
   set_time_limit(3m)
   tab = open_page()
   tab.click("Box 16")
   tab.reload()
   own = tab.stored(:local, "chart") else panic("nothing was saved")
-  for look in looks {
-    look_around(tab, look)
+  var dice = random.new(each(1, 2, 3))
+  for _ in 0..30 {
+    preset = Preset.all[dice.below(Preset.all.size)]
+    looks: List<Look> = [
+      :choose(preset),
+      :follow_link(preset),
+      :follow_damaged_link,
+      :undo,
+      :redo,
+      :reload,
+    ]
+    look_around(tab, looks[dice.below(looks.size)])
     expect tab.stored(:local, "chart") == own
   }
 }

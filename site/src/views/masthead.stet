@@ -59,9 +59,14 @@ view SeaMenu() {
   <menus.Menu class="ghost">
     view label() { <Icon name={icons.map}/>"Seas" }
     for preset in Preset.all {
-      <menus.MenuItem aria-label={preset.label} on.click={playback.open(preset.chart())}>
+      <menus.MenuItem aria-label={preset.label} on.click={choose(preset)}>
         <span class="preset">{preset.label}<small class="hint">{preset.blurb}</small></span>
       </menus.MenuItem>
     }
   </menus.Menu>
+}
+
+fn choose(preset: Preset) {
+  workbench.leave_link()
+  playback.visit(preset.chart())
 }
