@@ -1,0 +1,83 @@
+// This runs before the page does. It takes over the page's frames and gives it a speaker that
+// records, so nothing here depends on how fast the machine is.
+const rate = 44100;
+let nowMs = 0;
+let frameWaiters = [];
+let recorder;
+
+window.requestAnimationFrame = (waiter) => frameWaiters.push(waiter);
+
+// There's nothing to see, and drawing the water would take most of the time.
+HTMLCanvasElement.prototype.getContext = () => null;
+
+window.AudioContext = class extends OfflineAudioContext {
+  constructor() {
+    super(2, 20 * rate, rate);
+    recorder = this;
+  }
+  get currentTime() { return nowMs / 1000; }
+  get state() { return "running"; }
+  async resume() {}
+};
+
+const settle = () => new Promise((resolve) => setTimeout(resolve));
+
+async function runFrames(ms, frameMs) {
+  for (const end = nowMs + ms; nowMs < end; await settle()) {
+    nowMs += frameMs;
+    for (const waiter of frameWaiters.splice(0)) waiter(nowMs);
+  }
+}
+
+async function control(name) {
+  for (let tries = 0; tries < 10000; tries++, await settle()) {
+    const controls = [...document.querySelectorAll("button, label, input, [role=menuitem]")];
+    const found = controls.find((it) => (it.ariaLabel ?? it.textContent) === name);
+    if (found) return found;
+  }
+  throw new Error(`nothing is called ${name}`);
+}
+
+async function click(...names) {
+  for (const name of names) {
+    (await control(name)).click();
+    await settle();
+  }
+}
+
+function expect(isRight, complaint) {
+  if (!isRight) throw new Error(complaint);
+}
+
+const peakOf = (wave) => wave.reduce((peak, sample) => Math.max(peak, Math.abs(sample)), 0);
+
+// Each difference damps low pitches more than high ones. After sixteen, a chime has all but gone,
+// while a sudden step has only shrunk to a tenth.
+function clicksIn(wave) {
+  for (let pass = 0; pass < 16; pass++) wave = wave.slice(1).map((sample, i) => (sample - wave[i]) / 2);
+  return wave;
+}
+
+const checks = {
+  // Sea Harp on Repeat, at full volume and with every box full, until all 84 ducks are afloat.
+  async mix() {
+    const volume = await control("Volume");
+    volume.value = 100;
+    volume.dispatchEvent(new Event("input", { bubbles: true }));
+    await click("Seas", "Sea Harp", "Repeat");
+    for (const box of document.querySelectorAll(".box[aria-pressed=false]")) box.click();
+    await click("Spill the ducks");
+    await runFrames(20000, 50);
+    const wave = (await recorder.startRendering()).getChannelData(0);
+    expect(peakOf(wave) > 0.3 && peakOf(wave) < 1, `the mix peaks at ${peakOf(wave)}`);
+
+    // Nothing is cut short in the first two seconds.
+    const clicks = clicksIn(wave);
+    const [uncut, cut] = [peakOf(clicks.slice(0, 2 * rate)), peakOf(clicks.slice(2 * rate))];
+    expect(cut < 3 * uncut, `the mix clicks at ${cut}, against ${uncut} before any sound is cut short`);
+  },
+};
+
+checks[location.search.slice(1)]()
+  .then(() => "ok", String)
+  .then((verdict) => fetch("/", { method: "POST", body: verdict }));
