@@ -3,6 +3,9 @@ import browser
 import ./mixer { Cue, Mixer, Start }
 import ./synth { Sound, echo_samples }
 
+// A sound that stopped all at once would click.
+const fade_seconds = 0.02
+
 pub port Speaker {
   // A browser only allows sound once this has been called from a click or a key press.
   wake()
@@ -51,6 +54,8 @@ action resume(context: AudioContext) {
   await context.resume() catch _ {}
 }
 
+data Playing { source: AudioBufferSourceNode, fader: GainNode }
+
 type Wiring {
   context: AudioContext,
   input: GainNode,
@@ -58,7 +63,7 @@ type Wiring {
   mixer: Mixer = Mixer(),
   buffers: Map<Sound, AudioBuffer> = Map(),
   // The latest sound on each channel.
-  sources: Map<Size, AudioBufferSourceNode> = Map(),
+  sources: Map<Size, Playing> = Map(),
 }
 
 // Sounds go both straight and through an echo to a compressor, which keeps a cascade from clipping.
@@ -101,16 +106,23 @@ fn Wiring.carry_out(edit self, start: Start) {
 
   source = AudioBufferSourceNode(@context, buffer: @buffer_for(start.cue.sound))
   panner = StereoPannerNode(@context, pan: start.cue.pan)
-  source.connect(panner)
+  playing = Playing { source, fader: GainNode(@context) }
+  source.connect(playing.fader)
+  playing.fader.connect(panner)
   panner.connect(@input)
-  begin(source, start.time)
+  begin(playing, start.time)
   if start.cuts_short { cut_short(@sources[start.channel], start.time) }
-  @sources[start.channel] = source
+  @sources[start.channel] = playing
 }
 
 // A claim can't name the browser's own calls, so it names these.
-fn begin(source: AudioBufferSourceNode, time: F64) { source.start(time) }
-fn cut_short(source: AudioBufferSourceNode, time: F64) { source.stop(time) }
+fn begin(playing: Playing, time: F64) { playing.source.start(time) }
+
+fn cut_short(playing: Playing, time: F64) {
+  playing.fader.gain.set_value_at_time(1.0, time)
+  playing.fader.gain.linear_ramp_to_value_at_time(0.0, time + fade_seconds)
+  playing.source.stop(time + fade_seconds)
+}
 
 fn Wiring.buffer_for(edit self, sound: Sound) -> AudioBuffer {
   if @buffers.get(sound) is some(known) { return known }
