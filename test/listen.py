@@ -14,7 +14,7 @@ import sys
 import tempfile
 import threading
 
-CHECKS = ["mix"]
+CHECKS = ["mix", "slowFrames", "slowStart"]
 SITE = pathlib.Path(os.environ["SITE"])
 SCRIPT = pathlib.Path(__file__).parent / "listen" / "checks.js"
 BROWSER = os.environ.get("CHROME_PATH") or shutil.which("chromium")

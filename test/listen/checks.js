@@ -58,7 +58,30 @@ function clicksIn(wave) {
   return wave;
 }
 
+// The first two frames only start the voyage's clock and spill its first duck.
+async function expectSteadyBeat(firstFrameMs, frameMs) {
+  const squeaks = [];
+  const start = AudioBufferSourceNode.prototype.start;
+  AudioBufferSourceNode.prototype.start = function (time) {
+    // A real speaker plays at once if it's asked for a time that has passed.
+    if (this.buffer.duration < 0.1) squeaks.push(Math.max(1000 * time, nowMs));
+    start.call(this, time);
+  };
+
+  await click("Spill the ducks");
+  await runFrames(2 * firstFrameMs, firstFrameMs);
+  await runFrames(3500, frameMs);
+  const gaps = squeaks.slice(1).map((ms, i) => Math.round(ms - squeaks[i]));
+  const isSteady = [600, 600, 400, 400, 200, 600].every((gap, i) => Math.abs(gaps[i] - gap) <= 10);
+  expect(isSteady, `the squeaks are ${gaps} ms apart`);
+}
+
 const checks = {
+  slowFrames: () => expectSteadyBeat(170, 170),
+
+  // Waking the speaker holds up the first frame.
+  slowStart: () => expectSteadyBeat(120, 16),
+
   // Sea Harp on Repeat, at full volume and with every box full, until all 84 ducks are afloat.
   async mix() {
     const volume = await control("Volume");
