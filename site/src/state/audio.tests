@@ -1,5 +1,6 @@
 import test_tabs { wait }
 import ../helpers { SilentSpeaker, chimes_heard, cues_heard, open_page }
+import ../music/mixer { Mixer }
 
 with test_tabs, Speaker = SilentSpeaker {}
 
@@ -35,4 +36,19 @@ test "the tempo sets how far apart the squeaks are" {
   tab.click("Spill the ducks")
   wait(3500ms)
   expect cues_heard().filter(cue => cue.sound == :squeak).map(cue => cue.ms) == [0, 1500, 3000]
+}
+
+test "at any frame rate, the speaker is asked for each sound before it's due" {
+  tab = open_page()
+  tab.set_frame_rate(each(4, 6, 9, 13, 24, 60))
+  tab.click("Spill the ducks")
+  wait(3500ms)
+  expect cues_heard().size > 7
+
+  // The frames are even, so the speaker's clock keeps step with the time that each is given.
+  var mixer = Mixer()
+  for call in Speaker.play.calls {
+    clock = 50.0 + F64(call.args.now_ms) / 1000.0
+    expect mixer.play(call.args.cues, call.args.now_ms, clock).all(start => start.time >= clock)
+  }
 }
