@@ -39,7 +39,7 @@ pub data SilentSpeaker {}
 pub SilentSpeaker is Speaker {
   fn wake(self) {}
   fn set_volume(self, _volume: F64) {}
-  fn play(self, _cues: [Cue], _now_ms: Int) {}
+  fn play(self, _cues: [Cue], _since_ms: Int) {}
 }
 
 pub fn cues_heard() -> List<Cue> { Speaker.play.calls.flat_map(call => call.args.cues) }

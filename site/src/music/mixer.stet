@@ -36,7 +36,7 @@ pub fn Mixer.new() -> Mixer {
 pub fn Mixer.play(
   edit self,
   cues: [Cue],
-  now_ms: Int,
+  since_ms: Int,
   clock: F64,
   is_running: Bool = true,
 ) -> List<Start> {
@@ -52,7 +52,7 @@ pub fn Mixer.play(
 
   // Cues would pile up in a speaker that's stopped. But the first may come while it's starting.
   if not is_running and @has_played { return [] }
-  @timeline.align(F64(now_ms) / 1000.0, clock)
+  @timeline.align(F64(since_ms) / 1000.0, clock)
   var starts = List<Start>()
   for cue in cues[..min(cues.size, max_started_at_once)] { starts.push(@start(cue)) }
   starts
@@ -76,7 +76,7 @@ fn Mixer.start(edit self, cue: Cue) -> Start {
     channel.number == result.channel and identical(@channels, was[..i] + was[i + 1..] + [taken])
   }
 
-  time = max(@timeline.speaker_time(F64(cue.ms) / 1000.0), 0.0)
+  time = @timeline.speaker_time(F64(cue.ms) / 1000.0)
   silent = @channels.find_where(channel => channel.end <= time)
   number = @channels.remove(silent else 0).number
   @channels.push(Channel { number, end: time + cue.sound.seconds() })

@@ -11,7 +11,7 @@ fn start_times(starts: [Start]) -> List<Text> { starts.map(start => start.time.t
 
 test "a frame's cues keep their spacing, and two that are alike both start" {
   var mixer = Mixer()
-  expect start_times(mixer.play(gongs_at([985, 1000, 1000]), 1000, 50.0))
+  expect start_times(mixer.play(gongs_at([985, 1000, 1000]), 985, 49.985))
     == ["50.055", "50.070", "50.070"]
 
   // This frame is 30 ms late, and the next comes after a pause.
@@ -22,13 +22,13 @@ test "a frame's cues keep their spacing, and two that are alike both start" {
 test "a frame starts its first 48 cues, and the rest aren't kept for the next" {
   var mixer = Mixer()
   cues = gongs_at(List.filled_by(each(48, 49, 500), i => i))
-  expect mixer.play(cues, 500, 1.0).map(start => start.cue) == cues[..48]
+  expect mixer.play(cues, 0, 1.0).map(start => start.cue) == cues[..48]
   expect mixer.play(gongs_at([510]), 510, 1.01).size == 1
 }
 
 test "a speaker that's still starting takes the first frame, but one that has stopped takes none" {
   var mixer = Mixer()
-  expect start_times(mixer.play(gongs_at([0]), 250, 0.0, is_running: false)) == ["0.000"]
+  expect start_times(mixer.play(gongs_at([0]), 0, 0.0, is_running: false)) == ["0.070"]
   expect mixer.play(gongs_at([300]), 300, 0.0, is_running: false).is_empty()
   expect start_times(mixer.play(gongs_at([900]), 900, 0.0)) == ["0.070"]
 }
@@ -114,7 +114,7 @@ fn listen_to(preset: Preset) -> List<Heard> {
       },
     })
 
-    started = mixer.play(cues, ms, 1.0 + F64(ms) / 1000.0)
+    started = mixer.play(cues, ms - 250, 1.0 + F64(ms) / 1000.0)
     expect started.map(start => start.cue) == cues
     starts.append(started)
   }

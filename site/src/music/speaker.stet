@@ -12,7 +12,9 @@ pub port Speaker {
 
   // From 0 to 1.
   set_volume(volume: F64)
-  play(cues: [Cue], now_ms: Int)
+
+  // `since_ms` is when the cues' frame began, so none of them is earlier.
+  play(cues: [Cue], since_ms: Int)
 }
 
 var wiring: Wiring? = none
@@ -32,19 +34,19 @@ pub BrowserSpeaker is Speaker {
     awake.output.gain.set_target_at_time(volume * volume, awake.context.current_time, 0.01)
   }
 
-  fn play(self, cues: [Cue], now_ms: Int) {
+  fn play(self, cues: [Cue], since_ms: Int) {
     claim play_if_awake.calls.size == 1
     claim before play_if_awake(passed) { identical(passed, cues) }
 
-    play_if_awake(cues, now_ms)
+    play_if_awake(cues, since_ms)
   }
 }
 
-fn play_if_awake(cues: [Cue], now_ms: Int) {
+fn play_if_awake(cues: [Cue], since_ms: Int) {
   claim Wiring.play.calls.size == Int(old @wiring is not none)
   claim before Wiring.play(_, passed) { identical(passed, cues) }
 
-  if edit @wiring is some(awake) { awake.play(cues, now_ms) }
+  if edit @wiring is some(awake) { awake.play(cues, since_ms) }
 }
 
 action resume(context: AudioContext) {
@@ -80,7 +82,7 @@ fn Wiring.new() -> Wiring {
   Wiring { context, input, output }
 }
 
-fn Wiring.play(edit self, cues: [Cue], now_ms: Int) {
+fn Wiring.play(edit self, cues: [Cue], since_ms: Int) {
   // The mixer is asked once, and each of its starts is carried out once, in order.
   claim before Mixer.play(_, asked) { identical(asked, cues) }
   claim Mixer.play.calls.size == 1
@@ -91,7 +93,7 @@ fn Wiring.play(edit self, cues: [Cue], now_ms: Int) {
   }
 
   is_running = @context.state == :running
-  starts = @mixer.play(cues, now_ms, @context.current_time, is_running: is_running)
+  starts = @mixer.play(cues, since_ms, @context.current_time, is_running: is_running)
   for start in starts { @carry_out(start) }
 }
 

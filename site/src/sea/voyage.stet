@@ -39,6 +39,7 @@ pub fn Voyage.spill(edit self) {
 pub fn Voyage.advance(edit self, until_ms: Int, chart: Chart, waters: Waters) -> List<Happening> {
   spec ticks = max(until_ms - old @ms, 0) / tick_ms
   claim @ms == old @ms + ticks * tick_ms
+  claim every it in result { old @ms <= it.ms <= @ms }
 
   // It returns the `next_happenings` of each of those ticks, in order, and nothing else.
   claim result == (old self).happenings_over(ticks, chart, waters)
@@ -69,6 +70,7 @@ pub fn Voyage.advance(edit self, until_ms: Int, chart: Chart, waters: Waters) ->
 
 fn Voyage.tick(edit self, chart: Chart, waters: Waters) -> List<Happening> {
   claim @ms == old @ms + tick_ms
+  claim every it in result { old @ms <= it.ms <= @ms }
   claim result == (old self).next_happenings(chart, waters)
   claim keeps_time(old self, self, 1, chart)
   claim result.count(it => it.cause == :spilled) == @ducks.released - old @ducks.released
@@ -109,6 +111,7 @@ fn Voyage.drift(edit self, chart: Chart, waters: Waters) -> List<Happening> {
   claim result
     == chimes(old @ducks.afloat, chart, waters, @ms) + landings(old @ducks.afloat, waters, @ms)
   claim result.count(it => it.cause == :spilled) == 0
+  claim every it in result { it.ms == @ms }
   claim @ducks.afloat == carried(old @ducks.afloat, waters).filter(it => not waters.is_land(it.at))
   claim @ducks.released == old @ducks.released
   claim self == Voyage { ..old self, ducks: @ducks, logbook: @logbook }

@@ -21,7 +21,7 @@ pub fn set_volume(percent: Int) {
   wake()
 }
 
-pub fn play(happenings: [Happening], now_ms: Int) {
+pub fn play(happenings: [Happening], since_ms: Int) {
   // Each happening is sent to the speaker once, and a ring has its own gate's voice and note.
   claim Speaker.play.calls.size == if happenings.is_empty() { 0 } else { 1 }
   claim before Speaker.play(sent, _) {
@@ -35,7 +35,7 @@ pub fn play(happenings: [Happening], now_ms: Int) {
     pan: widest_pan * (2.0 * it.at.place().x / sea_width - 1.0),
   })
 
-  Speaker.play(cues, now_ms)
+  Speaker.play(cues, since_ms)
 }
 
 fn sound_of(cause: Cause) -> Sound {

@@ -48,7 +48,7 @@ test "at any frame rate, the speaker is asked for each sound before it's due" {
   // The frames are even, so the speaker's clock keeps step with the time that each is given.
   var mixer = Mixer()
   for call in Speaker.play.calls {
-    clock = 50.0 + F64(call.args.now_ms) / 1000.0
-    expect mixer.play(call.args.cues, call.args.now_ms, clock).all(start => start.time >= clock)
+    clock = 50.0 + F64(call.args.since_ms) / 1000.0
+    expect mixer.play(call.args.cues, call.args.since_ms, clock).all(start => start.time >= clock)
   }
 }

@@ -97,9 +97,13 @@ fn advance_to(ms: Int) {
   claim Voyage.advance.calls.size == 1 and audio.play.calls.size == 1
   claim before audio.play(played, _) { last Voyage.advance returned all and played == all }
 
+  // The sounds are timed from a moment that none of them comes before.
+  claim before audio.play(played, since) { every it in played { since <= it.ms } }
+
+  began_ms = @voyage.ms
   happenings = @voyage.advance(ms, workbench.chart, workbench.waters)
   haul_net()
-  audio.play(happenings, ms)
+  audio.play(happenings, began_ms)
   @recent.retain(happening => happening.ms > ms - ripple_ms)
   @recent.append(happenings)
   @recent.remove_range(0, max(@recent.size - max_ripples, 0))
