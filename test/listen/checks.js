@@ -76,11 +76,29 @@ async function expectSteadyBeat(firstFrameMs, frameMs) {
   expect(isSteady, `the squeaks are ${gaps} ms apart`);
 }
 
+const pressT = () => new KeyboardEvent("keydown", { key: "t", code: "KeyT", bubbles: true });
+
+// A page that's busy, as it is while the speaker wakes, hears taps some time after they were made.
+async function expectTapsIn(pattern, makeTap) {
+  const button = await control("Tap");
+  for (const { index } of pattern.matchAll(/x/g)) {
+    button.dispatchEvent(Object.defineProperty(makeTap(), "timeStamp", { value: 1000 + 200 * index }));
+    await settle();
+  }
+
+  await runFrames(16, 16);
+  const boxes = [...document.querySelectorAll(".box")];
+  const filled = boxes.map((box) => (box.ariaPressed === "true" ? "x" : ".")).join("");
+  expect(filled === pattern, `${pattern} was tapped, but the row is ${filled}`);
+}
+
 const checks = {
   slowFrames: () => expectSteadyBeat(170, 170),
 
   // Waking the speaker holds up the first frame.
   slowStart: () => expectSteadyBeat(120, 16),
+
+  busyTaps: () => expectTapsIn("x.x.............", pressT),
 
   // Sea Harp on Repeat, at full volume and with every box full, until all 84 ducks are afloat.
   async mix() {
