@@ -82,7 +82,9 @@ const pressT = () => new KeyboardEvent("keydown", { key: "t", code: "KeyT", bubb
 async function expectTapsIn(pattern, makeTap) {
   const button = await control("Tap");
   for (const { index } of pattern.matchAll(/x/g)) {
-    button.dispatchEvent(Object.defineProperty(makeTap(), "timeStamp", { value: 1000 + 200 * index }));
+    // A box lasts 200 ms, so each of these is still nearest to its own beat.
+    const value = 1000 + 200 * index + [0, 95, -95][index % 3];
+    button.dispatchEvent(Object.defineProperty(makeTap(), "timeStamp", { value }));
     await settle();
   }
 
@@ -99,6 +101,8 @@ const checks = {
   slowStart: () => expectSteadyBeat(120, 16),
 
   busyTaps: () => expectTapsIn("x.x.............", pressT),
+  busyKeys: () => expectTapsIn("x.x.x.x.x.x.x.x.", pressT),
+  busyClicks: () => expectTapsIn("xx.x.x.x.x.x.x.x", () => new PointerEvent("click", { bubbles: true })),
 
   // Sea Harp on Repeat, at full volume and with every box full, until all 84 ducks are afloat.
   async mix() {
