@@ -32,7 +32,7 @@ pub fn press(key: KeyEvent) {
   if key.repeat and order is not :undo | :redo { return }
   match order {
     :spill => playback.spill()
-    :tap => tapping.tap()
+    :tap => tapping.tap(key.time_stamp)
     :pause => playback.toggle_pause()
     :collect => playback.collect_all()
     :choose(tool) => gestures.choose(tool)

@@ -6,33 +6,42 @@ import ./workbench
 // Someone who taps on past the last box doesn't mean to wipe their rhythm and start again.
 const rest_after_take = 1s
 
+data Take { first_tap_ms: F64, box_ms: F64 }
+
+var recording: Take? = none
+
 // The box that a tap would fill now. It's none until the first tap, and again after the last box.
 pub var open_box: Int? = none
 
 // The first tap clears the row and fills its first box. The whole take is one step to undo.
-pub fn tap() {
-  playback.audition(:spilled, workbench.chart.container)
-  if @open_box is some(box) {
-    workbench.amend(chart => chart.rhythm[box] = true)
-  } else if not run_along_boxes.running {
+// `made_ms` is the event's own time stamp, since a busy page may only hear of it much later.
+pub fn tap(made_ms: F64) {
+  if @recording is some(recording) {
+    box = ((made_ms - recording.first_tap_ms) / recording.box_ms).round().to_int_clamped()
+    if box < box_count { workbench.amend(chart => chart.rhythm[box] = true) }
+  } else {
+    run_along_boxes(Take { first_tap_ms: made_ms, box_ms: box_ms(workbench.chart.tempo) })
     workbench.end_amending()
     workbench.amend(chart => chart.rhythm = rhythm_of("x"))
-    run_along_boxes()
   }
+
+  playback.audition(:spilled, workbench.chart.container)
 }
 
-action run_along_boxes() {
+action run_along_boxes(begun: Take) {
   skip if running
 
-  (began, length) = (Clock.monotonic(), box_ms(workbench.chart.tempo))
+  @recording = begun
+  began = Clock.monotonic()
   for box in 0..box_count {
     @open_box = box
 
-    // A box closes halfway to the next one's beat, so a tap goes to the nearer of the two.
-    closes = Duration.from_ms(((F64(box) + 0.5) * length).to_int_clamped())
+    // A box closes halfway to the next one's beat, since a tap goes to the nearer of the two.
+    closes = Duration.from_ms(((F64(box) + 0.5) * begun.box_ms).to_int_clamped())
     await sleep(closes - (Clock.monotonic() - began))
   }
 
   @open_box = none
   await sleep(rest_after_take)
+  @recording = none
 }

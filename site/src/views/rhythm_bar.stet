@@ -42,7 +42,7 @@ view Transport() {
       class="ghost small"
       data-tip="Tap out a rhythm in time"
       data-tip-keys="T"
-      on.click={tapping.tap()}
+      on.click={tapping.tap(event.time_stamp)}
     >
       <Icon name={icons.pointer}/>"Tap"
     </button>
