@@ -1,4 +1,10 @@
+import ../music/rhythm { rhythm_of }
+import ./chart { Chart, Gate }
 import ./point { Point }
+import ./presets { Preset }
+import ./trial { Trial }
+import ./voyage { Voyage }
+import ./waters { Waters }
 
 const gate = Line { start: Point(500.0, 100.0), end: Point(500.0, 500.0) }
 const eastward = Line { start: Point(499.0, 200.0), end: Point(501.0, 200.0) }
@@ -45,4 +51,27 @@ test "the log stops growing after 24 laps" {
   var book = two_ducks()
   for lap in 0..30 { pass(edit book, 10, lap * 1000) }
   expect book.laps().size == 24
+}
+
+// How many laps are logged in the time that a duck takes to go round both of The Twins three times.
+fn logged_in_three_laps(lines: [Line]) -> Int {
+  chart = Chart {
+    ..Preset.twins.chart(),
+    container: Point(130.0, 300.0),
+    crack: 2,
+    rhythm: rhythm_of("x"),
+    gates: lines.map(line => Gate { line, note: 0 }),
+  }
+
+  waters = Waters(chart.currents, [])
+  :lapped(times) =
+    Trial.run(waters, chart.container, chart.crack).outcome else panic("it has no lap")
+  var voyage = Voyage {}
+  voyage.spill()
+  _ = voyage.advance(3 * times[0], chart, waters)
+  voyage.logbook.laps().size
+}
+
+test "a chime that meets a winding lane four times still counts one lap" {
+  expect logged_in_three_laps([Line { start: Point(100.0, 200.0), end: Point(900.0, 200.0) }]) == 3
 }
