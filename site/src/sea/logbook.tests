@@ -75,3 +75,14 @@ fn logged_in_three_laps(lines: [Line]) -> Int {
 test "a chime that meets a winding lane four times still counts one lap" {
   expect logged_in_three_laps([Line { start: Point(100.0, 200.0), end: Point(900.0, 200.0) }]) == 3
 }
+
+type Latitude = Int where 120 <= it <= 280
+
+test "any chime across the lane counts each lap once, even with another on top of it" (
+  west: Latitude,
+  east: Latitude,
+  is_doubled: Bool,
+) {
+  line = Line { start: Point(100.0, F64(west)), end: Point(900.0, F64(east)) }
+  expect logged_in_three_laps(List.filled(1 + Int(is_doubled), line)) == 3
+}
