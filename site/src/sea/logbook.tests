@@ -1,5 +1,6 @@
 import ../music/rhythm { rhythm_of }
 import ./chart { Chart, Gate }
+import ./current { oval }
 import ./point { Point }
 import ./presets { Preset }
 import ./trial { Trial }
@@ -20,8 +21,15 @@ fn two_ducks() -> Logbook {
   book
 }
 
-fn pass(edit book: Logbook, duck: Int, ms: Int, line: Line = gate, move: Line = eastward) {
-  book.note(Ring { duck, gate: 0, move }, line, ms)
+fn pass(
+  edit book: Logbook,
+  duck: Int,
+  ms: Int,
+  line: Line = gate,
+  move: Line = eastward,
+  currents: [Current] = [],
+) {
+  book.note(Ring { duck, gate: 0, move }, line, ms, currents)
 }
 
 fn timings(book: Logbook) -> List<Text> {
@@ -45,6 +53,14 @@ test "later phrases, other gates and the way back through the gate are left out"
   pass(edit book, 10, 300, line: Line { ..gate, end: Point(500.0, 450.0) })
   pass(edit book, 10, 400, move: westward)
   expect timings(book) == ["0@0"]
+}
+
+test "laps are still counted after a change of current has moved the lane" {
+  var book = two_ducks()
+  pass(edit book, 10, 100)
+  further_south = Line { start: Point(499.0, 260.0), end: Point(501.0, 260.0) }
+  pass(edit book, 10, 5000, move: further_south, currents: [oval(gate.end, 90.0, 90.0)])
+  expect book.laps().size == 2
 }
 
 test "the log stops growing after 24 laps" {

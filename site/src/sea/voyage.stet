@@ -124,7 +124,7 @@ fn Voyage.drift(edit self, chart: Chart, waters: Waters) -> List<Happening> {
     invariant happenings == chimes_for(rings[..done], chart.gates, @ms)
 
     gate = chart.gates[ring.gate]
-    @logbook.note(ring, gate.line, @ms)
+    @logbook.note(ring, gate.line, @ms, chart.currents)
     happenings.push(Happening { ms: @ms, at: ring.move.end, cause: :rang(gate) })
   }
 
