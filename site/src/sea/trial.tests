@@ -64,3 +64,8 @@ test "a trial duck is shown on the far side of its swirl after a lap and a half"
   place = trial.place_after(1.5 * 6926.0) else panic("it has no lane")
   expect (place - Vector { x: 500.0, y: 450.0 }).length() < 7.0
 }
+
+test "ducks in a great gyre at the slowest pace aren't becalmed" {
+  waters = Waters([Current { ..oval(eye, 470.0, 270.0), pace: 1 }], [])
+  expect Trial.run(waters, Point(500.0, 85.0), 4).outcome is :lapped(_)
+}
