@@ -69,3 +69,15 @@ test "ducks in a great gyre at the slowest pace aren't becalmed" {
   waters = Waters([Current { ..oval(eye, 470.0, 270.0), pace: 1 }], [])
   expect Trial.run(waters, Point(500.0, 85.0), 4).outcome is :lapped(_)
 }
+
+type HalfWidth = Int where 60 <= it <= 470
+type HalfHeight = Int where 60 <= it <= 270
+
+test "ducks come round the outline of any oval that fits the sea, at any pace" (
+  across: HalfWidth,
+  down: HalfHeight,
+  pace: Pace,
+) {
+  waters = Waters([Current { ..oval(eye, F64(across), F64(down)), pace }], [])
+  expect Trial.run(waters, Point(500.0, 300.0 - F64(down)), 4).outcome is :lapped(_)
+}
