@@ -6,8 +6,9 @@ import ./waters { CrackWidth, Waters, tick_ms }
 
 part lemmas/trial
 
-// A duck that isn't back by then is given up as becalmed.
-pub const longest_lap_ms = 60_000
+// A duck that isn't back by then is given up as becalmed. A swirl that fills the sea takes up to
+// about 80 seconds at the slowest pace.
+pub const longest_lap_ms = 90_000
 
 const most_ticks = longest_lap_ms / tick_ms
 const ticks_between_marks = 10
