@@ -86,3 +86,14 @@ test "an arrow key that's held is one step to undo" {
   tab.click("Undo")
   expect is_drawn_at(tab, ".container", 262.0, 237.0)
 }
+
+test "an arrow key that's held on a slider is one step to undo" {
+  tab = open_page()
+  tab.press_in("Tempo", "left")
+  tab.key_down("left")
+  for _ in 0..3 { tab.key_repeat("left") }
+  tab.key_up("left")
+  expect tab.value("Tempo") == "145"
+  tab.click("Undo")
+  expect tab.value("Tempo") == "149"
+}
