@@ -80,6 +80,10 @@ pub fn end_visit() {
 // An unbroken run of these changes is one step to undo.
 pub fn amend(make_change: fn(edit Chart)) {
   preview(make_change)
+  amend_with_preview()
+}
+
+pub fn amend_with_preview() {
   if @chart == @settled { return discard_preview() }
   if not @is_amending { @history.record(@desk) }
   @is_amending = true
