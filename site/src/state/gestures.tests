@@ -87,3 +87,14 @@ test "dragging a buoy moves just that end of its chime" {
   expect is_drawn_at(tab, ".selected > g:first-of-type", 750.0, 300.0)
   expect is_drawn_at(tab, ".selected > g:last-of-type", 720.0, 520.0)
 }
+
+test "a stroke goes on when the browser cancels another pointer" {
+  tab = open_page()
+  tab.finger_down(css("#sea"), 60.0, 550.0)
+  tab.finger_move(css("#sea"), 260.0, 550.0)
+
+  // This event doesn't have the finger's id.
+  tab.fire_event(css("#sea"), "pointercancel")
+  tab.finger_up()
+  expect tab.count(css(".current")) == 3
+}
