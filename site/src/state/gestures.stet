@@ -82,7 +82,11 @@ pub fn finish(event: PointerEvent) {
   }
 }
 
-pub fn cancel() {
+pub fn abandon(event: PointerEvent) {
+  if gesture_of(event) is not none { cancel() }
+}
+
+fn cancel() {
   @gesture = none
   playback.lift_net()
   workbench.discard_preview()

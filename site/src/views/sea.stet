@@ -22,7 +22,7 @@ pub view Sea() {
       on.pointerdown={gestures.begin(event)}
       on.pointermove={gestures.follow(event)}
       on.pointerup={gestures.finish(event)}
-      on.pointercancel={gestures.cancel()}
+      on.pointercancel={gestures.abandon(event)}
     >
       <Pieces/>
     </svg>
