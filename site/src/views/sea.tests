@@ -1,7 +1,8 @@
 // The keyboard can do all that the pointer can on the sea.
-import test_tabs { BrowserTab, css }
-import ../helpers { SilentSpeaker, is_drawn_at, open_page }
+import test_tabs { BrowserTab, css, wait }
+import ../helpers { SilentSpeaker, duck_count, is_drawn_at, open_page }
 import ../music/speaker { Speaker }
+import ../state/gestures { Tool }
 
 with test_tabs, Speaker = SilentSpeaker {}
 
@@ -31,4 +32,20 @@ test "the keyboard paints a swirl" {
   tab = open_empty_sea()
   draw_by_keys(tab, ["right", "down", "left", "up"])
   expect tab.name_of(css(".selected")) == "Swirl 1" and is_drawn_at(tab, ".selected", 562.5, 362.5)
+}
+
+// A new tool needs an arm here.
+test "the keyboard works every tool" {
+  tool = each(Tool.all)
+  tab = open_empty_sea()
+  tab.press("s")
+  wait(500ms)
+  tab.press("{Int(tool) + 1}")
+  draw_by_keys(tab, ["up"])
+  expect match tool {
+    :current => tab.name_of(css(".selected")) == "Stream 1"
+    :chime => is_drawn_at(tab, ".chime > g:last-of-type", 500.0, 175.0)
+    :island => tab.name_of(css(".selected")) == "Island 1"
+    :net => duck_count(tab) == [1, 0, 0, 1]
+  }
 }
