@@ -12,9 +12,6 @@ import ./workbench
 // A press that strays less than this is a click, which selects a piece and doesn't move it.
 const click_slack = 3.0
 
-const short_nudge = 5.0
-const long_nudge = 25.0
-
 pub type Tool = current | chime | island | net
 
 // `grip` is what the press landed on, and `chart` is the one that it was pressed in.
@@ -50,27 +47,32 @@ pub fn take_hold(grip: Grip) { @pressed = @pressed else grip }
 
 pub fn begin(event: PointerEvent) {
   under_pointer = @pressed.take()
-  if event.button != 0 or (@gesture is some(other) and other.pointer != event.id) { return }
-  grip = if @tool == :net { none } else { under_pointer }
-  trail: List<Vector> = [place_of(event)]
-  @gesture = Gesture { pointer: event.id, tool: @tool, grip, chart: workbench.settled, trail }
-  if grip is some(held) { workbench.select(held.piece()) }
-  follow(event)
+  if event.button == 0 { put_down(event.id, place_of(event), under_pointer) }
 }
 
-pub fn follow(event: PointerEvent) {
-  var moving = gesture_of(event) else return
-  moving.trail.push(place_of(event))
+pub fn put_down(pointer: Int, place: Vector, under_pointer: Grip?) {
+  if @gesture is some(other) and other.pointer != pointer { return }
+  grip = if @tool == :net { none } else { under_pointer }
+  @gesture = Gesture { pointer, tool: @tool, grip, chart: workbench.settled, trail: [place] }
+  if grip is some(held) { workbench.select(held.piece()) }
+  move_to(pointer, place)
+}
+
+pub fn follow(event: PointerEvent) { move_to(event.id, place_of(event)) }
+
+pub fn move_to(pointer: Int, place: Vector) {
+  var moving = gesture_of(pointer) else return
+  moving.trail.push(place)
   if moving.tool == :net { playback.lower_net(moving.line().end) }
   if moving.grip is some(grip) and not moving.is_click() {
-    workbench.preview(chart => editing.move(edit chart, grip, place_of(event) - moving.trail[0]))
+    workbench.preview(chart => editing.move(edit chart, grip, place - moving.trail[0]))
   }
 
   @gesture = moving
 }
 
-pub fn finish(event: PointerEvent) {
-  ended = gesture_of(event) else return
+pub fn finish(pointer: Int) {
+  ended = gesture_of(pointer) else return
   @gesture = none
   playback.lift_net()
   if ended.grip is not none {
@@ -82,8 +84,8 @@ pub fn finish(event: PointerEvent) {
   }
 }
 
-pub fn abandon(event: PointerEvent) {
-  if gesture_of(event) is not none { cancel() }
+pub fn abandon(pointer: Int) {
+  if gesture_of(pointer) is not none { cancel() }
 }
 
 fn cancel() {
@@ -92,31 +94,11 @@ fn cancel() {
   workbench.discard_preview()
 }
 
-// Enter or Space selects the piece that has the focus. The arrows move it, and further with Shift.
-pub fn press_key_on(piece: Piece, key: KeyEvent) {
-  way = match key.key {
-    "Enter" | " " => Vector {}
-    "ArrowLeft" => Vector { x: -1.0 }
-    "ArrowRight" => Vector { x: 1.0 }
-    "ArrowUp" => Vector { y: -1.0 }
-    "ArrowDown" => Vector { y: 1.0 }
-    else => return
-  }
-
-  key.prevent_default()
-  offset = way * (if key.shift { long_nudge } else { short_nudge })
-  workbench.select(piece)
-
-  // A key that's held makes one step to undo, however far the piece goes.
-  if not key.repeat { workbench.end_amending() }
-  workbench.amend(chart => editing.move(edit chart, :whole(piece), offset))
-}
-
 // The gesture that this pointer is making. It's over if a key or another finger has changed the
 // chart meanwhile, since what it held may have gone.
-fn gesture_of(event: PointerEvent) -> Gesture? {
+fn gesture_of(pointer: Int) -> Gesture? {
   under_way = try @gesture
-  if under_way.pointer != event.id { return none }
+  if under_way.pointer != pointer { return none }
   if under_way.chart == workbench.settled { return under_way }
   cancel()
   none

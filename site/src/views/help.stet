@@ -23,7 +23,8 @@ pub view Help() {
         <div>
           <shortcuts.Sheet commands={commands.all}/>
           <p class="hint">
-            "Tab reaches each thing in the sea. Enter selects it, and the arrows move it."
+            "Tab reaches each thing in the sea. Enter selects it, and the arrows move it. "
+            "After them comes a cursor to draw with. Enter puts it down, and lifts it again."
           </p>
         </div>
       </div>

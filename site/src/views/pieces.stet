@@ -4,6 +4,7 @@ import ../sea/current { Current }
 import ../sea/editing { Piece }
 import ../sea/land { Island }
 import ../state/gestures
+import ../state/steering
 import ../state/workbench
 import ./shapes { hue_of, path_through, placed_at }
 
@@ -24,7 +25,7 @@ view Movable(piece: Piece, children: view(), ...g) {
     role="button"
     tabindex="0"
     aria-pressed={workbench.selected == piece}
-    on.keydown={gestures.press_key_on(piece, event)}
+    on.keydown={steering.press_key_on(:whole(piece), event)}
     on.pointerdown={gestures.take_hold(:whole(piece))}
     ...
   >

@@ -1,6 +1,7 @@
 // The picture of the sea. It's in layers, so that a moving duck doesn't repaint the scenery.
 import ../sea/point { sea_height, sea_width }
 import ../state/gestures
+import ./cursor { Cursor }
 import ./ducks { Ducks }
 import ./pieces { Pieces }
 import ./scenery { Land, Lanes }
@@ -21,10 +22,10 @@ pub view Sea() {
       aria-label="The sea"
       on.pointerdown={gestures.begin(event)}
       on.pointermove={gestures.follow(event)}
-      on.pointerup={gestures.finish(event)}
-      on.pointercancel={gestures.abandon(event)}
+      on.pointerup={gestures.finish(event.id)}
+      on.pointercancel={gestures.abandon(event.id)}
     >
-      <Pieces/>
+      <Pieces/><Cursor/>
     </svg>
     <svg class="ducks" viewBox="0 0 {sea_width} {sea_height}" aria-hidden="true">
       <Ducks/><Sketch/>

@@ -49,3 +49,13 @@ test "the keyboard works every tool" {
     :net => duck_count(tab) == [1, 0, 0, 1]
   }
 }
+
+test "Escape or Tab drops what the keyboard was drawing" {
+  tab = open_empty_sea()
+  tab.press("space")
+  steer(tab, ["right"])
+  expect tab.count(css(".sketch")) == 1
+    and tab.has_text(css(".toolbar"), "Enter puts the tool down")
+  tab.press(each("escape", "tab"))
+  expect tab.count(css(".sketch, .current")) == 0
+}

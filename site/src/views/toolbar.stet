@@ -1,6 +1,7 @@
 // The tools, with a hint for the one that's chosen.
 import icons { Icon }
 import ../state/gestures { Tool }
+import ../state/steering
 import ../state/workbench
 import ./inspector { Inspector }
 
@@ -33,6 +34,8 @@ pub view Toolbar() {
     </div>
     if workbench.selected is some(piece) {
       <Inspector piece={piece}/>
+    } else if steering.is_cursor_focused {
+      <p class="hint">"The arrows move the cursor, and further with Shift. Enter puts the tool down, and lifts it again."</p>
     } else {
       <p class="hint">{hint_for(gestures.tool)}</p>
     }
