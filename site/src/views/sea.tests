@@ -59,3 +59,17 @@ test "Escape or Tab drops what the keyboard was drawing" {
   tab.press(each("escape", "tab"))
   expect tab.count(css(".sketch, .current")) == 0
 }
+
+test "the keyboard moves each buoy of a selected chime by itself" {
+  tab = open_empty_sea()
+  tab.press("2")
+  draw_by_keys(tab, ["up"])
+  tab.focus("Chime 1, C5")
+  for direction in ["left", "right"] {
+    tab.press("tab")
+    steer(tab, [direction])
+  }
+
+  expect is_drawn_at(tab, ".chime > g:first-of-type", 375.0, 300.0)
+  expect is_drawn_at(tab, ".chime > g:last-of-type", 625.0, 175.0)
+}
