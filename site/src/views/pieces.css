@@ -15,3 +15,5 @@
 .selected :is(.buoy, .hull), .current.selected circle { stroke: white; stroke-width: 3; }
 .piece:focus-visible { filter: drop-shadow(0 0 5px white); }
 .piece:focus-visible .reach { stroke: #ffffff30; }
+.handle { fill: none; outline: none; pointer-events: none; }
+.handle:focus { stroke: white; stroke-width: 3; }

@@ -1,8 +1,9 @@
 // The things that the listener anchors in the sea.
 import ../sea/chart { Gate }
 import ../sea/current { Current }
-import ../sea/editing { Piece }
+import ../sea/editing { Grip, Piece }
 import ../sea/land { Island }
+import ../sea/point { Point }
 import ../state/gestures
 import ../state/steering
 import ../state/workbench
@@ -89,6 +90,24 @@ view Chime(index: Size, gate: Gate) {
       </g>
     </g>
   </Movable>
+  if workbench.selected == Piece.gate(index) {
+    <BuoyHandle label="Small buoy" grip={:start_buoy(index)} at={line.start}/>
+    <BuoyHandle label="Large buoy" grip={:end_buoy(index)} at={line.end}/>
+  }
+}
+
+// Lets the keyboard take hold of one end of a chime.
+view BuoyHandle(label: Str, grip: Grip, at: Point) {
+  <g
+    class="handle"
+    role="button"
+    tabindex="0"
+    aria-label={label}
+    transform={placed_at(at)}
+    on.keydown={steering.press_key_on(grip, event)}
+  >
+    <circle class="token" r="20"/>
+  </g>
 }
 
 // The crack is at the spill point, and faces downstream.
