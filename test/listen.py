@@ -14,7 +14,7 @@ import sys
 import tempfile
 import threading
 
-CHECKS = ["mix", "slowFrames", "slowStart", "busyTaps", "busyKeys", "busyClicks"]
+CHECKS = ["notes", "mix", "slowFrames", "slowStart", "busyTaps", "busyKeys", "busyClicks"]
 SITE = pathlib.Path(os.environ["SITE"])
 SCRIPT = pathlib.Path(__file__).parent / "listen" / "checks.js"
 BROWSER = os.environ.get("CHROME_PATH") or shutil.which("chromium")

@@ -20,6 +20,14 @@ window.AudioContext = class extends OfflineAudioContext {
   async resume() {}
 };
 
+// When each sound starts. A real speaker plays at once if it's asked for a time that has passed.
+const [squeaks, chimes] = [[], []];
+const start = AudioBufferSourceNode.prototype.start;
+AudioBufferSourceNode.prototype.start = function (time) {
+  (this.buffer.duration < 0.1 ? squeaks : chimes).push(Math.max(1000 * time, nowMs));
+  start.call(this, time);
+};
+
 const settle = () => new Promise((resolve) => setTimeout(resolve));
 
 async function runFrames(ms, frameMs) {
@@ -58,16 +66,18 @@ function clicksIn(wave) {
   return wave;
 }
 
+// How strongly one pitch sounds in a fifth of a second.
+function strengthAt(wave, ms, hertz) {
+  let [x, y] = [0, 0];
+  for (const [i, sample] of wave.slice((ms * rate) / 1000, ((ms + 200) * rate) / 1000).entries()) {
+    x += sample * Math.cos((2 * Math.PI * hertz * i) / rate);
+    y += sample * Math.sin((2 * Math.PI * hertz * i) / rate);
+  }
+  return Math.hypot(x, y);
+}
+
 // The first two frames only start the voyage's clock and spill its first duck.
 async function expectSteadyBeat(firstFrameMs, frameMs) {
-  const squeaks = [];
-  const start = AudioBufferSourceNode.prototype.start;
-  AudioBufferSourceNode.prototype.start = function (time) {
-    // A real speaker plays at once if it's asked for a time that has passed.
-    if (this.buffer.duration < 0.1) squeaks.push(Math.max(1000 * time, nowMs));
-    start.call(this, time);
-  };
-
   await click("Spill the ducks");
   await runFrames(2 * firstFrameMs, firstFrameMs);
   await runFrames(3500, frameMs);
@@ -95,6 +105,18 @@ async function expectTapsIn(pattern, makeTap) {
 }
 
 const checks = {
+  // A lone duck goes twice round North Pacific.
+  async notes() {
+    await click(...[4, 7, 9, 11, 12, 15].map((box) => `Box ${box}`), "Spill the ducks");
+    await runFrames(17000, 100);
+    const wave = (await recorder.startRendering()).getChannelData(0);
+    const pitches = { C4: 261.63, D4: 293.66, E4: 329.63, G4: 392, A4: 440, C5: 523.25, D5: 587.33, E5: 659.26 };
+    const loudestAt = (ms) =>
+      Object.keys(pitches).sort((a, b) => strengthAt(wave, ms, pitches[b]) - strengthAt(wave, ms, pitches[a]))[0];
+    const tune = chimes.map(loudestAt).join(" ");
+    expect(tune === "C5 G4 E5 C4 A4 C5 G4 E5 C4 A4", `the tune is ${tune}`);
+  },
+
   slowFrames: () => expectSteadyBeat(170, 170),
 
   // Waking the speaker holds up the first frame.
