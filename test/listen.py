@@ -14,7 +14,6 @@ import sys
 import tempfile
 import threading
 
-CHECKS = ["notes", "mix", "slowFrames", "slowStart", "busyTaps", "busyKeys", "busyClicks"]
 SITE = pathlib.Path(os.environ["SITE"])
 SCRIPT = pathlib.Path(__file__).parent / "listen" / "checks.js"
 BROWSER = os.environ.get("CHROME_PATH") or shutil.which("chromium")
@@ -50,19 +49,18 @@ class Handler(http.server.SimpleHTTPRequestHandler):
         pass
 
 
-def verdict_at(address):
+def verdicts_from(address):
     with tempfile.TemporaryDirectory(ignore_cleanup_errors=True) as profile:
         flags = ["--headless", "--no-sandbox", "--disable-background-networking", f"--user-data-dir={profile}"]
         with subprocess.Popen([BROWSER, *flags, address], stderr=subprocess.DEVNULL) as browser:
             try:
-                return verdicts.get(timeout=240)
+                return list(iter(lambda: verdicts.get(timeout=240), "done"))
             finally:
                 browser.terminate()
 
 
 server = http.server.ThreadingHTTPServer(("127.0.0.1", 0), Handler)
 threading.Thread(target=server.serve_forever, daemon=True).start()
-results = {check: verdict_at(f"http://127.0.0.1:{server.server_port}/?{check}") for check in CHECKS}
-for check, verdict in results.items():
-    print(f"{check}: {verdict}")
-sys.exit(any(verdict != "ok" for verdict in results.values()))
+results = verdicts_from(f"http://127.0.0.1:{server.server_port}/?0")
+print("\n".join(results))
+sys.exit(not all(result.endswith(": ok") for result in results))

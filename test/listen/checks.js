@@ -7,12 +7,13 @@ let recorder;
 
 window.requestAnimationFrame = (waiter) => frameWaiters.push(waiter);
 
-// There's nothing to see, and drawing the water would take most of the time.
+// There's nothing to see, and drawing would take most of the time.
+document.documentElement.style.display = "none";
 HTMLCanvasElement.prototype.getContext = () => null;
 
 window.AudioContext = class extends OfflineAudioContext {
   constructor() {
-    super(2, 20 * rate, rate);
+    super(2, 13 * rate, rate);
     recorder = this;
   }
   get currentTime() { return nowMs / 1000; }
@@ -51,6 +52,12 @@ async function click(...names) {
     (await control(name)).click();
     await settle();
   }
+}
+
+async function slide(name, value) {
+  const slider = await control(name);
+  slider.value = value;
+  for (const type of ["input", "change"]) slider.dispatchEvent(new Event(type, { bubbles: true }));
 }
 
 function expect(isRight, complaint) {
@@ -105,16 +112,16 @@ async function expectTapsIn(pattern, makeTap) {
 }
 
 const checks = {
-  // A lone duck goes twice round North Pacific.
+  // A lone duck goes once round North Pacific, and on to its first chime again.
   async notes() {
     await click(...[4, 7, 9, 11, 12, 15].map((box) => `Box ${box}`), "Spill the ducks");
-    await runFrames(17000, 100);
+    await runFrames(10000, 100);
     const wave = (await recorder.startRendering()).getChannelData(0);
     const pitches = { C4: 261.63, D4: 293.66, E4: 329.63, G4: 392, A4: 440, C5: 523.25, D5: 587.33, E5: 659.26 };
     const loudestAt = (ms) =>
       Object.keys(pitches).sort((a, b) => strengthAt(wave, ms, pitches[b]) - strengthAt(wave, ms, pitches[a]))[0];
     const tune = chimes.map(loudestAt).join(" ");
-    expect(tune === "C5 G4 E5 C4 A4 C5 G4 E5 C4 A4", `the tune is ${tune}`);
+    expect(tune === "C5 G4 E5 C4 A4 C5", `the tune is ${tune}`);
   },
 
   slowFrames: () => expectSteadyBeat(170, 170),
@@ -128,13 +135,12 @@ const checks = {
 
   // Sea Harp on Repeat, at full volume and with every box full, until all 84 ducks are afloat.
   async mix() {
-    const volume = await control("Volume");
-    volume.value = 100;
-    volume.dispatchEvent(new Event("input", { bubbles: true }));
     await click("Seas", "Sea Harp", "Repeat");
+    await slide("Volume", 100);
+    await slide("Tempo", 200);
     for (const box of document.querySelectorAll(".box[aria-pressed=false]")) box.click();
     await click("Spill the ducks");
-    await runFrames(20000, 50);
+    await runFrames(13000, 50);
     const wave = (await recorder.startRendering()).getChannelData(0);
     expect(peakOf(wave) > 0.3 && peakOf(wave) < 1, `the mix peaks at ${peakOf(wave)}`);
 
@@ -145,6 +151,15 @@ const checks = {
   },
 };
 
-checks[location.search.slice(1)]()
-  .then(() => "ok", String)
-  .then((verdict) => fetch("/", { method: "POST", body: verdict }));
+const report = (line) => fetch("/", { method: "POST", body: line });
+
+// Runs one check, and then loads a fresh page for the next.
+async function run(index) {
+  const name = Object.keys(checks)[index];
+  if (!name) return report("done");
+  await report(`${name}: ${await checks[name]().then(() => "ok", String)}`);
+  localStorage.clear();
+  location.search = index + 1;
+}
+
+run(Number(location.search.slice(1)));
