@@ -98,7 +98,9 @@ fn advance_to(ms: Int) {
   claim before audio.play(played, _) { last Voyage.advance returned all and played == all }
 
   // The sounds are timed from a moment that none of them comes before.
-  claim before audio.play(played, since) { every it in played { since <= it.ms } }
+  claim before audio.play(played, since) {
+    every it in played { since <= it.ms }
+  }
 
   began_ms = @voyage.ms
   happenings = @voyage.advance(ms, workbench.chart, workbench.waters)

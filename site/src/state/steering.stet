@@ -1,4 +1,5 @@
-// What the keyboard does on the sea. The arrows move whatever has the focus, and further with Shift.
+// What the keyboard does on the sea. The arrows move whatever has the focus, and further with
+// Shift.
 import ../sea/editing { Grip }
 import ../sea/point { Point, sea_height, sea_width }
 import ../sea/vector { Vector }

@@ -35,7 +35,9 @@ pub view Toolbar() {
     if workbench.selected is some(piece) {
       <Inspector piece={piece}/>
     } else if steering.is_cursor_focused {
-      <p class="hint">"The arrows move the cursor, and further with Shift. Enter puts the tool down, and lifts it again."</p>
+      <p class="hint">
+        "The arrows move the cursor, and further with Shift. Enter puts the tool down, and lifts it again."
+      </p>
     } else {
       <p class="hint">{hint_for(gestures.tool)}</p>
     }
