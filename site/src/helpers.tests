@@ -15,6 +15,19 @@ pub fn open_page() -> BrowserTab {
   tab
 }
 
+// This is the lowest frame rate at which the sea keeps up with the clock.
+pub fn open_ready_made(label: Str) -> BrowserTab {
+  tab = open_tab("/")
+  tab.set_frame_rate(4)
+  choose_sea(tab, label)
+  tab
+}
+
+pub fn choose_sea(tab: BrowserTab, label: Str) {
+  tab.click("Seas")
+  tab.click(label)
+}
+
 // A sea whose ducks ring hundreds of times a second.
 pub fn open_whirlpool() -> BrowserTab {
   gate = Gate { line: Line { start: Point(500.0, 100.0), end: Point(500.0, 500.0) }, note: 0 }

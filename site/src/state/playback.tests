@@ -1,6 +1,7 @@
 import test_tabs { css, wait }
 import ../helpers {
-  SilentSpeaker, chimes_heard, drag_through, draw, duck_count, open_page, open_whirlpool,
+  SilentSpeaker, chimes_heard, drag_through, draw, duck_count, open_page, open_ready_made,
+  open_whirlpool,
 }
 import ../music/speaker { Speaker }
 
@@ -46,4 +47,28 @@ test "the net takes ducks as far out as it's drawn, and no further" {
   tab.pointer_up()
   draw(tab, [(544.0, 150.0)])
   expect duck_count(tab) == [7, 0, 0, 7]
+}
+
+test "a lone duck in Castaway Stream is beached on every spill" {
+  set_time_limit(3m)
+  tab = open_ready_made("Castaway Stream")
+  for box in [4, 7, 9, 11, 12, 15] { tab.click("Box {box}") }
+  for spills in 1..=7 {
+    tab.click("Spill the ducks")
+    wait(20s)
+    expect duck_count(tab) == [spills, 0, 1, spills - 1]
+    tab.click("Collect all")
+  }
+}
+
+test "Sea Harp's second spill plays as its first did" {
+  set_time_limit(3m)
+  tab = open_ready_made("Sea Harp")
+  for spills in 1..=2 {
+    tab.click("Spill the ducks")
+    wait(35s)
+    expect tab.has_text(css(".laps"), "On lap 5 it took 2.2 s.")
+    expect duck_count(tab) == [3 * spills, 3, 0, 3 * spills - 3]
+    tab.click("Collect all")
+  }
 }
