@@ -77,3 +77,28 @@ test "two ducks that pass two of three gates in one tick ring each with its own 
   happenings = voyage.advance(5, Chart { ..sample, gates }, Waters(sample.currents, []))
   expect happenings.map(it => it.cause) == [0, 2, 0, 2].map(i => Cause.rang(gates[i]))
 }
+
+// A spill that's left to play for up to five seconds.
+data EarlierSpill { row: u16, repeats: Bool, fiftieths: u8 }
+
+test "a spill on a sea with no ducks plays as on a fresh page, whatever was played before" (
+  earlier: List<EarlierSpill>,
+  repeats: Bool,
+) {
+  waters = Waters(sample.currents, [])
+  var voyage = Voyage {}
+  for spill in earlier {
+    chart = Chart { ..sample, rhythm: List.filled_by(16, box => (spill.row >> box) & 1 == 1) }
+    voyage.repeats = spill.repeats
+    voyage.spill()
+    _ = voyage.advance(voyage.ms + 20 * Int(spill.fiftieths), chart, waters)
+  }
+
+  voyage.ducks.collect_all()
+  voyage.repeats = repeats
+  voyage.spill()
+  began = voyage.ms
+  heard = voyage.advance(began + 9000, sample, waters)
+  expect heard.map(it => Happening { ..it, ms: it.ms - began })
+    == play(sample, [9000], repeats: repeats)
+}
