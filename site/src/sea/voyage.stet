@@ -13,6 +13,8 @@ part lemmas/voyage
 // would only stretch, and never scramble.
 const slot_stride = 3
 
+pub type Slot = Int where 0 <= it < slot_count
+
 pub type Cause = spilled | rang(Gate) | beached
 
 // Something to be seen and heard. `ms` is on the voyage's own clock.
@@ -23,15 +25,18 @@ pub data Voyage {
   ducks: Flotilla = Flotilla(),
   // This is none unless the container is spilling.
   playhead: Playhead? = none,
+  // Where the next duck leaves the crack.
+  slot: Slot = 0,
   repeats: Bool = false,
   // This follows the first phrase of the latest spill.
   logbook: Logbook = Logbook(),
 }
 
 pub fn Voyage.spill(edit self) {
-  claim @playhead == Playhead() and @ducks == old @ducks and @ms == old @ms
+  claim @playhead == Playhead() and @slot == 0 and @ducks == old @ducks and @ms == old @ms
 
   @playhead = Playhead()
+  @slot = 0
   @logbook = Logbook()
 }
 
@@ -101,8 +106,8 @@ fn Voyage.release_if_due(edit self, chart: Chart, waters: Waters) -> Point? {
   :begins(box) = beat else return none
   if box == 0 { @logbook.end_phrase() }
   if not chart.rhythm[box] { return none }
-  slot = @ducks.released * slot_stride % slot_count
-  duck = @ducks.release(waters.slots(chart.container, chart.crack)[slot])
+  duck = @ducks.release(waters.slots(chart.container, chart.crack)[@slot])
+  @slot = (@slot + slot_stride) % slot_count
   @logbook.follow(duck.number)
   duck.at
 }
@@ -178,8 +183,7 @@ spec fn keeps_time(earlier: Voyage, later: Voyage, ticks: Int, chart: Chart) -> 
 // The duck that leaves in the next tick, if one does.
 spec fn Voyage.next_spilled(self, chart: Chart, waters: Waters) -> [Duck] {
   if @ducks_due(1, chart) == 0 { return [] }
-  slot = @ducks.released * slot_stride % slot_count
-  [Duck { number: @ducks.released, at: waters.slots(chart.container, chart.crack)[slot] }]
+  [Duck { number: @ducks.released, at: waters.slots(chart.container, chart.crack)[@slot] }]
 }
 
 // The ducks that move in the next tick. That's all of those afloat, unless one has to make room.

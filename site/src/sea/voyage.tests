@@ -55,6 +55,12 @@ test "ducks leave by all seven of the slots that the trial ducks do, out of orde
   expect starts == [206, 200, 194, 202, 196, 204, 198, 206].map(y => Point(500.0, F64(y)))
 }
 
+test "with Repeat, the ducks go on taking turns from one phrase to the next" {
+  chart = Chart { ..sample, rhythm: rhythm_of("x"), crack: 12 }
+  starts = play(chart, [29_000], repeats: true).filter(it => it.cause == :spilled).map(it => it.at)
+  expect starts == [206, 200, 194, 202, 196, 204, 198, 206].map(y => Point(500.0, F64(y)))
+}
+
 test "the same things happen at the same times, however the frames fall" (frames: List<u8>) {
   expected = play(sample, [9000])
   expect times_of(expected, :rang(sample.gates[0])).size == 7
