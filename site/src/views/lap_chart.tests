@@ -1,5 +1,5 @@
 import test_tabs { BrowserTab, css, wait }
-import ../helpers { SilentSpeaker, cues_heard, open_page }
+import ../helpers { SilentSpeaker, cues_heard, duck_count, open_page, open_ready_made }
 import ../music/speaker { Speaker }
 import ../music/synth { Sound }
 
@@ -41,4 +41,16 @@ test "the chart says when its chime has gone, and a new spill starts it afresh" 
   expect tab.count(css(".thread circle")) == 0
   wait(3s)
   expect tab.is_visible("Each dot is a duck ringing G4.")
+}
+
+test "the sentence tells of the castaways, and goes on timing the others" {
+  set_time_limit(3m)
+  tab = open_ready_made("Castaway Stream")
+  tab.click("Spill the ducks")
+  wait(60s)
+  expect duck_count(tab) == [7, 4, 3, 0]
+  sentence = tab.texts(css(".laps .hint"))[0]
+  expect sentence.starts_with(
+    "The phrase first rang G4 for 2.9 s. So far, 3 of its ducks have been beached. On lap "
+  )
 }
