@@ -1,6 +1,5 @@
 // Draws a phrase coming apart. Each row is a lap, and each thread is one duck.
-import ../sea/logbook { Lap, max_laps }
-import ../sea/report { seconds_text }
+import ../sea/caption { caption_for }
 import ../sea/vector { Vector }
 import ../state/playback
 import ../state/workbench
@@ -30,7 +29,7 @@ pub view LapChart() {
       for row in 0..@row_count { <Row row={row}/> }
       for place in 0..playback.logbook.duck_count() { <Thread place={place}/> }
     </svg>
-    <p class="hint">{caption()}</p>
+    <p class="hint">{caption_for(playback.logbook, playback.ducks, workbench.chart)}</p>
   </section>
 }
 
@@ -68,18 +67,4 @@ fn dots_of(place: Size) -> List<Vector> {
   }
 
   dots
-}
-
-fn caption() -> Text {
-  line = playback.logbook.finish_line()
-    else return "Spill the ducks past a chime to see their rhythm here, with a row for each lap."
-  gate = workbench.chart.gates.first_where(it => it.line == line)
-    else return "The chime that timed these laps has moved or gone. Spill again to start afresh."
-  note = workbench.chart.scale.note_name(gate.note)
-  whole = @laps.filter(lap => lap.arrivals.size == playback.logbook.duck_count())
-  first = whole.first() else return "Each dot is a duck ringing {note}."
-  opening = "The phrase first rang {note} for {seconds_text(first.length_ms())}."
-  if whole.size == 1 { return opening }
-  ending = if whole.size == max_laps { ", and there the log ends" } else { "" }
-  "{opening} On lap {whole.size} it took {seconds_text(whole[whole.size - 1].length_ms())}{ending}."
 }
