@@ -4,16 +4,44 @@ import ./flotilla { Flotilla }
 import ./logbook { Logbook, max_laps }
 import ./report { seconds_text }
 
-pub fn caption_for(book: Logbook, _ducks: Flotilla, chart: Chart) -> Text {
+pub fn caption_for(book: Logbook, ducks: Flotilla, chart: Chart) -> Text {
+  lost = losses(book, ducks, "the phrase's")
   line = book.finish_line()
-    else return "Spill the ducks past a chime to see their rhythm here, with a row for each lap."
+    else return "Spill the ducks past a chime to see their rhythm here, with a row for each lap.{lost}"
   gate = chart.gates.first_where(it => it.line == line)
-    else return "The chime that timed these laps has moved or gone. Spill again to start afresh."
+    else return "The chime that timed these laps has moved or gone. Spill again to start afresh.{lost}"
   note = chart.scale.note_name(gate.note)
-  whole = book.laps().filter(lap => lap.arrivals.size == book.duck_count())
-  first = whole.first() else return "Each dot is a duck ringing {note}."
-  opening = "The phrase first rang {note} for {seconds_text(first.length_ms())}."
-  if whole.size == 1 { return opening }
-  ending = if whole.size == max_laps { ", and there the log ends" } else { "" }
-  "{opening} On lap {whole.size} it took {seconds_text(whole[whole.size - 1].length_ms())}{ending}."
+  left = book.among(ducks.afloat)
+  if left.duck_count() > 0 and left.whole_laps().is_empty() {
+    return "Each dot is a duck ringing {note}.{lost}"
+  }
+
+  "The phrase first rang {note} for {seconds_text(book.laps()[0].length_ms())}."
+    + losses(book, ducks, "its")
+    + latest_lap(if left.duck_count() > 0 { left } else { book }, book.duck_count())
+}
+
+fn losses(book: Logbook, ducks: Flotilla, whose: Str) -> Text {
+  beached = book.among(ducks.beached).duck_count()
+  collected = book.duck_count() - beached - book.among(ducks.afloat).duck_count()
+  (count, fate) = match (beached, collected) {
+    (0, 0) => return ""
+    (0, _) => (collected, "collected")
+    (_, 0) => (beached, "beached")
+    else => (beached, "beached and {collected} collected")
+  }
+
+  " So far, {count} of {whose} ducks {if count == 1 { "has" } else { "have" }} been {fate}."
+}
+
+fn latest_lap(timed: Logbook, phrase_size: Size) -> Text {
+  laps = timed.whole_laps()
+  if laps.size < 2 { return "" }
+  ending = if laps.size == max_laps { ", and there the log ends" } else { "" }
+  length = seconds_text(laps[laps.size - 1].length_ms())
+  match timed.duck_count() {
+    count if count == phrase_size => " On lap {laps.size} it took {length}{ending}."
+    1 => " The last has made {laps.size} laps{ending}."
+    count => " On lap {laps.size} the other {count} took {length}{ending}."
+  }
 }

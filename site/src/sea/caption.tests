@@ -61,3 +61,24 @@ test "whichever ducks are lost, and whenever, they're counted and the rest are s
   expect caption.contains("On lap {lap} ")
   expect caption.ends_with(" took {seconds_text(100 * lap * (stories.size - 1 - leader))}.")
 }
+
+fn caption_of(stories: [(LapCount, Fate)]) -> Text {
+  caption_after(stories.map(((laps, fate)) => Story { laps, fate }))
+}
+
+test "a loss is told of before the first lap is whole, or even begun" {
+  expect caption_of([(1, :beached), (0, :afloat)])
+    == "Each dot is a duck ringing G4. So far, 1 of the phrase's ducks has been beached."
+  expect caption_of([(0, :beached), (0, :beached)])
+    .ends_with("each lap. So far, 2 of the phrase's ducks have been beached.")
+}
+
+test "one duck that's left has its laps counted, since it has no rhythm to time" {
+  expect caption_of([(1, :beached), (5, :afloat), (2, :collected)])
+    == "The phrase first rang G4 for 0.2 s. So far, 1 of its ducks has been beached and 1 collected. The last has made 5 laps."
+}
+
+test "with no duck left, the last lap that they all made is kept" {
+  expect caption_of([(4, :collected), (3, :collected)])
+    == "The phrase first rang G4 for 0.1 s. So far, 2 of its ducks have been collected. On lap 3 it took 0.3 s."
+}

@@ -1,6 +1,6 @@
 // Follows one phrase, by noting when each of its ducks passes the first gate that it rings.
 import ./current { Current }
-import ./flotilla { Ring }
+import ./flotilla { Duck, Ring }
 import ./line { Line }
 import ./point { Point }
 
@@ -66,6 +66,16 @@ fn Track.pass(edit self, move: Line, ms: Int) {
 
 pub fn Logbook.laps(self) -> List<Lap> {
   List.filled_by(@tracks.map(track => track.passes.size).max() else 0, lap => @lap_at(lap))
+}
+
+// The laps that every duck has made.
+pub fn Logbook.whole_laps(self) -> List<Lap> {
+  @laps().filter(lap => lap.arrivals.size == @duck_count())
+}
+
+// The log of just those of the phrase's ducks that are among these.
+pub fn Logbook.among(self, ducks: [Duck]) -> Logbook {
+  Logbook { ..self, tracks: @tracks.filter(track => ducks.any(duck => duck.number == track.duck)) }
 }
 
 fn Logbook.lap_at(self, lap: Int) -> Lap {

@@ -49,8 +49,7 @@ test "the sentence tells of the castaways, and goes on timing the others" {
   tab.click("Spill the ducks")
   wait(60s)
   expect duck_count(tab) == [7, 4, 3, 0]
-  sentence = tab.texts(css(".laps .hint"))[0]
-  expect sentence.starts_with(
-    "The phrase first rang G4 for 2.9 s. So far, 3 of its ducks have been beached. On lap "
+  expect tab.is_visible(
+    "The phrase first rang G4 for 2.9 s. So far, 3 of its ducks have been beached. On lap 6 the other 4 took 10.1 s."
   )
 }
