@@ -55,3 +55,12 @@ test "the count of ducks adds up after random use" {
   count = duck_count(tab)
   expect count[0] == count[1] + count[2] + count[3]
 }
+
+test "every select has a label that can be seen" {
+  tab = open_page()
+  tab.click(css(".chime text", text: "C5"))
+  expect tab.count(css("select")) == 2 and tab.count(css("label > select")) == 2
+  for name in ["Scale", "Voice"] {
+    expect tab.has_text(css("label:has(> select[aria-label={name}])"), name)
+  }
+}
