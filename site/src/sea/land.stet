@@ -8,7 +8,7 @@ pub const smallest_island = 20
 pub const largest_island = 110
 
 // The coast is never further than this from the picture's edge, except in the corners.
-const widest_beach = 22.0
+pub const widest_beach = 22.0
 const corner_radius = 60.0
 
 pub type IslandRadius = Int where smallest_island <= it <= largest_island

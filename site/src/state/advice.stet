@@ -12,7 +12,7 @@ pub var is_shown = true
 var surveyed: Chart? = none
 
 // Just the parts of the chart that can change a survey.
-live layout = Chart {
+pub live layout = Chart {
   currents: workbench.chart.currents,
   gates: workbench.chart.gates.map(gate => Gate { line: gate.line, note: 0 }),
   islands: workbench.chart.islands,

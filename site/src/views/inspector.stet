@@ -80,14 +80,17 @@ view ChimeSettings(index: Size) {
       </button>
     }
   </div>
-  <select
-    class="compact"
-    aria-label="Voice"
-    value={gate.voice}
-    on.change={retune(index, Gate { ..gate, voice: value })}
-  >
-    for voice in Voice.all { <option value={voice.name}>{voice.label}</option> }
-  </select>
+  <label class="setting">
+    "Voice"
+    <select
+      class="compact"
+      aria-label="Voice"
+      value={gate.voice}
+      on.change={retune(index, Gate { ..gate, voice: value })}
+    >
+      for voice in Voice.all { <option value={voice.name}>{voice.label}</option> }
+    </select>
+  </label>
 }
 
 fn retune(index: Size, tuned: Gate) {

@@ -34,6 +34,7 @@
 .box.playing svg { scale: 1.25; }
 
 .transport { display: flex; flex-wrap: wrap; align-items: center; justify-content: space-between; gap: 6px 10px; }
+.transport :global(.setting input[type="range"]) { width: 62px; }
 .pause { width: 6.4em; }
 
 @media (width < 640px) {

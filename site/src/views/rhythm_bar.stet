@@ -85,13 +85,15 @@ view PhraseSettings() {
     most={widest_crack}
     on.slide={workbench.preview(chart => chart.crack = value)}
   />
-  <select
-    class="compact"
-    aria-label="Scale"
-    data-tip="Scale"
-    value={workbench.chart.scale}
-    on.change={workbench.change(chart => chart.scale = value)}
-  >
-    for scale in Scale.all { <option value={scale.name}>{scale.label}</option> }
-  </select>
+  <label class="setting">
+    "Scale"
+    <select
+      class="compact"
+      aria-label="Scale"
+      value={workbench.chart.scale}
+      on.change={workbench.change(chart => chart.scale = value)}
+    >
+      for scale in Scale.all { <option value={scale.name}>{scale.label}</option> }
+    </select>
+  </label>
 }

@@ -1,5 +1,4 @@
 .sea {
-  --token-scale: 1;
   position: relative;
   justify-self: center;
   width: min(100%, var(--sea-width));
@@ -22,9 +21,4 @@
 .ducks { pointer-events: none; }
 #sea { cursor: crosshair; touch-action: none; }
 
-/* On a small screen, the ducks and buoys are drawn larger so that they can be seen and held. */
 .sea :global(.token) { scale: var(--token-scale); }
-
-@media (width < 640px) {
-  .sea { --token-scale: 1.75; }
-}

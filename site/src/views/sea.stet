@@ -5,12 +5,13 @@ import ./cursor { Cursor }
 import ./ducks { Ducks }
 import ./pieces { Pieces }
 import ./scenery { Land, Lanes }
+import ./shapes
 import ./sites { Sites }
 import ./sketch { Sketch }
 import ./water { Water }
 
 pub view Sea() {
-  <div class="sea">
+  <div class="sea" style.--token-scale={shapes.token_scale}>
     <Lanes/>
     <Water/>
     <Land/>

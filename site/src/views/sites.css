@@ -3,7 +3,8 @@
 
 .site { color: #b9d9e6; font-size: 12px; }
 .site rect { fill: #0a2c42; stroke: currentColor; }
-.site text { fill: currentColor; }
+.tether { stroke: currentColor; stroke-opacity: 0.7; }
+.site :is(text, circle) { fill: currentColor; }
 .letter { font-weight: 700; }
 .lap { stroke: #082f49; stroke-width: 4; paint-order: stroke; }
 

@@ -1,9 +1,10 @@
 // The tested spill points on the sea, each with the lane that its trial ducks took.
+import ../sea/labels { Label, labels_for }
 import ../sea/report { mean_lap, site_letter }
 import ../sea/trial { Trial }
 import ../state/advice
 import ../state/workbench
-import ./shapes { path_through, placed_at }
+import ./shapes { coordinates, path_through, placed_at }
 
 pub view Sites() {
   if advice.is_stale or not advice.is_shown { return }
@@ -15,21 +16,44 @@ pub view Sites() {
       d={path_through(trial.lane.map(point => point.place()))}
     />
   }
-  for i, trial in advice.findings.trials key i {
-    if trial.site != workbench.chart.container { <Site index={i} trial={trial}/> }
+  <Labels/>
+}
+
+// The container marks its own site.
+view Labels() {
+  live labeled = List
+    .filled_by(advice.findings.trials.size, i => (i, advice.findings.trials[i]))
+    .filter(((_, trial)) => trial.site != advice.layout.container)
+  live labels = labels_for(
+    @labeled.map(((_, trial)) => trial.site.place()),
+    advice.layout,
+    workbench.flow.velocity_at(advice.layout.container.place()).direction(),
+    shapes.token_scale,
+  )
+
+  for i, (index, trial) in @labeled key index {
+    <Site index={index} trial={trial} label={@labels[i]}/>
   }
 }
 
-view Site(index: Size, trial: Trial) {
+view Site(index: Size, trial: Trial, label: Label) {
   <g
     class="site"
     class.best={advice.findings.recommended == index}
     transform={placed_at(trial.site)}
   >
-    <g class="token">
-      <rect x="-10" y="-10" width="20" height="20" rx="5"/>
-      <text class="letter">{site_letter(index)}</text>
-      if trial.outcome is :lapped(times) { <text class="lap" y="21">{mean_lap(times)}</text> }
+    <path class="tether" d="M0 0L{coordinates(label.letter)}"/>
+    <circle class="token" r="2.5"/>
+    <g transform="translate({coordinates(label.letter)})">
+      <g class="token">
+        <rect x="-10" y="-10" width="20" height="20" rx="5"/>
+        <text class="letter">{site_letter(index)}</text>
+        if trial.outcome is :lapped(times) {
+          <text class="lap" y={if label.is_time_above { -21 } else { 21 }}>
+            {mean_lap(times)}
+          </text>
+        }
+      </g>
     </g>
   </g>
 }
