@@ -15,6 +15,7 @@ pub fn row_for(index: Size, trial: Trial, tempo: Tempo) -> TrialRow {
   match trial.outcome {
     :beached => TrialRow { index, site, lap: "beached" }
     :becalmed => TrialRow { index, site, lap: "becalmed" }
+    :silent => TrialRow { index, site, lap: "silent" }
     :lapped(times) => TrialRow {
       index,
       site,

@@ -3,7 +3,7 @@ import ./chart { Chart }
 import ./current { Current }
 import ./line { Line }
 import ./point { Point }
-import ./trial { Trial, comes_round }
+import ./trial { Trial, comes_round, rings_on_first_lap }
 import ./waters { Waters }
 
 // The container's own place is tested as well.
@@ -19,7 +19,8 @@ pub type Survey { pub readonly trials: List<Trial>, pub readonly recommended: Si
   claim if @recommended is none {
     every trial in @trials { trial.spread() is none }
   }
-  // Nobody is sent to a place where a trial duck was beached or never came round.
+  // Nobody is sent to a place where a trial duck was beached or never came round, or to a silent
+  // one.
   claim if @recommended is some(best) { @trials[best].outcome is :lapped(_) }
 
 spec fn has_smallest_spread(trials: [Trial], best: Size) -> Bool {
@@ -45,13 +46,25 @@ pub fn Survey.of(take trials: List<Trial>) -> Survey {
 pub fn Survey.run(chart: Chart) -> Survey {
   claim any trial in result.trials { trial.site == chart.container }
 
-  // Every trial is run on this chart's own currents and islands, and with its crack.
+  // Every trial is run on this chart's own currents, islands and gates, and with its crack.
   spec sea = Waters(chart.currents, chart.islands)
-  claim every trial in result.trials { trial == Trial.run(sea, trial.site, chart.crack) }
+  spec lines = chart.gate_lines()
+  claim every trial in result.trials {
+    trial == Trial.run(sea, trial.site, chart.crack, gates: lines)
+  }
 
   // Taking the advice never strands a duck on its first lap, whichever slot it leaves by.
   claim if result.recommended is some(best) {
-    every start in sea.slots(result.trials[best].site, chart.crack) { comes_round(sea, start) }
+    every start in sea.slots(result.trials[best].site, chart.crack) {
+      comes_round(sea, start, lines)
+    }
+  }
+
+  // Nor does it lead to silence, in a sea that has anything to ring.
+  claim if chart.gates.size > 0 and result.recommended is some(best) {
+    any start in sea.slots(result.trials[best].site, chart.crack) {
+      rings_on_first_lap(sea, start, chart.gates.map(gate => gate.line))
+    }
   }
 
   // No site is left out, and none is tested twice.
@@ -66,12 +79,17 @@ pub fn Survey.run(chart: Chart) -> Survey {
   waters = Waters(chart.currents, chart.islands)
   var sites = sites_for(chart, waters)
   if not sites.has(chart.container) { sites.push(chart.container) }
-  Survey.of(sites.map(site => Trial.run(waters, site, chart.crack)))
+  gates = chart.gate_lines()
+  Survey.of(sites.map(site => Trial.run(waters, site, chart.crack, gates: gates)))
 }
 
 // A lane that passes no gate makes no music, so the sites are just upstream of the gates. Each is
 // at a different place along its gate, which puts them in different lanes.
 fn sites_for(chart: Chart, waters: Waters) -> List<Point> {
+  claim every later in 0..result.size {
+    every earlier in 0..later { result[earlier] != result[later] }
+  }
+
   lines = if chart.gates.is_empty() { chart.currents.map(cut_across) } else { chart.gate_lines() }
   if lines.is_empty() { return [] }
   var sites = List<Point>()

@@ -20,12 +20,13 @@ const finish_width = 4.0
 pub type LapTime = Int where 0 <= it <= longest_lap_ms
 pub type LapTimes = List<LapTime> where it.size > 0
 
-pub type Outcome = lapped(LapTimes) | beached | becalmed
+// A site is silent if the sea has a gate, and its ducks all come round without ringing one.
+pub type Outcome = lapped(LapTimes) | beached | becalmed | silent
 
 // `lane` is the path of a duck from the very middle of the site.
 pub data Trial { site: Point, outcome: Outcome, lane: List<Point> = [] }
 
-// The gap between the fastest and the slowest lap. There's none unless every duck came round.
+// The gap between the fastest and the slowest lap. There's none for a site that's marked.
 pub fn Trial.spread(self) -> Int? {
   claim (result is none) == (@outcome is not :lapped(_))
   claim if @outcome is :lapped(laps) { result == spread_of(laps) }
@@ -57,36 +58,49 @@ pub fn Trial.place_after(self, ms: F64) -> Vector? {
 }
 
 // Sends one trial duck from each of the slots that the real ones would use.
-pub fn Trial.run(waters: Waters, site: Point, crack: CrackWidth) -> Trial {
+pub fn Trial.run(waters: Waters, site: Point, crack: CrackWidth, gates: [Line] = []) -> Trial {
   claim result.site == site
 
   // A site has the lap time of each of its seven ducks, or else the fate of one that didn't lap.
   spec starts = waters.slots(site, crack)
-  claim (result.outcome is :lapped(_)) == every start in starts { comes_round(waters, start) }
+  spec all_come_round = every start in starts { comes_round(waters, start, gates) }
+  claim (result.outcome is :lapped(_) | :silent) == all_come_round
   claim if result.outcome is :lapped(laps) {
     laps.size == 7
-      and every i, start in starts { follow(waters, start).outcome == :lapped([laps[i]]) }
+      and every i, start in starts { follow(waters, start, gates).outcome == :lapped([laps[i]]) }
   } else {
-    any start in starts { follow(waters, start).outcome == result.outcome }
+    all_come_round or any start in starts { follow(waters, start, gates).outcome == result.outcome }
   }
 
-  lane = follow(waters, site).lane
-  var times = List<LapTime>()
+  spec one_rings = any start in starts { rings_on_first_lap(waters, start, gates) }
+  claim (result.outcome == :silent) == (gates.size > 0 and all_come_round and not one_rings)
+
+  lane = follow(waters, site, []).lane
+  var times = List<LapTime>(), has_rung = false
   for start in waters.slots(site, crack) {
-    outcome = follow(waters, start).outcome
-    :lapped(time) = outcome else return Trial { site, outcome, lane }
+    duck = follow(waters, start, gates)
+    :lapped(time) = duck.outcome else return Trial { site, outcome: duck.outcome, lane }
     times.extend(time)
+    has_rung = has_rung or duck.has_rung
   }
 
-  Trial { site, outcome: :lapped(times), lane }
+  Trial { site, outcome: if has_rung or gates.is_empty() { :lapped(times) } else { :silent }, lane }
 }
 
-pub spec fn comes_round(waters: Waters, start: Point) -> Bool {
-  follow(waters, start).outcome is :lapped(_)
+pub spec fn comes_round(waters: Waters, start: Point, gates: [Line]) -> Bool {
+  follow(waters, start, gates).outcome is :lapped(_)
+}
+
+pub spec fn rings_on_first_lap(waters: Waters, start: Point, gates: [Line]) -> Bool {
+  any tick in 0..most_ticks {
+    sails_until(waters, start, tick) and rings_in(waters, start, tick, gates)
+  }
 }
 
 // The trial of a single duck.
-fn follow(waters: Waters, site: Point) -> Trial {
+data Passage { outcome: Outcome, lane: List<Point>, has_rung: Bool }
+
+fn follow(waters: Waters, site: Point, gates: [Line]) -> Passage {
   claim match result.outcome {
     :lapped(times) => times.size == 1 and any tick in 0..most_ticks {
       sails_until(waters, site, tick)
@@ -97,17 +111,24 @@ fn follow(waters: Waters, site: Point) -> Trial {
       sails_until(waters, site, tick) and fate_in(waters, site, tick) == :runs_aground
     }
     :becalmed => sails_until(waters, site, most_ticks)
+    :silent => false
+  }
+
+  claim if result.outcome is :lapped(_) {
+    result.has_rung == rings_on_first_lap(waters, site, gates)
   }
 
   finish = waters.line_across(site, finish_width)
-  var here = site, lane = List<Point>()
+  var here = site, lane = List<Point>(), has_rung = false
   for tick in 0..most_ticks {
     invariant here == place_at(waters, site, tick) and sails_until(waters, site, tick)
+    invariant has_rung == any earlier in 0..tick { rings_in(waters, site, earlier, gates) }
 
     if tick % ticks_between_marks == 0 { lane.push(here) }
     move = waters.move_from(here)
+    has_rung = has_rung or gates.any(gate => gate.is_crossed_by(move))
     if waters.is_land(move.end) {
-      return Trial { site, outcome: :beached, lane: lane + [move.end] }
+      return Passage { outcome: :beached, lane: lane + [move.end], has_rung }
     }
 
     if move.end == here {
@@ -117,18 +138,24 @@ fn follow(waters: Waters, site: Point) -> Trial {
 
     if tick > 0 and finish.has_on_right(here) and finish.is_crossed_by(move) {
       time: LapTime = tick * tick_ms + ms_to_reach(finish, move)
-      return Trial { site, outcome: :lapped([time]), lane: lane + [site] }
+      return Passage { outcome: :lapped([time]), lane: lane + [site], has_rung }
     }
 
     here = move.end
   }
 
-  Trial { site, outcome: :becalmed, lane }
+  Passage { outcome: :becalmed, lane, has_rung }
 }
 
 // Where the water has carried a duck after some ticks, by the same moves as a real one makes.
 spec fn place_at(waters: Waters, start: Point, ticks: Int) -> Point {
   if ticks <= 0 { start } else { waters.move_from(place_at(waters, start, ticks - 1)).end }
+}
+
+spec fn rings_in(waters: Waters, start: Point, tick: Int, gates: [Line]) -> Bool {
+  any gate in gates {
+    gate.is_crossed_by(waters.move_from(place_at(waters, start, tick)))
+  }
 }
 
 type Fate = sails_on | runs_aground | finishes

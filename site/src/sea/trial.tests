@@ -81,3 +81,22 @@ test "ducks come round the outline of any oval that fits the sea, at any pace" (
   waters = Waters([Current { ..oval(eye, F64(across), F64(down)), pace }], [])
   expect Trial.run(waters, Point(500.0, 300.0 - F64(down)), 4).outcome is :lapped(_)
 }
+
+// This reaches from `nearest` to 280 south of the eye.
+fn southern_gate(nearest: F64) -> Line {
+  Line { start: Point(500.0, 300.0 + nearest), end: Point(500.0, 580.0) }
+}
+
+test "a site is silent only if not one of its seven ducks rings" {
+  // The slots are 135 to 165 from the eye.
+  (waters, site) = (Waters([swirl], []), Point(500.0, 150.0))
+  expect Trial.run(waters, site, 30, gates: [southern_gate(163.0)]) == Trial.run(waters, site, 30)
+  expect Trial.run(waters, site, 30, gates: [southern_gate(167.0)]).outcome == :silent
+}
+
+test "a site that rings nothing is still marked as beached or becalmed" {
+  waters = Waters([swirl], [Island { center: Point(500.0, 480.0), radius: 20 }])
+  gates = [southern_gate(250.0)]
+  expect Trial.run(waters, Point(500.0, 150.0), 30, gates: gates).outcome == :beached
+  expect Trial.run(waters, Point(100.0, 300.0), 30, gates: gates).outcome == :becalmed
+}

@@ -30,6 +30,9 @@ pub view Trials() {
 view Recommendation() {
   match advice.findings.recommended {
     _ if advice.is_stale => <p>"Tracing trial ducks…"</p>
+    none if advice.findings.trials.any(trial => trial.outcome == :silent) => <p>
+      "Wherever all the ducks come round, they ring nothing. String a chime across their lanes."
+    </p>
     none => <p>
       "No site brings all its ducks round. Paint a swirl, and string a chime across it."
     </p>

@@ -1,5 +1,9 @@
 import test_tabs { BrowserTab, css, role, wait }
 import ../helpers { draw, is_drawn_at, open_page, place_of }
+import ../sea/chart { Chart }
+import ../sea/current { oval }
+import ../sea/point { Point }
+import ../sea/sharing { fragment_for }
 
 with test_tabs
 
@@ -83,4 +87,33 @@ test "an island in the best lane beaches its trial ducks, and the advice moves t
   wait(1s)
   expect column(tab, 2)[3..5] == ["9.0 s", "beached"]
   expect tab.is_visible("Your phrase should hold together longest from D.")
+}
+
+test "the gyre's eye is silent, until a chime is strung across its lane" {
+  tab = open_page()
+  draw(tab, [(255.0, 242.0), (385.0, 300.0)])
+  wait(1s)
+  expect is_drawn_at(tab, ".container", 392.0, 290.0)
+  expect [2, 3, 4].map(number => column(tab, number)[7]) == ["silent", "–", "–"]
+  expect tab.texts(css(".letter.best")) == ["E"] and column(tab, 3)[4] == "35 ms"
+  tab.click("Chime")
+  draw(tab, [(392.0, 365.0), (392.0, 304.0)])
+  wait(1s)
+  expect column(tab, 1)[7].ends_with("here") and 11 <= spreads(tab)[7] <= 15
+  tab.click("Remove")
+  wait(1s)
+  expect column(tab, 2)[7] == "silent"
+}
+
+test "a sea with no chime gets advice, and one whose chime is out of reach says why it gets none" {
+  swirl = Chart { currents: [oval(Point(500.0, 300.0), 160.0, 160.0)] }
+  tab = open_page()
+  tab.visit("/#{fragment_for(swirl)}")
+  wait(1s)
+  expect not column(tab, 2).has("silent") and tab.count(css(".letter.best")) == 1
+  tab.click("Chime")
+  draw(tab, [(900.0, 200.0), (900.0, 400.0)])
+  wait(1s)
+  expect column(tab, 2)[7] == "silent" and tab.count(css(".best")) == 0
+  expect tab.has_text(css(".advice"), "they ring nothing")
 }
