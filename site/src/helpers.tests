@@ -28,6 +28,20 @@ pub fn choose_sea(tab: BrowserTab, label: Str) {
   tab.click(label)
 }
 
+// The listener's own seas, as the menu lists them.
+pub fn listed_seas(tab: BrowserTab) -> List<Text> {
+  tab.click("Seas")
+  marked = tab.texts(css(".own-sea [aria-checked=true] .name"))
+  names = tab.texts(css(".own-sea .name"))
+  tab.press("escape")
+  names.map(name => if marked.has(name) { "{name} (showing)" } else { name })
+}
+
+pub fn set_tempo(tab: BrowserTab, tempo: Int) {
+  tab.type("Tempo", "{tempo}")
+  tab.focus("Tap")
+}
+
 // A sea whose ducks ring hundreds of times a second.
 pub fn open_whirlpool() -> BrowserTab {
   gate = Gate { line: Line { start: Point(500.0, 100.0), end: Point(500.0, 500.0) }, note: 0 }

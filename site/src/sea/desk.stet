@@ -1,22 +1,108 @@
-// The listener's own chart, and a shared or ready-made one that may be laid over it.
+// The listener's own seas, and which sea is showing.
+import format { Flat }
+import json { Json }
+import unicode { name_key }
 import ./chart { Chart }
+import ./presets { Preset }
 
-pub type Desk { pub readonly own: Chart, pub readonly visited: Chart? = none }
+// A bare chart, which is what the page used to save, reads as the first sea on the list.
+pub data OwnSea { name: Text = "My Sea", place: Int = 0, chart: Flat<Chart> }
+pub OwnSea is Json { is_saved = true }
 
-pub fn Desk.new(own: Chart) -> Desk { Desk { own } }
+// Each is under its id.
+pub type OwnSeas = Map<Text, OwnSea>
 
-pub fn Desk.shown(self) -> Chart { @visited else @own }
+pub type Choice = own(id: Text) | ready_made(Preset) | shared(Chart)
 
-pub fn Desk.visit(edit self, other: Chart) {
-  claim @shown() == other and @own == old @own
+pub type Desk { pub readonly seas: OwnSeas, pub readonly showing: Choice }
+  claim if @showing is :own(id) { @seas.has(id) }
 
-  @visited = other
+// `recent` has the ids of the seas that were last opened or changed, with the latest first.
+pub fn Desk.new(seas: OwnSeas, recent: [Text]) -> Desk {
+  claim identical(result.seas, seas)
+
+  Desk { seas, showing: latest_of(seas, recent) }
 }
 
-// Changing a visited chart makes it the listener's own.
-pub fn Desk.change_to(edit self, next: Chart) {
-  claim @shown() == next
-  claim @own == if next == old @shown() { old @own } else { next }
+pub fn latest_of(seas: OwnSeas, recent: [Text]) -> Choice {
+  claim if seas.is_empty() {
+    result == :ready_made(:north_pacific)
+  } else {
+    result is :own(id) and seas.has(id)
+  }
 
-  if next != @shown() { self = Desk(next) }
+  if recent.first_where(it => seas.has(it)) is some(latest) { return :own(latest) }
+  :own(seas.keys().first() else return :ready_made(:north_pacific))
+}
+
+pub fn Desk.own_id(self) -> Text? {
+  :own(id) = @showing else return none
+  id
+}
+
+pub fn Desk.shown(self) -> Chart {
+  match @showing {
+    :own(id) => @seas.get(id)?.chart.value else panic("the sea that's showing is on the list")
+    :ready_made(preset) => preset.chart()
+    :shared(chart) => chart
+  }
+}
+
+pub fn Desk.open(edit self, choice: Choice) {
+  require if choice is :own(id) { @seas.has(id) } else { true }
+  claim @showing == choice and identical(@seas, old @seas)
+
+  @showing = choice
+}
+
+// Changing a shared or ready-made sea adds it to the listener's own, under `spare_id`.
+pub fn Desk.change_to(edit self, next: Chart, spare_id: Str) {
+  require not @seas.has(spare_id)
+  claim @shown() == next
+  claim if next == old @shown() {
+    identical(self, old self)
+  } else {
+    @own_id() == (old @own_id() else spare_id)
+  }
+
+  // No other sea is changed, lost or added, and none is renamed.
+  claim every id: Text { id == @own_id() or @seas.get(id) == (old @seas).get(id) }
+  claim every id, sea in old @seas { @seas.get(id)?.name == sea.name }
+  claim if @seas.get(spare_id) is some(added) { is_free(added.name, old @seas) }
+
+  // Nothing that's done to a friend's sea can touch one of yours.
+  claim if old @showing is not :own(_) {
+    every id, sea in old @seas { @seas.get(id) == sea }
+  }
+
+  if next == @shown() { return }
+  title = match @showing {
+    :own(id) => {
+      if edit @seas.get(id) is some(sea) { sea.chart = Flat(next) }
+      return
+    }
+    :ready_made(preset) => preset.label
+    :shared(_) => "Shared Sea"
+  }
+
+  place = 1 + (@seas.map((_, sea) => sea.place).max() else 0)
+  @seas[spare_id] = OwnSea { name: free_name("My {title}", @seas), place, chart: Flat(next) }
+  @showing = :own(spare_id)
+}
+
+fn free_name(wanted: Str, seas: OwnSeas) -> Text {
+  claim is_free(result, seas)
+
+  taken = Set.of(seas.map((_, sea) => name_key(sea.name)))
+  var name: Text = wanted, number = 1
+  while taken.has(name_key(name)) {
+    number += 1
+    name = "{wanted} {number}"
+  }
+
+  name
+}
+
+spec fn is_free(name: Str, seas: OwnSeas) -> Bool {
+  every _, sea in seas { name_key(sea.name) != name_key(name) }
 }

@@ -41,8 +41,8 @@ fn Patch.meets_square(self, middle: Vector, reach: F64) -> Bool {
     and half.cross(away).abs() <= both * (half.x.abs() + half.y.abs())
 }
 
-// Each label goes in the nearest clear place, or stays on its site if there's none. `heading` is the
-// way that the container faces, and `scale` is how much labels and pieces are enlarged.
+// Each label goes in the nearest clear place, or stays on its site if there's none. `heading` is
+// the way that the container faces, and `scale` is how much labels and pieces are enlarged.
 pub fn labels_for(sites: [Vector], chart: Chart, heading: Vector, scale: F64) -> List<Label> {
   (reach, drop) = (label_reach * scale, Vector { y: letter_offset * scale })
   margin = reach + widest_beach

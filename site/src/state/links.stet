@@ -3,7 +3,7 @@ import browser
 import router
 import widgets/toasts
 import ../sea/sharing { chart_in, fragment_for, fragment_prefix }
-import ./playback
+import ./seas
 import ./workbench
 
 pub action copy_link() {
@@ -23,9 +23,9 @@ task open_shared_sea {
   // That's the page tidying its own address, and not the listener going anywhere.
   if router.arrival == :replaced { return }
   fragment = router.fragment()
-  if chart_in(fragment) is some(chart) { return playback.visit(chart) }
-  workbench.end_visit()
+  if chart_in(fragment) is some(chart) { return seas.open(:shared(chart)) }
+  seas.end_visit()
   if fragment.starts_with(fragment_prefix) {
-    toasts.show("That link is damaged, so here is your own sea.", kind: :warning)
+    toasts.show("That link is damaged, so its sea can't be opened.", kind: :warning)
   }
 }

@@ -1,5 +1,5 @@
 import test_tabs { BrowserTab, css, open_tab }
-import ../helpers { open_page, pattern }
+import ../helpers { choose_sea, listed_seas, open_page, pattern }
 
 with test_tabs
 
@@ -21,14 +21,14 @@ test "a sea is still there after a reload, and so is an undo" {
   expect pattern(tab) == "xx.x..x.x.xx..x."
 }
 
-test "a change in another tab shows here, and can't be undone from here" {
-  (tab, other) = (open_page(), open_page())
+test "a change to the same sea in another tab shows here, and can't be undone from here" {
+  tab = open_page()
   tab.click("Box 2")
   tab.click(css(".chime text", text: "A4"))
-  other.click("Seas")
-  other.click("Open Water")
-  other.click("Box 3")
-  expect tab.count(css(".chime")) == 0 and tab.is_disabled("Undo") and not tab.is_visible("Remove")
+  other = open_page()
+  other.click(css(".chime text", text: "C5"))
+  other.click("Remove")
+  expect tab.count(css(".chime")) == 4 and tab.is_disabled("Undo") and not tab.is_visible("Remove")
 }
 
 test "a saved sea that can't be read gives the usual one" {
@@ -43,7 +43,7 @@ test "looking at a shared sea doesn't replace your own" {
   tab.click("Box 16")
   tab.visit(shared_address())
   expect pattern(tab) == "xx.x..x.x.xx..x."
-  if each(false, true) { tab.click("Undo") } else { tab.visit("/") }
+  if each(false, true) { choose_sea(tab, "My North Pacific") } else { tab.visit("/") }
   expect pattern(tab) == "x..x..x.x.xx..xx"
 }
 
@@ -51,7 +51,7 @@ test "changing a shared sea makes it your own, even after a reload" {
   tab = open_tab(shared_address())
   tab.click("Box 3")
   tab.reload()
-  expect pattern(tab) == "xxxx..x.x.xx..x."
+  expect pattern(tab) == "xxxx..x.x.xx..x." and listed_seas(tab) == ["My Shared Sea (showing)"]
 }
 
 test "a link that's cut short is refused" {
@@ -59,13 +59,14 @@ test "a link that's cut short is refused" {
   expect tab.has_text(css(".toast"), "That link is damaged") and pattern(tab) == usual
 }
 
-test "after two shared seas in a row, Undo still goes back to your own" {
+test "after two shared seas in a row, there's nothing to undo and nothing has been added" {
   tab = open_tab(shared_address())
 
   // This is the link to an empty sea.
   tab.visit("/#sea=e30")
   expect tab.count(css(".chime")) == 0
-  tab.click("Undo")
+  expect tab.is_disabled("Undo") and listed_seas(tab) == []
+  tab.visit("/")
   expect tab.count(css(".chime")) == 5 and pattern(tab) == usual
 }
 
@@ -86,11 +87,11 @@ test "listening to a ready-made sea doesn't replace your own" {
   expect pattern(tab) == own
 }
 
-test "going back to a shared sea with Redo doesn't replace your own" {
+test "going back to a shared sea with Forward doesn't replace your own" {
   tab = open_own_sea()
   tab.visit(shared_address())
-  tab.click("Undo")
-  tab.click("Redo")
+  tab.back()
+  tab.forward()
   expect pattern(tab) == "xx.x..x.x.xx..x." and pattern(open_page()) == own
 }
 
@@ -105,11 +106,11 @@ test "a shared sea stays open while your own is changed in another tab" {
   tab = open_tab(shared_address())
   _ = open_own_sea()
   expect pattern(tab) == "xx.x..x.x.xx..x."
-  tab.click("Undo")
+  choose_sea(tab, "My North Pacific")
   expect pattern(tab) == own
 }
 
-test "a ready-made sea can follow a shared one, and undoing a change to it saves your own again" {
+test "a ready-made sea can follow a shared one, and undoing a change to it leaves it on the list" {
   tab = open_own_sea()
   tab.visit(shared_address())
   tab.click("Seas")
@@ -119,5 +120,8 @@ test "a ready-made sea can follow a shared one, and undoing a change to it saves
   tab.click("Undo")
   expect pattern(tab) == "x.....x...x....."
   tab.reload()
+  expect pattern(tab) == "x.....x...x....."
+  expect listed_seas(tab) == ["My North Pacific", "My Sea Harp (showing)"]
+  choose_sea(tab, "My North Pacific")
   expect pattern(tab) == own
 }

@@ -1,6 +1,5 @@
 // The voyage that's under way, and the frames that drive it.
 import widgets/toasts
-import ../sea/chart { Chart }
 import ../sea/logbook { Logbook }
 import ../sea/point { Point }
 import ../sea/voyage { Cause, Happening, Voyage }
@@ -54,12 +53,9 @@ pub fn collect_all() {
   @is_paused = false
 }
 
-// Moves to a shared or ready-made sea. The ducks from this one are collected.
-pub fn visit(chart: Chart) {
+pub fn end_voyage() {
   collect_all()
   @voyage.logbook = Logbook()
-  workbench.visit(chart)
-  toasts.show("If you change this sea, it replaces your own. Undo goes back to yours.")
 }
 
 pub fn lower_net(at: Point) {

@@ -28,6 +28,12 @@ pub fn tap(made_ms: F64) {
   playback.audition(:spilled, workbench.chart.container)
 }
 
+pub fn end_take() {
+  run_along_boxes.stop()
+  @open_box = none
+  @recording = none
+}
+
 action run_along_boxes(begun: Take) {
   skip if running
 

@@ -1,34 +1,34 @@
 // The chart that's being composed, and its history.
 import router
-import storage
 import extra/undo { History }
+import widgets/toasts
 import ../sea/chart { Chart }
-import ../sea/desk { Desk }
+import ../sea/desk { Choice, Desk }
 import ../sea/editing { Piece }
 import ../sea/flow { Flow }
-import ../sea/presets { Preset }
 import ../sea/waters { Waters }
+import ./locker
 
 const undo_steps = 200
 
-live saved =
-  storage.slot("chart", Preset.north_pacific.chart(), on.outside_change: follow_other_tab())
-
-// Only its own chart is ever saved.
-var desk = Desk(@saved.value)
+var desk = Desk(locker.read_all(), locker.recent)
 pub var selected: Piece? = none
 
 // The chart as it would be if the drag that's under way ended now.
 var draft: Chart? = none
-var history = History<Desk>.new(undo_steps)
+
+// Each of the listener's seas has its own steps to undo, under its id.
+var histories = Map<Text, History<Chart>>()
 
 // Whether the latest step to undo was made by `amend`, and can take more changes.
 var is_amending = false
 
+pub live own_seas = @desk.seas
+pub live showing = @desk.showing
 pub live settled = @desk.shown()
 pub live chart = @draft else @settled
-pub live can_undo = @history.can_undo()
-pub live can_redo = @history.can_redo()
+pub live can_undo = @showing is :own(id) and @histories.get(id)?.can_undo() == true
+pub live can_redo = @showing is :own(id) and @histories.get(id)?.can_redo() == true
 
 // The flow is slow to work out, so it follows the currents and not the whole chart.
 live currents = @chart.currents
@@ -58,23 +58,13 @@ pub fn settle(next: Chart) {
   @draft = none
   if next == @settled { return }
   @is_amending = false
-  @history.record(@desk)
-  @desk.change_to(next)
-  save()
+  save_as_step(next)
 }
 
-// Shows someone else's chart. It isn't saved over the listener's own until they change it.
-pub fn visit(other: Chart) {
+pub fn open(choice: Choice) {
   let_go()
-  if @desk.visited is none { @history.record(@desk) }
-  @desk.visit(other)
-}
-
-pub fn end_visit() {
-  if @desk.visited is none { return }
-  let_go()
-  @history.record(@desk)
-  @desk = Desk(@desk.own)
+  @desk.open(choice)
+  if choice is :own(id) { locker.mark_as_latest(id) }
 }
 
 // An unbroken run of these changes is one step to undo.
@@ -85,11 +75,9 @@ pub fn amend(make_change: fn(edit Chart)) {
 
 pub fn amend_with_preview() {
   if @chart == @settled { return discard_preview() }
-  if not @is_amending { @history.record(@desk) }
+  if @is_amending { _ = save(@chart) } else { save_as_step(@chart) }
   @is_amending = true
-  @desk.change_to(@chart)
   @draft = none
-  save()
 }
 
 pub fn end_amending() { @is_amending = false }
@@ -100,14 +88,16 @@ pub fn remove_selected() {
   change(it => editing.remove(edit it, piece))
 }
 
-pub fn step_back() {
-  let_go()
-  if @history.undo(edit @desk) { save() }
-}
+pub fn step_back() { retrace((history, chart) => history.undo(edit chart)) }
+pub fn step_forward() { retrace((history, chart) => history.redo(edit chart)) }
 
-pub fn step_forward() {
+fn retrace(step: fn(edit History<Chart>, edit Chart) -> Bool) {
   let_go()
-  if @history.redo(edit @desk) { save() }
+  id = @desk.own_id() else return
+  var restored = copy @settled
+  if step(edit @histories.get_or_insert(id, History<Chart>.new(undo_steps)), edit restored) {
+    _ = save(restored)
+  }
 }
 
 // A piece is known by its position, which means nothing in another chart.
@@ -117,9 +107,23 @@ fn let_go() {
   @is_amending = false
 }
 
-fn save() {
-  @saved.set(@desk.own)
+fn save_as_step(next: Chart) {
+  before = @settled
+  id = save(next)
+  @histories.get_or_insert(id, History<Chart>.new(undo_steps)).record(before)
+}
+
+// Returns the id of the sea that it's saved in.
+fn save(next: Chart) -> Text {
+  was_own = @desk.own_id() is not none
+  @desk.change_to(next, locker.spare_id())
+  id = @desk.own_id() else panic("a sea that has been changed is the listener's own")
+  sea = @desk.seas.get(id) else panic("the sea that's showing is on the list")
+  locker.save(id, sea)
+  locker.mark_as_latest(id)
   leave_link()
+  if not was_own { toasts.show("Added “{sea.name}” to your seas.") }
+  id
 }
 
 // A shared link that stayed in the address would bring its sea back after a reload.
@@ -127,10 +131,13 @@ pub fn leave_link() {
   if not router.fragment().is_empty() { router.replace("#") }
 }
 
-// Undo would otherwise erase the other tab's work.
-fn follow_other_tab() {
-  let_go()
-  @history.clear()
-  before = replace(edit @desk, Desk(@saved.value))
-  if before.visited is some(other) { visit(other) }
+pub fn follow_other_tab() {
+  locker.drop_overtaken_saves()
+  before = replace(edit @desk, Desk(locker.read_all(), locker.recent))
+  is_gone = before.showing is :own(id) and not @desk.seas.has(id)
+  if not is_gone { @desk.open(before.showing) }
+  if @settled != before.shown() { let_go() }
+
+  // Undo would otherwise erase the other tab's work.
+  @histories.retain((id, _) => @own_seas.get(id)?.chart == before.seas.get(id)?.chart)
 }

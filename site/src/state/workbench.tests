@@ -23,12 +23,17 @@ fn look_around(tab: BrowserTab, look: Look) {
   }
 }
 
-test "no amount of looking at other seas changes the one that's saved" {
+fn all_stored(tab: BrowserTab) -> List<Text> {
+  tab.stored_keys(:local).filter_map(key => tab.stored(:local, key))
+}
+
+test "no amount of looking at other seas changes what's saved" {
   set_time_limit(3m)
   tab = open_page()
   tab.click("Box 16")
   tab.reload()
-  own = tab.stored(:local, "chart") else panic("nothing was saved")
+  own = all_stored(tab)
+  expect own.any(text => text.contains("rhythm"))
   var dice = random.new(each(1, 2, 3))
   for _ in 0..30 {
     preset = Preset.all[dice.below(Preset.all.size)]
@@ -41,6 +46,6 @@ test "no amount of looking at other seas changes the one that's saved" {
       :reload,
     ]
     look_around(tab, looks[dice.below(looks.size)])
-    expect tab.stored(:local, "chart") == own
+    expect all_stored(tab) == own
   }
 }

@@ -44,5 +44,6 @@ test "an island can be resized, and a click on open water lets go of it" {
   tab.type("Size", "31")
   expect 0.4 < tab.bounding_box(css(".island .sand")).width / before.width < 0.6
   draw(tab, [(750.0, 330.0)])
-  expect tab.count(css(".selected, .toast")) == 0 and tab.is_enabled("Undo")
+  expect tab.count(css(".selected")) == 0 and tab.is_enabled("Undo")
+  expect tab.count(css(".toast")) == 1 and tab.has_text(css(".toast"), "Added “My North Pacific”")
 }

@@ -3,4 +3,4 @@
 .masthead h1 { color: var(--duck); font-size: 1.7rem; }
 .actions { display: flex; flex-wrap: wrap; align-items: center; gap: 2px; }
 .actions .setting { margin-right: 8px; }
-.preset { display: grid; padding-block: 3px; }
+.alert { flex-basis: 100%; margin: 0; }

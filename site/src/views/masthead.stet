@@ -1,12 +1,11 @@
 // The page's title, and the buttons that act on the whole chart.
 import icons { Icon }
-import widgets/menus
-import ../sea/presets { Preset }
 import ../state/audio
 import ../state/links
-import ../state/playback
+import ../state/locker
 import ../state/workbench
 import ./help { Help }
+import ./sea_menu { SeaMenu }
 
 pub view Masthead() {
   <header class="masthead">
@@ -38,6 +37,12 @@ pub view Masthead() {
       </button>
       <Help/>
     </div>
+    if locker.has_unsaved_changes {
+      <p class="alert danger" role="alert">
+        "This browser won't save your latest changes, so they'll be lost when the page closes. "
+        "Delete a sea to make room, or keep a link from Share."
+      </p>
+    }
   </header>
 }
 
@@ -53,20 +58,4 @@ view Volume() {
       on.input={audio.set_volume(value)}
     />
   </label>
-}
-
-view SeaMenu() {
-  <menus.Menu class="ghost">
-    view label() { <Icon name={icons.map}/>"Seas" }
-    for preset in Preset.all {
-      <menus.MenuItem aria-label={preset.label} on.click={choose(preset)}>
-        <span class="preset">{preset.label}<small class="hint">{preset.blurb}</small></span>
-      </menus.MenuItem>
-    }
-  </menus.Menu>
-}
-
-fn choose(preset: Preset) {
-  workbench.leave_link()
-  playback.visit(preset.chart())
 }

@@ -3,7 +3,7 @@ import ../helpers { duck_count, open_page, pattern }
 
 with test_tabs
 
-test "choosing another sea collects the ducks, and Undo goes back to the first" {
+test "choosing another sea collects the ducks, and isn't a step to undo" {
   tab = open_page()
   tab.click("Spill the ducks")
   wait(1s)
@@ -12,8 +12,7 @@ test "choosing another sea collects the ducks, and Undo goes back to the first" 
   wait(1s)
   expect duck_count(tab) == [2, 0, 0, 2] and tab.count(css(".thread")) == 0
   expect tab.count(css(".chime")) == 11 and pattern(tab) == "x.....x...x....."
-  tab.click("Undo")
-  expect tab.count(css(".chime")) == 5
+  expect tab.is_disabled("Undo")
 }
 
 test "ducks that are spilled on open water stay afloat, and the page says what's missing" {

@@ -7,7 +7,8 @@ import ../sea/vector { Vector }
 // Notes an octave apart share a hue. There's no yellow, which is kept for the ducks.
 const note_hues = [8, 322, 262, 192, 140]
 
-// On a small screen, the ducks, buoys and labels are drawn larger so that they can be seen and held.
+// On a small screen, the ducks, buoys and labels are drawn larger so that they can be seen and
+// held.
 pub live token_scale = if viewport.width < 640 { 1.75 } else { 1.0 }
 
 pub fn hue_of(note: Note) -> Int { note_hues[note % note_hues.size] }

@@ -1,0 +1,101 @@
+import test_tabs { css }
+import ../helpers { choose_sea, listed_seas, open_page, pattern, set_tempo }
+import ../sea/presets { Preset }
+import ../sea/sharing { fragment_for }
+
+with test_tabs
+
+// Castaway Stream with box 2 filled, as the page saved it when it kept only one sea.
+const old_save =
+  `{"currents":[{"anchor":{"x":185000,"y":300000},"shape":{"stream":[-26,-24,-21,-16,-9,-1,`
+    + `5,13,19,23,25,25,23,18,12,5,-2,-9,-16,-21,-24,-25]},"pace":10,"is_reversed":false}],"gat`
+    + `es":[{"line":{"start":{"x":330000,"y":305000},"end":{"x":330000,"y":85000}},"note":3,"vo`
+    + `ice":"bell"},{"line":{"start":{"x":445000,"y":335000},"end":{"x":485000,"y":105000}},"no`
+    + `te":5,"voice":"wood"},{"line":{"start":{"x":565000,"y":385000},"end":{"x":605000,"y":150`
+    + `000}},"note":6,"voice":"bell"},{"line":{"start":{"x":700000,"y":405000},"end":{"x":70000`
+    + `0,"y":180000}},"note":9,"voice":"glass"}],"islands":[{"center":{"x":872000,"y":235000},"`
+    + `radius":48},{"center":{"x":130000,"y":505000},"radius":34}],"container":{"x":255000,"y":`
+    + `250000},"crack":16,"rhythm":[true,true,false,true,false,false,true,false,true,false,true`
+    + `,true,false,false,true,false],"tempo":150,"scale":"suspended"}`
+
+test "the one sea that the page used to keep is showing, unchanged, and is the only one" {
+  tab = open_page()
+  tab.store(:local, "chart", old_save, is_heard: false)
+  tab.store(:local, "chart.replaced", old_save, is_heard: false)
+  tab.reload()
+  expect listed_seas(tab) == ["My Sea (showing)"]
+  var chart = Preset.castaway.chart()
+  chart.rhythm[1] = true
+  tab.click("Share")
+  expect tab.copied()?.ends_with("#{fragment_for(chart)}") == true
+
+  choose_sea(tab, "Sea Harp")
+  tab.click("Box 2")
+  expect listed_seas(tab) == ["My Sea", "My Sea Harp (showing)"]
+  expect tab.stored(:local, "chart") == old_save
+}
+
+test "a sea that can't be read is left alone, and doesn't hide the others" {
+  tab = open_page()
+  tab.store(:local, "chart", `{"rhythm":[]}`)
+  tab.click("Box 2")
+  tab.reload()
+  expect listed_seas(tab) == ["My North Pacific (showing)"]
+  expect tab.stored(:local, "chart") == `{"rhythm":[]}`
+}
+
+test "two tabs that change different seas both keep their work" {
+  (first, second) = (open_page(), open_page())
+  first.click("Box 16")
+  choose_sea(second, "Sea Harp")
+  second.click("Box 2")
+  set_tempo(first, 90)
+  set_tempo(second, 180)
+  first.click("Box 3")
+  second.reload()
+  expect listed_seas(second) == ["My North Pacific (showing)", "My Sea Harp"]
+  expect second.value("Tempo") == "90" and pattern(second) == "x.xx..x.x.xx..xx"
+  choose_sea(second, "My Sea Harp")
+  expect second.value("Tempo") == "180" and pattern(second) == "xx....x...x....."
+}
+
+test "a tab doesn't write over a sea that it hasn't heard of yet" {
+  tab = open_page()
+  tab.store(:local, "chart/elsewhere", old_save, is_heard: false)
+  tab.click("Box 2")
+  tab.reload()
+  expect listed_seas(tab) == ["My Sea", "My North Pacific (showing)"]
+}
+
+test "a full browser drops no sea, and the page says so until it has caught up" {
+  tab = open_page()
+  tab.click("Box 2")
+  tab.set_storage_full(true)
+  choose_sea(tab, "Sea Harp")
+  tab.click("Box 2")
+  expect tab.has_text(css(".masthead .alert"), "This browser won't save")
+  expect listed_seas(tab) == ["My North Pacific", "My Sea Harp (showing)"]
+  tab.set_storage_full(false)
+  other = open_page()
+  other.click("Box 3")
+  expect listed_seas(other) == ["My North Pacific (showing)"]
+  expect pattern(tab) == "xx....x...x....."
+
+  choose_sea(tab, "My North Pacific")
+  tab.click("Box 5")
+  expect tab.count(css(".masthead .alert")) == 0 and pattern(other) == "xxxxx.x.x.xx..x."
+  expect listed_seas(other) == ["My North Pacific (showing)", "My Sea Harp"]
+}
+
+test "a save that failed doesn't later undo another tab's work on that sea" {
+  tab = open_page()
+  tab.click("Box 2")
+  tab.set_storage_full(true)
+  tab.click("Box 1")
+  tab.set_storage_full(false)
+  other = open_page()
+  other.click("Box 3")
+  choose_sea(tab, "Sea Harp")
+  tab.click("Box 2")
+  expect pattern(other) == "xxxx..x.x.xx..x."
+}

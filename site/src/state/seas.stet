@@ -1,0 +1,26 @@
+// Going from one sea to another.
+import storage
+import ../sea/desk { Choice, latest_of }
+import ./gestures
+import ./locker
+import ./playback
+import ./tapping
+import ./workbench
+
+live other_tabs = storage.watch(locker.id_prefix, on.outside_change: workbench.follow_other_tab())
+
+pub fn open(choice: Choice) {
+  leave_sea()
+  workbench.open(choice)
+}
+
+pub fn end_visit() {
+  if workbench.showing is not :own(_) { open(latest_of(workbench.own_seas, locker.recent)) }
+}
+
+// Nothing that was under way in one sea carries on in the next.
+fn leave_sea() {
+  gestures.let_go()
+  tapping.end_take()
+  playback.end_voyage()
+}

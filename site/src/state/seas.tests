@@ -1,0 +1,83 @@
+import test_tabs { BrowserTab, css, wait }
+import ../helpers { SilentSpeaker, choose_sea, listed_seas, open_page, pattern, set_tempo }
+import ../music/speaker { Speaker }
+import ../sea/presets { Preset }
+import ../sea/sharing { fragment_for }
+
+with test_tabs, Speaker = SilentSpeaker {}
+
+const usual = "x..x..x.x.xx..x."
+const changed_harp = "xx....x...x....."
+
+fn open_two_seas() -> BrowserTab {
+  tab = open_page()
+  set_tempo(tab, 100)
+  choose_sea(tab, "Sea Harp")
+  tab.click("Box 2")
+  tab
+}
+
+test "changing a second sea keeps the first, and leaves the ready-made one as it was" {
+  tab = open_two_seas()
+  expect tab.is_visible("Added “My Sea Harp” to your seas.")
+  tab.reload()
+  expect pattern(tab) == changed_harp and tab.value("Tempo") == "150"
+  expect listed_seas(tab) == ["My North Pacific", "My Sea Harp (showing)"]
+  choose_sea(tab, "My North Pacific")
+  expect pattern(tab) == usual and tab.value("Tempo") == "100"
+  choose_sea(tab, "Sea Harp")
+  expect pattern(tab) == "x.....x...x....."
+  tab.click("Seas")
+  expect tab.attribute(css("[role=menuitemradio][aria-checked=true]"), "aria-label") == "Sea Harp"
+  tab.reload()
+  expect listed_seas(tab) == ["My North Pacific (showing)", "My Sea Harp"]
+}
+
+test "looking and spilling add nothing, and a second change to Sea Harp gets a new name" {
+  tab = open_two_seas()
+  for preset in Preset.all {
+    choose_sea(tab, preset.label)
+    tab.click("Spill the ducks")
+  }
+
+  tab.visit("/#{fragment_for(Preset.twins.chart())}")
+  tab.click("Spill the ducks")
+  expect listed_seas(tab) == ["My North Pacific", "My Sea Harp"]
+  choose_sea(tab, "Sea Harp")
+  for box in [3, 4] { tab.click("Box {box}") }
+  expect listed_seas(tab) == ["My North Pacific", "My Sea Harp", "My Sea Harp 2 (showing)"]
+}
+
+test "each sea has its own Undo and Redo, which wait while another is showing" {
+  tab = open_two_seas()
+  tab.click("Undo")
+  expect pattern(tab) == "x.....x...x....." and tab.is_disabled("Undo")
+  choose_sea(tab, "My North Pacific")
+  expect tab.value("Tempo") == "100" and tab.is_disabled("Redo")
+  tab.click("Undo")
+  expect tab.value("Tempo") == "150" and pattern(tab) == usual
+  choose_sea(tab, "My Sea Harp")
+  tab.click("Redo")
+  expect pattern(tab) == changed_harp and tab.value("Tempo") == "150"
+}
+
+test "another tab's work on a different sea leaves the selection and Undo alone" {
+  tab = open_two_seas()
+  tab.click(css(".chime text", text: "C5"))
+  other = open_page()
+  choose_sea(other, "My North Pacific")
+  other.click("Box 3")
+  expect pattern(tab) == changed_harp and tab.is_visible("Remove") and tab.is_enabled("Undo")
+  choose_sea(tab, "My North Pacific")
+  expect pattern(tab) == "x.xx..x.x.xx..x." and tab.is_disabled("Undo")
+}
+
+test "a rhythm that's being tapped starts afresh in another sea" {
+  tab = open_two_seas()
+  tab.click("Tap")
+  wait(400ms)
+  choose_sea(tab, "My North Pacific")
+  expect tab.count(css(".box.listening")) == 0 and pattern(tab) == usual
+  tab.click("Tap")
+  expect tab.count(css(".box.listening")) == 1 and pattern(tab) == "x..............."
+}
