@@ -1,7 +1,7 @@
 // The listener's own seas, and which sea is showing.
 import format { Flat }
 import json { Json }
-import unicode { name_key }
+import unicode { name_key, trim }
 import ./chart { Chart }
 import ./presets { Preset }
 
@@ -13,6 +13,11 @@ pub OwnSea is Json { is_saved = true }
 pub type OwnSeas = Map<Text, OwnSea>
 
 pub type Choice = own(id: Text) | ready_made(Preset) | shared(Chart)
+
+pub table BadName | message: Str {
+  blank | "A name can't be blank."
+  taken | "Another of your seas already has that name."
+}
 
 pub type Desk { pub readonly seas: OwnSeas, pub readonly showing: Choice }
   claim if @showing is :own(id) { @seas.has(id) }
@@ -88,6 +93,25 @@ pub fn Desk.change_to(edit self, next: Chart, spare_id: Str) {
   place = 1 + (@seas.map((_, sea) => sea.place).max() else 0)
   @seas[spare_id] = OwnSea { name: free_name("My {title}", @seas), place, chart: Flat(next) }
   @showing = :own(spare_id)
+}
+
+pub fn Desk.rename(edit self, id: Str, typed: Str) {
+  require @seas.has(id)
+  spec is_unique = every other, sea in old @seas { other == id or name_key(sea.name) != name_key(trim(typed)) }
+  claim succeeds == (not trim(typed).is_empty() and is_unique)
+  claim if fails { identical(self, old self) } else { @seas.get(id)?.name == trim(typed) }
+
+  // Nothing changes but that one name.
+  claim @showing == old @showing and @seas.get(id)?.chart == (old @seas).get(id)?.chart
+  claim every other: Text { other == id or @seas.get(other) == (old @seas).get(other) }
+
+  name = trim(typed)
+  if name.is_empty() { fail BadName.blank }
+  if @seas.any((other, sea) => other != id and name_key(sea.name) == name_key(name)) {
+    fail BadName.taken
+  }
+
+  if edit @seas.get(id) is some(sea) { sea.name = name }
 }
 
 fn free_name(wanted: Str, seas: OwnSeas) -> Text {

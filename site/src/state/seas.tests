@@ -81,3 +81,46 @@ test "a rhythm that's being tapped starts afresh in another sea" {
   tab.click("Tap")
   expect tab.count(css(".box.listening")) == 1 and pattern(tab) == "x..............."
 }
+
+fn rename(tab: BrowserTab, name: Str, typed: Str) {
+  choose_sea(tab, "Rename {name}")
+  tab.type("Name", typed)
+  tab.press("enter")
+}
+
+test "a sea can be renamed without being opened, even to its own name in other capitals" {
+  tab = open_two_seas()
+  rename(tab, "My North Pacific", "  Slow <b>tide</b> ")
+  rename(tab, "My Sea Harp", "my sea harp")
+  tab.reload()
+  expect listed_seas(tab) == ["Slow <b>tide</b>", "my sea harp (showing)"]
+  choose_sea(tab, "Slow <b>tide</b>")
+  expect pattern(tab) == usual and tab.value("Tempo") == "100"
+}
+
+test "a blank or taken name is refused, with the reason" {
+  tab = open_two_seas()
+  (blank, taken) = ("A name can't be blank.", "Another of your seas already has that name.")
+  for (typed, reason) in [
+    ("", blank),
+    ("   ", blank),
+    ("\u{3000}", blank),
+    ("My Sea Harp", taken),
+    (" my SEA harp", taken),
+  ] {
+    rename(tab, "My North Pacific", typed)
+    expect tab.texts(css("dialog [role=alert].danger")) == [reason]
+    tab.click("Cancel")
+  }
+
+  expect listed_seas(tab) == ["My North Pacific", "My Sea Harp (showing)"]
+}
+
+test "typing a name doesn't set off the shortcuts" {
+  tab = open_two_seas()
+  tab.click(css(".chime text", text: "C5"))
+  choose_sea(tab, "Rename My Sea Harp")
+  for key in ["t", "backspace", "ctrl+z"] { tab.press_in("Name", key) }
+  tab.click("Cancel")
+  expect pattern(tab) == changed_harp and tab.count(css(".chime")) == 11
+}

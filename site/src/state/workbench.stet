@@ -67,6 +67,11 @@ pub fn open(choice: Choice) {
   if choice is :own(id) { locker.mark_as_latest(id) }
 }
 
+pub fn rename(id: Str, name: Str) {
+  @desk.rename(id, name)
+  locker.save(id, @desk.seas.get(id))
+}
+
 // An unbroken run of these changes is one step to undo.
 pub fn amend(make_change: fn(edit Chart)) {
   preview(make_change)

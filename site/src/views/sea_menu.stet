@@ -1,10 +1,14 @@
 // The list of the listener's own seas, and of the ready-made ones.
 import icons { Icon }
+import widgets/dialog
 import widgets/menus
 import ../sea/desk { Choice }
 import ../sea/presets { Preset }
 import ../state/seas
 import ../state/workbench
+
+// The id of the sea whose name is being typed.
+var renaming: Text? = none
 
 pub view SeaMenu() {
   <menus.Menu class="ghost" popup_class="sea-menu">
@@ -16,6 +20,9 @@ pub view SeaMenu() {
       }
     </Group>
   </menus.Menu>
+  if @renaming is some(id) and workbench.own_seas.get(id) is some(sea) {
+    <RenameDialog sea_id={id} name={sea.name}/>
+  }
 }
 
 view Group(title: Str, children: view()) {
@@ -30,7 +37,12 @@ view OwnSeaList() {
 
   if @listed.is_empty() { <p class="hint">"Change any sea, and it's kept here."</p> }
   for (_, id, name) in @listed key id {
-    <div class="own-sea"><SeaItem choice={:own(id)} name={name}/></div>
+    <div class="own-sea">
+      <SeaItem choice={:own(id)} name={name}/>
+      <menus.MenuItem class="tool" aria-label="Rename {name}" data-tip="Rename" on.click={@renaming = id}>
+        <Icon name={icons.pencil}/>
+      </menus.MenuItem>
+    </div>
   }
 }
 
@@ -45,6 +57,35 @@ view SeaItem(choice: Choice, name: Str, blurb: Str? = none) {
       if blurb is some(text) { <small class="hint">{text}</small> }
     </span>
   </menus.RadioItem>
+}
+
+view RenameDialog(sea_id: Str, name: Str) {
+  var typed: Text = name
+  var problem = ""
+
+  fn rename() {
+    workbench.rename(sea_id, @typed) catch refusal {
+      @problem = refusal.message
+      return
+    }
+
+    @renaming = none
+  }
+
+  <dialog.Dialog aria-label="Rename a sea" on.close={@renaming = none}>
+    <form on.submit={rename()}>
+      <h2>"Rename a sea"</h2>
+      <label>
+        "Name"
+        <input autofocus aria-invalid={@problem != ""} value={edit @typed} on.input={@problem = ""}/>
+      </label>
+      if @problem != "" { <p class="danger" role="alert">{@problem}</p> }
+      <footer>
+        <button type="button" on.click={@renaming = none}>"Cancel"</button>
+        <button class="primary">"Rename"</button>
+      </footer>
+    </form>
+  </dialog.Dialog>
 }
 
 fn choose(choice: Choice) {
