@@ -1,9 +1,11 @@
+import widgets/dialog
 import widgets/toasts
 import widgets/tooltips
 import ./music/speaker { BrowserSpeaker, Speaker }
 import ./sea/flotilla { Flotilla }
 import ./sea/voyage { Voyage }
 import ./state/commands
+import ./state/locker
 import ./state/playback
 import ./views/lap_chart { LapChart }
 import ./views/ledger { Ledger }
@@ -20,11 +22,15 @@ claim never uses Flotilla.release except [Voyage.advance]
 claim never uses Flotilla.drift except [Voyage.advance]
 claim never uses Voyage.advance except [playback.advance_to]
 
+// No sea is erased until the listener has said yes.
+claim before locker.erase(_) { dialog.confirm returned true }
+
 view Page() {
   <div class="app dark" on.keydown={commands.press(event)}>
     <Masthead/>
     <main><Sea/><Toolbar/><RhythmBar/></main>
     <aside><Ledger/><Trials/><LapChart/></aside>
+    <dialog.ConfirmDialog/>
     <toasts.ToastList/>
     <tooltips.Tooltips/>
   </div>

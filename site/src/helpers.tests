@@ -1,5 +1,5 @@
 // What the page tests share.
-import test_tabs { BrowserTab, css, open_tab }
+import test_tabs { BrowserTab, css, open_tab, role }
 import ./music/mixer { Cue }
 import ./music/speaker { Speaker }
 import ./sea/chart { Chart, Gate }
@@ -35,6 +35,11 @@ pub fn listed_seas(tab: BrowserTab) -> List<Text> {
   names = tab.texts(css(".own-sea .name"))
   tab.press("escape")
   names.map(name => if marked.has(name) { "{name} (showing)" } else { name })
+}
+
+pub fn delete_sea(tab: BrowserTab, name: Str) {
+  choose_sea(tab, "Delete {name}")
+  tab.click(role(:button, "Delete"))
 }
 
 pub fn set_tempo(tab: BrowserTab, tempo: Int) {

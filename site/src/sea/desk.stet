@@ -114,6 +114,16 @@ pub fn Desk.rename(edit self, id: Str, typed: Str) {
   if edit @seas.get(id) is some(sea) { sea.name = name }
 }
 
+pub fn Desk.delete(edit self, id: Str, recent: [Text]) {
+  claim not @seas.has(id)
+  claim every other: Text { other == id or @seas.get(other) == (old @seas).get(other) }
+  claim @showing == if old @own_id() == id { latest_of(@seas, recent) } else { old @showing }
+
+  was_showing = @own_id() == id
+  @seas.retain((other, _) => other != id)
+  if was_showing { @showing = latest_of(@seas, recent) }
+}
+
 fn free_name(wanted: Str, seas: OwnSeas) -> Text {
   claim is_free(result, seas)
 

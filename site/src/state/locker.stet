@@ -34,9 +34,15 @@ pub fn read_all() -> OwnSeas {
   seas
 }
 
-// Saves a sea, or erases it if it's none. Any earlier saves that failed are then tried again.
-pub fn save(id: Str, sea: OwnSea?) {
-  text = sea.map(it => json.encode(it))
+pub fn save(id: Str, sea: OwnSea) { write(id, json.encode(sea)) }
+
+pub fn erase(id: Text) {
+  write(id, none)
+  @saved_recent.change(it => it.ids.retain(other => other != id))
+}
+
+// Any earlier saves that failed are tried again afterward, since there may be room for them now.
+fn write(id: Str, text: Text?) {
   _ = @waiting.swap_remove(id)
   is_saved = Storage.set(:local, id, text)
   @waiting.retain((other, unsaved) => not Storage.set(:local, other, unsaved.text))

@@ -1,5 +1,5 @@
 import test_tabs { css }
-import ../helpers { choose_sea, listed_seas, open_page, pattern, set_tempo }
+import ../helpers { choose_sea, delete_sea, listed_seas, open_page, pattern, set_tempo }
 import ../sea/presets { Preset }
 import ../sea/sharing { fragment_for }
 
@@ -33,6 +33,9 @@ test "the one sea that the page used to keep is showing, unchanged, and is the o
   tab.click("Box 2")
   expect listed_seas(tab) == ["My Sea", "My Sea Harp (showing)"]
   expect tab.stored(:local, "chart") == old_save
+  delete_sea(tab, "My Sea")
+  tab.reload()
+  expect listed_seas(tab) == ["My Sea Harp (showing)"]
 }
 
 test "a sea that can't be read is left alone, and doesn't hide the others" {

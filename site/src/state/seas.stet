@@ -1,5 +1,7 @@
 // Going from one sea to another.
 import storage
+import widgets/dialog
+import widgets/toasts
 import ../sea/desk { Choice, latest_of }
 import ./gestures
 import ./locker
@@ -7,7 +9,7 @@ import ./playback
 import ./tapping
 import ./workbench
 
-live other_tabs = storage.watch(locker.id_prefix, on.outside_change: workbench.follow_other_tab())
+live other_tabs = storage.watch(locker.id_prefix, on.outside_change: follow_other_tab())
 
 pub fn open(choice: Choice) {
   leave_sea()
@@ -16,6 +18,29 @@ pub fn open(choice: Choice) {
 
 pub fn end_visit() {
   if workbench.showing is not :own(_) { open(latest_of(workbench.own_seas, locker.recent)) }
+}
+
+pub action ask_to_delete(id: Text, name: Text) {
+  skip if running
+
+  is_sure = await dialog.confirm(
+    "Delete “{name}”?",
+    detail: "This can't be undone.",
+    accept: "Delete",
+    is_destructive: true,
+  )
+
+  if not is_sure { return }
+  if workbench.showing == :own(id) { leave_sea() }
+  workbench.delete(id)
+}
+
+fn follow_other_tab() {
+  was_showing = workbench.showing
+  workbench.follow_other_tab()
+  if workbench.showing == was_showing { return }
+  leave_sea()
+  toasts.show("The sea that was showing has been deleted in another tab.")
 }
 
 // Nothing that was under way in one sea carries on in the next.

@@ -1,5 +1,7 @@
 import test_tabs { BrowserTab, css, wait }
-import ../helpers { SilentSpeaker, choose_sea, listed_seas, open_page, pattern, set_tempo }
+import ../helpers {
+  SilentSpeaker, choose_sea, delete_sea, duck_count, listed_seas, open_page, pattern, set_tempo,
+}
 import ../music/speaker { Speaker }
 import ../sea/presets { Preset }
 import ../sea/sharing { fragment_for }
@@ -123,4 +125,44 @@ test "typing a name doesn't set off the shortcuts" {
   for key in ["t", "backspace", "ctrl+z"] { tab.press_in("Name", key) }
   tab.click("Cancel")
   expect pattern(tab) == changed_harp and tab.count(css(".chime")) == 11
+}
+
+test "a sea is only deleted once that's confirmed, and the others stay as they were" {
+  tab = open_two_seas()
+  choose_sea(tab, "Sea Harp")
+  tab.click("Box 3")
+  choose_sea(tab, "Delete My Sea Harp")
+  expect tab.is_visible("Delete “My Sea Harp”?")
+  tab.click("Cancel")
+  expect listed_seas(tab).size == 3
+  delete_sea(tab, "My Sea Harp")
+  expect tab.is_enabled("Undo")
+  tab.reload()
+  expect listed_seas(tab) == ["My North Pacific", "My Sea Harp 2 (showing)"]
+  expect pattern(tab) == "x.x...x...x....."
+  choose_sea(tab, "My North Pacific")
+  expect pattern(tab) == usual and tab.value("Tempo") == "100"
+}
+
+test "deleting the sea that's showing opens another, and then North Pacific" {
+  tab = open_two_seas()
+  tab.click("Spill the ducks")
+  wait(500ms)
+  delete_sea(tab, "My Sea Harp")
+  expect listed_seas(tab) == ["My North Pacific (showing)"] and tab.value("Tempo") == "100"
+  expect duck_count(tab) == [2, 0, 0, 2]
+  delete_sea(tab, "My North Pacific")
+  for _ in 0..2 {
+    expect listed_seas(tab) == [] and tab.is_disabled("Undo")
+    expect tab.count(css(".chime")) == 5 and tab.value("Tempo") == "150"
+    tab.reload()
+  }
+}
+
+test "a sea that's deleted in another tab goes from this one too, even while it's being renamed" {
+  tab = open_two_seas()
+  choose_sea(tab, "Rename My Sea Harp")
+  delete_sea(open_page(), "My Sea Harp")
+  expect tab.is_visible("The sea that was showing has been deleted in another tab.")
+  expect listed_seas(tab) == ["My North Pacific (showing)"] and pattern(tab) == usual
 }

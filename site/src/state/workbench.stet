@@ -3,7 +3,7 @@ import router
 import extra/undo { History }
 import widgets/toasts
 import ../sea/chart { Chart }
-import ../sea/desk { Choice, Desk }
+import ../sea/desk { Choice, Desk, OwnSea }
 import ../sea/editing { Piece }
 import ../sea/flow { Flow }
 import ../sea/waters { Waters }
@@ -69,7 +69,14 @@ pub fn open(choice: Choice) {
 
 pub fn rename(id: Str, name: Str) {
   @desk.rename(id, name)
-  locker.save(id, @desk.seas.get(id))
+  locker.save(id, own_sea(id))
+}
+
+pub fn delete(id: Str) {
+  if @desk.own_id() == id { let_go() }
+  @desk.delete(id, locker.recent)
+  _ = @histories.swap_remove(id)
+  locker.erase(id)
 }
 
 // An unbroken run of these changes is one step to undo.
@@ -123,13 +130,14 @@ fn save(next: Chart) -> Text {
   was_own = @desk.own_id() is not none
   @desk.change_to(next, locker.spare_id())
   id = @desk.own_id() else panic("a sea that has been changed is the listener's own")
-  sea = @desk.seas.get(id) else panic("the sea that's showing is on the list")
-  locker.save(id, sea)
+  locker.save(id, own_sea(id))
   locker.mark_as_latest(id)
   leave_link()
-  if not was_own { toasts.show("Added “{sea.name}” to your seas.") }
+  if not was_own { toasts.show("Added “{own_sea(id).name}” to your seas.") }
   id
 }
+
+fn own_sea(id: Str) -> OwnSea { @desk.seas.get(id) else panic("that sea isn't on the list") }
 
 // A shared link that stayed in the address would bring its sea back after a reload.
 pub fn leave_link() {

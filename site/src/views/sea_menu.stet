@@ -11,7 +11,7 @@ import ../state/workbench
 var renaming: Text? = none
 
 pub view SeaMenu() {
-  <menus.Menu class="ghost" popup_class="sea-menu">
+  <menus.Menu class="ghost">
     view label() { <Icon name={icons.map}/>"Seas" }
     <Group title="Your seas"><OwnSeaList/></Group>
     <Group title="Ready-made seas">
@@ -41,6 +41,9 @@ view OwnSeaList() {
       <SeaItem choice={:own(id)} name={name}/>
       <menus.MenuItem class="tool" aria-label="Rename {name}" data-tip="Rename" on.click={@renaming = id}>
         <Icon name={icons.pencil}/>
+      </menus.MenuItem>
+      <menus.MenuItem class="tool" aria-label="Delete {name}" data-tip="Delete" on.click={seas.ask_to_delete(id, name)}>
+        <Icon name={icons.trash_2}/>
       </menus.MenuItem>
     </div>
   }
