@@ -166,3 +166,11 @@ test "a sea that's deleted in another tab goes from this one too, even while it'
   expect tab.is_visible("The sea that was showing has been deleted in another tab.")
   expect listed_seas(tab) == ["My North Pacific (showing)"] and pattern(tab) == usual
 }
+
+test "pressing Delete on a sea in the menu doesn't remove a chime from the one that's showing" {
+  tab = open_two_seas()
+  tab.click(css(".chime text", text: "C5"))
+  tab.click("Seas")
+  tab.press_in("My North Pacific", "delete")
+  expect tab.count(css(".chime")) == 11
+}
