@@ -5,6 +5,7 @@ import ../helpers {
 import ../music/speaker { Speaker }
 import ../sea/presets { Preset }
 import ../sea/sharing { fragment_for }
+import ./commands
 
 with test_tabs, Speaker = SilentSpeaker {}
 
@@ -173,4 +174,16 @@ test "pressing Delete on a sea in the menu doesn't remove a chime from the one t
   tab.click("Seas")
   tab.press_in("My North Pacific", "delete")
   expect tab.count(css(".chime")) == 11
+}
+
+test "no shortcut changes the sea while the menu is open" {
+  tab = open_two_seas()
+  tab.click(css(".chime text", text: "C5"))
+  tab.click("Seas")
+  if each(false, true) { tab.focus("My North Pacific") }
+  for command in commands.all.reversed() {
+    if command.keys == "escape" { continue }
+    tab.press(command.keys.replace("mod", "ctrl"))
+    expect tab.count(css(".box[aria-pressed=true]")) == 4 and tab.count(css(".chime")) == 11
+  }
 }
