@@ -28,6 +28,8 @@ const backspace: Command<Order> = Command { id: :remove, label: "Remove", keys: 
 var listener = Listener()
 
 pub fn press(key: KeyEvent) {
+  // A key that's pressed in the list of seas isn't meant for the one behind it.
+  if not Window.find("[role=menu]", "role").is_empty() { return }
   order = @listener.press(key, all + [backspace]) else return
   if key.repeat and order is not :undo | :redo { return }
   match order {
