@@ -7,6 +7,7 @@ import ./sea/voyage { Voyage }
 import ./state/commands
 import ./state/locker
 import ./state/playback
+import ./state/seas
 import ./views/lap_chart { LapChart }
 import ./views/ledger { Ledger }
 import ./views/masthead { Masthead }
@@ -22,8 +23,8 @@ claim never uses Flotilla.release except [Voyage.advance]
 claim never uses Flotilla.drift except [Voyage.advance]
 claim never uses Voyage.advance except [playback.advance_to]
 
-// No sea is erased until the listener has said yes.
-claim before locker.erase(_) { dialog.confirm returned true }
+// No handler can erase a sea except by asking first.
+claim never uses locker.erase except [seas.ask_to_delete]
 
 view Page() {
   <div class="app dark" on.keydown={commands.press(event)}>
