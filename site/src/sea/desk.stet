@@ -15,8 +15,8 @@ pub type OwnSeas = Map<Text, OwnSea>
 pub type Choice = own(id: Text) | ready_made(Preset) | shared(Chart)
 
 pub table BadName | message: Str {
-  blank | "A name can't be blank."
-  taken | "Another of your seas already has that name."
+  blank           | "A name can't be blank."
+  taken           | "Another of your seas already has that name."
 }
 
 pub type Desk { pub readonly seas: OwnSeas, pub readonly showing: Choice }
@@ -97,7 +97,10 @@ pub fn Desk.change_to(edit self, next: Chart, spare_id: Str) {
 
 pub fn Desk.rename(edit self, id: Str, typed: Str) {
   require @seas.has(id)
-  spec is_unique = every other, sea in old @seas { other == id or name_key(sea.name) != name_key(trim(typed)) }
+  spec is_unique = every other, sea in old @seas {
+    other == id or name_key(sea.name) != name_key(trim(typed))
+  }
+
   claim succeeds == (not trim(typed).is_empty() and is_unique)
   claim if fails { identical(self, old self) } else { @seas.get(id)?.name == trim(typed) }
 

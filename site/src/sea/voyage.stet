@@ -238,3 +238,29 @@ pub proof fn frames_make_no_difference(
     frames_make_no_difference(start, stop, first, second - 1, chart, waters)
   }
 }
+
+// What's seen and heard, timed from the start of a spill.
+spec data Cue { ms: Int, at: Point, cause: Cause }
+
+spec fn piece_of(happenings: [Happening], began_ms: Int) -> [Cue] {
+  happenings.map(it => Cue { ms: it.ms - began_ms, at: it.at, cause: it.cause })
+}
+
+// Two spills on a sea with no ducks afloat play the same piece, whatever was played before either.
+pub proof fn spills_sound_alike(
+  one: Voyage,
+  other: Voyage,
+  ticks: Size,
+  chart: Chart,
+  waters: Waters,
+) {
+  require one.has_just_spilled(), other.has_just_spilled(), one.repeats == other.repeats
+  require one.ducks.afloat.is_empty(), other.ducks.afloat.is_empty()
+  require one.after(ticks, chart, waters) is not none, other.after(ticks, chart, waters) is not none
+  claim piece_of(one.happenings_over(ticks, chart, waters), one.ms)
+    == piece_of(other.happenings_over(ticks, chart, waters), other.ms)
+
+  stay_in_step(one, other, ticks, chart, waters)
+}
+
+spec fn Voyage.has_just_spilled(self) -> Bool { @playhead == Playhead() and @slot == 0 }

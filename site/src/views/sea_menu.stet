@@ -39,10 +39,20 @@ view OwnSeaList() {
   for (_, id, name) in @listed key id {
     <div class="own-sea">
       <SeaItem choice={:own(id)} name={name}/>
-      <menus.MenuItem class="tool" aria-label="Rename {name}" data-tip="Rename" on.click={@renaming = id}>
+      <menus.MenuItem
+        class="tool"
+        aria-label="Rename {name}"
+        data-tip="Rename"
+        on.click={@renaming = id}
+      >
         <Icon name={icons.pencil}/>
       </menus.MenuItem>
-      <menus.MenuItem class="tool" aria-label="Delete {name}" data-tip="Delete" on.click={seas.ask_to_delete(id, name)}>
+      <menus.MenuItem
+        class="tool"
+        aria-label="Delete {name}"
+        data-tip="Delete"
+        on.click={seas.ask_to_delete(id, name)}
+      >
         <Icon name={icons.trash_2}/>
       </menus.MenuItem>
     </div>
@@ -80,7 +90,12 @@ view RenameDialog(sea_id: Str, name: Str) {
       <h2>"Rename a sea"</h2>
       <label>
         "Name"
-        <input autofocus aria-invalid={@problem != ""} value={edit @typed} on.input={@problem = ""}/>
+        <input
+          autofocus
+          aria-invalid={@problem != ""}
+          value={edit @typed}
+          on.input={@problem = ""}
+        />
       </label>
       if @problem != "" { <p class="danger" role="alert">{@problem}</p> }
       <footer>

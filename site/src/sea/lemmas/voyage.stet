@@ -27,3 +27,97 @@ proof fn one_ducks_rings(duck: Duck, move: Line, chart: Chart, count: Size, ms: 
 
   if count > 0 { one_ducks_rings(duck, move, chart, count - 1, ms) }
 }
+
+spec fn are_level(ducks: [Duck], others: [Duck]) -> Bool {
+  ducks.size == others.size and every i, duck in ducks { duck.at == others[i].at }
+}
+
+// They differ only in their clocks, their logbooks, their ducks' numbers and the ducks that are
+// lost.
+spec fn are_in_step(one: Voyage, other: Voyage) -> Bool {
+  one.playhead == other.playhead
+    and one.slot == other.slot
+    and one.repeats == other.repeats
+    and are_level(one.ducks.afloat, other.ducks.afloat)
+}
+
+proof fn stay_in_step(one: Voyage, other: Voyage, ticks: Size, chart: Chart, waters: Waters) {
+  require are_in_step(one, other)
+  require one.after(ticks, chart, waters) is not none, other.after(ticks, chart, waters) is not none
+  claim one.after(ticks, chart, waters) is some(a)
+    and other.after(ticks, chart, waters) is some(b)
+    and are_in_step(a, b)
+    and a.ms - one.ms == b.ms - other.ms
+  claim piece_of(one.happenings_over(ticks, chart, waters), one.ms)
+    == piece_of(other.happenings_over(ticks, chart, waters), other.ms)
+
+  if ticks > 0
+      and one.after(ticks - 1, chart, waters) is some(a)
+      and other.after(ticks - 1, chart, waters) is some(b) {
+    stay_in_step(one, other, ticks - 1, chart, waters)
+    tick_in_step(a, b, one.ms, other.ms, chart, waters)
+  }
+}
+
+proof fn tick_in_step(
+  one: Voyage,
+  other: Voyage,
+  began: Int,
+  other_began: Int,
+  chart: Chart,
+  waters: Waters,
+) {
+  require are_in_step(one, other), one.ms - began == other.ms - other_began
+  require one.ticked(chart, waters) is not none, other.ticked(chart, waters) is not none
+  claim one.ticked(chart, waters) is some(a)
+    and other.ticked(chart, waters) is some(b)
+    and are_in_step(a, b)
+    and a.ms - began == b.ms - other_began
+  claim piece_of(one.next_happenings(chart, waters), began)
+    == piece_of(other.next_happenings(chart, waters), other_began)
+
+  drift_alike(
+    one.next_adrift(chart, waters),
+    other.next_adrift(chart, waters),
+    one.ms + tick_ms,
+    other.ms + tick_ms,
+    began,
+    other_began,
+    chart,
+    waters,
+  )
+}
+
+proof fn drift_alike(
+  ducks: [Duck],
+  others: [Duck],
+  ms: Int,
+  other_ms: Int,
+  began: Int,
+  other_began: Int,
+  chart: Chart,
+  waters: Waters,
+) {
+  require are_level(ducks, others), ms - began == other_ms - other_began
+  claim piece_of(chimes(ducks, chart, waters, ms), began)
+    == piece_of(chimes(others, chart, waters, other_ms), other_began)
+  claim piece_of(landings(ducks, waters, ms), began)
+    == piece_of(landings(others, waters, other_ms), other_began)
+  claim are_level(
+    carried(ducks, waters).filter(it => not waters.is_land(it.at)),
+    carried(others, waters).filter(it => not waters.is_land(it.at)),
+  )
+
+  if ducks.size > 0 {
+    drift_alike(
+      ducks[..ducks.size - 1],
+      others[..others.size - 1],
+      ms,
+      other_ms,
+      began,
+      other_began,
+      chart,
+      waters,
+    )
+  }
+}
