@@ -1,8 +1,9 @@
 #!/usr/bin/env python3
 """Plays the built page in Chromium, and checks what would come out of the speakers.
 
-Stet's page tests can't hear Web Audio, or keep a page busy. The checks themselves are in
-listen/checks.js, and each runs in a fresh page, which posts back its complaint or "ok".
+Stet's page tests can't hear Web Audio, keep a page busy or fill a real browser's storage. The
+checks themselves are in listen/checks.js, and each runs in a fresh page, which
+posts back its complaint or "ok".
 """
 import http.server
 import os

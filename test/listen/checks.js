@@ -133,6 +133,21 @@ const checks = {
   busyKeys: () => expectTapsIn("x.x.x.x.x.x.x.x.", pressT),
   busyClicks: () => expectTapsIn("xx.x.x.x.x.x.x.x", () => new PointerEvent("click", { bubbles: true })),
 
+  // The browser's real storage is filled, until not even a tenth of a sea would fit.
+  async fullStorage() {
+    const savedSeas = () => Object.keys(localStorage).filter((key) => key.startsWith("chart"))
+      .map((key) => JSON.parse(localStorage[key]).name).join();
+    const warning = () => document.querySelector(".masthead .alert");
+    await click("Seas", "Sea Harp", "Box 2");
+    for (let size = 2 ** 23; size >= 32; size /= 2) {
+      try { localStorage[size] = "x".repeat(size); } catch {}
+    }
+    await click("Seas", "Open Water", "Box 2");
+    expect(warning() && savedSeas() === "My Sea Harp", `a full browser has ${savedSeas()}, or no warning`);
+    await click("Seas", "Delete My Sea Harp", "Delete");
+    expect(!warning() && savedSeas() === "My Open Water", `making room left ${savedSeas()}, or the warning`);
+  },
+
   // Sea Harp on Repeat, at full volume and with every box full, until all 84 ducks are afloat.
   async mix() {
     await click("Seas", "Sea Harp", "Repeat");
