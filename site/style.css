@@ -47,9 +47,6 @@ body { background: var(--deep); }
 .reading { min-width: 3ch; color: var(--faint); font-variant-numeric: tabular-nums; }
 select.compact { width: auto; min-height: 30px; padding-block: 0; border-color: #3d7392; background-color: #0a2c42; }
 
-/* These show a sea's name, which may be one long word. */
-dialog.confirm, .toast { overflow-wrap: anywhere; }
-
 @media (width < 1040px) {
   .app { grid-template-columns: minmax(0, 1fr); }
   .app > aside { display: grid; grid-template-columns: repeat(auto-fit, minmax(290px, 1fr)); }

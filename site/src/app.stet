@@ -1,4 +1,3 @@
-import widgets/dialog
 import widgets/toasts
 import widgets/tooltips
 import ./music/speaker { BrowserSpeaker, Speaker }
@@ -7,12 +6,12 @@ import ./sea/voyage { Voyage }
 import ./state/commands
 import ./state/locker
 import ./state/playback
-import ./state/seas
 import ./views/lap_chart { LapChart }
 import ./views/ledger { Ledger }
 import ./views/masthead { Masthead }
 import ./views/rhythm_bar { RhythmBar }
 import ./views/sea { Sea }
+import ./views/sea_menu { DeleteDialog }
 import ./views/toolbar { Toolbar }
 import ./views/trials { Trials }
 
@@ -23,15 +22,14 @@ claim never uses Flotilla.release except [Voyage.advance]
 claim never uses Flotilla.drift except [Voyage.advance]
 claim never uses Voyage.advance except [playback.advance_to]
 
-// No handler can erase a sea except by asking first.
-claim never uses locker.erase except [seas.ask_to_delete]
+// No handler can erase a sea except in the dialog that asks first.
+claim never uses locker.erase except [DeleteDialog]
 
 view Page() {
   <div class="app dark" on.keydown={commands.press(event)}>
     <Masthead/>
     <main><Sea/><Toolbar/><RhythmBar/></main>
     <aside><Ledger/><Trials/><LapChart/></aside>
-    <dialog.ConfirmDialog/>
     <toasts.ToastList/>
     <tooltips.Tooltips/>
   </div>

@@ -1,6 +1,5 @@
 // Going from one sea to another.
 import storage
-import widgets/dialog
 import widgets/toasts
 import ../sea/desk { Choice, latest_of }
 import ./gestures
@@ -20,17 +19,7 @@ pub fn end_visit() {
   if workbench.showing is not :own(_) { open(latest_of(workbench.own_seas, locker.recent)) }
 }
 
-pub action ask_to_delete(id: Text, name: Text) {
-  skip if running
-
-  is_sure = await dialog.confirm(
-    "Delete “{name}”?",
-    detail: "This can't be undone.",
-    accept: "Delete",
-    is_destructive: true,
-  )
-
-  if not is_sure { return }
+pub fn delete(id: Str) {
   if workbench.showing == :own(id) { leave_sea() }
   workbench.delete(id)
 }

@@ -4,4 +4,5 @@
 .title { color: var(--duck); font-size: 0.92rem; font-weight: 700; }
 .name { display: grid; padding-block: 3px; white-space: pre-wrap; overflow-wrap: anywhere; }
 .own-sea { display: grid; grid-template-columns: minmax(0, 1fr); grid-auto-flow: column; }
+h2 { overflow-wrap: anywhere; }
 .tool { width: 34px; padding-inline: 0; justify-content: center; }

@@ -7,8 +7,9 @@ import ../sea/presets { Preset }
 import ../state/seas
 import ../state/workbench
 
-// The id of the sea whose name is being typed.
+// Each has the id of the sea that its dialog is open for.
 var renaming: Text? = none
+var deleting: Text? = none
 
 pub view SeaMenu() {
   <menus.Menu class="ghost">
@@ -22,6 +23,9 @@ pub view SeaMenu() {
   </menus.Menu>
   if @renaming is some(id) and workbench.own_seas.get(id) is some(sea) {
     <RenameDialog sea_id={id} name={sea.name}/>
+  }
+  if @deleting is some(id) and workbench.own_seas.get(id) is some(sea) {
+    <DeleteDialog sea_id={id} name={sea.name}/>
   }
 }
 
@@ -51,7 +55,7 @@ view OwnSeaList() {
         class="tool"
         aria-label="Delete {name}"
         data-tip="Delete"
-        on.click={seas.ask_to_delete(id, name)}
+        on.click={@deleting = id}
       >
         <Icon name={icons.trash_2}/>
       </menus.MenuItem>
@@ -104,6 +108,25 @@ view RenameDialog(sea_id: Str, name: Str) {
       </footer>
     </form>
   </dialog.Dialog>
+}
+
+// This isn't `dialog.confirm`, which may decline a question once the row that asked it has gone.
+pub view DeleteDialog(sea_id: Str, name: Str) {
+  fn delete() {
+    seas.delete(sea_id)
+    @deleting = none
+  }
+
+  <dialog.AlertDialog aria-label="Delete “{name}”?" on.close={@deleting = none}>
+    <form on.submit={delete()}>
+      <h2>"Delete “{name}”?"</h2>
+      <p>"This can't be undone."</p>
+      <footer>
+        <button type="button" autofocus on.click={@deleting = none}>"Cancel"</button>
+        <button class="danger">"Delete"</button>
+      </footer>
+    </form>
+  </dialog.AlertDialog>
 }
 
 fn choose(choice: Choice) {
