@@ -23,3 +23,29 @@ test "only some of the seven ducks go round both of the twins" {
 test "only some of the seven ducks are cast away" {
   expect 1 <= first_seconds(castaway(), 30).count(it => it.cause == :beached) <= 3
 }
+
+// How many things happen in 45 seconds on Repeat, and a hash of their times, places and notes.
+fn digest(chart: Chart) -> (Int, Int) {
+  var voyage = Voyage { repeats: true }, hash = 0
+  voyage.spill()
+  happenings = voyage.advance(45_000, chart, Waters(chart.currents, chart.islands))
+  for it in happenings {
+    kind = match it.cause {
+      :spilled => 0
+      :beached => 1
+      :rang(gate) => 2 + gate.note
+    }
+
+    for number in [it.ms, it.at.x, it.at.y, kind] { hash = (hash * 31 + number) % 1_000_000_007 }
+  }
+
+  (happenings.size, hash)
+}
+
+test "the first five seas play as they did when a sea had only one container" {
+  expect digest(north_pacific()) == (1413, 320_804_484)
+  expect digest(harp()) == (1591, 824_404_237)
+  expect digest(twins()) == (880, 225_517_041)
+  expect digest(castaway()) == (1477, 530_764_846)
+  expect digest(Preset.open_water.chart()) == (99, 909_048_602)
+}

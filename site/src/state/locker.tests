@@ -1,4 +1,4 @@
-import test_tabs { css }
+import test_tabs { css, wait }
 import ../helpers { choose_sea, delete_sea, listed_seas, open_page, pattern, set_tempo }
 import ../sea/presets { Preset }
 import ../sea/sharing { fragment_for }
@@ -36,6 +36,40 @@ test "the one sea that the page used to keep is showing, unchanged, and is the o
   delete_sea(tab, "My Sea")
   tab.reload()
   expect listed_seas(tab) == ["My Sea Harp (showing)"]
+}
+
+// One sea, as the page saved it and shared it when a sea had only one container.
+const one_container_save =
+  `{"name":"My Open Water","place":1,"currents":[{"anchor":{"x":599502,"y":399502},"shape":`
+    + `{"swirl":[105,115,130,115,105,115,129,115,104,114,129,114,104,115,129,115]},"pace":5,"is`
+    + `_reversed":false}],"gates":[{"line":{"start":{"x":500000,"y":300000},"end":{"x":600000,"`
+    + `y":400000}},"note":5,"voice":"bell"}],"islands":[],"container":{"x":600000,"y":325000},"`
+    + `crack":9,"rhythm":[true,true,false,true,false,false,true,false,true,false,true,true,fals`
+    + `e,false,true,false],"tempo":120,"scale":"major"}`
+
+const one_container_link =
+  "/#sea=eyJjdXJyZW50cyI6W3siYW5jaG9yIjp7IngiOjU5OTUwMiwieSI6Mzk5NTAyfSwic2hhcGUiOnsic3dpcm"
+    + "wiOlsxMDUsMTE1LDEzMCwxMTUsMTA1LDExNSwxMjksMTE1LDEwNCwxMTQsMTI5LDExNCwxMDQsMTE1LDEyOSwxMT"
+    + "VdfSwicGFjZSI6NSwiaXNfcmV2ZXJzZWQiOmZhbHNlfV0sImdhdGVzIjpbeyJsaW5lIjp7InN0YXJ0Ijp7IngiOj"
+    + "UwMDAwMCwieSI6MzAwMDAwfSwiZW5kIjp7IngiOjYwMDAwMCwieSI6NDAwMDAwfX0sIm5vdGUiOjUsInZvaWNlIj"
+    + "oiYmVsbCJ9XSwiaXNsYW5kcyI6W10sImNvbnRhaW5lciI6eyJ4Ijo2MDAwMDAsInkiOjMyNTAwMH0sImNyYWNrIj"
+    + "o5LCJyaHl0aG0iOlt0cnVlLHRydWUsZmFsc2UsdHJ1ZSxmYWxzZSxmYWxzZSx0cnVlLGZhbHNlLHRydWUsZmFsc2"
+    + "UsdHJ1ZSx0cnVlLGZhbHNlLGZhbHNlLHRydWUsZmFsc2VdLCJ0ZW1wbyI6MTIwLCJzY2FsZSI6Im1ham9yIn0"
+
+test "a sea that was saved or shared with only one container plays the same piece" {
+  tab = open_page()
+  tab.set_frame_rate(4)
+  if each(false, true) {
+    tab.store(:local, "chart/earlier", one_container_save, is_heard: false)
+    tab.reload()
+  } else {
+    tab.visit(one_container_link)
+  }
+
+  expect pattern(tab) == "xx.x..x.x.xx..x." and tab.value("Crack") == "9"
+  tab.click("Spill the ducks")
+  wait(15s)
+  expect tab.is_visible("The phrase first rang C5 for 3.5 s. On lap 3 it took 3.5 s.")
 }
 
 test "a sea that can't be read is left alone, and doesn't hide the others" {
