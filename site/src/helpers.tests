@@ -3,6 +3,7 @@ import test_tabs { BrowserTab, css, open_tab, role }
 import ./music/mixer { Cue }
 import ./music/speaker { Speaker }
 import ./sea/chart { Chart, Gate }
+import ./sea/container { Container }
 import ./sea/current { Current, oval }
 import ./sea/line { Line }
 import ./sea/point { Point }
@@ -53,7 +54,7 @@ pub fn open_whirlpool() -> BrowserTab {
   whirlpool = Chart {
     currents: List.filled(8, Current { ..oval(Point(500.0, 300.0), 60.0, 60.0), pace: 10 }),
     gates: List.filled(12, gate),
-    container: Point(540.0, 300.0),
+    containers: [Container { at: Point(540.0, 300.0) }],
   }
 
   tab = open_page()

@@ -1,4 +1,6 @@
 // The row of boxes, and the playhead that steps along it.
+import json { Json }
+
 pub const box_count = 16
 
 // A box is half a beat, so it lasts this many milliseconds divided by the tempo.
@@ -19,6 +21,10 @@ pub fn box_ms(tempo: Tempo) -> F64 { F64(half_minute) / F64(tempo) }
 pub fn rhythm_of(pattern: Str) -> Rhythm {
   List.filled_by(box_count, i => pattern.bytes.get(i) == 'x')
 }
+
+pub data Row is Json { boxes: Rhythm }
+
+pub fn row_of(pattern: Str) -> Row { Row { boxes: rhythm_of(pattern) } }
 
 // `wait` is what's left of the present box, in milliseconds times the tempo. What a step overshoots
 // is taken from the next box, so the beat never drifts.

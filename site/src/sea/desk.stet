@@ -2,12 +2,23 @@
 import format { Flat }
 import json { Json }
 import unicode { name_key, trim }
-import ./chart { Chart }
+import ./chart { Chart, ChartV1 }
 import ./presets { Preset }
 
-// A bare chart, which is what the page used to save, reads as the first sea on the list.
-pub data OwnSea { name: Text = "My Sea", place: Int = 0, chart: Flat<Chart> }
-pub OwnSea is Json { is_saved = true }
+pub data OwnSea { name: Text, place: Int, chart: Chart }
+
+pub OwnSea is Json {
+  is_saved = true
+  version = 2
+
+  fn upgrade(take old: OwnSeaV1) -> OwnSea {
+    OwnSea { name: old.name, place: old.place, chart: old.chart.value.upgraded() }
+  }
+}
+
+// A bare chart, which is what the page saved at first, reads as the first sea on the list.
+data OwnSeaV1 { name: Text = "My Sea", place: Int = 0, chart: Flat<ChartV1> }
+pub OwnSeaV1 is Json
 
 // Each is under its id.
 pub type OwnSeas = Map<Text, OwnSea>
@@ -47,7 +58,7 @@ pub fn Desk.own_id(self) -> Text? {
 
 pub fn Desk.shown(self) -> Chart {
   match @showing {
-    :own(id) => @seas.get(id)?.chart.value else panic("the sea that's showing is on the list")
+    :own(id) => @seas.get(id)?.chart else panic("the sea that's showing is on the list")
     :ready_made(preset) => preset.chart()
     :shared(chart) => chart
   }
@@ -83,7 +94,7 @@ pub fn Desk.change_to(edit self, next: Chart, spare_id: Str) {
   if next == @shown() { return }
   title = match @showing {
     :own(id) => {
-      if edit @seas.get(id) is some(sea) { sea.chart = Flat(next) }
+      if edit @seas.get(id) is some(sea) { sea.chart = next }
       return
     }
     :ready_made(preset) => preset.label
@@ -91,7 +102,7 @@ pub fn Desk.change_to(edit self, next: Chart, spare_id: Str) {
   }
 
   place = 1 + (@seas.map((_, sea) => sea.place).max() else 0)
-  @seas[spare_id] = OwnSea { name: free_name("My {title}", @seas), place, chart: Flat(next) }
+  @seas[spare_id] = OwnSea { name: free_name("My {title}", @seas), place, chart: next }
   @showing = :own(spare_id)
 }
 

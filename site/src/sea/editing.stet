@@ -1,6 +1,7 @@
 // Adding, moving and removing the pieces of a chart.
 import ../music/tuning { Note, Voice }
 import ./chart { Chart, Gate, max_currents, max_gates, max_islands }
+import ./container { Color }
 import ./land { Island, largest_island, smallest_island }
 import ./line { Line }
 import ./point { Point }
@@ -14,7 +15,7 @@ const usual_island = 40
 const melody: List<Note> = [5, 3, 7, 0, 4, 8, 2, 6, 10, 1, 9]
 
 // Each number is a position in one of the chart's lists.
-pub type Piece = container | current(Size) | gate(Size) | island(Size)
+pub type Piece = container(Color) | current(Size) | gate(Size) | island(Size)
 
 // What the pointer can take hold of.
 pub type Grip = whole(Piece) | start_buoy(gate: Size) | end_buoy(gate: Size)
@@ -64,7 +65,7 @@ pub fn add_island(edit chart: Chart, drag: Line) -> Piece {
 // There's always a container, so that stays.
 pub fn remove(edit chart: Chart, piece: Piece) {
   match piece {
-    :container => {}
+    :container(_) => {}
     :current(i) => _ = chart.currents.remove(i)
     :gate(i) => _ = chart.gates.remove(i)
     :island(i) => _ = chart.islands.remove(i)
@@ -73,7 +74,7 @@ pub fn remove(edit chart: Chart, piece: Piece) {
 
 pub fn move(edit chart: Chart, grip: Grip, offset: Vector) {
   match grip {
-    :whole(:container) => chart.container = chart.container.moved(offset)
+    :whole(:container(color)) => chart.change_container(color, it => it.at = it.at.moved(offset))
     :whole(:current(i)) => chart.currents[i].anchor = chart.currents[i].anchor.moved(offset)
     :whole(:island(i)) => chart.islands[i].center = chart.islands[i].center.moved(offset)
     :whole(:gate(i)) => chart.gates[i].line = slid(chart.gates[i].line, offset)

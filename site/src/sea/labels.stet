@@ -1,5 +1,6 @@
 // Finds room on the sea for each site's label.
 import ./chart { Chart }
+import ./flow { Flow }
 import ./land { widest_beach }
 import ./point { sea_height, sea_width }
 import ./vector { Vector }
@@ -41,14 +42,14 @@ fn Patch.meets_square(self, middle: Vector, reach: F64) -> Bool {
     and half.cross(away).abs() <= both * (half.x.abs() + half.y.abs())
 }
 
-// Each label goes in the nearest clear place, or stays on its site if there's none. `heading` is
-// the way that the container faces, and `scale` is how much labels and pieces are enlarged.
-pub fn labels_for(sites: [Vector], chart: Chart, heading: Vector, scale: F64) -> List<Label> {
+// Each label goes in the nearest clear place, or stays on its site if there's none. `flow` turns
+// the containers, and `scale` is how much labels and pieces are enlarged.
+pub fn labels_for(sites: [Vector], chart: Chart, flow: Flow, scale: F64) -> List<Label> {
   (reach, drop) = (label_reach * scale, Vector { y: letter_offset * scale })
   margin = reach + widest_beach
 
   // The line from a site to its label may cross the scenery, but would get lost under a token.
-  var tokens = tokens_of(chart, heading, scale), scenery = scenery_of(chart), labels = List<Label>()
+  var tokens = tokens_of(chart, flow, scale), scenery = scenery_of(chart), labels = List<Label>()
   for site in sites {
     others = sites.filter(it => it != site).map(it => square(it, site_reach * scale))
     to_go_round = tokens.filter(token => not token.meets_square(site, rope_reach))
@@ -72,10 +73,14 @@ pub fn labels_for(sites: [Vector], chart: Chart, heading: Vector, scale: F64) ->
   labels
 }
 
-fn tokens_of(chart: Chart, heading: Vector, scale: F64) -> List<Patch> {
+fn tokens_of(chart: Chart, flow: Flow, scale: F64) -> List<Patch> {
   var tokens = chart.currents.map(it => square(it.anchor.place(), current_reach * scale))
-  hull = chart.container.place() - heading * (container_offset * scale)
-  tokens.push(square(hull, container_reach * scale))
+  for container in chart.containers {
+    heading = flow.velocity_at(container.at.place()).direction()
+    hull = container.at.place() - heading * (container_offset * scale)
+    tokens.push(square(hull, container_reach * scale))
+  }
+
   for gate in chart.gates {
     tokens.push(square(gate.line.start.place(), small_buoy_reach * scale))
     tokens.push(square(gate.line.end.place(), large_buoy_reach * scale))
@@ -103,7 +108,7 @@ fn nearest_to(wanted: Vector, is_clear: fn(Vector) -> Bool) -> Vector? {
 
 test "a label stays on its site unless something is in the way" {
   sites = [Vector { x: 200.0, y: 400.0 }, Vector { x: 480.0, y: 150.0 }]
-  labels = labels_for(sites, Chart {}, Vector { x: 1.0 }, 1.0)
+  labels = labels_for(sites, Chart {}, Flow([]), 1.0)
   expect labels[0] == Label { letter: Vector {}, is_time_above: false }
 
   // The container covers 446 to 500 across, and 134 to 166 down.

@@ -1,5 +1,6 @@
-import ../music/rhythm { rhythm_of }
+import ../music/rhythm { row_of }
 import ./chart { Chart, Gate }
+import ./container { Container }
 import ./current { oval }
 import ./point { Point }
 import ./presets { Preset }
@@ -71,17 +72,16 @@ test "the log stops growing after 24 laps" {
 
 // How many laps are logged in the time that a duck takes to go round both of The Twins three times.
 fn logged_in_three_laps(lines: [Line]) -> Int {
+  container = Container { at: Point(130.0, 300.0), crack: 2, row: row_of("x") }
   chart = Chart {
     ..Preset.twins.chart(),
-    container: Point(130.0, 300.0),
-    crack: 2,
-    rhythm: rhythm_of("x"),
+    containers: [container],
     gates: lines.map(line => Gate { line, note: 0 }),
   }
 
   waters = Waters(chart.currents, [])
   :lapped(times) =
-    Trial.run(waters, chart.container, chart.crack).outcome else panic("it has no lap")
+    Trial.run(waters, container.at, container.crack).outcome else panic("it has no lap")
   var voyage = Voyage {}
   voyage.spill()
   _ = voyage.advance(3 * times[0], chart, waters)

@@ -1,7 +1,8 @@
 // Ready-made seas to start from.
-import ../music/rhythm { rhythm_of }
+import ../music/rhythm { row_of }
 import ../music/tuning { Note, Voice }
 import ./chart { Chart, Gate }
+import ./container { Container }
 import ./current { Current, Legs, oval }
 import ./land { Island }
 import ./line { Line }
@@ -38,7 +39,7 @@ fn north_pacific() -> Chart {
       gate_at(gyre, 8.2, 4, :bell),
     ],
     islands: [Island { center: Point(858.0, 462.0), radius: 62 }],
-    container: Point(262.0, 232.0),
+    containers: [Container { at: Point(262.0, 232.0) }],
   }
 }
 
@@ -48,9 +49,7 @@ fn harp() -> Chart {
   Chart {
     currents: [gyre],
     gates: strings + [gate_at(gyre, 5.0, 0, :gong), gate_at(gyre, 7.0, 3, :gong)],
-    container: Point(205.0, 285.0),
-    crack: 12,
-    rhythm: rhythm_of("x.....x...x....."),
+    containers: [Container { at: Point(205.0, 285.0), crack: 12, row: row_of("x.....x...x.....") }],
     scale: :hirajoshi,
   }
 }
@@ -70,9 +69,7 @@ fn twins() -> Chart {
       gate_at(east, 4.0, 7, :bell),
       gate_at(east, 6.0, 6, :bell),
     ],
-    container: Point(190.0, 230.0),
-    crack: 14,
-    rhythm: rhythm_of("x.xx.x..x.x.x..."),
+    containers: [Container { at: Point(190.0, 230.0), crack: 14, row: row_of("x.xx.x..x.x.x...") }],
     scale: :minor,
   }
 }
@@ -91,8 +88,7 @@ fn castaway() -> Chart {
       Island { center: Point(872.0, 235.0), radius: 48 },
       Island { center: Point(130.0, 505.0), radius: 34 },
     ],
-    container: Point(255.0, 250.0),
-    crack: 16,
+    containers: [Container { at: Point(255.0, 250.0), crack: 16 }],
     scale: :suspended,
   }
 }

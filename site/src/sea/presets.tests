@@ -12,7 +12,9 @@ test "every ready-made sea rings all its chimes, and has a spill point to recomm
   preset: Preset = each(:north_pacific, :harp, :twins, :castaway)
   happenings = first_seconds(preset.chart(), 20)
   for gate in preset.chart().gates { expect happenings.any(it => it.cause == Cause.rang(gate)) }
-  expect Survey.run(preset.chart()).recommended is not none
+  for container in preset.chart().containers {
+    expect Survey.run(preset.chart(), container).recommended is not none
+  }
 }
 
 test "only some of the seven ducks go round both of the twins" {

@@ -1,5 +1,6 @@
 // Tests several spill points, and recommends the one where the phrase should hold together longest.
 import ./chart { Chart }
+import ./container { Container }
 import ./current { Current }
 import ./line { Line }
 import ./point { Point }
@@ -43,26 +44,27 @@ pub fn Survey.of(take trials: List<Trial>) -> Survey {
   Survey { trials, recommended }
 }
 
-pub fn Survey.run(chart: Chart) -> Survey {
-  claim any trial in result.trials { trial.site == chart.container }
+pub fn Survey.run(chart: Chart, container: Container) -> Survey {
+  claim any trial in result.trials { trial.site == container.at }
 
-  // Every trial is run on this chart's own currents, islands and gates, and with its crack.
+  // Every trial is run on this chart's own currents, islands and gates, and with this
+  // container's crack.
   spec sea = Waters(chart.currents, chart.islands)
   spec lines = chart.gate_lines()
   claim every trial in result.trials {
-    trial == Trial.run(sea, trial.site, chart.crack, gates: lines)
+    trial == Trial.run(sea, trial.site, container.crack, gates: lines)
   }
 
   // Taking the advice never strands a duck on its first lap, whichever slot it leaves by.
   claim if result.recommended is some(best) {
-    every start in sea.slots(result.trials[best].site, chart.crack) {
+    every start in sea.slots(result.trials[best].site, container.crack) {
       comes_round(sea, start, lines)
     }
   }
 
   // Nor does it lead to silence, in a sea that has anything to ring.
   claim if chart.gates.size > 0 and result.recommended is some(best) {
-    any start in sea.slots(result.trials[best].site, chart.crack) {
+    any start in sea.slots(result.trials[best].site, container.crack) {
       rings_on_first_lap(sea, start, chart.gates.map(gate => gate.line))
     }
   }
@@ -78,9 +80,9 @@ pub fn Survey.run(chart: Chart) -> Survey {
 
   waters = Waters(chart.currents, chart.islands)
   var sites = sites_for(chart, waters)
-  if not sites.has(chart.container) { sites.push(chart.container) }
+  if not sites.has(container.at) { sites.push(container.at) }
   gates = chart.gate_lines()
-  Survey.of(sites.map(site => Trial.run(waters, site, chart.crack, gates: gates)))
+  Survey.of(sites.map(site => Trial.run(waters, site, container.crack, gates: gates)))
 }
 
 // A lane that passes no gate makes no music, so the sites are just upstream of the gates. Each is

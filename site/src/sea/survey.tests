@@ -21,11 +21,11 @@ test "a tie goes to the earliest" {
 test "nothing is recommended if no ducks came round" {
   expect recommended_of([]) is none
   expect recommended_of([:beached, :becalmed]) is none
-  expect Survey.run(Chart {}).recommended is none
+  expect Survey.run(Chart {}, Container {}).recommended is none
 }
 
 test "the sites are in seven lanes through the gate, and the container is tested too" {
-  survey = Survey.run(Chart { ..sample, container: Point(500.0, 60.0) })
+  survey = Survey.run(sample, Container { at: Point(500.0, 60.0) })
   lanes = survey.trials.map(trial => (trial.site.distance_to(eye) / 30.0).round() * 30.0)
   expect lanes == [60.0, 90.0, 120.0, 150.0, 180.0, 210.0, 240.0, 240.0]
 
@@ -34,13 +34,14 @@ test "the sites are in seven lanes through the gate, and the container is tested
 }
 
 test "taking the advice doesn't change it" {
-  chart = Chart { ..sample, container: Point(500.0, 60.0), gates: sample.gates[..each(0, 1)] }
-  before = Survey.run(chart)
+  chart = Chart { ..sample, gates: sample.gates[..each(0, 1)] }
+  before = Survey.run(chart, Container { at: Point(500.0, 60.0) })
   best = before.recommended else panic("nothing is recommended")
-  after = Survey.run(Chart { ..chart, container: before.trials[best].site })
+  after = Survey.run(chart, Container { at: before.trials[best].site })
   expect after.recommended == best and after.trials == before.trials[..7]
 }
 
 test "a dozen gates still have seven sites" {
-  expect Survey.run(Chart { ..sample, gates: List.filled(12, gate) }).trials.size == 7 + 1
+  expect Survey.run(Chart { ..sample, gates: List.filled(12, gate) }, Container {}).trials.size
+    == 7 + 1
 }

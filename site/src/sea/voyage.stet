@@ -105,8 +105,8 @@ fn Voyage.release_if_due(edit self, chart: Chart, waters: Waters) -> Point? {
   @playhead = if beat == :finished { none } else { playhead }
   :begins(box) = beat else return none
   if box == 0 { @logbook.end_phrase() }
-  if not chart.rhythm[box] { return none }
-  duck = @ducks.release(waters.slots(chart.container, chart.crack)[@slot])
+  if not chart.containers[0].row.boxes[box] { return none }
+  duck = @ducks.release(waters.slots(chart.containers[0].at, chart.containers[0].crack)[@slot])
   @slot = (@slot + slot_stride) % slot_count
   @logbook.follow(duck.number)
   duck.at
@@ -164,7 +164,7 @@ spec fn carried(ducks: [Duck], waters: Waters) -> [Duck] {
 spec fn Voyage.ducks_due(self, ticks: Int, chart: Chart) -> Int {
   playhead = @playhead else return 0
   if ticks <= 0 { return 0 }
-  playhead.ducks_within((ticks - 1) * tick_ms, chart.rhythm, chart.tempo, @repeats)
+  playhead.ducks_within((ticks - 1) * tick_ms, chart.containers[0].row.boxes, chart.tempo, @repeats)
 }
 
 // Unlike an Int, this has no limit.
@@ -183,7 +183,12 @@ spec fn keeps_time(earlier: Voyage, later: Voyage, ticks: Int, chart: Chart) -> 
 // The duck that leaves in the next tick, if one does.
 spec fn Voyage.next_spilled(self, chart: Chart, waters: Waters) -> [Duck] {
   if @ducks_due(1, chart) == 0 { return [] }
-  [Duck { number: @ducks.released, at: waters.slots(chart.container, chart.crack)[@slot] }]
+  [
+    Duck {
+      number: @ducks.released,
+      at: waters.slots(chart.containers[0].at, chart.containers[0].crack)[@slot],
+    },
+  ]
 }
 
 // The ducks that move in the next tick. That's all of those afloat, unless one has to make room.

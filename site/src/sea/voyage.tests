@@ -1,14 +1,19 @@
-import ../music/rhythm { Tempo, rhythm_of }
+import ../music/rhythm { Tempo, row_of }
+import ./container { Container }
 import ./current { oval }
 import ./line { Line }
+import ./plans { RowPlan }
+
+const yellow = Container { at: Point(500.0, 200.0), row: row_of("xx.x...........x") }
 
 const sample = Chart {
   currents: [oval(Point(500.0, 300.0), 150.0, 150.0)],
   gates: [Gate { line: Line { start: Point(500.0, 350.0), end: Point(500.0, 450.0) }, note: 3 }],
-  container: Point(500.0, 200.0),
-  rhythm: rhythm_of("xx.x...........x"),
+  containers: [yellow],
   tempo: 120,
 }
+
+fn sample_with(container: Container) -> Chart { Chart { ..sample, containers: [container] } }
 
 fn play(chart: Chart, frame_times: [Int], repeats: Bool = false) -> List<Happening> {
   waters = Waters(chart.currents, chart.islands)
@@ -28,35 +33,36 @@ test "ducks leave on the beats of their boxes, once unless the spill repeats" {
 }
 
 test "a tempo that doesn't fit the ticks doesn't drift" {
-  chart = Chart { ..sample, rhythm: rhythm_of("x"), tempo: 136 }
+  chart = Chart { ..sample_with(Container { ..yellow, row: row_of("x") }), tempo: 136 }
 
   // At 136 beats a minute, 17 phrases of eight beats take one minute.
   expect times_of(play(chart, [60_100], repeats: true), :spilled)[17] == 60_000
 }
 
 test "any row spills a duck for each full box, on its beat" (
-  row: u16,
+  plan: RowPlan,
   tempo: Tempo,
   repeats: Bool,
 ) {
-  chart = Chart { rhythm: List.filled_by(16, box => (row >> box) & 1 == 1), tempo }
+  row = plan.row()
+  chart = Chart { containers: [Container { row }], tempo }
   var expected = List<Int>()
   for box in 0..if repeats { 200 } else { 16 } {
     ms = (box * 30_000).ceil_div(tempo * 5) * 5
-    if chart.rhythm[box % 16] and ms < 17_000 { expected.push(ms) }
+    if row.boxes[box % 16] and ms < 17_000 { expected.push(ms) }
   }
 
   expect times_of(play(chart, [17_000], repeats: repeats), :spilled) == expected
 }
 
 test "ducks leave by all seven of the slots that the trial ducks do, out of order" {
-  chart = Chart { ..sample, rhythm: rhythm_of("xxxxxxxx"), crack: 12 }
+  chart = sample_with(Container { ..yellow, row: row_of("xxxxxxxx"), crack: 12 })
   starts = play(chart, [2000]).filter(it => it.cause == :spilled).map(it => it.at)
   expect starts == [206, 200, 194, 202, 196, 204, 198, 206].map(y => Point(500.0, F64(y)))
 }
 
 test "with Repeat, the ducks go on taking turns from one phrase to the next" {
-  chart = Chart { ..sample, rhythm: rhythm_of("x"), crack: 12 }
+  chart = sample_with(Container { ..yellow, row: row_of("x"), crack: 12 })
   starts = play(chart, [29_000], repeats: true).filter(it => it.cause == :spilled).map(it => it.at)
   expect starts == [206, 200, 194, 202, 196, 204, 198, 206].map(y => Point(500.0, F64(y)))
 }
@@ -68,7 +74,7 @@ test "the same things happen at the same times, however the frames fall" (frames
 }
 
 test "ducks that are spilled on land are beached at once" {
-  chart = Chart { ..sample, container: Point(0.0, 0.0) }
+  chart = sample_with(Container { ..yellow, at: Point(0.0, 0.0) })
   expect times_of(play(chart, [5000]), :beached) == [5, 255, 755, 3755]
 }
 
@@ -79,13 +85,13 @@ test "two ducks that pass two of three gates in one tick ring each with its own 
   }
 
   var voyage = Voyage {}
-  for _ in 0..2 { _ = voyage.ducks.release(sample.container) }
+  for _ in 0..2 { _ = voyage.ducks.release(yellow.at) }
   happenings = voyage.advance(5, Chart { ..sample, gates }, Waters(sample.currents, []))
   expect happenings.map(it => it.cause) == [0, 2, 0, 2].map(i => Cause.rang(gates[i]))
 }
 
 // A spill that's left to play for up to five seconds.
-data EarlierSpill { row: u16, repeats: Bool, fiftieths: u8 }
+data EarlierSpill { plan: RowPlan, repeats: Bool, fiftieths: u8 }
 
 test "a spill on a sea with no ducks plays as on a fresh page, whatever was played before" (
   earlier: List<EarlierSpill>,
@@ -94,7 +100,7 @@ test "a spill on a sea with no ducks plays as on a fresh page, whatever was play
   waters = Waters(sample.currents, [])
   var voyage = Voyage {}
   for spill in earlier {
-    chart = Chart { ..sample, rhythm: List.filled_by(16, box => (spill.row >> box) & 1 == 1) }
+    chart = sample_with(Container { ..yellow, row: spill.plan.row() })
     voyage.repeats = spill.repeats
     voyage.spill()
     _ = voyage.advance(voyage.ms + 20 * Int(spill.fiftieths), chart, waters)

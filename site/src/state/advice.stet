@@ -1,6 +1,7 @@
 // Keeps the trial ducks' survey up to date with the chart.
 import worker
 import ../sea/chart { Chart, Gate }
+import ../sea/container { Container }
 import ../sea/survey { Survey }
 import ./workbench
 
@@ -11,13 +12,12 @@ pub var findings = Survey.of([])
 pub var is_shown = true
 var surveyed: Chart? = none
 
-// Just the parts of the chart that can change a survey.
+// Just the parts of the chart that can change a survey. Its one container is the chosen one.
 pub live layout = Chart {
   currents: workbench.chart.currents,
   gates: workbench.chart.gates.map(gate => Gate { line: gate.line, note: 0 }),
   islands: workbench.chart.islands,
-  container: workbench.chart.container,
-  crack: workbench.chart.crack,
+  containers: [Container { at: workbench.chosen.at, crack: workbench.chosen.crack }],
 }
 
 pub live is_stale = @surveyed != @layout
@@ -26,7 +26,7 @@ pub fn set_shown(is_on: Bool) { @is_shown = is_on }
 
 pub fn move_container_to(index: Size) {
   site = @findings.trials[index].site
-  workbench.change(chart => chart.container = site)
+  workbench.change(chart => workbench.in_chosen(edit chart, it => it.at = site))
 }
 
 task trace_trial_ducks {
@@ -34,8 +34,10 @@ task trace_trial_ducks {
 
   await sleep(lull)
   chart = @layout
+  container = chart.containers[0]
 
   // If the worker can't be loaded, the page does the work itself.
-  @findings = (await worker.run(() => Survey.run(chart))) else Survey.run(chart)
+  @findings =
+    (await worker.run(() => Survey.run(chart, container))) else Survey.run(chart, container)
   @surveyed = chart
 }

@@ -25,7 +25,7 @@ test "the one sea that the page used to keep is showing, unchanged, and is the o
   tab.reload()
   expect listed_seas(tab) == ["My Sea (showing)"]
   var chart = Preset.castaway.chart()
-  chart.rhythm[1] = true
+  chart.containers[0].row.boxes[1] = true
   tab.click("Share")
   expect tab.copied()?.ends_with("#{fragment_for(chart)}") == true
 

@@ -18,14 +18,16 @@ pub var open_box: Int? = none
 pub fn tap(made_ms: F64) {
   if @recording is some(recording) {
     box = ((made_ms - recording.first_tap_ms) / recording.box_ms).round().to_int_clamped()
-    if box < box_count { workbench.amend(chart => chart.rhythm[box] = true) }
+    if box < box_count {
+      workbench.amend(chart => workbench.in_chosen(edit chart, it => it.row.boxes[box] = true))
+    }
   } else {
     run_along_boxes(Take { first_tap_ms: made_ms, box_ms: box_ms(workbench.chart.tempo) })
     workbench.end_amending()
-    workbench.amend(chart => chart.rhythm = rhythm_of("x"))
+    workbench.amend(chart => workbench.in_chosen(edit chart, it => it.row.boxes = rhythm_of("x")))
   }
 
-  playback.audition(:spilled, workbench.chart.container)
+  playback.audition(:spilled, workbench.chosen.at)
 }
 
 pub fn end_take() {

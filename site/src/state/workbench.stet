@@ -3,6 +3,7 @@ import router
 import extra/undo { History }
 import widgets/toasts
 import ../sea/chart { Chart }
+import ../sea/container { Container }
 import ../sea/desk { Choice, Desk, OwnSea }
 import ../sea/editing { Piece }
 import ../sea/flow { Flow }
@@ -27,6 +28,7 @@ pub live own_seas = @desk.seas
 pub live showing = @desk.showing
 pub live settled = @desk.shown()
 pub live chart = @draft else @settled
+pub live chosen = @chart.containers[0]
 pub live can_undo = @showing is :own(id) and @histories.get(id)?.can_undo() == true
 pub live can_redo = @showing is :own(id) and @histories.get(id)?.can_redo() == true
 
@@ -52,6 +54,11 @@ pub fn keep_preview() { settle(@chart) }
 pub fn change(make_change: fn(edit Chart)) {
   preview(make_change)
   keep_preview()
+}
+
+// Makes a change to just the chosen container, in a chart that `change` or the like has passed on.
+pub fn in_chosen(edit chart: Chart, make_change: fn(edit Container)) {
+  chart.change_container(@chosen.color, make_change)
 }
 
 pub fn settle(next: Chart) {

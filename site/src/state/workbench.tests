@@ -34,7 +34,7 @@ test "no amount of looking at other seas changes what's saved" {
   tab.click("Box 16")
   tab.reload()
   own = all_stored(tab)
-  expect own.any(text => text.contains("rhythm"))
+  expect own.any(text => text.contains("boxes"))
   var dice = random.new(each(1, 2, 3))
   for _ in 0..30 {
     preset = Preset.all[dice.below(Preset.all.size)]
@@ -138,7 +138,7 @@ test "whatever two tabs do, no sea is changed or lost but the one that's changed
 
     texts = all_stored(tabs[0]).filter(text => text.contains("tempo"))
     stored = texts.map(text => json.decode<OwnSea>(text)).sorted_by(sea => sea.place)
-    expect stored.map(sea => "{sea.name}: {sea.chart.value.tempo}")
+    expect stored.map(sea => "{sea.name}: {sea.chart.tempo}")
       == model.seas.map((_, sea) => "{sea.name}: {sea.tempo}")
     for i, tab in tabs {
       expect tab.value("Tempo") == "{model.seas.get(model.showing[i])?.tempo else 150}"

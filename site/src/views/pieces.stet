@@ -1,5 +1,6 @@
 // The things that the listener anchors in the sea.
 import ../sea/chart { Gate }
+import ../sea/container { Container }
 import ../sea/current { Current }
 import ../sea/editing { Grip, Piece }
 import ../sea/land { Island }
@@ -16,7 +17,7 @@ pub view Pieces() {
   for i, island in workbench.chart.islands key i { <IslandMark index={i} island={island}/> }
   for i, current in workbench.chart.currents key i { <CurrentMark index={i} current={current}/> }
   for i, gate in workbench.chart.gates key i { <Chime index={i} gate={gate}/> }
-  <Container/>
+  for container in workbench.chart.containers { <ContainerMark container={container}/> }
 }
 
 view Movable(piece: Piece, children: view(), ...g) {
@@ -111,13 +112,13 @@ view BuoyHandle(label: Str, grip: Grip, at: Point) {
 }
 
 // The crack is at the spill point, and faces downstream.
-view Container() {
-  at = workbench.chart.container
+view ContainerMark(container: Container) {
+  at = container.at
   heading = workbench.flow.velocity_at(at.place()).direction().angle().to_degrees()
-  crack = F64(workbench.chart.crack) / 2.0
+  crack = F64(container.crack) / 2.0
 
   <Movable
-    piece={:container}
+    piece={:container(container.color)}
     class="container"
     aria-label="Container"
     transform="{placed_at(at)} rotate({heading.round()})"

@@ -15,7 +15,9 @@ pub view RhythmBar() {
       <Icon name={icons.play}/>"Spill the ducks"
     </button>
     <div class="boxes">
-      for i, has_duck in workbench.chart.rhythm key i { <RhythmBox index={i} has_duck={has_duck}/> }
+      for i, has_duck in workbench.chosen.row.boxes key i {
+        <RhythmBox index={i} has_duck={has_duck}/>
+      }
     </div>
     <Transport/>
   </section>
@@ -28,7 +30,9 @@ view RhythmBox(index: Int, has_duck: Bool) {
     class.listening={tapping.open_box == index}
     aria-label="Box {index + 1}"
     aria-pressed={has_duck}
-    on.click={workbench.change(chart => chart.rhythm[index] = not chart.rhythm[index])}
+    on.click={workbench.change(
+      chart => workbench.in_chosen(edit chart, it => it.row.boxes[index] = not it.row.boxes[index])
+    )}
   >
     if has_duck {
       <svg viewBox="-17 -20 36 34" aria-hidden="true"><RubberDuck/></svg>
@@ -80,10 +84,10 @@ view PhraseSettings() {
   />
   <Slider
     label="Crack"
-    amount={workbench.chart.crack}
+    amount={workbench.chosen.crack}
     least={narrowest_crack}
     most={widest_crack}
-    on.slide={workbench.preview(chart => chart.crack = value)}
+    on.slide={workbench.preview(chart => workbench.in_chosen(edit chart, it => it.crack = value))}
   />
   <label class="setting">
     "Scale"

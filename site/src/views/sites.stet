@@ -19,15 +19,15 @@ pub view Sites() {
   <Labels/>
 }
 
-// The container marks its own site.
+// The chosen container marks its own site.
 view Labels() {
   live labeled = List
     .filled_by(advice.findings.trials.size, i => (i, advice.findings.trials[i]))
-    .filter(((_, trial)) => trial.site != advice.layout.container)
+    .filter(((_, trial)) => trial.site != workbench.chosen.at)
   live labels = labels_for(
     @labeled.map(((_, trial)) => trial.site.place()),
-    advice.layout,
-    workbench.flow.velocity_at(advice.layout.container.place()).direction(),
+    workbench.chart,
+    workbench.flow,
     shapes.token_scale,
   )
 

@@ -36,7 +36,7 @@ view Recommendation() {
     none => <p>
       "No site brings all its ducks round. Paint a swirl, and string a chime across it."
     </p>
-    some(best) if advice.findings.trials[best].site == workbench.chart.container => <p>
+    some(best) if advice.findings.trials[best].site == workbench.chosen.at => <p>
       "The container is at {site_letter(best)}, where your phrase should hold together longest."
     </p>
     some(best) => {
@@ -77,7 +77,7 @@ view SiteButton(row: TrialRow) {
   >
     {row.site}
   </button>
-  if advice.findings.trials.get(row.index)?.site == workbench.chart.container {
+  if advice.findings.trials.get(row.index)?.site == workbench.chosen.at {
     <span class="here">"here"</span>
   }
 }
