@@ -48,6 +48,11 @@ pub fn set_tempo(tab: BrowserTab, tempo: Int) {
   tab.focus("Tap")
 }
 
+pub fn set_length(tab: BrowserTab, length: Int) {
+  tab.type("Length", "{length}")
+  tab.focus("Tap")
+}
+
 // A sea whose ducks ring hundreds of times a second.
 pub fn open_whirlpool() -> BrowserTab {
   gate = Gate { line: Line { start: Point(500.0, 100.0), end: Point(500.0, 500.0) }, note: 0 }

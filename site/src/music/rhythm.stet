@@ -22,9 +22,15 @@ pub fn rhythm_of(pattern: Str) -> Rhythm {
   List.filled_by(box_count, i => pattern.bytes.get(i) == 'x')
 }
 
-pub data Row is Json { boxes: Rhythm }
+pub type Length = Int where 1 <= it <= box_count
 
-pub fn row_of(pattern: Str) -> Row { Row { boxes: rhythm_of(pattern) } }
+// The boxes beyond its length are remembered, but not played.
+pub data Row is Json { boxes: Rhythm, length: Length = box_count }
+
+// The row is as long as its pattern.
+pub fn row_of(pattern: Str) -> Row { Row { boxes: rhythm_of(pattern), length: pattern.size } }
+
+pub fn Row.has_duck(self) -> Bool { @boxes[..@length].has(true) }
 
 // `wait` is what's left of the present box, in milliseconds times the tempo. What a step overshoots
 // is taken from the next box, so the beat never drifts.
@@ -42,51 +48,47 @@ pub fn Playhead.new() -> Playhead { Playhead {} }
 
 pub fn Playhead.box(self) -> Int { max(@boxes_begun - 1, 0) }
 
-pub fn Playhead.step(edit self, ms: StepMs, tempo: Tempo, repeats: Bool) -> Beat {
+pub fn Playhead.step(edit self, ms: StepMs, length: Length, tempo: Tempo, repeats: Bool) -> Beat {
   is_due = @wait <= 0
-  if is_due and @boxes_begun == box_count and not repeats { return :finished }
+
+  // The row may have been shortened behind the playhead.
+  is_at_end = @boxes_begun >= length
+  if is_due and is_at_end and not repeats { return :finished }
   @wait -= ms * tempo
   if not is_due { return :waiting }
-  @boxes_begun = @boxes_begun % box_count + 1
+  @boxes_begun = if is_at_end { 1 } else { @boxes_begun + 1 }
   @wait += half_minute
   :begins(@box())
 }
 
 // How many of the boxes still to come hold a duck, and have their beat no more than `ms` from now.
-pub spec fn Playhead.ducks_within(
-  self,
-  ms: Int,
-  rhythm: Rhythm,
-  tempo: Tempo,
-  repeats: Bool,
-) -> Int {
+pub spec fn Playhead.ducks_within(self, ms: Int, row: Row, tempo: Tempo, repeats: Bool) -> Int {
   beats = if ms * tempo < @wait { 0 } else { (ms * tempo - @wait) / half_minute + 1 }
-  full_boxes(
-    rhythm,
-    @boxes_begun,
-    if repeats { beats } else { min(beats, box_count - @boxes_begun) },
-  )
+  full_boxes(row, @boxes_begun, if repeats { beats } else { min(beats, row.length - @boxes_begun) })
 }
 
-// Counts along the row from `first`, going back to the start after the last box.
-spec fn full_boxes(rhythm: Rhythm, first: Int, boxes: Int) -> Int {
+// Counts along the row from `first`, going back to the start after the last box of its length.
+spec fn full_boxes(row: Row, first: Int, boxes: Int) -> Int {
   if boxes <= 0 { return 0 }
-  box = first.floor_mod(box_count)
-  Int(rhythm[box]) + full_boxes(rhythm, box + 1, boxes - 1)
+  box = if 0 <= first < row.length { first } else { 0 }
+  Int(row.boxes[box]) + full_boxes(row, box + 1, boxes - 1)
 }
 
-// A spill that doesn't repeat is over in eight seconds, and has one duck for each full box.
-pub proof fn a_phrase_is_spilled_whole(ms: Int, rhythm: Rhythm, tempo: Tempo) {
+// A spill that doesn't repeat is over in eight seconds, and has one duck for each full box within
+// the row's length.
+pub proof fn a_phrase_is_spilled_whole(ms: Int, row: Row, tempo: Tempo) {
   require ms >= 8000
-  claim Playhead().ducks_within(ms, rhythm, tempo, false) == rhythm.count(has_duck => has_duck)
+  claim Playhead().ducks_within(ms, row, tempo, false)
+    == row.boxes[..row.length].count(has_duck => has_duck)
 
-  the_row_is_counted(rhythm, 0)
+  the_row_is_counted(row, 0)
 }
 
-proof fn the_row_is_counted(rhythm: Rhythm, first: Size) {
-  require first <= box_count
-  decreases box_count - first
-  claim full_boxes(rhythm, first, box_count - first) == rhythm[first..].count(has_duck => has_duck)
+proof fn the_row_is_counted(row: Row, first: Size) {
+  require first <= row.length
+  decreases row.length - first
+  claim full_boxes(row, first, row.length - first)
+    == row.boxes[first..row.length].count(has_duck => has_duck)
 
-  if first < box_count { the_row_is_counted(rhythm, first + 1) }
+  if first < row.length { the_row_is_counted(row, first + 1) }
 }

@@ -1,14 +1,14 @@
 // Containers for tests to generate. A Container itself can't be generated inside another value,
 // since its row never gets 16 boxes.
-import ../music/rhythm { Row }
+import ../music/rhythm { Length, Row }
 import ./container { Color, Container, Containers }
 import ./point { Point }
 import ./waters { CrackWidth }
 
-pub data RowPlan { bits: u16 }
+pub data RowPlan { bits: u16, length: Length }
 
 pub fn RowPlan.row(self) -> Row {
-  Row { boxes: List.filled_by(16, box => (@bits >> box) & 1 == 1) }
+  Row { boxes: List.filled_by(16, box => (@bits >> box) & 1 == 1), length: @length }
 }
 
 pub data Plan { color: Color, at: Point, crack: CrackWidth, row: RowPlan }

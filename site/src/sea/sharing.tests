@@ -65,7 +65,8 @@ test "any chart that a link can hold can be played and surveyed" (generated: Par
   var voyage = Voyage {}
   voyage.spill()
   _ = voyage.advance(8000, chart, Waters(chart.currents, chart.islands))
-  expect voyage.ducks.released == chart.containers[0].row.boxes.count(has_duck => has_duck)
+  row = chart.containers[0].row
+  expect voyage.ducks.released == row.boxes[..row.length].count(has_duck => has_duck)
   container = chart.containers[chart.containers.size - 1]
   expect Survey.run(chart, container).trials.any(trial => trial.site == container.at)
 }

@@ -101,7 +101,7 @@ fn Voyage.release_if_due(edit self, chart: Chart, waters: Waters) -> Point? {
   claim @ducks.afloat == (old self).next_adrift(chart, waters)
 
   var playhead = try @playhead
-  beat = playhead.step(tick_ms, chart.tempo, @repeats)
+  beat = playhead.step(tick_ms, chart.containers[0].row.length, chart.tempo, @repeats)
   @playhead = if beat == :finished { none } else { playhead }
   :begins(box) = beat else return none
   if box == 0 { @logbook.end_phrase() }
@@ -164,7 +164,7 @@ spec fn carried(ducks: [Duck], waters: Waters) -> [Duck] {
 spec fn Voyage.ducks_due(self, ticks: Int, chart: Chart) -> Int {
   playhead = @playhead else return 0
   if ticks <= 0 { return 0 }
-  playhead.ducks_within((ticks - 1) * tick_ms, chart.containers[0].row.boxes, chart.tempo, @repeats)
+  playhead.ducks_within((ticks - 1) * tick_ms, chart.containers[0].row, chart.tempo, @repeats)
 }
 
 // Unlike an Int, this has no limit.

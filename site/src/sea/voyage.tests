@@ -33,13 +33,16 @@ test "ducks leave on the beats of their boxes, once unless the spill repeats" {
 }
 
 test "a tempo that doesn't fit the ticks doesn't drift" {
-  chart = Chart { ..sample_with(Container { ..yellow, row: row_of("x") }), tempo: 136 }
+  chart = Chart {
+    ..sample_with(Container { ..yellow, row: row_of("x...............") }),
+    tempo: 136,
+  }
 
   // At 136 beats a minute, 17 phrases of eight beats take one minute.
   expect times_of(play(chart, [60_100], repeats: true), :spilled)[17] == 60_000
 }
 
-test "any row spills a duck for each full box, on its beat" (
+test "any row spills a duck for each full box within its length, on its beat" (
   plan: RowPlan,
   tempo: Tempo,
   repeats: Bool,
@@ -47,22 +50,32 @@ test "any row spills a duck for each full box, on its beat" (
   row = plan.row()
   chart = Chart { containers: [Container { row }], tempo }
   var expected = List<Int>()
-  for box in 0..if repeats { 200 } else { 16 } {
+  for box in 0..if repeats { 200 } else { row.length } {
     ms = (box * 30_000).ceil_div(tempo * 5) * 5
-    if row.boxes[box % 16] and ms < 17_000 { expected.push(ms) }
+    if row.boxes[box % row.length] and ms < 17_000 { expected.push(ms) }
   }
 
   expect times_of(play(chart, [17_000], repeats: repeats), :spilled) == expected
 }
 
+test "a row that's shortened behind its playhead has reached its end, and keeps the beat" {
+  repeats = each(false, true)
+  waters = Waters(sample.currents, [])
+  var voyage = Voyage { repeats }
+  voyage.spill()
+  _ = voyage.advance(1600, sample, waters)
+  later = voyage.advance(2900, sample_with(Container { ..yellow, row: row_of("xx.") }), waters)
+  expect times_of(later, :spilled) == if repeats { [1750, 2000, 2500, 2750] } else { [] }
+}
+
 test "ducks leave by all seven of the slots that the trial ducks do, out of order" {
-  chart = sample_with(Container { ..yellow, row: row_of("xxxxxxxx"), crack: 12 })
+  chart = sample_with(Container { ..yellow, row: row_of("xxxxxxxx........"), crack: 12 })
   starts = play(chart, [2000]).filter(it => it.cause == :spilled).map(it => it.at)
   expect starts == [206, 200, 194, 202, 196, 204, 198, 206].map(y => Point(500.0, F64(y)))
 }
 
 test "with Repeat, the ducks go on taking turns from one phrase to the next" {
-  chart = sample_with(Container { ..yellow, row: row_of("x"), crack: 12 })
+  chart = sample_with(Container { ..yellow, row: row_of("x..............."), crack: 12 })
   starts = play(chart, [29_000], repeats: true).filter(it => it.cause == :spilled).map(it => it.at)
   expect starts == [206, 200, 194, 202, 196, 204, 198, 206].map(y => Point(500.0, F64(y)))
 }

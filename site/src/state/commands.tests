@@ -1,5 +1,7 @@
 import test_tabs { css, role, wait }
-import ../helpers { SilentSpeaker, drag_through, duck_count, is_drawn_at, open_page, pattern }
+import ../helpers {
+  SilentSpeaker, drag_through, duck_count, is_drawn_at, open_page, pattern, set_length,
+}
 import ../music/speaker { Speaker }
 
 with test_tabs, Speaker = SilentSpeaker {}
@@ -32,6 +34,17 @@ test "a tap that runs just past the last box is ignored, but a later one starts 
   expect pattern(tab) == "x..............."
   tab.press("ctrl+z")
   expect pattern(tab) == "x....x.........."
+}
+
+test "taps fill a row only up to its length, and leave the boxes beyond it" {
+  tab = open_page()
+  set_length(tab, 5)
+  for gap in [0s, 800ms, 200ms] {
+    wait(gap)
+    tab.press("t")
+  }
+
+  expect pattern(tab) == "x...x.x.x.xx..x." and tab.count(css(".box.listening")) == 0
 }
 
 test "keys spill, pause and collect, and a key that's held acts once" {

@@ -30,7 +30,7 @@ pub live is_under_way =
   @playing_box is not none or not @ducks.afloat.is_empty() or not @recent.is_empty()
 
 pub fn spill() {
-  if not workbench.chosen.row.boxes.has(true) {
+  if not workbench.chosen.row.has_duck() {
     return toasts.show("The boxes are all empty. Click a few to put ducks in them.")
   }
 

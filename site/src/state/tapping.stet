@@ -1,5 +1,5 @@
 // Fills the row of boxes from a rhythm that's tapped out in time.
-import ../music/rhythm { box_count, box_ms, rhythm_of }
+import ../music/rhythm { box_count, box_ms }
 import ./playback
 import ./workbench
 
@@ -13,18 +13,21 @@ var recording: Take? = none
 // The box that a tap would fill now. It's none until the first tap, and again after the last box.
 pub var open_box: Int? = none
 
-// The first tap clears the row and fills its first box. The whole take is one step to undo.
-// `made_ms` is the event's own time stamp, since a busy page may only hear of it much later.
+// The first tap clears the row up to its length, and fills its first box. The whole take is one
+// step to undo. `made_ms` is the event's own time stamp, since a busy page may only hear of it much
+// later.
 pub fn tap(made_ms: F64) {
   if @recording is some(recording) {
     box = ((made_ms - recording.first_tap_ms) / recording.box_ms).round().to_int_clamped()
-    if box < box_count {
+    if box < workbench.chosen.row.length {
       workbench.amend(chart => workbench.in_chosen(edit chart, it => it.row.boxes[box] = true))
     }
   } else {
     run_along_boxes(Take { first_tap_ms: made_ms, box_ms: box_ms(workbench.chart.tempo) })
     workbench.end_amending()
-    workbench.amend(chart => workbench.in_chosen(edit chart, it => it.row.boxes = rhythm_of("x")))
+    workbench.amend(chart => workbench.in_chosen(edit chart, it => {
+      for box in 0..it.row.length { it.row.boxes[box] = box == 0 }
+    }))
   }
 
   playback.audition(:spilled, workbench.chosen.at)
@@ -42,6 +45,7 @@ action run_along_boxes(begun: Take) {
   @recording = begun
   began = Clock.monotonic()
   for box in 0..box_count {
+    if box >= workbench.chosen.row.length { break }
     @open_box = box
 
     // A box closes halfway to the next one's beat, since a tap goes to the nearer of the two.

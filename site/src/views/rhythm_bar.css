@@ -30,6 +30,7 @@
 .box:hover { border-color: var(--duck); }
 .box.playing { border-color: white; background: #2b7ba3; }
 .box.listening { border-color: white; background: #b93d26; }
+.box:disabled { border-style: dashed; background: none; opacity: 0.3; pointer-events: none; }
 .box svg { width: min(100%, 36px); transition: scale 120ms; }
 .box.playing svg { scale: 1.25; }
 

@@ -1,6 +1,6 @@
 // The row of boxes, and the buttons that spill it.
 import icons { Icon }
-import ../music/rhythm { fastest_tempo, slowest_tempo }
+import ../music/rhythm { box_count, fastest_tempo, slowest_tempo }
 import ../music/tuning { Scale }
 import ../sea/waters { narrowest_crack, widest_crack }
 import ../state/playback
@@ -30,6 +30,7 @@ view RhythmBox(index: Int, has_duck: Bool) {
     class.listening={tapping.open_box == index}
     aria-label="Box {index + 1}"
     aria-pressed={has_duck}
+    disabled={index >= workbench.chosen.row.length}
     on.click={workbench.change(
       chart => workbench.in_chosen(edit chart, it => it.row.boxes[index] = not it.row.boxes[index])
     )}
@@ -81,6 +82,15 @@ view PhraseSettings() {
     least={slowest_tempo}
     most={fastest_tempo}
     on.slide={workbench.preview(chart => chart.tempo = value)}
+  />
+  <Slider
+    label="Length"
+    amount={workbench.chosen.row.length}
+    least={1}
+    most={box_count}
+    on.slide={workbench.preview(
+      chart => workbench.in_chosen(edit chart, it => it.row.length = value)
+    )}
   />
   <Slider
     label="Crack"

@@ -1,5 +1,5 @@
 import test_tabs { css, wait }
-import ../helpers { duck_count, open_page, pattern, place_of }
+import ../helpers { duck_count, open_page, pattern, place_of, set_length }
 
 with test_tabs
 
@@ -61,4 +61,19 @@ test "after half a lap, a duck is drawn on the far side of the gyre" {
   // The container is at (262, 232), and the eye at (392, 300). A duck goes 11 units in a frame.
   (x, y) = place_of(tab, ".duck.afloat")
   expect (x - 522.0).hypot(y - 368.0) < 15.0
+}
+
+test "boxes beyond the length release nothing, but are remembered" {
+  tab = open_page()
+  set_length(tab, 4)
+  expect tab.is_enabled("Box 4") and tab.is_disabled("Box 5")
+  tab.click("Spill the ducks")
+  wait(4s)
+  expect duck_count(tab) == [2, 2, 0, 0]
+  tab.click("Box 1")
+  set_length(tab, 3)
+  tab.click("Spill the ducks")
+  expect tab.has_text(css(".toast"), "The boxes are all empty")
+  set_length(tab, 16)
+  expect pattern(tab) == "...x..x.x.xx..x." and tab.is_enabled("Box 16")
 }
