@@ -103,7 +103,7 @@ fn listen_to(preset: Preset) -> List<Heard> {
   chart = preset.chart()
   waters = Waters(chart.currents, chart.islands)
   var voyage = Voyage { repeats: true }, mixer = Mixer(), starts = List<Start>()
-  voyage.spill()
+  voyage.spill(chart)
   for ms in 0..=100_000 by 250 {
     cues = voyage.advance(ms, chart, waters).map(it => Cue {
       ms: it.ms,

@@ -25,12 +25,17 @@ fn caption_after(stories: [Story], more_laps: Int = 0) -> Text {
   var book = Logbook(), ducks = Flotilla()
 
   // These two belong to an earlier spill.
-  for fate in [Fate.beached, :collected] { _ = ducks.release(fate.at) }
+  for fate in [Fate.beached, :collected] { _ = ducks.release(:yellow, fate.at) }
   for place, story in stories {
-    duck = ducks.release(story.fate.at).number
+    duck = ducks.release(:yellow, story.fate.at).number
     book.follow(duck)
     for lap in 1..=story.laps + (if story.fate == :afloat { more_laps } else { 0 }) {
-      book.note(Ring { duck, gate: 0, move: eastward }, gate, lap * (9000 + 100 * place), [])
+      book.note(
+        Ring { duck, color: :yellow, gate: 0, move: eastward },
+        gate,
+        lap * (9000 + 100 * place),
+        [],
+      )
     }
   }
 

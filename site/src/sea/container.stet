@@ -14,6 +14,8 @@ pub table Color | label: Str {
 
 pub Color is Json
 
+pub const max_containers = 4
+
 pub data Container is Json {
   key color: Color = :yellow,
   at: Point = Point(500.0, 150.0),

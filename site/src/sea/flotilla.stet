@@ -1,4 +1,5 @@
-// Every duck that has left the container, and the gates that they ring.
+// Every duck that has left a container, and the gates that they ring.
+import ./container { Color }
 import ./line { Line }
 import ./point { Point, Radius }
 import ./waters { Waters }
@@ -7,10 +8,10 @@ import ./waters { Waters }
 pub const max_in_sight = 84
 
 // Ducks are numbered from 0, in the order of their release.
-pub data Duck { key number: Int, at: Point }
+pub data Duck { key number: Int, color: Color, at: Point }
 
 // `gate` is a position in the list of gates, and `move` is the one that took the duck through.
-pub data Ring { duck: Int, gate: Int, move: Line }
+pub data Ring { duck: Int, color: Color, gate: Int, move: Line }
 
 pub type Flotilla {
   pub readonly released: Int = 0,
@@ -35,9 +36,9 @@ spec fn times_in(ducks: [Duck], number: Int) -> Int { ducks.count(duck => duck.n
 
 pub fn Flotilla.new() -> Flotilla { Flotilla {} }
 
-pub fn Flotilla.release(edit self, at: Point) -> Duck {
+pub fn Flotilla.release(edit self, color: Color, at: Point) -> Duck {
   claim @released == old @released + 1
-  claim result == Duck { number: old @released, at } and @afloat.last() == result
+  claim result == Duck { number: old @released, color, at } and @afloat.last() == result
   claim (@collected == old @collected) == (old @afloat.size + old @beached.size < max_in_sight)
 
   // The duck that makes room is the one that was beached first, or else the oldest afloat. All the
@@ -55,7 +56,7 @@ pub fn Flotilla.release(edit self, at: Point) -> Duck {
     @collected += 1
   }
 
-  duck = Duck { number: @released, at }
+  duck = Duck { number: @released, color, at }
   @afloat.push(duck)
   @released += 1
   duck
@@ -119,7 +120,7 @@ pub spec fn rings_due(duck: Duck, move: Line, gates: [Line]) -> [Ring] {
   gate = gates.size - 1
   earlier = rings_due(duck, move, gates[..gate])
   if line.is_crossed_by(move) {
-    earlier + [Ring { duck: duck.number, gate, move }]
+    earlier + [Ring { duck: duck.number, color: duck.color, gate, move }]
   } else {
     earlier
   }
@@ -135,7 +136,9 @@ fn rings_of(duck: Duck, move: Line, gates: [Line]) -> List<Ring> {
 
   var rings = List<Ring>()
   for gate, line in gates {
-    if line.is_crossed_by(move) { rings.push(Ring { duck: duck.number, gate, move }) }
+    if line.is_crossed_by(move) {
+      rings.push(Ring { duck: duck.number, color: duck.color, gate, move })
+    }
   }
 
   rings

@@ -30,7 +30,7 @@ fn pass(
   move: Line = eastward,
   currents: [Current] = [],
 ) {
-  book.note(Ring { duck, gate: 0, move }, line, ms, currents)
+  book.note(Ring { duck, color: :yellow, gate: 0, move }, line, ms, currents)
 }
 
 fn timings(book: Logbook) -> List<Text> {
@@ -83,9 +83,9 @@ fn logged_in_three_laps(lines: [Line]) -> Int {
   :lapped(times) =
     Trial.run(waters, container.at, container.crack).outcome else panic("it has no lap")
   var voyage = Voyage {}
-  voyage.spill()
+  voyage.spill(chart)
   _ = voyage.advance(3 * times[0], chart, waters)
-  voyage.logbook.laps().size
+  voyage.logbooks[0].laps().size
 }
 
 test "a chime that meets a winding lane four times still counts one lap" {

@@ -4,7 +4,7 @@ import ./waters { Waters }
 
 fn first_seconds(chart: Chart, seconds: Int) -> List<Happening> {
   var voyage = Voyage {}
-  voyage.spill()
+  voyage.spill(chart)
   voyage.advance(seconds * 1000, chart, Waters(chart.currents, chart.islands))
 }
 
@@ -29,7 +29,7 @@ test "only some of the seven ducks are cast away" {
 // How many things happen in 45 seconds on Repeat, and a hash of their times, places and notes.
 fn digest(chart: Chart) -> (Int, Int) {
   var voyage = Voyage { repeats: true }, hash = 0
-  voyage.spill()
+  voyage.spill(chart)
   happenings = voyage.advance(45_000, chart, Waters(chart.currents, chart.islands))
   for it in happenings {
     kind = match it.cause {

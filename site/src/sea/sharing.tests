@@ -63,10 +63,10 @@ test "any chart that a link can hold can be played and surveyed" (generated: Par
   spikes: Spokes = [30, 700, 30, 30, 30, 700, 700, 30, 700, 30, 30, 30, 30, 30, 700, 30]
   chart = each(generated.chart(), with_swirl(generated.chart(), spikes))
   var voyage = Voyage {}
-  voyage.spill()
+  voyage.spill(chart)
   _ = voyage.advance(8000, chart, Waters(chart.currents, chart.islands))
-  row = chart.containers[0].row
-  expect voyage.ducks.released == row.boxes[..row.length].count(has_duck => has_duck)
+  expect voyage.ducks.released
+    == chart.containers.sum(it => it.row.boxes[..it.row.length].count(has_duck => has_duck))
   container = chart.containers[chart.containers.size - 1]
   expect Survey.run(chart, container).trials.any(trial => trial.site == container.at)
 }

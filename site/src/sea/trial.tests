@@ -32,7 +32,7 @@ test "a real duck rings a gate as often as its trial duck foretold" {
   (site, slot) = (Point(500.0, 130.0), each(0, 6))
   gate = Line { start: Point(500.0, 320.0), end: Point(500.0, 560.0) }
   var ducks = Flotilla(), rings = List<Int>()
-  _ = ducks.release(waters.slots(site, 20)[slot])
+  _ = ducks.release(:yellow, waters.slots(site, 20)[slot])
   for tick in 0..4000 {
     if not ducks.drift(waters, [gate]).is_empty() { rings.push(tick * tick_ms) }
   }

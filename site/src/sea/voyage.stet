@@ -1,44 +1,43 @@
-// Plays a chart: the container spills ducks in rhythm, and the sea carries them.
-import ../music/rhythm { Playhead, box_count }
+// Plays a chart: the containers spill ducks in rhythm, and the sea carries them.
+import ../music/rhythm { Playhead }
 import ./chart { Chart, Gate }
+import ./container { Color, max_containers }
 import ./flotilla { Duck, Flotilla, Ring, max_in_sight, rings_due }
 import ./line { Line }
 import ./logbook { Logbook }
 import ./point { Point }
-import ./waters { Waters, slot_count, tick_ms }
+import ./spill { Spill, Ticks }
+import ./waters { Waters, tick_ms }
 
 part lemmas/voyage
 
-// Each duck leaves this many slots along from the one before. If they went in order, the phrase
-// would only stretch, and never scramble.
-const slot_stride = 3
-
-pub type Slot = Int where 0 <= it < slot_count
-
 pub type Cause = spilled | rang(Gate) | beached
 
-// Something to be seen and heard. `ms` is on the voyage's own clock.
-pub data Happening { ms: Int, at: Point, cause: Cause }
+// Something to be seen and heard. `ms` is on the voyage's own clock, and `color` is the duck's.
+pub data Happening { ms: Int, color: Color, at: Point, cause: Cause }
 
+// Each color has its own place in `spills` and in `logbooks`.
 pub data Voyage {
   ms: Int = 0,
   ducks: Flotilla = Flotilla(),
-  // This is none unless the container is spilling.
-  playhead: Playhead? = none,
-  // Where the next duck leaves the crack.
-  slot: Slot = 0,
+  spills: [Spill; max_containers] = [Spill {}; max_containers],
   repeats: Bool = false,
-  // This follows the first phrase of the latest spill.
-  logbook: Logbook = Logbook(),
+  // These follow each container's first phrase of the latest spill.
+  logbooks: [Logbook; max_containers] = [Logbook(); max_containers],
 }
 
-pub fn Voyage.spill(edit self) {
-  claim @playhead == Playhead() and @slot == 0 and @ducks == old @ducks and @ms == old @ms
+pub fn Voyage.spill_of(self, color: Color) -> Spill { @spills[Int(color)] }
 
-  @playhead = Playhead()
-  @slot = 0
-  @logbook = Logbook()
+pub fn Voyage.spill(edit self, chart: Chart) {
+  claim @has_just_spilled(chart) and @ducks == old @ducks and @ms == old @ms
+
+  @stop_spilling()
+  @clear_logbooks()
+  for container in chart.containers { @spills[Int(container.color)].playhead = Playhead() }
 }
+
+pub fn Voyage.stop_spilling(edit self) { @spills.fill(Spill {}) }
+pub fn Voyage.clear_logbooks(edit self) { @logbooks.fill(Logbook()) }
 
 // Runs every tick that ends by `until_ms`.
 pub fn Voyage.advance(edit self, until_ms: Int, chart: Chart, waters: Waters) -> List<Happening> {
@@ -50,8 +49,12 @@ pub fn Voyage.advance(edit self, until_ms: Int, chart: Chart, waters: Waters) ->
   claim result == (old self).happenings_over(ticks, chart, waters)
   claim identical(some(self), (old self).after(ticks, chart, waters))
 
-  // Each full box releases one duck, in the first tick that begins on its beat or after it.
-  claim @ducks.released == old @ducks.released + (old self).ducks_due(ticks, chart)
+  // Each full box within its row's length releases one duck of its container's color, in the first
+  // tick that begins on its beat or after it.
+  claim every color: Color {
+    spilled_by(color, result) == (old self).ducks_due(color, ticks, chart)
+  }
+
   claim result.count(it => it.cause == :spilled) == @ducks.released - old @ducks.released
 
   // Stopping here doesn't lose, repeat or shift any of the boxes that are still to come.
@@ -63,6 +66,10 @@ pub fn Voyage.advance(edit self, until_ms: Int, chart: Chart, waters: Waters) ->
     // The claims hold of the ticks that are done.
     invariant 0 <= done <= ticks and @ms == old @ms + done * tick_ms
     invariant happenings == (old self).happenings_over(done, chart, waters)
+    invariant every color: Color {
+      spilled_by(color, happenings) == (old self).ducks_due(color, done, chart)
+    }
+
     invariant keeps_time(old self, self, done, chart)
     invariant identical(some(self), (old self).after(done, chart, waters))
 
@@ -77,7 +84,12 @@ fn Voyage.tick(edit self, chart: Chart, waters: Waters) -> List<Happening> {
   claim @ms == old @ms + tick_ms
   claim every it in result { old @ms <= it.ms <= @ms }
   claim result == (old self).next_happenings(chart, waters)
-  claim keeps_time(old self, self, 1, chart)
+  claim keeps_time(old self, self, 1, chart) and @repeats == old @repeats
+  claim every color: Color { @spill_of(color) == (old self).next_spill(color, chart) }
+  claim every color: Color {
+    spilled_by(color, result) == (old self).ducks_due(color, 1, chart)
+  }
+
   claim result.count(it => it.cause == :spilled) == @ducks.released - old @ducks.released
 
   // No duck moves but by the move that was tested, so none can slip past a gate between ticks.
@@ -85,8 +97,9 @@ fn Voyage.tick(edit self, chart: Chart, waters: Waters) -> List<Happening> {
   claim @ducks.afloat == ends.filter(duck => not waters.is_land(duck.at))
 
   var happenings = List<Happening>()
-  if @release_if_due(chart, waters) is some(at) {
-    happenings.push(Happening { ms: @ms, at, cause: :spilled })
+  for color in Color.all {
+    at = @release_if_due(color, chart, waters) else continue
+    happenings.push(Happening { ms: @ms, color, at, cause: :spilled })
   }
 
   @ms += tick_ms
@@ -94,21 +107,30 @@ fn Voyage.tick(edit self, chart: Chart, waters: Waters) -> List<Happening> {
 }
 
 // Returns where a duck was released, if one was.
-fn Voyage.release_if_due(edit self, chart: Chart, waters: Waters) -> Point? {
-  claim keeps_time(old self, self, 1, chart) and @ms == old @ms
-  claim result == (old self).next_spilled(chart, waters).first()?.at
-  claim @ducks.released == old @ducks.released + Int(result is not none)
-  claim @ducks.afloat == (old self).next_adrift(chart, waters)
+fn Voyage.release_if_due(edit self, color: Color, chart: Chart, waters: Waters) -> Point? {
+  claim @ms == old @ms and @repeats == old @repeats
+  claim result == (old self).next_launch(color, chart, waters)
+  claim @spill_of(color) == (old self).next_spill(color, chart)
+  claim every other: Color {
+    other == color or @spill_of(other) == (old self).spill_of(other)
+  }
 
-  var playhead = try @playhead
-  beat = playhead.step(tick_ms, chart.containers[0].row.length, chart.tempo, @repeats)
-  @playhead = if beat == :finished { none } else { playhead }
-  :begins(box) = beat else return none
-  if box == 0 { @logbook.end_phrase() }
-  if not chart.containers[0].row.boxes[box] { return none }
-  duck = @ducks.release(waters.slots(chart.containers[0].at, chart.containers[0].crack)[@slot])
-  @slot = (@slot + slot_stride) % slot_count
-  @logbook.follow(duck.number)
+  claim @ducks.released == old @ducks.released + Int(result is not none)
+  claim @ducks.afloat
+    == if result is some(at) {
+      newest(old @ducks.afloat + [Duck { number: old @ducks.released, color, at }])
+    } else {
+      old @ducks.afloat
+    }
+
+  container = try chart.container(color)
+  before = copy @spill_of(color)
+  turn = before.turn(container.row, chart.tempo, @repeats)
+  @spills[Int(color)] = turn.next
+  if turn.begins_pass { @logbooks[Int(color)].end_phrase() }
+  if not turn.releases { return none }
+  duck = @ducks.release(color, waters.slots(container.at, container.crack)[before.slot])
+  @logbooks[Int(color)].follow(duck.number)
   duck.at
 }
 
@@ -119,7 +141,7 @@ fn Voyage.drift(edit self, chart: Chart, waters: Waters) -> List<Happening> {
   claim every it in result { it.ms == @ms }
   claim @ducks.afloat == carried(old @ducks.afloat, waters).filter(it => not waters.is_land(it.at))
   claim @ducks.released == old @ducks.released
-  claim self == Voyage { ..old self, ducks: @ducks, logbook: @logbook }
+  claim self == Voyage { ..old self, ducks: @ducks, logbooks: @logbooks }
 
   beached_before = @ducks.beached.size
   rings = @ducks.drift(waters, chart.gate_lines())
@@ -129,12 +151,13 @@ fn Voyage.drift(edit self, chart: Chart, waters: Waters) -> List<Happening> {
     invariant happenings == chimes_for(rings[..done], chart.gates, @ms)
 
     gate = chart.gates[ring.gate]
-    @logbook.note(ring, gate.line, @ms, chart.currents)
-    happenings.push(Happening { ms: @ms, at: ring.move.end, cause: :rang(gate) })
+    @logbooks[Int(ring.color)].note(ring, gate.line, @ms, chart.currents)
+    happenings.push(Happening { ms: @ms, color: ring.color, at: ring.move.end, cause: :rang(gate) })
   }
 
   castaways = @ducks.beached[beached_before..]
-  thuds = castaways.map(duck => Happening { ms: @ms, at: duck.at, cause: :beached })
+  thuds =
+    castaways.map(duck => Happening { ms: @ms, color: duck.color, at: duck.at, cause: :beached })
   happenings + thuds
 }
 
@@ -142,66 +165,82 @@ fn Voyage.drift(edit self, chart: Chart, waters: Waters) -> List<Happening> {
 
 // One happening for each gate that each duck's next move crosses.
 spec fn chimes(ducks: [Duck], chart: Chart, waters: Waters, ms: Int) -> [Happening] {
-  ducks.flat_map(duck => chimes_of(waters.move_from(duck.at), chart.gates, ms))
+  ducks.flat_map(duck => chimes_of(duck.color, waters.move_from(duck.at), chart.gates, ms))
 }
 
-spec fn chimes_of(move: Line, gates: [Gate], ms: Int) -> [Happening] {
+spec fn chimes_of(color: Color, move: Line, gates: [Gate], ms: Int) -> [Happening] {
   crossed = gates.filter(gate => gate.line.is_crossed_by(move))
-  crossed.map(gate => Happening { ms, at: move.end, cause: :rang(gate) })
+  crossed.map(gate => Happening { ms, color, at: move.end, cause: :rang(gate) })
 }
 
 // One happening for each duck whose next move ends on land.
 spec fn landings(ducks: [Duck], waters: Waters, ms: Int) -> [Happening] {
   aground = carried(ducks, waters).filter(duck => waters.is_land(duck.at))
-  aground.map(duck => Happening { ms, at: duck.at, cause: :beached })
+  aground.map(duck => Happening { ms, color: duck.color, at: duck.at, cause: :beached })
 }
 
 spec fn carried(ducks: [Duck], waters: Waters) -> [Duck] {
   ducks.map(duck => Duck { ..duck, at: waters.move_from(duck.at).end })
 }
 
-// How many ducks the rhythm calls for in the next few ticks.
-spec fn Voyage.ducks_due(self, ticks: Int, chart: Chart) -> Int {
-  playhead = @playhead else return 0
-  if ticks <= 0 { return 0 }
-  playhead.ducks_within((ticks - 1) * tick_ms, chart.containers[0].row, chart.tempo, @repeats)
+spec fn spilled_by(color: Color, happenings: [Happening]) -> Int {
+  happenings.count(it => it.cause == :spilled and it.color == color)
 }
 
-// Unlike an Int, this has no limit.
-spec data Ticks { count: Int }
+// How many ducks a container's row calls for in the next few ticks.
+spec fn Voyage.ducks_due(self, color: Color, ticks: Int, chart: Chart) -> Int {
+  container = chart.container(color) else return 0
+  @spill_of(color).ducks_due(ticks, container.row, chart.tempo, @repeats)
+}
 
-// From `later` on, as many ducks will have left by each tick as were due to, `ticks` earlier.
+// From `later` on, as many ducks will have left each container by each tick as were due to, `ticks`
+// earlier.
 spec fn keeps_time(earlier: Voyage, later: Voyage, ticks: Int, chart: Chart) -> Bool {
-  spilled = later.ducks.released - earlier.ducks.released
-  if spilled != earlier.ducks_due(ticks, chart) { return false }
-  every more: Ticks {
-    due = earlier.ducks_due(ticks + more.count, chart)
-    if more.count >= 0 { spilled + later.ducks_due(more.count, chart) == due }
+  every color: Color {
+    every more: Ticks {
+      spilled = earlier.ducks_due(color, ticks, chart)
+      due = earlier.ducks_due(color, ticks + more.count, chart)
+      if more.count >= 0 { spilled + later.ducks_due(color, more.count, chart) == due }
+    }
   }
 }
 
-// The duck that leaves in the next tick, if one does.
-spec fn Voyage.next_spilled(self, chart: Chart, waters: Waters) -> [Duck] {
-  if @ducks_due(1, chart) == 0 { return [] }
-  [
-    Duck {
-      number: @ducks.released,
-      at: waters.slots(chart.containers[0].at, chart.containers[0].crack)[@slot],
-    },
-  ]
+spec fn Voyage.next_spill(self, color: Color, chart: Chart) -> Spill {
+  container = chart.container(color) else return @spill_of(color)
+  @spill_of(color).turn(container.row, chart.tempo, @repeats).next
 }
 
-// The ducks that move in the next tick. That's all of those afloat, unless one has to make room.
+// Where a container's duck leaves in the next tick, if one does. That's a slot of its own crack.
+spec fn Voyage.next_launch(self, color: Color, chart: Chart, waters: Waters) -> Point? {
+  container = try chart.container(color)
+  if @ducks_due(color, 1, chart) == 0 { return none }
+  waters.slots(container.at, container.crack)[@spill_of(color).slot]
+}
+
+// The ducks that leave the containers of these colors in the next tick, in that order.
+spec fn Voyage.next_spilled(self, colors: [Color], chart: Chart, waters: Waters) -> [Duck] {
+  color = colors.last() else return []
+  earlier = @next_spilled(colors[..colors.size - 1], chart, waters)
+  at = @next_launch(color, chart, waters) else return earlier
+  earlier + [Duck { number: @ducks.released.checked_add(earlier.size) else 0, color, at }]
+}
+
+// The ducks that move in the next tick. That's all of those afloat, unless some have to make room.
 spec fn Voyage.next_adrift(self, chart: Chart, waters: Waters) -> [Duck] {
-  adrift = @ducks.afloat + @next_spilled(chart, waters)
-  if adrift.size > max_in_sight { adrift[1..] } else { adrift }
+  newest(@ducks.afloat + @next_spilled(Color.all, chart, waters))
+}
+
+spec fn newest(ducks: [Duck]) -> [Duck] { ducks[max(ducks.size - max_in_sight, 0)..] }
+
+spec fn splashes(ducks: [Duck], ms: Int) -> [Happening] {
+  ducks.map(duck => Happening { ms, color: duck.color, at: duck.at, cause: :spilled })
 }
 
 // All that happens in the next tick.
 spec fn Voyage.next_happenings(self, chart: Chart, waters: Waters) -> [Happening] {
   end_ms = @ms.checked_add(tick_ms) else return []
   adrift = @next_adrift(chart, waters)
-  @next_spilled(chart, waters).map(duck => Happening { ms: @ms, at: duck.at, cause: :spilled })
+  splashes(@next_spilled(Color.all, chart, waters), @ms)
     + chimes(adrift, chart, waters, end_ms)
     + landings(adrift, waters, end_ms)
 }
@@ -245,10 +284,10 @@ pub proof fn frames_make_no_difference(
 }
 
 // What's seen and heard, timed from the start of a spill.
-spec data Cue { ms: Int, at: Point, cause: Cause }
+spec data Cue { ms: Int, color: Color, at: Point, cause: Cause }
 
 spec fn piece_of(happenings: [Happening], began_ms: Int) -> [Cue] {
-  happenings.map(it => Cue { ms: it.ms - began_ms, at: it.at, cause: it.cause })
+  happenings.map(it => Cue { ms: it.ms - began_ms, color: it.color, at: it.at, cause: it.cause })
 }
 
 // Two spills on a sea with no ducks afloat play the same piece, whatever was played before either.
@@ -259,7 +298,7 @@ pub proof fn spills_sound_alike(
   chart: Chart,
   waters: Waters,
 ) {
-  require one.has_just_spilled(), other.has_just_spilled(), one.repeats == other.repeats
+  require one.has_just_spilled(chart), other.has_just_spilled(chart), one.repeats == other.repeats
   require one.ducks.afloat.is_empty(), other.ducks.afloat.is_empty()
   require one.after(ticks, chart, waters) is not none, other.after(ticks, chart, waters) is not none
   claim piece_of(one.happenings_over(ticks, chart, waters), one.ms)
@@ -268,4 +307,9 @@ pub proof fn spills_sound_alike(
   stay_in_step(one, other, ticks, chart, waters)
 }
 
-spec fn Voyage.has_just_spilled(self) -> Bool { @playhead == Playhead() and @slot == 0 }
+// Every container is at its first box and its first slot, and nothing else is spilling.
+spec fn Voyage.has_just_spilled(self, chart: Chart) -> Bool {
+  every color: Color {
+    @spill_of(color) == Spill { playhead: chart.container(color).map(_ => Playhead()), slot: 0 }
+  }
+}

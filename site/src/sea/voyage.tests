@@ -1,8 +1,9 @@
 import ../music/rhythm { Tempo, row_of }
 import ./container { Container }
 import ./current { oval }
+import ./land { Island }
 import ./line { Line }
-import ./plans { RowPlan }
+import ./plans { Plan, RowPlan, containers_from }
 
 const yellow = Container { at: Point(500.0, 200.0), row: row_of("xx.x...........x") }
 
@@ -18,7 +19,7 @@ fn sample_with(container: Container) -> Chart { Chart { ..sample, containers: [c
 fn play(chart: Chart, frame_times: [Int], repeats: Bool = false) -> List<Happening> {
   waters = Waters(chart.currents, chart.islands)
   var voyage = Voyage { repeats }, happenings = List<Happening>()
-  voyage.spill()
+  voyage.spill(chart)
   for ms in frame_times { happenings.append(voyage.advance(ms, chart, waters)) }
   happenings
 }
@@ -62,7 +63,7 @@ test "a row that's shortened behind its playhead has reached its end, and keeps 
   repeats = each(false, true)
   waters = Waters(sample.currents, [])
   var voyage = Voyage { repeats }
-  voyage.spill()
+  voyage.spill(sample)
   _ = voyage.advance(1600, sample, waters)
   later = voyage.advance(2900, sample_with(Container { ..yellow, row: row_of("xx.") }), waters)
   expect times_of(later, :spilled) == if repeats { [1750, 2000, 2500, 2750] } else { [] }
@@ -98,7 +99,7 @@ test "two ducks that pass two of three gates in one tick ring each with its own 
   }
 
   var voyage = Voyage {}
-  for _ in 0..2 { _ = voyage.ducks.release(yellow.at) }
+  for _ in 0..2 { _ = voyage.ducks.release(:yellow, yellow.at) }
   happenings = voyage.advance(5, Chart { ..sample, gates }, Waters(sample.currents, []))
   expect happenings.map(it => it.cause) == [0, 2, 0, 2].map(i => Cause.rang(gates[i]))
 }
@@ -115,15 +116,63 @@ test "a spill on a sea with no ducks plays as on a fresh page, whatever was play
   for spill in earlier {
     chart = sample_with(Container { ..yellow, row: spill.plan.row() })
     voyage.repeats = spill.repeats
-    voyage.spill()
+    voyage.spill(chart)
     _ = voyage.advance(voyage.ms + 20 * Int(spill.fiftieths), chart, waters)
   }
 
   voyage.ducks.collect_all()
   voyage.repeats = repeats
-  voyage.spill()
+  voyage.spill(sample)
   began = voyage.ms
   heard = voyage.advance(began + 9000, sample, waters)
   expect heard.map(it => Happening { ..it, ms: it.ms - began })
     == play(sample, [9000], repeats: repeats)
+}
+
+test "any rows spill their full boxes on the shared beat, in order, from their own cracks" (
+  plans: [Plan; 4],
+  tempo: Tempo,
+  repeats: Bool,
+) {
+  chart = Chart { containers: containers_from(plans), tempo }
+  var expected = List<(Int, Color)>()
+  for beat in 0..100 {
+    ms = (beat * 30_000).ceil_div(tempo * 5) * 5
+    for it in chart.containers {
+      is_playing = ms < 9000 and (repeats or beat < it.row.length)
+      if is_playing and it.row.boxes[beat % it.row.length] { expected.push((ms, it.color)) }
+    }
+  }
+
+  spills = play(chart, [9000], repeats: repeats).filter(it => it.cause == :spilled)
+  expect spills.map(it => (it.ms, it.color)) == expected
+  for spill in spills {
+    container = chart.container(spill.color) else panic("it has no container")
+    expect spill.at.distance_to(container.at) <= F64(container.crack) / 2.0 + 0.01
+  }
+}
+
+test "each container's ducks leave, ring and beach as they would alone" (plans: [Plan; 4]) {
+  // They're put in different lanes of the swirl, and the outer two meet the island.
+  containers = containers_from(plans)
+    .map(it => Container { ..it, at: Point(500.0, 240.0 - 25.0 * F64(Int(it.color))) })
+
+  islands: List<Island> = [Island { center: Point(375.0, 300.0), radius: 25 }]
+  together = play(Chart { ..sample, containers, islands }, [5000], repeats: true)
+  for container in containers {
+    alone = play(Chart { ..sample_with(container), islands }, [5000], repeats: true)
+    expect together.filter(it => it.color == container.color) == alone
+  }
+}
+
+test "a row that has ended stays so if Repeat is turned on while a longer one plays" {
+  chart = Chart { ..sample, containers: [yellow, Container { color: :pink, row: row_of("xx") }] }
+  waters = Waters(chart.currents, [])
+  var voyage = Voyage {}
+  voyage.spill(chart)
+  _ = voyage.advance(1000, chart, waters)
+  voyage.repeats = true
+  spills = voyage.advance(4300, chart, waters).filter(it => it.cause == :spilled)
+  expect spills.map(it => "{it.color.label} {it.ms}")
+    == ["Yellow 3750", "Yellow 4000", "Yellow 4250"]
 }

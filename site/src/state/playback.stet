@@ -1,6 +1,5 @@
 // The voyage that's under way, and the frames that drive it.
 import widgets/toasts
-import ../sea/logbook { Logbook }
 import ../sea/point { Point }
 import ../sea/voyage { Cause, Happening, Voyage }
 import ./audio
@@ -22,20 +21,22 @@ var net: Point? = none
 
 pub live now_ms = @voyage.ms
 pub live ducks = @voyage.ducks
-pub live logbook = @voyage.logbook
+pub live logbook = @voyage.logbooks[Int(workbench.chosen.color)]
 pub live repeats = @voyage.repeats
-pub live playing_box = @voyage.playhead?.box()
 
-pub live is_under_way =
-  @playing_box is not none or not @ducks.afloat.is_empty() or not @recent.is_empty()
+// The box that each color's playhead is in.
+pub live playing_boxes = @voyage.spills.map(spill => spill.playhead?.box())
+pub live is_spilling = @playing_boxes.any(box => box is not none)
+
+pub live is_under_way = @is_spilling or not @ducks.afloat.is_empty() or not @recent.is_empty()
 
 pub fn spill() {
-  if not workbench.chosen.row.has_duck() {
+  if not workbench.chart.containers.any(container => container.row.has_duck()) {
     return toasts.show("The boxes are all empty. Click a few to put ducks in them.")
   }
 
   audio.wake()
-  @voyage.spill()
+  @voyage.spill(workbench.chart)
   @is_paused = false
 }
 
@@ -48,14 +49,14 @@ pub fn toggle_pause() {
 
 // This also stops the spill, so that the sea falls quiet.
 pub fn collect_all() {
-  @voyage.playhead = none
+  @voyage.stop_spilling()
   @voyage.ducks.collect_all()
   @is_paused = false
 }
 
 pub fn end_voyage() {
   collect_all()
-  @voyage.logbook = Logbook()
+  @voyage.clear_logbooks()
 }
 
 pub fn lower_net(at: Point) {
@@ -72,7 +73,7 @@ fn haul_net() {
 // Plays the sound of something that hasn't happened, so that the listener can try it.
 pub fn audition(cause: Cause, at: Point) {
   audio.wake()
-  audio.play([Happening { ms: @now_ms, at, cause }], @now_ms)
+  audio.play([Happening { ms: @now_ms, color: workbench.chosen.color, at, cause }], @now_ms)
 }
 
 task sail {

@@ -2,8 +2,7 @@
 import ../state/playback
 
 pub view Ledger() {
-  live is_empty =
-    playback.ducks.collected == playback.ducks.released and playback.playing_box is none
+  live is_empty = playback.ducks.collected == playback.ducks.released and not playback.is_spilling
 
   <section class="panel">
     <header>

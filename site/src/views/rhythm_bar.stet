@@ -26,7 +26,7 @@ pub view RhythmBar() {
 view RhythmBox(index: Int, has_duck: Bool) {
   <button
     class="plain box"
-    class.playing={playback.playing_box == index}
+    class.playing={playback.playing_boxes[Int(workbench.chosen.color)] == index}
     class.listening={tapping.open_box == index}
     aria-label="Box {index + 1}"
     aria-pressed={has_duck}

@@ -3,7 +3,7 @@ part of voyage
 // The happenings that `Voyage.drift` makes of some rings.
 spec fn chimes_for(rings: [Ring], gates: [Gate], ms: Int) -> [Happening] {
   rings.flat_map(ring => match gates.get(ring.gate) {
-    some(gate) => [Happening { ms, at: ring.move.end, cause: :rang(gate) }]
+    some(gate) => [Happening { ms, color: ring.color, at: ring.move.end, cause: :rang(gate) }]
     none => []
   })
 }
@@ -23,20 +23,20 @@ proof fn rings_are_chimes(ducks: [Duck], chart: Chart, waters: Waters, ms: Int) 
 proof fn one_ducks_rings(duck: Duck, move: Line, chart: Chart, count: Size, ms: Int) {
   require count <= chart.gates.size
   claim chimes_for(rings_due(duck, move, chart.gate_lines()[..count]), chart.gates, ms)
-    == chimes_of(move, chart.gates[..count], ms)
+    == chimes_of(duck.color, move, chart.gates[..count], ms)
 
   if count > 0 { one_ducks_rings(duck, move, chart, count - 1, ms) }
 }
 
 spec fn are_level(ducks: [Duck], others: [Duck]) -> Bool {
-  ducks.size == others.size and every i, duck in ducks { duck.at == others[i].at }
+  ducks.size == others.size
+    and every i, duck in ducks { duck.at == others[i].at and duck.color == others[i].color }
 }
 
 // They differ only in their clocks, their logbooks, their ducks' numbers and the ducks that are
 // lost.
 spec fn are_in_step(one: Voyage, other: Voyage) -> Bool {
-  one.playhead == other.playhead
-    and one.slot == other.slot
+  (every color: Color { one.spill_of(color) == other.spill_of(color) })
     and one.repeats == other.repeats
     and are_level(one.ducks.afloat, other.ducks.afloat)
 }
