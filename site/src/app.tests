@@ -59,8 +59,8 @@ test "the count of ducks adds up after random use" {
 test "every select has a label that can be seen" {
   tab = open_page()
   tab.click(css(".chime text", text: "C5"))
-  expect tab.count(css("select")) == 2 and tab.count(css("label > select")) == 2
-  for name in ["Scale", "Voice"] {
+  expect tab.count(css("select")) == 3 and tab.count(css("label > select")) == 3
+  for name in ["Pitch", "Scale", "Voice"] {
     expect tab.has_text(css("label:has(> select[aria-label={name}])"), name)
   }
 }

@@ -85,7 +85,7 @@ pub fn cues_heard() -> List<Cue> { Speaker.play.calls.flat_map(call => call.args
 // Each is like "C5 bell".
 pub fn chimes_heard() -> List<Text> {
   cues_heard().filter_map(cue => {
-    :chime(voice, scale, note) = cue.sound else return none
+    :chime(voice, scale, note, _) = cue.sound else return none
     some("{scale.note_name(note)} {voice.name}")
   })
 }

@@ -3,7 +3,7 @@ import ../sea/voyage { Voyage }
 import ../sea/waters { Waters }
 
 // It lasts three seconds.
-const gong = Sound.chime(:gong, :major, 0)
+const gong = Sound.chime(:gong, :major, 0, :middle)
 
 fn gongs_at(times: [Int]) -> List<Cue> { times.map(ms => Cue { sound: gong, ms }) }
 
@@ -109,7 +109,12 @@ fn listen_to(preset: Preset) -> List<Heard> {
       ms: it.ms,
       sound: match it.cause {
         :spilled => :squeak
-        :rang(gate) => :chime(gate.voice, chart.scale, gate.note)
+        :rang(gate) => :chime(
+          gate.voice,
+          chart.scale,
+          gate.note,
+          chart.container(it.color)?.pitch else panic("it has no container"),
+        )
         :beached => :thud
       },
     })

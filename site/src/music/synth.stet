@@ -1,7 +1,7 @@
 // Makes every sound that the page plays, sample by sample.
 import math { pi, tau }
 import random
-import ./tuning { Note, Scale, Voice }
+import ./tuning { Note, Pitch, Scale, Voice }
 
 // A sound that starts any faster than this clicks.
 const attack_seconds = 0.003
@@ -12,7 +12,7 @@ const thud_seconds = 0.22
 // A sound is over once it has fallen to this share of its first level.
 const silence = 0.001
 
-pub type Sound = chime(Voice, Scale, Note) | squeak | thud
+pub type Sound = chime(Voice, Scale, Note, Pitch) | squeak | thud
 
 // One of the pure tones in a struck sound. `ratio` is its pitch, as a multiple of the note's.
 data Partial { ratio: F64, level: F64, seconds: F64 }
@@ -45,7 +45,7 @@ fn longest_of(partials: [Partial]) -> F64 { partials.map(it => it.seconds).max()
 // How long it lasts, unless it's cut short.
 pub fn Sound.seconds(self) -> F64 {
   match self {
-    :chime(voice, _, _) => longest_of(partials_of(voice))
+    :chime(voice, ..) => longest_of(partials_of(voice))
     :squeak => squeak_seconds
     :thud => thud_seconds
   }
@@ -54,7 +54,8 @@ pub fn Sound.seconds(self) -> F64 {
 // `rate` is the number of samples in a second.
 pub fn Sound.samples(self, rate: F64) -> List<F32> {
   wave = match self {
-    :chime(voice, scale, note) => strike(partials_of(voice), scale.hertz(note), rate)
+    :chime(voice, scale, note, pitch) =>
+      strike(partials_of(voice), scale.hertz(note, pitch: pitch), rate)
     :squeak => squeak(rate)
     :thud => strike([Partial(1.0, 0.5, thud_seconds), Partial(2.3, 0.2, 0.08)], 131.0, rate)
   }

@@ -14,8 +14,15 @@ fn strength_at(wave: [F32], hertz: F64) -> F64 {
 
 test "an A4 sounds at 440 hertz in every voice, and not a semitone to either side" {
   voice: Voice = each(:bell, :glass, :wood, :gong)
-  wave = Sound.chime(voice, :major, 4).samples(rate)
+  wave = Sound.chime(voice, :major, 4, :middle).samples(rate)
   expect strength_at(wave, 440.0) > 10.0 * strength_at(wave, each(415.3, 466.2))
+}
+
+test "a low or high chime sounds an octave away, in the same voice" {
+  voice: Voice = each(:bell, :glass, :wood, :gong)
+  (a4, a5) = (Sound.chime(voice, :major, 4, :middle), Sound.chime(voice, :major, 9, :middle))
+  expect Sound.chime(voice, :major, 9, :low).samples(rate) == a4.samples(rate)
+  expect Sound.chime(voice, :major, 4, :high).samples(rate) == a5.samples(rate)
 }
 
 test "every sound can be heard, never clips, and starts and ends without a click" (sound: Sound) {

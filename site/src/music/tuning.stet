@@ -21,6 +21,14 @@ pub table Voice | label: Str {
   gong          | "Gong"
 }
 
+// A container's ducks ring each chime this many octaves above its note.
+pub table Pitch | label: Str | octaves: Int {
+  low           | "Low"      | -1
+  middle        | "Middle"   | 0
+  high          | "High"     | 1
+}
+
+pub Pitch is Json
 pub Scale is Json
 pub Voice is Json
 
@@ -33,10 +41,11 @@ pub fn Scale.note_name(self, note: Note) -> Text {
   "{letters[semitones % 12]}{4 + semitones / 12}"
 }
 
-pub fn Scale.hertz(self, note: Note) -> F64 {
-  440.0 * (F64(@above_middle_c(note) - 9) / 12.0).exp2()
+pub fn Scale.hertz(self, note: Note, pitch: Pitch = :middle) -> F64 {
+  440.0 * (F64(@above_middle_c(note) + 12 * pitch.octaves - 9) / 12.0).exp2()
 }
 
 expect Scale.major.note_name(4) == "A4" and Scale.major.hertz(4) == 440.0
 expect Scale.minor.note_name(6) == "E♭5" and Scale.minor.hertz(6).is_near(622.25, 0.01)
 expect Scale.hirajoshi.note_name(10) == "C6" and Scale.hirajoshi.hertz(10).is_near(1046.5, 0.01)
+expect Pitch.all.map(it => Scale.major.hertz(5, pitch: it).round()) == [262.0, 523.0, 1047.0]

@@ -1,6 +1,7 @@
 // A cracked container, and all that's its own.
 import json { Json }
 import ../music/rhythm { Row, row_of }
+import ../music/tuning { Pitch }
 import ./point { Point }
 import ./waters { CrackWidth }
 
@@ -21,6 +22,7 @@ pub data Container is Json {
   at: Point = Point(500.0, 150.0),
   crack: CrackWidth = 4,
   row: Row = row_of("x..x..x.x.xx..x."),
+  pitch: Pitch = :middle,
 }
 
 // They're in the order of their colors, and no two have the same one.

@@ -2,9 +2,10 @@
 import ../music/mixer { Cue }
 import ../music/speaker { Speaker }
 import ../music/synth { Sound }
-import ../sea/point { sea_width }
+import ../music/tuning { Pitch, Scale }
+import ../sea/chart { Chart }
+import ../sea/point { Point, sea_width }
 import ../sea/voyage { Cause, Happening }
-import ./workbench
 
 // A sound at the sea's edge is still heard a little in the other ear.
 const widest_pan = 0.8
@@ -21,35 +22,44 @@ pub fn set_volume(percent: Int) {
   wake()
 }
 
-pub fn play(happenings: [Happening], since_ms: Int) {
-  // Each happening is sent to the speaker once, and a ring has its own gate's voice and note.
+pub fn play(happenings: [Happening], since_ms: Int, chart: Chart) {
+  // Each happening is sent to the speaker once. A ring has its own gate's voice and note, at the
+  // pitch that its duck's container has now.
   claim Speaker.play.calls.size == if happenings.is_empty() { 0 } else { 1 }
   claim before Speaker.play(sent, _) {
-    sent.size == happenings.size and every i, it in happenings { is_cue_for(sent[i], it) }
+    sent.size == happenings.size and every i, it in happenings { is_cue_for(sent[i], it, chart) }
   }
 
   if happenings.is_empty() { return }
-  cues = happenings.map(it => Cue {
-    sound: sound_of(it.cause),
-    ms: it.ms,
-    pan: widest_pan * (2.0 * it.at.place().x / sea_width - 1.0),
+  cues = happenings.map(it => {
+    container = chart.container(it.color) else panic("a container's ducks go with it")
+    Cue { sound: sound_of(it.cause, chart.scale, container.pitch), ms: it.ms, pan: pan_at(it.at) }
   })
 
   Speaker.play(cues, since_ms)
 }
 
-fn sound_of(cause: Cause) -> Sound {
+// No duck has made this sound, so a chime is heard at its own note.
+pub fn audition(cause: Cause, at: Point, ms: Int, scale: Scale) {
+  Speaker.play([Cue { sound: sound_of(cause, scale, :middle), ms, pan: pan_at(at) }], ms)
+}
+
+fn pan_at(point: Point) -> F64 { widest_pan * (2.0 * point.place().x / sea_width - 1.0) }
+
+fn sound_of(cause: Cause, scale: Scale, pitch: Pitch) -> Sound {
   match cause {
     :spilled => :squeak
-    :rang(gate) => :chime(gate.voice, workbench.chart.scale, gate.note)
+    :rang(gate) => :chime(gate.voice, scale, gate.note, pitch)
     :beached => :thud
   }
 }
 
-spec fn is_cue_for(cue: Cue, happening: Happening) -> Bool {
-  cue.ms == happening.ms and match happening.cause {
-    :spilled => cue.sound == :squeak
-    :rang(gate) => cue.sound is :chime(voice, _, note) and voice == gate.voice and note == gate.note
-    :beached => cue.sound == :thud
-  }
+spec fn is_cue_for(cue: Cue, happening: Happening, chart: Chart) -> Bool {
+  container = chart.container(happening.color) else return false
+  cue.ms == happening.ms
+    and cue.sound == match happening.cause {
+      :spilled => Sound.squeak
+      :rang(gate) => Sound.chime(gate.voice, chart.scale, gate.note, container.pitch)
+      :beached => Sound.thud
+    }
 }

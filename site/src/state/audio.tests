@@ -1,4 +1,4 @@
-import test_tabs { wait }
+import test_tabs { css, role, wait }
 import ../helpers { SilentSpeaker, chimes_heard, cues_heard, open_page }
 import ../music/mixer { Mixer }
 
@@ -51,4 +51,25 @@ test "at any frame rate, the speaker is asked for each sound before it's due" {
     clock = 50.0 + F64(call.args.since_ms) / 1000.0
     expect mixer.play(call.args.cues, call.args.since_ms, clock).all(start => start.time >= clock)
   }
+}
+
+// The pitches at which North Pacific's C5 bell has rung, in hertz.
+fn c5_bell_pitches() -> List<F64> {
+  cues_heard().filter_map(cue => {
+    :chime(:bell, scale, 5, pitch) = cue.sound else return none
+    some(scale.hertz(5, pitch: pitch).round())
+  })
+}
+
+test "a change of pitch reaches a duck that's afloat, but not the buoy or its tuning" {
+  tab = open_page()
+  tab.press("t")
+  tab.type("Pitch", "Low")
+  tab.click("Spill the ducks")
+  wait(2s)
+  tab.type("Pitch", "High")
+  wait(9s)
+  tab.click(css(".chime text", text: "C5"))
+  tab.click(role(:button, "C5"))
+  expect c5_bell_pitches() == [262.0, 1047.0, 523.0]
 }

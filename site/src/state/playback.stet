@@ -73,7 +73,7 @@ fn haul_net() {
 // Plays the sound of something that hasn't happened, so that the listener can try it.
 pub fn audition(cause: Cause, at: Point) {
   audio.wake()
-  audio.play([Happening { ms: @now_ms, color: workbench.chosen.color, at, cause }], @now_ms)
+  audio.audition(cause, at, @now_ms, workbench.chart.scale)
 }
 
 task sail {
@@ -92,17 +92,17 @@ task sail {
 fn advance_to(ms: Int) {
   // All that happens in a frame is played, once.
   claim Voyage.advance.calls.size == 1 and audio.play.calls.size == 1
-  claim before audio.play(played, _) { last Voyage.advance returned all and played == all }
+  claim before audio.play(played, _, _) { last Voyage.advance returned all and played == all }
 
   // The sounds are timed from a moment that none of them comes before.
-  claim before audio.play(played, since) {
+  claim before audio.play(played, since, _) {
     every it in played { since <= it.ms }
   }
 
   began_ms = @voyage.ms
   happenings = @voyage.advance(ms, workbench.chart, workbench.waters)
   haul_net()
-  audio.play(happenings, began_ms)
+  audio.play(happenings, began_ms, workbench.chart)
   @recent.retain(happening => happening.ms > ms - ripple_ms)
   @recent.append(happenings)
   @recent.remove_range(0, max(@recent.size - max_ripples, 0))

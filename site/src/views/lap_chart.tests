@@ -20,7 +20,7 @@ test "the chart shows the rhythm that was heard, as it stretches" {
   // The second duck leaves 1.2 s later and half the crack further out, so it loses 0.19 s a lap.
   expect tab.is_visible("The phrase first rang C5 for 1.2 s. On lap 3 it took 1.6 s.")
   expect tab.count(css(".thread circle")) == 6
-  rings = cues_heard().filter(cue => cue.sound == Sound.chime(:bell, :major, 5))
+  rings = cues_heard().filter(cue => cue.sound == Sound.chime(:bell, :major, 5, :middle))
   for lap in 1..=3 {
     gap = F64(rings[2 * lap - 1].ms - rings[2 * lap - 2].ms)
     expect dot_x(tab, 1, lap) == 30.0

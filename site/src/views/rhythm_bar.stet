@@ -1,7 +1,7 @@
 // The row of boxes, and the buttons that spill it.
 import icons { Icon }
 import ../music/rhythm { box_count, fastest_tempo, slowest_tempo }
-import ../music/tuning { Scale }
+import ../music/tuning { Pitch, Scale }
 import ../sea/waters { narrowest_crack, widest_crack }
 import ../state/playback
 import ../state/tapping
@@ -99,6 +99,17 @@ view PhraseSettings() {
     most={widest_crack}
     on.slide={workbench.preview(chart => workbench.in_chosen(edit chart, it => it.crack = value))}
   />
+  <label class="setting">
+    "Pitch"
+    <select
+      class="compact"
+      aria-label="Pitch"
+      value={workbench.chosen.pitch}
+      on.change={workbench.change(chart => workbench.in_chosen(edit chart, it => it.pitch = value))}
+    >
+      for pitch in Pitch.all { <option value={pitch.name}>{pitch.label}</option> }
+    </select>
+  </label>
   <label class="setting">
     "Scale"
     <select
