@@ -6,7 +6,6 @@
   --font-size: 14px;
   --font-heading: "Iowan Old Style", "Palatino Linotype", Palatino, Georgia, serif;
   --radius: 9px;
-  --duck: #ffd43b;
   --deep: #051622;
   --panel: #0b2434;
   --rule: #1d4157;
@@ -14,14 +13,19 @@
   --advice: #8ff5c4;
   --popover: light-dark(white, #0f3044);
   --accent: light-dark(#e3f1f7, #071f2e);
-
-  /* The sea is as wide as it can be while the controls below it stay in the window. */
-  --sea-width: max(520px, (100dvh - 238px) * 5 / 3);
 }
+
+:root, .wears-yellow { --duck: #ffd43b; --wing: #f2ac12; }
+.wears-pink { --duck: #ff9ccb; --wing: #ec62a4; }
+.wears-green { --duck: #8be05c; --wing: #4fb135; }
+.wears-white { --duck: #f6f8fa; --wing: #b7c5d1; }
 
 body { background: var(--deep); }
 
 .app {
+  /* The sea is as wide as it can be while the controls below it stay in the window. */
+  --sea-width: max(520px, (100dvh - 222px - var(--rows) * 42px) * 5 / 3);
+
   display: grid;
   grid-template-columns: minmax(0, max(900px, var(--sea-width))) 330px;
   justify-content: center;
@@ -38,7 +42,8 @@ body { background: var(--deep); }
 .app > aside { display: flex; flex-direction: column; gap: 8px; min-width: 0; }
 
 .panel { display: grid; gap: 6px; align-content: start; padding: 10px 12px; border: 1px solid var(--rule); border-radius: 12px; background: var(--panel); }
-.panel > header { display: flex; align-items: center; justify-content: space-between; }
+.panel > header { display: flex; align-items: center; gap: 8px; }
+.panel > header > :is(button, label) { margin-left: auto; }
 .panel h2 { margin: 0; font-size: 1.2rem; }
 
 .setting { display: flex; align-items: center; gap: 7px; white-space: nowrap; }

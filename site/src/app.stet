@@ -6,6 +6,7 @@ import ./sea/voyage { Voyage }
 import ./state/commands
 import ./state/locker
 import ./state/playback
+import ./state/workbench
 import ./views/lap_chart { LapChart }
 import ./views/ledger { Ledger }
 import ./views/masthead { Masthead }
@@ -26,7 +27,11 @@ claim never uses Voyage.advance except [playback.advance_to]
 claim never uses locker.erase except [DeleteDialog]
 
 view Page() {
-  <div class="app dark" on.keydown={commands.press(event)}>
+  <div
+    class="app dark"
+    style.--rows={workbench.chart.containers.size}
+    on.keydown={commands.press(event)}
+  >
     <Masthead/>
     <main><Sea/><Toolbar/><RhythmBar/></main>
     <aside><Ledger/><Trials/><LapChart/></aside>

@@ -3,10 +3,11 @@ import test_tabs { BrowserTab, css, open_tab, role }
 import ./music/mixer { Cue }
 import ./music/speaker { Speaker }
 import ./sea/chart { Chart, Gate }
-import ./sea/container { Container }
+import ./sea/container { Color, Container }
 import ./sea/current { Current, oval }
 import ./sea/line { Line }
 import ./sea/point { Point }
+import ./sea/presets { Preset }
 import ./sea/sharing { fragment_for }
 
 // A low frame rate keeps long waits quick, and doesn't change what happens on the sea.
@@ -62,9 +63,20 @@ pub fn open_whirlpool() -> BrowserTab {
     containers: [Container { at: Point(540.0, 300.0) }],
   }
 
+  open_shared(whirlpool)
+}
+
+pub fn open_shared(chart: Chart) -> BrowserTab {
   tab = open_page()
-  tab.visit("/#{fragment_for(whirlpool)}")
+  tab.visit("/#{fragment_for(chart)}")
   tab
+}
+
+// North Pacific, with a copy of its container as Pink at (200, 150).
+pub fn with_pink() -> Chart {
+  var chart = Preset.north_pacific.chart()
+  chart.containers.push(Container { color: :pink, at: Point(200.0, 150.0) })
+  chart
 }
 
 // The ducks that are released, afloat, beached and collected.
@@ -116,8 +128,26 @@ pub fn place_of(tab: BrowserTab, selector: Str) -> (F64, F64) {
   (x, y)
 }
 
-// The row of boxes, with an x for each duck.
-pub fn pattern(tab: BrowserTab) -> Text {
-  states = List.filled_by(16, i => tab.attribute("Box {i + 1}", "aria-pressed"))
+pub fn box_of(color: Color, number: Int) -> Text {
+  css(".phrase.wears-{color.name} [aria-label='Box {number}']")
+}
+
+// Each row's name and count, as in "Pink: 7 afloat".
+pub fn rows(tab: BrowserTab) -> List<Text> {
+  tallies = tab.texts(css(".phrase .tally"))
+  names = tab.texts(css(".phrase .owner"))
+  List.filled_by(names.size, i => "{names[i]}: {tallies[i]}")
+}
+
+// The chosen container, on which its row, the sea, the settings and both panels have to agree.
+pub fn chosen(tab: BrowserTab) -> Text {
+  names = tab.texts(css(".tag[aria-pressed=true] .owner, .halo ~ text, .whose"))
+  expect names == List.filled(5, names[0])
+  names[0]
+}
+
+// A row of boxes, with an x for each duck.
+pub fn pattern(tab: BrowserTab, color: Color = :yellow) -> Text {
+  states = List.filled_by(16, i => tab.attribute(box_of(color, i + 1), "aria-pressed"))
   states.map(state => if state == "true" { "x" } else { "." }).join("")
 }

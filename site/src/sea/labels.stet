@@ -7,15 +7,16 @@ import ./vector { Vector }
 
 // Half the width of each thing as views/ draws it, with a little to spare.
 const label_reach = 20.0
+const letter_reach = 12.0
 const site_reach = 3.0
 const rope_reach = 1.5
 const small_buoy_reach = 9.0
 const large_buoy_reach = 17.0
 const current_reach = 16.0
-const container_reach = 32.0
+const container_reach = 43.0
 
-// How far the container's middle is behind its crack, and a label's middle is from its letter.
-const container_offset = 27.0
+// How far a container's middle is behind its crack, and a label's middle is from its letter.
+const container_offset = 32.0
 const letter_offset = 9.0
 
 // A label looks for room in rings round its site.
@@ -44,8 +45,15 @@ fn Patch.meets_square(self, middle: Vector, reach: F64) -> Bool {
 
 // Each label goes in the nearest clear place, or stays on its site if there's none. `flow` turns
 // the containers, and `scale` is how much labels and pieces are enlarged.
-pub fn labels_for(sites: [Vector], chart: Chart, flow: Flow, scale: F64) -> List<Label> {
-  (reach, drop) = (label_reach * scale, Vector { y: letter_offset * scale })
+pub fn labels_for(
+  sites: [Vector],
+  chart: Chart,
+  flow: Flow,
+  scale: F64,
+  has_times: Bool = true,
+) -> List<Label> {
+  reach = scale * (if has_times { label_reach } else { letter_reach })
+  drop = Vector { y: if has_times { letter_offset * scale } else { 0.0 } }
   margin = reach + widest_beach
 
   // The line from a site to its label may cross the scenery, but would get lost under a token.
@@ -111,6 +119,6 @@ test "a label stays on its site unless something is in the way" {
   labels = labels_for(sites, Chart {}, Flow([]), 1.0)
   expect labels[0] == Label { letter: Vector {}, is_time_above: false }
 
-  // The container covers 446 to 500 across, and 134 to 166 down.
-  expect 30.0 < labels[1].letter.length() < 50.0
+  // With its halo, the container covers 431 to 505 across, and 129 to 171 down.
+  expect 40.0 < labels[1].letter.length() < 60.0
 }

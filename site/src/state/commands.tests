@@ -62,7 +62,7 @@ test "keys spill, pause and collect, and a key that's held acts once" {
 
 test "a piece that has the focus can be nudged and deleted" {
   tab = open_page()
-  tab.press_in(role(:button, "Container"), "right")
+  tab.press_in("Yellow container", "right")
   tab.press("shift+up")
   tab.press("delete")
   expect is_drawn_at(tab, ".container", 267.0, 207.0)
@@ -91,7 +91,7 @@ test "deleting a piece in the middle of its drag doesn't drag the next one" {
 
 test "an arrow key that's held is one step to undo" {
   tab = open_page()
-  tab.press_in(role(:button, "Container"), "down")
+  tab.press_in("Yellow container", "down")
   tab.key_down("left")
   for _ in 0..3 { tab.key_repeat("left") }
   tab.key_up("left")

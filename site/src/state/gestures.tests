@@ -47,7 +47,7 @@ test "a click on open water says how to draw, and changes nothing" {
 test "a drag moves a piece in one step, and a shaky click only selects it" {
   tab = open_page()
   draw(tab, [(245.0, 250.0), (246.0, 251.0)])
-  expect tab.name_of(css(".selected")) == "Container" and tab.is_disabled("Undo")
+  expect tab.name_of(css(".selected")) == "Yellow container" and tab.is_disabled("Undo")
   draw(tab, [(245.0, 250.0), (200.0, 250.0), (145.0, 200.0)])
   expect is_drawn_at(tab, ".container", 162.0, 182.0) and tab.count(css(".current")) == 2
   tab.click("Undo")

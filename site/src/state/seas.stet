@@ -35,6 +35,7 @@ fn follow_other_tab() {
 // Nothing that was under way in one sea carries on in the next.
 fn leave_sea() {
   gestures.let_go()
+  workbench.forget_choice()
   tapping.end_take()
   playback.end_voyage()
 }

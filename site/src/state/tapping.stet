@@ -1,29 +1,41 @@
-// Fills the row of boxes from a rhythm that's tapped out in time.
+// Fills the chosen row of boxes from a rhythm that's tapped out in time.
 import ../music/rhythm { box_count, box_ms }
+import ../sea/container { Color }
 import ./playback
 import ./workbench
 
 // Someone who taps on past the last box doesn't mean to wipe their rhythm and start again.
 const rest_after_take = 1s
 
-data Take { first_tap_ms: F64, box_ms: F64 }
+data Take { color: Color, first_tap_ms: F64, box_ms: F64 }
 
 var recording: Take? = none
 
 // The box that a tap would fill now. It's none until the first tap, and again after the last box.
-pub var open_box: Int? = none
+var open_box: Int? = none
+live is_row_chosen = @recording?.color == workbench.chosen.color
+
+pub fn is_open(color: Color, box: Int) -> Bool {
+  @is_row_chosen and color == workbench.chosen.color and @open_box == box
+}
 
 // The first tap clears the row up to its length, and fills its first box. The whole take is one
 // step to undo. `made_ms` is the event's own time stamp, since a busy page may only hear of it much
 // later.
 pub fn tap(made_ms: F64) {
+  if not @is_row_chosen { end_take() }
   if @recording is some(recording) {
     box = ((made_ms - recording.first_tap_ms) / recording.box_ms).round().to_int_clamped()
     if box < workbench.chosen.row.length {
       workbench.amend(chart => workbench.in_chosen(edit chart, it => it.row.boxes[box] = true))
     }
   } else {
-    run_along_boxes(Take { first_tap_ms: made_ms, box_ms: box_ms(workbench.chart.tempo) })
+    run_along_boxes(Take {
+      color: workbench.chosen.color,
+      first_tap_ms: made_ms,
+      box_ms: box_ms(workbench.chart.tempo),
+    })
+
     workbench.end_amending()
     workbench.amend(chart => workbench.in_chosen(edit chart, it => {
       for box in 0..it.row.length { it.row.boxes[box] = box == 0 }
@@ -45,7 +57,8 @@ action run_along_boxes(begun: Take) {
   @recording = begun
   began = Clock.monotonic()
   for box in 0..box_count {
-    if box >= workbench.chosen.row.length { break }
+    container = workbench.chart.container(begun.color) else break
+    if box >= container.row.length { break }
     @open_box = box
 
     // A box closes halfway to the next one's beat, since a tap goes to the nearer of the two.

@@ -3,7 +3,7 @@ import router
 import extra/undo { History }
 import widgets/toasts
 import ../sea/chart { Chart }
-import ../sea/container { Container }
+import ../sea/container { Color, Container }
 import ../sea/desk { Choice, Desk, OwnSea }
 import ../sea/editing { Piece }
 import ../sea/flow { Flow }
@@ -14,6 +14,9 @@ const undo_steps = 200
 
 var desk = Desk(locker.read_all(), locker.recent)
 pub var selected: Piece? = none
+
+// The container that was last placed or clicked in this sea. It may have gone since.
+var picked: Color? = none
 
 // The chart as it would be if the drag that's under way ended now.
 var draft: Chart? = none
@@ -28,7 +31,7 @@ pub live own_seas = @desk.seas
 pub live showing = @desk.showing
 pub live settled = @desk.shown()
 pub live chart = @draft else @settled
-pub live chosen = @chart.containers[0]
+pub live chosen = @chart.containers.first_where(it => it.color == @picked) else @chart.containers[0]
 pub live can_undo = @showing is :own(id) and @histories.get(id)?.can_undo() == true
 pub live can_redo = @showing is :own(id) and @histories.get(id)?.can_redo() == true
 
@@ -37,7 +40,18 @@ live currents = @chart.currents
 pub live flow = Flow(@currents)
 pub live waters = Waters { flow: @flow, islands: @chart.islands }
 
-pub fn select(piece: Piece?) { @selected = piece }
+pub fn select(piece: Piece?) {
+  @selected = piece
+  if piece is :container(color) { @picked = color }
+}
+
+// A container that's selected is always the chosen one, so Remove can't take another by surprise.
+pub fn choose(color: Color) {
+  @picked = color
+  if @selected is :container(_) { @selected = :container(color) }
+}
+
+pub fn forget_choice() { @picked = none }
 
 // Shows a change to the settled chart, in place of any that was being shown.
 pub fn preview(make_change: fn(edit Chart)) {

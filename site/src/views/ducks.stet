@@ -1,5 +1,6 @@
 // The ducks, and the ripples that they make.
 import ../sea/chart { Gate }
+import ../sea/container { Color }
 import ../sea/flotilla { Duck }
 import ../sea/voyage { Cause, Happening }
 import ../state/playback { ripple_ms }
@@ -9,13 +10,21 @@ import ./shapes { coordinates, hue_of, placed_at }
 pub const body_shape = "M-13 -5Q-7 0 0 -3.5A6 6 0 1 1 8 -2.7Q12 0 10.5 4Q9 8 0 8Q-13 8 -13 -5Z"
 pub const beak_shape = "M9 -9.5Q16 -9.5 15.5 -7Q13 -4.5 9 -5.5Z"
 
-const duck_hue = 48
+table splash_hue(color: Color) -> Int {
+  :yellow => 48
+  :pink   => 330
+  :green  => 105
+  :white  => 195
+}
 
 pub view Ducks() {
   for i, gate in workbench.chart.gates key i { <Quiver gate={gate}/> }
   for i, happening in playback.recent key i { <Ripple happening={happening}/> }
   for duck in playback.ducks.beached {
-    <g class="duck beached" transform="{placed_at(duck.at)} rotate({duck.number * 67 % 200 - 100})">
+    <g
+      class="duck beached wears-{duck.color.name}"
+      transform="{placed_at(duck.at)} rotate({duck.number * 67 % 200 - 100})"
+    >
       <RubberDuck/>
     </g>
   }
@@ -28,7 +37,10 @@ view Swimmer(duck: Duck) {
   facing = if heading.x < 0.0 { -1 } else { 1 }
   tilt = 22.0 * heading.y + 8.0 * (F64(playback.now_ms) / 190.0 + F64(duck.number)).sin()
 
-  <g class="duck afloat" transform="{placed_at(duck.at)} scale({facing} 1) rotate({tilt.round()})">
+  <g
+    class="duck afloat wears-{duck.color.name}"
+    transform="{placed_at(duck.at)} scale({facing} 1) rotate({tilt.round()})"
+  >
     <RubberDuck/>
   </g>
 }
@@ -46,7 +58,7 @@ view Ripple(happening: Happening) {
   age = age_of(happening)
   (hue, reach) = match happening.cause {
     :rang(gate) => (hue_of(gate.note), 46.0)
-    :spilled | :beached => (duck_hue, 18.0)
+    :spilled | :beached => (splash_hue(happening.color), 18.0)
   }
 
   <circle

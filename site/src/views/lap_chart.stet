@@ -1,8 +1,9 @@
-// Draws a phrase coming apart. Each row is a lap, and each thread is one duck.
+// Draws the chosen container's phrase coming apart. Each row is a lap, and each thread is one duck.
 import ../sea/caption { caption_for }
 import ../sea/vector { Vector }
 import ../state/playback
 import ../state/workbench
+import ./rows { ChosenName }
 import ./shapes { path_through }
 
 const left = 30.0
@@ -20,7 +21,7 @@ live row_count = max(least_laps, @laps.size)
 
 pub view LapChart() {
   <section class="panel laps">
-    <h2>"Lap by lap"</h2>
+    <header><h2>"Lap by lap"</h2><ChosenName/></header>
     <svg
       viewBox="0 0 304 138"
       role="img"

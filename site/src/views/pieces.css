@@ -5,9 +5,11 @@
 .buoy { fill: currentColor; stroke: #06202f; stroke-width: 2.5; }
 .chime text { fill: #06202f; font-size: 11.5px; font-weight: 700; }
 
-.hull { fill: #e0563c; stroke: #5e1c12; stroke-width: 2; }
-.ribs { stroke: #a53622; stroke-width: 2.5; }
-.crack { fill: #ffd43b; stroke: #3b0f08; stroke-width: 1.2; stroke-linejoin: round; }
+.hull { fill: var(--duck); stroke: #06202f; stroke-width: 2; }
+.ribs { stroke: var(--wing); stroke-width: 2.5; stroke-dasharray: 4 2.3; }
+.crack { fill: #06202f; stroke: #06202f; stroke-width: 1.2; stroke-linejoin: round; }
+.halo { fill: none; stroke: var(--duck); stroke-width: 2; pointer-events: none; }
+.container text { fill: #1b1300; font-size: 15px; font-weight: 700; }
 
 .piece { cursor: grab; outline: none; }
 .reach { fill: transparent; stroke: transparent; stroke-width: 14; }

@@ -17,7 +17,11 @@ pub view Pieces() {
   for i, island in workbench.chart.islands key i { <IslandMark index={i} island={island}/> }
   for i, current in workbench.chart.currents key i { <CurrentMark index={i} current={current}/> }
   for i, gate in workbench.chart.gates key i { <Chime index={i} gate={gate}/> }
-  for container in workbench.chart.containers { <ContainerMark container={container}/> }
+
+  // The chosen one is on top, so that it can be dragged off another.
+  for container in workbench.chart.containers.sorted_by(it => it.color == workbench.chosen.color) {
+    <ContainerMark container={container}/>
+  }
 }
 
 view Movable(piece: Piece, children: view(), ...g) {
@@ -113,23 +117,29 @@ view BuoyHandle(label: Str, grip: Grip, at: Point) {
 
 // The crack is at the spill point, and faces downstream.
 view ContainerMark(container: Container) {
-  at = container.at
-  heading = workbench.flow.velocity_at(at.place()).direction().angle().to_degrees()
+  heading = workbench.flow.velocity_at(container.at.place()).direction()
   crack = F64(container.crack) / 2.0
+  color = container.color
 
   <Movable
-    piece={:container(container.color)}
-    class="container"
-    aria-label="Container"
-    transform="{placed_at(at)} rotate({heading.round()})"
+    piece={:container(color)}
+    class="container wears-{color.name}"
+    aria-label="{color.label} container"
+    transform="{placed_at(container.at)} rotate({heading.angle().to_degrees().round()})"
   >
     <g class="token">
-      <rect class="hull" x="-54" y="-16" width="54" height="32" rx="2"/>
-      <path class="ribs" d="M-47 -12v24m7 0v-24m7 0v24m7 0v-24m7 0v24"/>
+      if workbench.chosen.color == color {
+        <rect class="halo" x="-69" y="-21" width="74" height="42" rx="7"/>
+      }
+      <rect class="hull" x="-64" y="-16" width="64" height="32" rx="2"/>
+      <path class="ribs" d="M-57 -11.5h42m-42 23h42"/>
       <path
         class="crack"
-        d="M1 {-crack}L-8 {-crack / 2.0}L-12 -5L-24 1L-13 0L-9 {crack / 2.0 + 2.0}L1 {crack}Z"
+        d="M1 {-crack}L-4 {-crack / 2.0}L-6 -5L-12 1L-7 0L-5 {crack / 2.0 + 2.0}L1 {crack}Z"
       />
+      <text transform="translate(-37 0) rotate({if heading.x < 0.0 { 180 } else { 0 }})">
+        {color.label}
+      </text>
     </g>
   </Movable>
 }

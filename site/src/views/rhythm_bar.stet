@@ -1,4 +1,4 @@
-// The row of boxes, and the buttons that spill it.
+// The rows of boxes, their settings, and the buttons that spill them.
 import icons { Icon }
 import ../music/rhythm { box_count, fastest_tempo, slowest_tempo }
 import ../music/tuning { Pitch, Scale }
@@ -6,43 +6,23 @@ import ../sea/waters { narrowest_crack, widest_crack }
 import ../state/playback
 import ../state/tapping
 import ../state/workbench
-import ./ducks { RubberDuck }
+import ./rows { ChosenName, Rows }
 import ./slider { Slider }
 
 pub view RhythmBar() {
   <section class="panel rhythm" aria-label="Rhythm">
+    <Rows/>
     <button class="spill" on.click={playback.spill()}>
       <Icon name={icons.play}/>"Spill the ducks"
     </button>
-    <div class="boxes">
-      for i, has_duck in workbench.chosen.row.boxes key i {
-        <RhythmBox index={i} has_duck={has_duck}/>
-      }
-    </div>
+    <ChosenSettings/>
     <Transport/>
   </section>
 }
 
-view RhythmBox(index: Int, has_duck: Bool) {
-  <button
-    class="plain box"
-    class.playing={playback.playing_boxes[Int(workbench.chosen.color)] == index}
-    class.listening={tapping.open_box == index}
-    aria-label="Box {index + 1}"
-    aria-pressed={has_duck}
-    disabled={index >= workbench.chosen.row.length}
-    on.click={workbench.change(
-      chart => workbench.in_chosen(edit chart, it => it.row.boxes[index] = not it.row.boxes[index])
-    )}
-  >
-    if has_duck {
-      <svg viewBox="-17 -20 36 34" aria-hidden="true"><RubberDuck/></svg>
-    }
-  </button>
-}
-
-view Transport() {
-  <div class="transport">
+view ChosenSettings() {
+  <div class="settings own" role="group" aria-label="{workbench.chosen.color.label}'s settings">
+    <ChosenName/>
     <button
       class="ghost small"
       data-tip="Tap out a rhythm in time"
@@ -51,7 +31,58 @@ view Transport() {
     >
       <Icon name={icons.pointer}/>"Tap"
     </button>
-    <PhraseSettings/>
+    <Slider
+      label="Length"
+      amount={workbench.chosen.row.length}
+      least={1}
+      most={box_count}
+      on.slide={workbench.preview(
+        chart => workbench.in_chosen(edit chart, it => it.row.length = value)
+      )}
+    />
+    <Slider
+      label="Crack"
+      amount={workbench.chosen.crack}
+      least={narrowest_crack}
+      most={widest_crack}
+      on.slide={workbench.preview(chart => workbench.in_chosen(edit chart, it => it.crack = value))}
+    />
+    <label class="setting">
+      "Pitch"
+      <select
+        class="compact"
+        aria-label="Pitch"
+        value={workbench.chosen.pitch}
+        on.change={workbench.change(
+          chart => workbench.in_chosen(edit chart, it => it.pitch = value)
+        )}
+      >
+        for pitch in Pitch.all { <option value={pitch.name}>{pitch.label}</option> }
+      </select>
+    </label>
+  </div>
+}
+
+view Transport() {
+  <div class="settings">
+    <Slider
+      label="Tempo"
+      amount={workbench.chart.tempo}
+      least={slowest_tempo}
+      most={fastest_tempo}
+      on.slide={workbench.preview(chart => chart.tempo = value)}
+    />
+    <label class="setting">
+      "Scale"
+      <select
+        class="compact"
+        aria-label="Scale"
+        value={workbench.chart.scale}
+        on.change={workbench.change(chart => chart.scale = value)}
+      >
+        for scale in Scale.all { <option value={scale.name}>{scale.label}</option> }
+      </select>
+    </label>
     <label class="setting">
       <input
         type="checkbox"
@@ -73,52 +104,4 @@ view Transport() {
       }
     </button>
   </div>
-}
-
-view PhraseSettings() {
-  <Slider
-    label="Tempo"
-    amount={workbench.chart.tempo}
-    least={slowest_tempo}
-    most={fastest_tempo}
-    on.slide={workbench.preview(chart => chart.tempo = value)}
-  />
-  <Slider
-    label="Length"
-    amount={workbench.chosen.row.length}
-    least={1}
-    most={box_count}
-    on.slide={workbench.preview(
-      chart => workbench.in_chosen(edit chart, it => it.row.length = value)
-    )}
-  />
-  <Slider
-    label="Crack"
-    amount={workbench.chosen.crack}
-    least={narrowest_crack}
-    most={widest_crack}
-    on.slide={workbench.preview(chart => workbench.in_chosen(edit chart, it => it.crack = value))}
-  />
-  <label class="setting">
-    "Pitch"
-    <select
-      class="compact"
-      aria-label="Pitch"
-      value={workbench.chosen.pitch}
-      on.change={workbench.change(chart => workbench.in_chosen(edit chart, it => it.pitch = value))}
-    >
-      for pitch in Pitch.all { <option value={pitch.name}>{pitch.label}</option> }
-    </select>
-  </label>
-  <label class="setting">
-    "Scale"
-    <select
-      class="compact"
-      aria-label="Scale"
-      value={workbench.chart.scale}
-      on.change={workbench.change(chart => chart.scale = value)}
-    >
-      for scale in Scale.all { <option value={scale.name}>{scale.label}</option> }
-    </select>
-  </label>
 }

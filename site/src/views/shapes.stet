@@ -4,12 +4,14 @@ import ../music/tuning { Note }
 import ../sea/point { Point }
 import ../sea/vector { Vector }
 
-// Notes an octave apart share a hue. There's no yellow, which is kept for the ducks.
+// Notes an octave apart share a hue. There's no yellow, which is kept for the first ducks.
 const note_hues = [8, 322, 262, 192, 140]
+
+pub live is_phone = viewport.width < 640
 
 // On a small screen, the ducks, buoys and labels are drawn larger so that they can be seen and
 // held.
-pub live token_scale = if viewport.width < 640 { 1.75 } else { 1.0 }
+pub live token_scale = if @is_phone { 1.75 } else { 1.0 }
 
 pub fn hue_of(note: Note) -> Int { note_hues[note % note_hues.size] }
 

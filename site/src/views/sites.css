@@ -11,3 +11,7 @@
 .site.best { color: var(--advice); }
 .site.best rect { fill: currentColor; }
 .site.best .letter { fill: #04281a; }
+
+@media (width < 640px) {
+  .letter { font-size: 16px; }
+}

@@ -29,6 +29,7 @@ view Labels() {
     workbench.chart,
     workbench.flow,
     shapes.token_scale,
+    has_times: not shapes.is_phone,
   )
 
   for i, (index, trial) in @labeled key index {
@@ -48,7 +49,9 @@ view Site(index: Size, trial: Trial, label: Label) {
       <g class="token">
         <rect x="-10" y="-10" width="20" height="20" rx="5"/>
         <text class="letter">{site_letter(index)}</text>
-        if trial.outcome is :lapped(times) {
+
+        // On a phone it would be too small to read, so it's left to the table.
+        if trial.outcome is :lapped(times) and not shapes.is_phone {
           <text class="lap" y={if label.is_time_above { -21 } else { 21 }}>
             {mean_lap(times)}
           </text>

@@ -21,8 +21,8 @@ fn rope_specks(chart: Chart, sea: BoundingBox) -> List<BoundingBox> {
   }))
 }
 
-fn expect_clear_labels(tab: BrowserTab, chart: Chart, count: Int) {
-  pieces = tab.bounding_boxes(css(".buoy, .current, .hull"))
+fn expect_clear_labels(tab: BrowserTab, chart: Chart, count: Int, has_times: Bool) {
+  pieces = tab.bounding_boxes(css(".buoy, .current, .hull, .halo"))
     + rope_specks(chart, tab.bounding_box(css("#sea")))
   labels = List.filled_by(
     count,
@@ -30,7 +30,7 @@ fn expect_clear_labels(tab: BrowserTab, chart: Chart, count: Int) {
   )
   for i, parts in labels {
     others = pieces + labels[..i].flatten()
-    expect parts.size >= 2
+    expect parts.size >= 2 and (has_times or parts.size == 2)
     for part in parts { expect others.filter(other => other.overlaps(part)) == [] }
   }
 }
@@ -45,7 +45,7 @@ test "nothing lies over a site's label in any ready-made sea, on a laptop or a p
     for width in [1280, 390] {
       tab.resize(width, 800)
       wait(500ms)
-      expect_clear_labels(tab, preset.chart(), count)
+      expect_clear_labels(tab, preset.chart(), count, width > 390)
     }
 
     tab.click("Move the container to B")

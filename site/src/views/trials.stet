@@ -4,11 +4,13 @@ import ../sea/report { TrialRow, row_for, site_letter }
 import ../sea/waters { slot_count }
 import ../state/advice
 import ../state/workbench
+import ./rows { ChosenName }
 
 pub view Trials() {
   <section class="panel trials" class.stale={advice.is_stale}>
     <header>
       <h2>"Trial ducks"</h2>
+      <ChosenName/>
       <label class="setting">
         <input
           type="checkbox"
