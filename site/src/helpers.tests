@@ -115,6 +115,20 @@ pub fn draw(tab: BrowserTab, places: [(F64, F64)]) {
   tab.pointer_up()
 }
 
+// This uses the keyboard's cursor, which lands on a multiple of 5 exactly.
+pub fn place_container(tab: BrowserTab, x: Int, y: Int) {
+  tab.click("Container")
+  tab.focus("Cursor")
+  (from_x, from_y) = place_of(tab, ".cursor")
+  for (gap, back, forth) in [(F64(x) - from_x, "left", "right"), (F64(y) - from_y, "up", "down")] {
+    (way, steps) = (if gap < 0.0 { back } else { forth }, (gap.abs() / 5.0).to_int_clamped())
+    for _ in 0..steps / 5 { tab.press("shift+{way}") }
+    for _ in 0..steps % 5 { tab.press(way) }
+  }
+
+  for _ in 0..2 { tab.press("enter") }
+}
+
 // Whether an element's transform puts it at this place, give or take a pixel of the screen.
 pub fn is_drawn_at(tab: BrowserTab, selector: Str, x: F64, y: F64) -> Bool {
   (drawn_x, drawn_y) = place_of(tab, selector)

@@ -1,7 +1,7 @@
 // Adding, moving and removing the pieces of a chart.
 import ../music/tuning { Note, Voice }
 import ./chart { Chart, Gate, max_currents, max_gates, max_islands }
-import ./container { Color }
+import ./container { Color, Container, max_containers }
 import ./land { Island, largest_island, smallest_island }
 import ./line { Line }
 import ./point { Point }
@@ -20,12 +20,13 @@ pub type Piece = container(Color) | current(Size) | gate(Size) | island(Size)
 // What the pointer can take hold of.
 pub type Grip = whole(Piece) | start_buoy(gate: Size) | end_buoy(gate: Size)
 
-pub table Refusal   | message: Str {
-  short_stroke      | "Hold and drag to paint. A loop makes a swirl, and a line makes a stream."
-  short_gate        | "Hold and drag across the lanes to string a chime."
-  too_many_currents | "The sea has room for {max_currents} currents. Remove one first."
-  too_many_gates    | "The sea has room for {max_gates} chimes. Remove one first."
-  too_many_islands  | "The sea has room for {max_islands} islands. Remove one first."
+pub table Refusal     | message: Str {
+  short_stroke        | "Hold and drag to paint. A loop makes a swirl, and a line makes a stream."
+  short_gate          | "Hold and drag across the lanes to string a chime."
+  too_many_currents   | "The sea has room for {max_currents} currents. Remove one first."
+  too_many_gates      | "The sea has room for {max_gates} chimes. Remove one first."
+  too_many_islands    | "The sea has room for {max_islands} islands. Remove one first."
+  too_many_containers | "The sea has room for {max_containers} containers. Remove one first."
 }
 
 pub fn Grip.piece(self) -> Piece {
@@ -62,10 +63,25 @@ pub fn add_island(edit chart: Chart, drag: Line) -> Piece {
   :island(chart.islands.size - 1)
 }
 
-// There's always a container, so that stays.
+// The new container is a copy of `model`, under the first name that's unused.
+pub fn add_container(edit chart: Chart, model: Container, at: Point) -> Piece {
+  color =
+    Color.all.first_where(it => chart.container(it) is none) else fail Refusal.too_many_containers
+
+  // All the earlier colors are in use, so that many containers come before it.
+  chart.containers.insert(Int(color), Container { ..model, color, at })
+  :container(color)
+}
+
+// There's always a container, so the only one stays.
+pub fn can_remove(chart: Chart, piece: Piece) -> Bool {
+  piece is not :container(_) or chart.containers.size > 1
+}
+
 pub fn remove(edit chart: Chart, piece: Piece) {
+  if not can_remove(chart, piece) { return }
   match piece {
-    :container(_) => {}
+    :container(color) => chart.containers.retain(it => it.color != color)
     :current(i) => _ = chart.currents.remove(i)
     :gate(i) => _ = chart.gates.remove(i)
     :island(i) => _ = chart.islands.remove(i)

@@ -37,3 +37,28 @@ test "two buoys that are pushed into one corner still leave a gate" {
   move(edit chart, :end_buoy(0), Vector { x: 5000.0, y: 5000.0 })
   expect chart.gates[0].line.length() == 30.0
 }
+
+type Deed = place | remove(Color)
+
+test "a container takes the first unused name, and the others keep theirs" (deeds: List<Deed>) {
+  var chart = Chart {}, in_use = [true, false, false, false]
+  model = Container { color: :green, crack: 9, pitch: :low }
+  for deed in deeds {
+    match deed {
+      :place => if in_use.find(false) is some(free) {
+        color = Color.all[free]
+        expect add_container(edit chart, model, across.end) == :container(color)
+        expect chart.container(color) == Container { ..model, color, at: across.end }
+        in_use[free] = true
+      } else {
+        expect add_container(edit chart, model, across.end) fails Refusal.too_many_containers
+      }
+      :remove(color) => {
+        remove(edit chart, :container(color))
+        if in_use.count(it => it) > 1 { in_use[Int(color)] = false }
+      }
+    }
+
+    expect chart.containers.map(it => it.color) == Color.all.filter(color => in_use[Int(color)])
+  }
+}

@@ -74,6 +74,18 @@ pub fn Flotilla.collect_near(edit self, net: Point, radius: Radius) {
   @collected += in_sight - @afloat.size - @beached.size
 }
 
+// Collects one container's ducks, whether they're afloat or beached.
+pub fn Flotilla.collect_color(edit self, color: Color) {
+  claim @released == old @released and @collected >= old @collected
+  claim @afloat == (old @afloat).filter(duck => duck.color != color)
+  claim @beached == (old @beached).filter(duck => duck.color != color)
+
+  in_sight = @afloat.size + @beached.size
+  @afloat.retain(duck => duck.color != color)
+  @beached.retain(duck => duck.color != color)
+  @collected += in_sight - @afloat.size - @beached.size
+}
+
 pub fn Flotilla.collect_all(edit self) {
   claim @released == old @released and @collected == @released
 

@@ -39,6 +39,20 @@ pub fn Voyage.spill(edit self, chart: Chart) {
 pub fn Voyage.stop_spilling(edit self) { @spills.fill(Spill {}) }
 pub fn Voyage.clear_logbooks(edit self) { @logbooks.fill(Logbook()) }
 
+// A container that has gone takes its ducks, its spill and its log with it.
+pub fn Voyage.dismiss(edit self, color: Color) {
+  claim @ducks.afloat == (old @ducks.afloat).filter(duck => duck.color != color)
+  claim @ducks.beached == (old @ducks.beached).filter(duck => duck.color != color)
+  claim @ducks.released == old @ducks.released and @spill_of(color).playhead is none
+  claim every other: Color {
+    other == color or @spill_of(other) == (old self).spill_of(other)
+  }
+
+  @ducks.collect_color(color)
+  @spills[Int(color)] = Spill {}
+  @logbooks[Int(color)] = Logbook()
+}
+
 // Runs every tick that ends by `until_ms`.
 pub fn Voyage.advance(edit self, until_ms: Int, chart: Chart, waters: Waters) -> List<Happening> {
   spec ticks = max(until_ms - old @ms, 0) / tick_ms

@@ -16,6 +16,7 @@ pub const all: List<Command<Order>> = [
   Command { id: :choose(:chime), label: "String chimes", keys: "2" },
   Command { id: :choose(:island), label: "Raise islands", keys: "3" },
   Command { id: :choose(:net), label: "Use the net", keys: "4" },
+  Command { id: :choose(:container), label: "Place containers", keys: "5" },
   Command { id: :remove, label: "Remove what's selected", keys: "delete" },
   Command { id: :let_go, label: "Cancel or deselect", keys: "escape" },
   Command { id: :undo, label: "Undo", keys: "mod+z" },

@@ -12,7 +12,7 @@ import ./workbench
 // A press that strays less than this is a click, which selects a piece and doesn't move it.
 const click_slack = 3.0
 
-pub type Tool = current | chime | island | net
+pub type Tool = current | chime | island | net | container
 
 // `grip` is what the press landed on, and `chart` is the one that it was pressed in.
 pub data Gesture { pointer: Int, tool: Tool, grip: Grip?, chart: Chart, trail: List<Vector> }
@@ -77,7 +77,9 @@ pub fn finish(pointer: Int) {
   playback.lift_net()
   if ended.grip is not none {
     workbench.keep_preview()
-  } else if ended.is_click() and ended.tool != :island and workbench.selected is not none {
+  } else if ended.is_click()
+      and ended.tool is not :island | :container
+      and workbench.selected is not none {
     workbench.select(none)
   } else {
     add_piece(ended) catch refusal { toasts.show(refusal.message) }
@@ -111,6 +113,7 @@ fn add_piece(drawn: Gesture) {
     :chime => editing.add_gate(edit chart, drawn.line())
     :island => editing.add_island(edit chart, drawn.line())
     :net => return
+    :container => editing.add_container(edit chart, workbench.chosen, drawn.line().end)
   }
 
   workbench.settle(chart)

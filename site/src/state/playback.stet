@@ -1,5 +1,6 @@
 // The voyage that's under way, and the frames that drive it.
 import widgets/toasts
+import ../sea/container { Color }
 import ../sea/point { Point }
 import ../sea/voyage { Cause, Happening, Voyage }
 import ./audio
@@ -57,6 +58,13 @@ pub fn collect_all() {
 pub fn end_voyage() {
   collect_all()
   @voyage.clear_logbooks()
+}
+
+// This can't wait for a frame, since the container might be back by then.
+pub fn dismiss_lost_containers() {
+  for color in Color.all {
+    if workbench.settled.container(color) is none { @voyage.dismiss(color) }
+  }
 }
 
 pub fn lower_net(at: Point) {

@@ -9,6 +9,7 @@ import ../sea/editing { Piece }
 import ../sea/flow { Flow }
 import ../sea/waters { Waters }
 import ./locker
+import ./playback
 
 const undo_steps = 200
 
@@ -150,6 +151,7 @@ fn save_as_step(next: Chart) {
 fn save(next: Chart) -> Text {
   was_own = @desk.own_id() is not none
   @desk.change_to(next, locker.spare_id())
+  playback.dismiss_lost_containers()
   id = @desk.own_id() else panic("a sea that has been changed is the listener's own")
   locker.save(id, own_sea(id))
   locker.mark_as_latest(id)
@@ -171,6 +173,7 @@ pub fn follow_other_tab() {
   is_gone = before.showing is :own(id) and not @desk.seas.has(id)
   if not is_gone { @desk.open(before.showing) }
   if @settled != before.shown() { let_go() }
+  playback.dismiss_lost_containers()
 
   // Undo would otherwise erase the other tab's work.
   @histories.retain((id, _) => @own_seas.get(id)?.chart == before.seas.get(id)?.chart)

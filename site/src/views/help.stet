@@ -47,6 +47,10 @@ view Instructions() {
       "Each one rings once for every duck that crosses it. Click a buoy to tune it."
     </li>
     <li>
+      <strong>"Add containers. "</strong>
+      "Each has its own row, length, crack and pitch. Click one, or its row, to choose it."
+    </li>
+    <li>
       <strong>"Listen to it unravel. "</strong>
       "Ducks leave the crack in slightly different lanes, and inner lanes circle sooner."
     </li>

@@ -13,14 +13,14 @@ import ./slider { Slider }
 pub view Inspector(piece: Piece) {
   <div class="inspector">
     match piece {
-      :container(_) => <p class="hint">
-        "Drag the container into any lane. The wider its crack, the sooner the phrase comes apart."
+      :container(color) => <p class="hint">
+        "Drag {color.label} into any lane. The wider its crack, the sooner the phrase comes apart."
       </p>
       :current(index) => <CurrentSettings index={index}/>
       :gate(index) => <ChimeSettings index={index}/>
       :island(index) => <IslandSettings index={index}/>
     }
-    if piece is not :container(_) {
+    if editing.can_remove(workbench.chart, piece) {
       <button
         class="ghost icon small end"
         aria-label="Remove"

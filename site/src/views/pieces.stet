@@ -8,7 +8,7 @@ import ../sea/point { Point }
 import ../state/gestures
 import ../state/steering
 import ../state/workbench
-import ./shapes { hue_of, path_through, placed_at }
+import ./shapes { facing_downstream, hue_of, path_through, placed_at }
 
 const spiral = "M-2 -1a2 2 0 0 1 4 0a4 4 0 0 1 -8 0a6 6 0 0 1 12 0a8 8 0 0 1 -12 7"
 const waves = "M-8 -3q4 -5 8 0t8 0M-8 4q4 -5 8 0t8 0"
@@ -117,7 +117,7 @@ view BuoyHandle(label: Str, grip: Grip, at: Point) {
 
 // The crack is at the spill point, and faces downstream.
 view ContainerMark(container: Container) {
-  heading = workbench.flow.velocity_at(container.at.place()).direction()
+  faces_west = workbench.flow.velocity_at(container.at.place()).x < 0.0
   crack = F64(container.crack) / 2.0
   color = container.color
 
@@ -125,7 +125,7 @@ view ContainerMark(container: Container) {
     piece={:container(color)}
     class="container wears-{color.name}"
     aria-label="{color.label} container"
-    transform="{placed_at(container.at)} rotate({heading.angle().to_degrees().round()})"
+    transform={facing_downstream(container.at, workbench.flow)}
   >
     <g class="token">
       if workbench.chosen.color == color {
@@ -137,7 +137,7 @@ view ContainerMark(container: Container) {
         class="crack"
         d="M1 {-crack}L-4 {-crack / 2.0}L-6 -5L-12 1L-7 0L-5 {crack / 2.0 + 2.0}L1 {crack}Z"
       />
-      <text transform="translate(-37 0) rotate({if heading.x < 0.0 { 180 } else { 0 }})">
+      <text transform="translate(-37 0) rotate({if faces_west { 180 } else { 0 }})">
         {color.label}
       </text>
     </g>

@@ -47,6 +47,7 @@ test "the keyboard works every tool" {
     :chime => is_drawn_at(tab, ".chime > g:last-of-type", 500.0, 175.0)
     :island => tab.name_of(css(".selected")) == "Island 1"
     :net => duck_count(tab) == [1, 0, 0, 1]
+    :container => is_drawn_at(tab, ".selected.wears-pink", 500.0, 175.0)
   }
 }
 

@@ -1,6 +1,7 @@
 // Turns places and notes into the text that SVG wants.
 import viewport
 import ../music/tuning { Note }
+import ../sea/flow { Flow }
 import ../sea/point { Point }
 import ../sea/vector { Vector }
 
@@ -22,5 +23,10 @@ pub fn path_through(places: [Vector]) -> Text {
 }
 
 pub fn placed_at(point: Point) -> Text { "translate({coordinates(point.place())})" }
+
+pub fn facing_downstream(point: Point, flow: Flow) -> Text {
+  heading = flow.velocity_at(point.place()).direction()
+  "{placed_at(point)} rotate({heading.angle().to_degrees().round()})"
+}
 
 expect path_through([Vector { x: 1.26, y: 2.0 }, Vector { x: 3.0, y: 4.0 }]) == "M1.3 2L3 4"

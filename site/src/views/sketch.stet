@@ -2,7 +2,8 @@
 import ../sea/editing { island_from }
 import ../state/gestures
 import ../state/playback { net_radius }
-import ./shapes { path_through, placed_at }
+import ../state/workbench
+import ./shapes { facing_downstream, path_through, placed_at }
 
 pub view Sketch() {
   gesture = gestures.gesture else return
@@ -16,6 +17,9 @@ pub view Sketch() {
     :chime => <path class="sketch" d={path_through([line.start.place(), line.end.place()])}/>
     :island => <path class="sketch land" d="{path_through(island_from(line).outline())}Z"/>
     :net => <g transform={placed_at(line.end)}><Net/></g>
+    :container => <g transform={facing_downstream(line.end, workbench.flow)}>
+      <rect class="sketch token" x="-64" y="-16" width="64" height="32" rx="2"/>
+    </g>
   }
 }
 

@@ -6,17 +6,19 @@ import ../state/workbench
 import ./inspector { Inspector }
 
 table label_of(tool: Tool) -> Str {
-  :current => "Current"
-  :chime   => "Chime"
-  :island  => "Island"
-  :net     => "Net"
+  :current   => "Current"
+  :chime     => "Chime"
+  :island    => "Island"
+  :net       => "Net"
+  :container => "Container"
 }
 
 table hint_for(tool: Tool) -> Str {
-  :current => "Paint a loop for a swirl, or a line for a stream. Drag anything in the sea to move it, and click a buoy to tune its chime."
-  :chime   => "Drag across the lanes to string a chime between two buoys."
-  :island  => "Click or drag to raise an island. Ducks that meet it are beached."
-  :net     => "Hold the net in a lane, or sweep it along a beach, to collect ducks."
+  :current   => "Paint a loop for a swirl, or a line for a stream. Drag anything in the sea to move it, and click a buoy to tune its chime."
+  :chime     => "Drag across the lanes to string a chime between two buoys."
+  :island    => "Click or drag to raise an island. Ducks that meet it are beached."
+  :net       => "Hold the net in a lane, or sweep it along a beach, to collect ducks."
+  :container => "Click in a lane to place a copy of the chosen container, with a row of its own."
 }
 
 pub view Toolbar() {
@@ -50,5 +52,6 @@ view ToolIcon(tool: Tool) {
     :chime => <Icon name={icons.bell}/>
     :island => <Icon name={icons.tree_palm}/>
     :net => <Icon name={icons.lasso}/>
+    :container => <Icon name={icons.container}/>
   }
 }
