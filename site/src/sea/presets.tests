@@ -1,3 +1,4 @@
+import ./container { Color }
 import ./survey { Survey }
 import ./voyage { Cause, Happening, Voyage }
 import ./waters { Waters }
@@ -50,4 +51,25 @@ test "the first five seas play as they did when a sea had only one container" {
   expect digest(twins()) == (880, 225_517_041)
   expect digest(castaway()) == (1477, 530_764_846)
   expect digest(Preset.open_water.chart()) == (99, 909_048_602)
+}
+
+// Each is like "A4 at 335".
+fn rings_by(color: Color, happenings: [Happening], chart: Chart) -> List<Text> {
+  happenings.filter(it => it.color == color).filter_map(it => {
+    :rang(gate) = it.cause else return none
+    some("{chart.scale.note_name(gate.note)} at {it.ms}")
+  })
+}
+
+test "in North Pacific, a second container at the recommended site plays against the first" {
+  var chart = north_pacific()
+  pink = Container { color: :pink, at: Point(200.0, 150.0) }
+  survey = Survey.run(chart, pink)
+  chart.containers.push(Container { ..pink, at: survey.trials[4].site })
+  var voyage = Voyage {}
+  voyage.spill(chart)
+  happenings = voyage.advance(30_000, chart, Waters(chart.currents, chart.islands))
+  (yellows, pinks) = (rings_by(:yellow, happenings, chart), rings_by(:pink, happenings, chart))
+  expect pinks[0] == "A4 at 335" and yellows[0] == "C5 at 1260"
+  expect yellows.size == 120 and pinks.size == 109 and voyage.ducks.afloat.size == 14
 }

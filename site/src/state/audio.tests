@@ -1,5 +1,5 @@
 import test_tabs { css, role, wait }
-import ../helpers { SilentSpeaker, chimes_heard, cues_heard, open_page }
+import ../helpers { SilentSpeaker, chimes_heard, cues_heard, open_page, place_container }
 import ../music/mixer { Mixer }
 
 with test_tabs, Speaker = SilentSpeaker {}
@@ -54,10 +54,10 @@ test "at any frame rate, the speaker is asked for each sound before it's due" {
 }
 
 // The pitches at which North Pacific's C5 bell has rung, in hertz.
-fn c5_bell_pitches() -> List<F64> {
+fn c5_bell_pitches() -> List<Int> {
   cues_heard().filter_map(cue => {
     :chime(:bell, scale, 5, pitch) = cue.sound else return none
-    some(scale.hertz(5, pitch: pitch).round())
+    some(scale.hertz(5, pitch: pitch).round().to_int_clamped())
   })
 }
 
@@ -71,5 +71,19 @@ test "a change of pitch reaches a duck that's afloat, but not the buoy or its tu
   wait(9s)
   tab.click(css(".chime text", text: "C5"))
   tab.click(role(:button, "C5"))
-  expect c5_bell_pitches() == [262.0, 1047.0, 523.0]
+  expect c5_bell_pitches() == [262, 1047, 523]
+}
+
+test "at one bell, each container's ducks ring at their own pitch" {
+  set_time_limit(2m)
+  tab = open_page()
+  place_container(tab, 200, 150)
+  tab.type("Pitch", "Low")
+  tab.click("Spill the ducks")
+  wait(6s)
+  expect c5_bell_pitches().sorted() == List.filled(7, 262) + List.filled(7, 523)
+  tab.type("Pitch", "High")
+  wait(9s)
+  expect c5_bell_pitches()[14..].sorted() == List.filled(7, 523) + List.filled(7, 1047)
+  expect tab.texts(css(".chime text"))[0] == "C5"
 }

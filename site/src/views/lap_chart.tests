@@ -1,5 +1,7 @@
 import test_tabs { BrowserTab, css, wait }
-import ../helpers { SilentSpeaker, cues_heard, duck_count, open_page, open_ready_made }
+import ../helpers {
+  SilentSpeaker, chosen, cues_heard, duck_count, open_page, open_ready_made, place_container,
+}
 import ../music/speaker { Speaker }
 import ../music/synth { Sound }
 
@@ -52,4 +54,16 @@ test "the sentence tells of the castaways, and goes on timing the others" {
   expect tab.is_visible(
     "The phrase first rang G4 for 2.9 s. So far, 3 of its ducks have been beached. On lap 6 the other 4 took 10.1 s."
   )
+}
+
+test "every container's phrase is logged, and the chosen one's is shown" {
+  set_time_limit(3m)
+  tab = open_ready_made("Sea Harp")
+  place_container(tab, 720, 300)
+  tab.click("Spill the ducks")
+  wait(35s)
+  expect chosen(tab) == "Pink" and tab.has_text(css(".laps"), "The phrase first rang C4")
+  tab.click("Choose Yellow")
+  expect chosen(tab) == "Yellow" and tab.count(css(".thread")) == 3
+  expect tab.is_visible("The phrase first rang E♭4 for 2.0 s. On lap 5 it took 2.2 s.")
 }

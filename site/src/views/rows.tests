@@ -1,6 +1,6 @@
 import test_tabs { css, wait }
 import ../helpers {
-  SilentSpeaker, box_of, choose_sea, chosen, draw, duck_count, is_drawn_at, listed_seas,
+  SilentSpeaker, box_of, choose_sea, chosen, cues_heard, draw, duck_count, is_drawn_at, listed_seas,
   open_shared, pattern, rows, set_length, with_pink,
 }
 import ../music/speaker { Speaker }
@@ -73,4 +73,28 @@ test "a container that isn't chosen can be dragged or nudged, though it's then d
   tab.finger_move(css("#sea"), 130.0, 220.0)
   tab.finger_up()
   expect chosen(tab) == "Pink" and is_drawn_at(tab, ".container.wears-pink", 150.0, 200.0)
+}
+
+// When ducks have left the container at this distance from the sea's west edge.
+fn squeaks_near(x: F64) -> List<Int> {
+  pan = 0.8 * (x / 500.0 - 1.0)
+  cues_heard().filter(cue => cue.sound == :squeak and cue.pan.is_near(pan, 0.01)).map(cue => cue.ms)
+}
+
+test "rows of three and four loop against each other, or without Repeat play once" {
+  tab = open_shared(with_pink())
+  set_length(tab, 3)
+  tab.click(box_of(:pink, 4))
+  set_length(tab, 4)
+  tab.click("Repeat")
+  tab.click("Spill the ducks")
+  wait(2700ms)
+  expect squeaks_near(262.0) == [0, 600, 1200, 1800, 2400]
+  expect squeaks_near(200.0) == [0, 800, 1600, 2400]
+  for name in ["Collect all", "Repeat", "Spill the ducks"] { tab.click(name) }
+  wait(4s)
+  expect duck_count(tab) == [11, 2, 0, 9]
+  tab.click("Choose Yellow")
+  set_length(tab, 16)
+  expect pattern(tab) == usual
 }

@@ -1,5 +1,5 @@
 import test_tabs { BrowserTab, css, role, wait }
-import ../helpers { draw, is_drawn_at, open_page, place_of }
+import ../helpers { chosen, draw, is_drawn_at, open_page, pattern, place_container, place_of }
 import ../sea/chart { Chart }
 import ../sea/current { oval }
 import ../sea/point { Point }
@@ -116,4 +116,31 @@ test "a sea with no chime gets advice, and one whose chime is out of reach says 
   wait(1s)
   expect column(tab, 2)[7] == "silent" and tab.count(css(".best")) == 0
   expect tab.has_text(css(".advice"), "they ring nothing")
+}
+
+test "the trials use the chosen container's place and crack, and Move there moves it alone" {
+  set_time_limit(2m)
+  tab = open_page()
+  place_container(tab, 200, 150)
+  wait(1s)
+  expect chosen(tab) == "Pink" and pattern(tab, color: :pink) == pattern(tab)
+  expect column(tab, 1)[7].ends_with("here") and column(tab, 2)[7] == "9.5 s"
+  expect tab.texts(css(".letter.best")) == ["E"] and spreads(tab)[4] == 35
+  (x, y) = place_of(tab, ".site.best")
+  tab.click("Move there")
+  expect is_drawn_at(tab, ".container.wears-pink", x, y)
+  expect place_of(tab, ".container.wears-yellow") == (262.0, 232.0)
+  tab.type("Crack", "12")
+  wait(1s)
+  expect spreads(tab)[4] == 107
+
+  tab.click("Choose Yellow")
+  wait(1s)
+  expect chosen(tab) == "Yellow" and tab.value("Crack") == "4" and spreads(tab)[4] == 35
+  expect column(tab, 1)[7].ends_with("here") and column(tab, 2)[7] == "8.3 s"
+  expect spreads(tab)[7] == 74
+
+  // One container may go right on top of another.
+  tab.click("Move there")
+  expect place_of(tab, ".container.wears-yellow") == place_of(tab, ".container.wears-pink")
 }
