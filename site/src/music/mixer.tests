@@ -130,7 +130,7 @@ fn listen_to(preset: Preset) -> List<Heard> {
 
 test "a ready-made sea on Repeat loses no ring, and gives each over half a second" {
   set_time_limit(2m)
-  preset: Preset = each(:north_pacific, :harp, :twins, :castaway)
+  preset: Preset = each(:north_pacific, :harp, :twins, :castaway, :cross_rhythm)
   heard = listen_to(preset)
   expect heard.size > 2000 and heard.all(it => not it.is_cut or it.end - it.time > 0.5)
 

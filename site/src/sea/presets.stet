@@ -8,12 +8,13 @@ import ./land { Island }
 import ./line { Line }
 import ./point { Point }
 
-pub table Preset | label: Str        | blurb: Str {
-  north_pacific  | "North Pacific"   | "Five chimes round one great gyre"
-  harp           | "Sea Harp"        | "Every duck strums a scale"
-  twins          | "The Twins"       | "Some ducks take the short way round"
-  castaway       | "Castaway Stream" | "Not every duck gets past the island"
-  open_water     | "Open Water"      | "An empty sea to paint your own"
+pub table Preset | label: Str           | blurb: Str {
+  north_pacific  | "North Pacific"      | "Five chimes round one great gyre"
+  harp           | "Sea Harp"           | "Every duck strums a scale"
+  twins          | "The Twins"          | "Some ducks take the short way round"
+  castaway       | "Castaway Stream"    | "Not every duck gets past the island"
+  cross_rhythm   | "Three Against Four" | "A bass, a tune and a descant"
+  open_water     | "Open Water"         | "An empty sea to paint your own"
 }
 
 pub fn Preset.chart(self) -> Chart {
@@ -22,6 +23,7 @@ pub fn Preset.chart(self) -> Chart {
     :harp => harp()
     :twins => twins()
     :castaway => castaway()
+    :cross_rhythm => cross_rhythm()
     :open_water => Chart {}
   }
 }
@@ -90,6 +92,34 @@ fn castaway() -> Chart {
     ],
     containers: [Container { at: Point(255.0, 250.0), crack: 16 }],
     scale: :suspended,
+  }
+}
+
+// The bass and the tune share the west swirl, in lanes that pass different chimes.
+fn cross_rhythm() -> Chart {
+  west = Current { ..oval(Point(330.0, 300.0), 230.0, 215.0), pace: 4 }
+  east = Current { ..oval(Point(790.0, 300.0), 130.0, 190.0), pace: 4, is_reversed: true }
+  tune = Container { at: Point(165.0, 180.0), row: row_of("x.x..x..x.x..x..") }
+  bass = Container { color: :pink, at: Point(345.0, 200.0), row: row_of("x...x..."), pitch: :low }
+  descant = Container {
+    color: :green,
+    at: Point(870.0, 200.0),
+    row: row_of("x..x..x..x.."),
+    pitch: :high,
+  }
+
+  Chart {
+    currents: [west, east],
+    gates: [
+      gate_between(Point(330.0, 135.0), Point(330.0, 50.0), 7, :bell),
+      gate_between(Point(475.0, 385.0), Point(550.0, 430.0), 5, :bell),
+      gate_between(Point(185.0, 385.0), Point(110.0, 430.0), 4, :bell),
+      gate_between(Point(365.0, 265.0), Point(430.0, 200.0), 0, :gong),
+      gate_between(Point(330.0, 350.0), Point(330.0, 440.0), 3, :wood),
+      gate_at(east, 12.0, 6, :wood),
+      gate_at(east, 6.0, 3, :glass),
+    ],
+    containers: [tune, bass, descant],
   }
 }
 

@@ -10,7 +10,7 @@ fn first_seconds(chart: Chart, seconds: Int) -> List<Happening> {
 }
 
 test "every ready-made sea rings all its chimes, and has a spill point to recommend" {
-  preset: Preset = each(:north_pacific, :harp, :twins, :castaway)
+  preset: Preset = each(:north_pacific, :harp, :twins, :castaway, :cross_rhythm)
   happenings = first_seconds(preset.chart(), 20)
   for gate in preset.chart().gates { expect happenings.any(it => it.cause == Cause.rang(gate)) }
   for container in preset.chart().containers {
@@ -72,4 +72,19 @@ test "in North Pacific, a second container at the recommended site plays against
   (yellows, pinks) = (rings_by(:yellow, happenings, chart), rings_by(:pink, happenings, chart))
   expect pinks[0] == "A4 at 335" and yellows[0] == "C5 at 1260"
   expect yellows.size == 120 and pinks.size == 109 and voyage.ducks.afloat.size == 14
+}
+
+test "in Three Against Four, every container's ducks ring, in two swirls, and none is beached" {
+  chart = cross_rhythm()
+  expect chart.containers.map(it => (it.row.length, it.pitch))
+    == [(16, :middle), (8, :low), (12, :high)]
+  var voyage = Voyage { repeats: each(false, true) }
+  voyage.spill(chart)
+  happenings = voyage.advance(60_000, chart, Waters(chart.currents, chart.islands))
+  expect not happenings.any(it => it.cause == :beached)
+  notes = chart.containers.map(it => {
+    Set.of(rings_by(it.color, happenings, chart).map(ring => "{ring.first_bytes(2)}")).keys()
+  })
+
+  expect notes == [["E5", "C5", "A4"], ["C4", "G4"], ["D5", "G4"]]
 }

@@ -1,5 +1,8 @@
 import test_tabs { BrowserTab, css, open_tab }
-import ../helpers { choose_sea, listed_seas, open_page, pattern }
+import ../helpers {
+  box_of, choose_sea, listed_seas, open_page, pattern, place_container, set_length,
+}
+import ../sea/container { Color }
 
 with test_tabs
 
@@ -124,4 +127,38 @@ test "a ready-made sea can follow a shared one, and undoing a change to it leave
   expect listed_seas(tab) == ["My North Pacific", "My Sea Harp (showing)"]
   choose_sea(tab, "My North Pacific")
   expect pattern(tab) == own
+}
+
+// Each container's boxes, length, crack and pitch.
+fn settings(tab: BrowserTab) -> List<Text> {
+  Color.all.map(color => {
+    tab.click("Choose {color.label}")
+    values = ["Length", "Crack", "Pitch"].map(name => tab.value(name))
+    "{pattern(tab, color: color)} {values.join(" ")}"
+  })
+}
+
+test "four containers are the same after a reload and through Share, with their spare boxes" {
+  set_time_limit(2m)
+  tab = open_page()
+  for x in [450, 500, 550] { place_container(tab, x, 300) }
+  for i, color in Color.all {
+    tab.click(box_of(color, 13 + i))
+    tab.type("Crack", "{5 + i}")
+    set_length(tab, 1 + 4 * i)
+    tab.type("Pitch", ["High", "Low", "Middle", "Low"][i])
+  }
+
+  expected: List<Text> = [
+    "x..x..x.x.xxx.x. 1 5 high",
+    "x..x..x.x.xx.xx. 5 6 low",
+    "x..x..x.x.xx.... 9 7 middle",
+    "x..x..x.x.xx..xx 13 8 low",
+  ]
+
+  tab.reload()
+  expect settings(tab) == expected
+  tab.click("Share")
+  link = tab.copied()?.cut('#').1 else panic("no link was copied")
+  expect settings(open_tab("/#{link}", browser: "friend")) == expected
 }

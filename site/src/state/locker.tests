@@ -1,5 +1,5 @@
 import test_tabs { css, wait }
-import ../helpers { choose_sea, delete_sea, listed_seas, open_page, pattern, set_tempo }
+import ../helpers { choose_sea, delete_sea, listed_seas, open_page, pattern, rows, set_tempo }
 import ../sea/presets { Preset }
 import ../sea/sharing { fragment_for }
 
@@ -67,6 +67,8 @@ test "a sea that was saved or shared with only one container plays the same piec
   }
 
   expect pattern(tab) == "xx.x..x.x.xx..x." and tab.value("Crack") == "9"
+  expect rows(tab) == ["Yellow: 0 afloat"]
+  expect tab.value("Length") == "16" and tab.value("Pitch") == "middle"
   tab.click("Spill the ducks")
   wait(15s)
   expect tab.is_visible("The phrase first rang C5 for 3.5 s. On lap 3 it took 3.5 s.")

@@ -1,6 +1,7 @@
 import test_tabs { BrowserTab, css, wait }
 import ../helpers {
-  SilentSpeaker, choose_sea, delete_sea, duck_count, listed_seas, open_page, pattern, set_tempo,
+  SilentSpeaker, choose_sea, chosen, delete_sea, duck_count, listed_seas, open_page, pattern, rows,
+  set_tempo,
 }
 import ../music/speaker { Speaker }
 import ../sea/presets { Preset }
@@ -49,6 +50,20 @@ test "looking and spilling add nothing, and a second change to Sea Harp gets a n
   choose_sea(tab, "Sea Harp")
   for box in [3, 4] { tab.click("Box {box}") }
   expect listed_seas(tab) == ["My North Pacific", "My Sea Harp", "My Sea Harp 2 (showing)"]
+}
+
+test "choosing each container of Three Against Four and spilling adds no sea" {
+  tab = open_page()
+  choose_sea(tab, "Three Against Four")
+  for name in ["Pink", "Green", "Yellow"] {
+    tab.click("Choose {name}")
+    expect chosen(tab) == name
+  }
+
+  tab.click("Spill the ducks")
+  wait(4s)
+  expect rows(tab) == ["Yellow: 6 afloat", "Pink: 2 afloat", "Green: 4 afloat"]
+  expect listed_seas(tab) == []
 }
 
 test "each sea has its own Undo and Redo, which wait while another is showing" {

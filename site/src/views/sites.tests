@@ -37,7 +37,7 @@ fn expect_clear_labels(tab: BrowserTab, chart: Chart, count: Int, has_times: Boo
 
 test "nothing lies over a site's label in any ready-made sea, on a laptop or a phone" {
   set_time_limit(3m)
-  preset: Preset = each(:north_pacific, :harp, :twins, :castaway)
+  preset: Preset = each(:north_pacific, :harp, :twins, :castaway, :cross_rhythm)
   tab = open_ready_made(preset.label)
 
   // The container takes the place of one label, and may crowd the others.
