@@ -24,10 +24,10 @@ body { background: var(--deep); }
 
 .app {
   /* The sea is as wide as it can be while the controls below it stay in the window. */
-  --sea-width: max(520px, (100dvh - 222px - var(--rows) * 42px) * 5 / 3);
+  --sea-width: max(520px, (100dvh - 226px - var(--rows) * 42px) * 5 / 3);
 
   display: grid;
-  grid-template-columns: minmax(0, max(900px, var(--sea-width))) 330px;
+  grid-template-columns: minmax(0, max(960px, var(--sea-width))) 330px;
   justify-content: center;
   align-content: start;
   gap: 10px 16px;

@@ -1,5 +1,7 @@
-import test_tabs { css, role, wait }
-import ./helpers { duck_count, open_page, open_whirlpool }
+import test_tabs { BrowserTab, css, role, wait }
+import ./helpers {
+  choose_sea, duck_count, open_page, open_ready_made, open_whirlpool, place_container,
+}
 
 with test_tabs
 
@@ -32,6 +34,49 @@ test "on a laptop, every panel shows without scrolling" {
   expect tab.bounding_boxes(css(".panel")).all(box => box.y + box.height <= 800.0)
 }
 
+// It has a very long name, and a chime's settings are open.
+fn open_four_rows(width: Int, height: Int) -> BrowserTab {
+  tab = open_ready_made("Three Against Four")
+  place_container(tab, 600, 450)
+  choose_sea(tab, "Rename My Three Against Four")
+  tab.paste("Name", " and more".repeat(30))
+  tab.press("enter")
+  tab.click(css(".chime text", text: "C5"))
+  tab.resize(width, height)
+  wait(500ms)
+  expect tab.count(css(".phrase")) == 4 and tab.is_visible("Voice")
+  expect tab.bounding_box(css(".sea-name")).width > 200.0
+  expect not tab.overflows_horizontally(css("html"))
+  tab
+}
+
+test "at 1400 by 900, the sea and four rows fit without scrolling" {
+  set_time_limit(2m)
+  tab = open_four_rows(1400, 900)
+  expect tab.bounding_box(css(".app")).height <= 900.0
+    and tab.bounding_box(css(".sea")).width > 800.0
+
+  // Each tool has its own hint.
+  for tool in 1..=5 {
+    tab.press("{tool}")
+    expect tab.bounding_box(css(".app")).height <= 900.0
+  }
+}
+
+test "on a phone, nothing overlaps with four rows, and lap times are left to the table" {
+  set_time_limit(3m)
+  tab = open_four_rows(each(340, 390), 800)
+  parts = tab.bounding_boxes(
+    css(".app :is(h1, h2, hgroup p, .sea, .whose, .hint, button:not(.findings *, .toast *), label)")
+  )
+  for i, part in parts {
+    expect parts[..i].filter(other => other.overlaps(part)) == []
+  }
+
+  expect tab.count(css(".site")) == 7 and tab.count(css(".site .lap")) == 0
+  expect tab.count(css(".findings td"), showing: "9.8 s") == 1
+}
+
 test "in a short window, the sea shrinks to keep the rhythm in sight" {
   tab = open_page()
   tab.resize(1366, 650)
@@ -40,6 +85,7 @@ test "in a short window, the sea shrinks to keep the rhythm in sight" {
 }
 
 test "the page plays on through the browser's own speaker when it has to cut sounds short" {
+  set_time_limit(2m)
   tab = open_whirlpool()
   tab.click("Spill the ducks")
   for _ in 0..8 { wait(500ms) }

@@ -64,6 +64,14 @@ pub fn Desk.shown(self) -> Chart {
   }
 }
 
+pub fn Desk.shown_name(self) -> Text {
+  match @showing {
+    :own(id) => @seas.get(id)?.name else panic("the sea that's showing is on the list")
+    :ready_made(preset) => preset.label
+    :shared(_) => "Shared Sea"
+  }
+}
+
 pub fn Desk.open(edit self, choice: Choice) {
   require if choice is :own(id) { @seas.has(id) } else { true }
   claim @showing == choice and identical(@seas, old @seas)
@@ -92,17 +100,13 @@ pub fn Desk.change_to(edit self, next: Chart, spare_id: Str) {
   }
 
   if next == @shown() { return }
-  title = match @showing {
-    :own(id) => {
-      if edit @seas.get(id) is some(sea) { sea.chart = next }
-      return
-    }
-    :ready_made(preset) => preset.label
-    :shared(_) => "Shared Sea"
+  if @showing is :own(id) {
+    if edit @seas.get(id) is some(sea) { sea.chart = next }
+    return
   }
 
   place = 1 + (@seas.map((_, sea) => sea.place).max() else 0)
-  @seas[spare_id] = OwnSea { name: free_name("My {title}", @seas), place, chart: next }
+  @seas[spare_id] = OwnSea { name: free_name("My {@shown_name()}", @seas), place, chart: next }
   @showing = :own(spare_id)
 }
 

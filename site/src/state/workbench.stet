@@ -30,6 +30,7 @@ var is_amending = false
 
 pub live own_seas = @desk.seas
 pub live showing = @desk.showing
+pub live sea_name = @desk.shown_name()
 pub live settled = @desk.shown()
 pub live chart = @draft else @settled
 pub live chosen = @chart.containers.first_where(it => it.color == @picked) else @chart.containers[0]

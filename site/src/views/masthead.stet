@@ -1,4 +1,4 @@
-// The page's title, and the buttons that act on the whole chart.
+// The page's title, the open sea's name, and the buttons that act on the whole chart.
 import icons { Icon }
 import ../state/audio
 import ../state/links
@@ -11,7 +11,8 @@ pub view Masthead() {
   <header class="masthead">
     <hgroup>
       <h1>"Ducks on the Gyre"</h1>
-      <p>"Spill a rhythm into the sea, and hear it unravel with every lap."</p>
+      <p class="sea-name" title={workbench.sea_name}>{workbench.sea_name}</p>
+      <p class="tagline">"Spill a rhythm into the sea, and hear it unravel with every lap."</p>
     </hgroup>
     <div class="actions">
       <Volume/>

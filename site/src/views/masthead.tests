@@ -1,5 +1,5 @@
 import test_tabs { css, wait }
-import ../helpers { duck_count, open_page, pattern }
+import ../helpers { choose_sea, delete_sea, duck_count, open_page, open_shared, pattern, with_pink }
 
 with test_tabs
 
@@ -22,4 +22,20 @@ test "ducks that are spilled on open water stay afloat, and the page says what's
   tab.click("Spill the ducks")
   wait(1s)
   expect duck_count(tab) == [2, 2, 0, 0] and tab.has_text(css(".advice"), "Paint a swirl")
+}
+
+test "the open sea's name shows, whether it's shared, ready-made or your own" {
+  tab = open_shared(with_pink())
+  name = css(".sea-name")
+  expect tab.texts(name) == ["Shared Sea"]
+  choose_sea(tab, "Sea Harp")
+  expect tab.texts(name) == ["Sea Harp"]
+  tab.click("Box 2")
+  expect tab.texts(name) == ["My Sea Harp"]
+  choose_sea(tab, "Rename My Sea Harp")
+  tab.type("Name", "Slow tide")
+  tab.press("enter")
+  expect tab.texts(name) == ["Slow tide"]
+  delete_sea(tab, "Slow tide")
+  expect tab.texts(name) == ["North Pacific"]
 }
