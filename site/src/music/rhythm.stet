@@ -30,7 +30,11 @@ pub data Row is Json { boxes: Rhythm, length: Length = box_count }
 // The row is as long as its pattern.
 pub fn row_of(pattern: Str) -> Row { Row { boxes: rhythm_of(pattern), length: pattern.size } }
 
-pub fn Row.has_duck(self) -> Bool { @boxes[..@length].has(true) }
+pub fn Row.has_duck(self) -> Bool {
+  claim result == any box in 0..@length { @boxes[box] }
+
+  @boxes[..@length].has(true)
+}
 
 // `wait` is what's left of the present box, in milliseconds times the tempo. What a step overshoots
 // is taken from the next box, so the beat never drifts.
@@ -81,14 +85,53 @@ pub proof fn a_phrase_is_spilled_whole(ms: Int, row: Row, tempo: Tempo) {
   claim Playhead().ducks_within(ms, row, tempo, false)
     == row.boxes[..row.length].count(has_duck => has_duck)
 
-  the_row_is_counted(row, 0)
+  the_row_is_counted(row, 0, row.length)
 }
 
-proof fn the_row_is_counted(row: Row, first: Size) {
-  require first <= row.length
-  decreases row.length - first
-  claim full_boxes(row, first, row.length - first)
-    == row.boxes[first..row.length].count(has_duck => has_duck)
+// With Repeat, each pass has one duck for each of those boxes. `ms` is in box `box` of a pass, and
+// that many `passes` came before it.
+pub proof fn every_pass_is_spilled_whole(
+  ms: Size,
+  passes: Size,
+  box: Size,
+  row: Row,
+  tempo: Tempo,
+) {
+  require box < row.length, ms * tempo / half_minute == passes * row.length + box
+  claim Playhead().ducks_within(ms, row, tempo, true)
+    == passes * row.boxes[..row.length].count(has_duck => has_duck)
+      + row.boxes[..box + 1].count(has_duck => has_duck)
 
-  if first < row.length { the_row_is_counted(row, first + 1) }
+  the_passes_are_counted(row, passes, box + 1)
+}
+
+proof fn the_passes_are_counted(row: Row, passes: Size, boxes: Size) {
+  require boxes <= row.length
+  claim full_boxes(row, 0, passes * row.length + boxes)
+    == passes * row.boxes[..row.length].count(has_duck => has_duck)
+      + row.boxes[..boxes].count(has_duck => has_duck)
+
+  if passes == 0 {
+    the_row_is_counted(row, 0, boxes)
+  } else {
+    the_row_comes_round(row, 0, (passes - 1) * row.length + boxes)
+    the_passes_are_counted(row, passes - 1, boxes)
+  }
+}
+
+proof fn the_row_is_counted(row: Row, first: Size, end: Size) {
+  require first <= end <= row.length
+  decreases end - first
+  claim full_boxes(row, first, end - first) == row.boxes[first..end].count(has_duck => has_duck)
+
+  if first < end { the_row_is_counted(row, first + 1, end) }
+}
+
+proof fn the_row_comes_round(row: Row, first: Size, more: Int) {
+  require first <= row.length, more >= 0
+  decreases row.length - first
+  claim full_boxes(row, first, row.length - first + more)
+    == row.boxes[first..row.length].count(has_duck => has_duck) + full_boxes(row, 0, more)
+
+  if first < row.length { the_row_comes_round(row, first + 1, more) }
 }

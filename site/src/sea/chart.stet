@@ -61,6 +61,12 @@ pub fn ChartV1.upgraded(self) -> Chart {
 }
 
 pub fn Chart.container(self, color: Color) -> Container? {
+  claim if result is some(found) {
+    found.color == color and @containers.has(found)
+  } else {
+    every other in @containers { other.color != color }
+  }
+
   @containers.first_where(container => container.color == color)
 }
 

@@ -65,6 +65,19 @@ pub fn add_island(edit chart: Chart, drag: Line) -> Piece {
 
 // The new container is a copy of `model`, under the first name that's unused.
 pub fn add_container(edit chart: Chart, model: Container, at: Point) -> Piece {
+  claim fails == every color: Color { (old chart).container(color) is not none }
+  claim if fails {
+    chart == old chart
+  } else {
+    result is :container(color)
+      and (old chart).container(color) is none
+      and (every earlier: Color {
+        Int(earlier) >= Int(color) or (old chart).container(earlier) is not none
+      })
+      and chart.containers.has(Container { ..model, color, at })
+      and chart.containers.filter(it => it.color != color) == old chart.containers
+  }
+
   color =
     Color.all.first_where(it => chart.container(it) is none) else fail Refusal.too_many_containers
 
@@ -79,6 +92,14 @@ pub fn can_remove(chart: Chart, piece: Piece) -> Bool {
 }
 
 pub fn remove(edit chart: Chart, piece: Piece) {
+  // The other containers keep their names and all their settings.
+  claim chart.containers
+    == if piece is :container(color) and old chart.containers.size > 1 {
+      (old chart.containers).filter(it => it.color != color)
+    } else {
+      old chart.containers
+    }
+
   if not can_remove(chart, piece) { return }
   match piece {
     :container(color) => chart.containers.retain(it => it.color != color)

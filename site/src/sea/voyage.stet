@@ -1,7 +1,7 @@
 // Plays a chart: the containers spill ducks in rhythm, and the sea carries them.
 import ../music/rhythm { Playhead }
 import ./chart { Chart, Gate }
-import ./container { Color, max_containers }
+import ./container { Color, Container, max_containers }
 import ./flotilla { Duck, Flotilla, Ring, max_in_sight, rings_due }
 import ./line { Line }
 import ./logbook { Logbook }
@@ -10,6 +10,7 @@ import ./spill { Spill, Ticks }
 import ./waters { Waters, tick_ms }
 
 part lemmas/voyage
+part lemmas/solo
 
 pub type Cause = spilled | rang(Gate) | beached
 
@@ -110,14 +111,41 @@ fn Voyage.tick(edit self, chart: Chart, waters: Waters) -> List<Happening> {
   spec ends = carried((old self).next_adrift(chart, waters), waters)
   claim @ducks.afloat == ends.filter(duck => not waters.is_land(duck.at))
 
+  happenings = @release_all_due(chart, waters)
+  @ms += tick_ms
+  happenings + @drift(chart, waters)
+}
+
+fn Voyage.release_all_due(edit self, chart: Chart, waters: Waters) -> List<Happening> {
+  claim @ms == old @ms and @repeats == old @repeats
+  claim result == splashes((old self).next_spilled(Color.all, chart, waters), @ms)
+  claim every color: Color { @spill_of(color) == (old self).next_spill(color, chart) }
+  claim every color: Color {
+    spilled_by(color, result) == (old self).ducks_due(color, 1, chart)
+  }
+
+  claim @ducks.released == old @ducks.released + result.size
+  claim @ducks.afloat == (old self).next_adrift(chart, waters)
+
+  proof one_duck_for_each_box(self, chart, waters)
   var happenings = List<Happening>()
-  for color in Color.all {
+  for done, color in Color.all {
+    // The claims hold of the colors that are done.
+    invariant @ms == old @ms and @repeats == old @repeats
+    invariant happenings == splashes((old self).next_spilled(Color.all[..done], chart, waters), @ms)
+    invariant @ducks.released == old @ducks.released + happenings.size
+    invariant @ducks.afloat
+      == newest(old @ducks.afloat + (old self).next_spilled(Color.all[..done], chart, waters))
+    invariant every it: Color {
+      @spill_of(it)
+        == if Int(it) < done { (old self).next_spill(it, chart) } else { (old self).spill_of(it) }
+    }
+
     at = @release_if_due(color, chart, waters) else continue
     happenings.push(Happening { ms: @ms, color, at, cause: :spilled })
   }
 
-  @ms += tick_ms
-  happenings + @drift(chart, waters)
+  happenings
 }
 
 // Returns where a duck was released, if one was.
@@ -152,6 +180,7 @@ fn Voyage.drift(edit self, chart: Chart, waters: Waters) -> List<Happening> {
   claim result
     == chimes(old @ducks.afloat, chart, waters, @ms) + landings(old @ducks.afloat, waters, @ms)
   claim result.count(it => it.cause == :spilled) == 0
+  claim every color: Color { spilled_by(color, result) == 0 }
   claim every it in result { it.ms == @ms }
   claim @ducks.afloat == carried(old @ducks.afloat, waters).filter(it => not waters.is_land(it.at))
   claim @ducks.released == old @ducks.released
@@ -233,10 +262,13 @@ spec fn Voyage.next_launch(self, color: Color, chart: Chart, waters: Waters) -> 
 
 // The ducks that leave the containers of these colors in the next tick, in that order.
 spec fn Voyage.next_spilled(self, colors: [Color], chart: Chart, waters: Waters) -> [Duck] {
+  claim result.size <= colors.size
+
   color = colors.last() else return []
   earlier = @next_spilled(colors[..colors.size - 1], chart, waters)
   at = @next_launch(color, chart, waters) else return earlier
-  earlier + [Duck { number: @ducks.released.checked_add(earlier.size) else 0, color, at }]
+  number = Int.of(@ducks.released + earlier.size) else 0
+  earlier + [Duck { number, color, at }]
 }
 
 // The ducks that move in the next tick. That's all of those afloat, unless some have to make room.
@@ -319,6 +351,52 @@ pub proof fn spills_sound_alike(
     == piece_of(other.happenings_over(ticks, chart, waters), other.ms)
 
   stay_in_step(one, other, ticks, chart, waters)
+}
+
+// Until the limit takes a duck that's afloat, a container's ducks leave, ring and beach just as
+// they do in `solo`, which is the same sea without the other containers.
+pub proof fn each_plays_as_if_alone(
+  together: Voyage,
+  alone: Voyage,
+  container: Container,
+  ticks: Size,
+  chart: Chart,
+  solo: Chart,
+  waters: Waters,
+) {
+  require is_solo(solo, chart, container), together.repeats == alone.repeats
+  require together.has_just_spilled(chart), alone.has_just_spilled(solo)
+  require ducks_of(container.color, together.ducks.afloat).is_empty(), alone.ducks.afloat.is_empty()
+  require together.has_room_for(ticks, chart, waters), alone.after(ticks, solo, waters) is not none
+  claim piece_of(
+    part_of(container.color, together.happenings_over(ticks, chart, waters)),
+    together.ms,
+  ) == piece_of(alone.happenings_over(ticks, solo, waters), alone.ms)
+
+  stay_apart(together, alone, container, ticks, chart, solo, waters)
+}
+
+spec fn is_solo(solo: Chart, chart: Chart, container: Container) -> Bool {
+  chart.container(container.color) == container
+    and solo.containers == [container]
+    and solo.gates == chart.gates
+    and solo.tempo == chart.tempo
+}
+
+spec fn ducks_of(color: Color, ducks: [Duck]) -> [Duck] { ducks.filter(it => it.color == color) }
+
+spec fn part_of(color: Color, happenings: [Happening]) -> [Happening] {
+  happenings.filter(it => it.color == color)
+}
+
+// No duck that's afloat has to make room for another in the next few ticks.
+spec fn Voyage.has_room_for(self, ticks: Int, chart: Chart, waters: Waters) -> Bool {
+  if ticks <= 0 { return true }
+  latest = @after(ticks - 1, chart, waters) else return false
+  @has_room_for(ticks - 1, chart, waters)
+    and latest.ticked(chart, waters) is not none
+    and latest.ducks.afloat.size + latest.next_spilled(Color.all, chart, waters).size
+      <= max_in_sight
 }
 
 // Every container is at its first box and its first slot, and nothing else is spilling.

@@ -28,9 +28,54 @@ proof fn one_ducks_rings(duck: Duck, move: Line, chart: Chart, count: Size, ms: 
   if count > 0 { one_ducks_rings(duck, move, chart, count - 1, ms) }
 }
 
+// A color's duck is among those that leave, once, just when its own container releases one.
+proof fn spilled_ducks_of(voyage: Voyage, color: Color, count: Size, chart: Chart, waters: Waters) {
+  require count <= max_containers
+
+  spec own = ducks_of(color, voyage.next_spilled(Color.all[..count], chart, waters))
+  claim if Int(color) < count and voyage.next_launch(color, chart, waters) is some(at) {
+    own.size == 1 and own[0].at == at and own[0].color == color
+  } else {
+    own.is_empty()
+  }
+
+  if count > 0 { spilled_ducks_of(voyage, color, count - 1, chart, waters) }
+}
+
+proof fn one_duck_for_each_box(voyage: Voyage, chart: Chart, waters: Waters) {
+  spec leaving = splashes(voyage.next_spilled(Color.all, chart, waters), voyage.ms)
+  claim every color: Color {
+    spilled_by(color, leaving) == voyage.ducks_due(color, 1, chart)
+  } by {
+    spilled_ducks_of(voyage, color, max_containers, chart, waters)
+  }
+}
+
+// Containers that are at the same point in their rows release ducks at the same places.
+proof fn spill_alike(one: Voyage, other: Voyage, colors: [Color], chart: Chart, waters: Waters) {
+  require are_in_step(one, other)
+  claim are_level(
+    one.next_spilled(colors, chart, waters),
+    other.next_spilled(colors, chart, waters),
+  )
+
+  if colors.size > 0 {
+    spill_alike(one, other, colors[..colors.size - 1], chart, waters)
+  }
+}
+
 spec fn are_level(ducks: [Duck], others: [Duck]) -> Bool {
   ducks.size == others.size
     and every i, duck in ducks { duck.at == others[i].at and duck.color == others[i].color }
+}
+
+proof fn level_joined(front: [Duck], other_front: [Duck], back: [Duck], other_back: [Duck]) {
+  require are_level(front, other_front), are_level(back, other_back)
+  claim are_level(front + back, other_front + other_back)
+}
+
+spec fn sailing_on(ducks: [Duck], waters: Waters) -> [Duck] {
+  carried(ducks, waters).filter(it => not waters.is_land(it.at))
 }
 
 // They differ only in their clocks, their logbooks, their ducks' numbers and the ducks that are
@@ -76,6 +121,12 @@ proof fn tick_in_step(
   claim piece_of(one.next_happenings(chart, waters), began)
     == piece_of(other.next_happenings(chart, waters), other_began)
 
+  spec leaving = one.next_spilled(Color.all, chart, waters)
+  spec other_leaving = other.next_spilled(Color.all, chart, waters)
+  spill_alike(one, other, Color.all, chart, waters)
+  level_joined(one.ducks.afloat, other.ducks.afloat, leaving, other_leaving)
+  prove piece_of(splashes(leaving, one.ms), began)
+    == piece_of(splashes(other_leaving, other.ms), other_began)
   drift_alike(
     one.next_adrift(chart, waters),
     other.next_adrift(chart, waters),
