@@ -152,7 +152,6 @@ proof fn drift_apart(
   if ducks.last() is some(last) {
     spec rest = ducks[..ducks.size - 1]
     drift_apart(color, rest, ms, chart, solo, waters)
-    prove ducks == rest + [last]
     prove own == ducks_of(color, rest) + ducks_of(color, [last])
     drift_joined(rest, [last], ms, chart, waters)
     drift_joined(ducks_of(color, rest), ducks_of(color, [last]), ms, solo, waters)
