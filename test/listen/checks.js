@@ -40,7 +40,7 @@ async function runFrames(ms, frameMs) {
 
 async function control(name) {
   for (let tries = 0; tries < 10000; tries++, await settle()) {
-    const controls = [...document.querySelectorAll("button, label, input, [role=menuitem]")];
+    const controls = [...document.querySelectorAll("button, label, input, select, [role=menuitem]")];
     const found = controls.find((it) => (it.ariaLabel ?? it.textContent) === name);
     if (found) return found;
   }
@@ -111,6 +111,24 @@ async function expectTapsIn(pattern, makeTap) {
   expect(filled === pattern, `${pattern} was tapped, but the row is ${filled}`);
 }
 
+// Opens the sea that was just saved as a link, with four copies of its container on the one spot.
+async function stackContainers() {
+  const key = Object.keys(localStorage).find((it) => it.startsWith("chart"));
+  const { chart } = JSON.parse(localStorage[key]);
+  chart.containers = ["yellow", "pink", "green", "white"]
+    .map((color) => ({ ...chart.containers[0], color }));
+  location.hash = "sea=" + btoa(JSON.stringify(chart)).replaceAll("+", "-").replaceAll("/", "_").replaceAll("=", "");
+  await control("Choose White");
+}
+
+// Sea Harp on Repeat, at full volume and with every box full.
+async function fillSeaHarp() {
+  await click("Seas", "Sea Harp", "Repeat");
+  await slide("Volume", 100);
+  await slide("Tempo", 200);
+  for (const box of document.querySelectorAll(".box[aria-pressed=false]")) box.click();
+}
+
 const checks = {
   // A lone duck goes once round North Pacific, and on to its first chime again.
   async notes() {
@@ -122,6 +140,20 @@ const checks = {
       Object.keys(pitches).sort((a, b) => strengthAt(wave, ms, pitches[b]) - strengthAt(wave, ms, pitches[a]))[0];
     const tune = chimes.map(loudestAt).join(" ");
     expect(tune === "C5 G4 E5 C4 A4 C5", `the tune is ${tune}`);
+  },
+
+  // A lone duck rings North Pacific's C5 bell low, and on its next lap high.
+  async octaves() {
+    await click(...[4, 7, 9, 11, 12, 15].map((box) => `Box ${box}`));
+    await slide("Pitch", "low");
+    await click("Spill the ducks");
+    await runFrames(2000, 100);
+    await slide("Pitch", "high");
+    await runFrames(8000, 100);
+    const wave = (await recorder.startRendering()).getChannelData(0);
+    const loudestAt = (ms) => [262, 523, 1047].sort((a, b) => strengthAt(wave, ms, b) - strengthAt(wave, ms, a))[0];
+    const heard = [chimes[0], chimes[5]].map(loudestAt).join();
+    expect(heard === "262,1047", `the bell rang at ${heard} Hz`);
   },
 
   slowFrames: () => expectSteadyBeat(170, 170),
@@ -148,12 +180,19 @@ const checks = {
     expect(!warning() && savedSeas() === "My Open Water", `making room left ${savedSeas()}, or the warning`);
   },
 
-  // Sea Harp on Repeat, at full volume and with every box full, until all 84 ducks are afloat.
+  // Four ducks that ring each chime in the same instant are the loudest that containers can be.
+  async unison() {
+    await fillSeaHarp();
+    await stackContainers();
+    await click("Spill the ducks");
+    await runFrames(6000, 50);
+    const peak = peakOf((await recorder.startRendering()).getChannelData(0));
+    expect(peak > 0.3 && peak < 1, `the mix peaks at ${peak}`);
+  },
+
+  // This goes on until all 84 ducks are afloat.
   async mix() {
-    await click("Seas", "Sea Harp", "Repeat");
-    await slide("Volume", 100);
-    await slide("Tempo", 200);
-    for (const box of document.querySelectorAll(".box[aria-pressed=false]")) box.click();
+    await fillSeaHarp();
     await click("Spill the ducks");
     await runFrames(13000, 50);
     const wave = (await recorder.startRendering()).getChannelData(0);

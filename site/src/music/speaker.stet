@@ -74,10 +74,17 @@ fn Wiring.new() -> Wiring {
   (input, output) = (GainNode(context, gain: 0.3), GainNode(context, gain: 0.0))
   echo = ConvolverNode(context, buffer: echo_buffer(context))
   compressor = DynamicsCompressorNode(context, threshold: -14, knee: 10, ratio: 12)
+
+  // Four containers can strike one chime in the same instant, which is too sudden for the
+  // compressor. A limiter also makes all that it passes 1.1 dB louder, and `trim` takes that back.
+  limiter = DynamicsCompressorNode(context, threshold: -2, knee: 0, ratio: 20, attack: 0)
+  trim = GainNode(context, gain: 0.877)
   input.connect(compressor)
   input.connect(echo)
   echo.connect(compressor)
-  compressor.connect(output)
+  compressor.connect(limiter)
+  limiter.connect(trim)
+  trim.connect(output)
   output.connect(context.destination)
   Wiring { context, input, output }
 }
