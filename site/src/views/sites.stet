@@ -1,4 +1,6 @@
 // The tested spill points on the sea, each with the lane that its trial ducks took.
+import ../sea/chart { Chart }
+import ../sea/container { Container }
 import ../sea/labels { Label, labels_for }
 import ../sea/report { mean_lap, site_letter }
 import ../sea/trial { Trial }
@@ -24,9 +26,16 @@ view Labels() {
   live labeled = List
     .filled_by(advice.findings.trials.size, i => (i, advice.findings.trials[i]))
     .filter(((_, trial)) => trial.site != workbench.chosen.at)
+
+  // Finding room is slow, so it follows where the pieces are and not the whole chart.
+  live pieces = Chart {
+    ..advice.layout,
+    containers: workbench.chart.containers.map(it => Container { color: it.color, at: it.at }),
+  }
+
   live labels = labels_for(
     @labeled.map(((_, trial)) => trial.site.place()),
-    workbench.chart,
+    @pieces,
     workbench.flow,
     shapes.token_scale,
     has_times: not shapes.is_phone,
