@@ -13,10 +13,10 @@ const rope_reach = 1.5
 const small_buoy_reach = 9.0
 const large_buoy_reach = 17.0
 const current_reach = 16.0
-const container_reach = 43.0
+const container_reach = 39.0
 
 // How far a container's middle is behind its crack, and a label's middle is from its letter.
-const container_offset = 32.0
+const container_offset = 28.5
 const letter_offset = 9.0
 
 // A label looks for room in rings round its site.
@@ -119,6 +119,6 @@ test "a label stays on its site unless something is in the way" {
   labels = labels_for(sites, Chart {}, Flow([]), 1.0)
   expect labels[0] == Label { letter: Vector {}, is_time_above: false }
 
-  // With its halo, the container covers 431 to 505 across, and 129 to 171 down.
+  // With its halo, the container covers 439 to 504 across, and 130 to 170 down.
   expect 40.0 < labels[1].letter.length() < 60.0
 }

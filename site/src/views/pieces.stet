@@ -129,15 +129,15 @@ view ContainerMark(container: Container) {
   >
     <g class="token">
       if workbench.chosen.color == color {
-        <rect class="halo" x="-69" y="-21" width="74" height="42" rx="7"/>
+        <rect class="halo" x="-61" y="-20" width="65" height="40" rx="6"/>
       }
-      <rect class="hull" x="-64" y="-16" width="64" height="32" rx="2"/>
-      <path class="ribs" d="M-57 -11.5h42m-42 23h42"/>
+      <rect class="hull" x="-57" y="-16" width="57" height="32" rx="2"/>
+      <path class="ribs" d="M-53 -11.5h42m-42 23h42"/>
       <path
         class="crack"
-        d="M1 {-crack}L-4 {-crack / 2.0}L-6 -5L-12 1L-7 0L-5 {crack / 2.0 + 2.0}L1 {crack}Z"
+        d="M1 {-crack}L-3 {-crack / 2.0}L-4 -5L-8 1L-5 0L-4 {crack / 2.0 + 2.0}L1 {crack}Z"
       />
-      <text transform="translate(-37 0) rotate({if faces_west { 180 } else { 0 }})">
+      <text transform="translate(-32 0) rotate({if faces_west { 180 } else { 0 }})">
         {color.label}
       </text>
     </g>

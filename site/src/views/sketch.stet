@@ -18,7 +18,7 @@ pub view Sketch() {
     :island => <path class="sketch land" d="{path_through(island_from(line).outline())}Z"/>
     :net => <g transform={placed_at(line.end)}><Net/></g>
     :container => <g transform={facing_downstream(line.end, workbench.flow)}>
-      <rect class="sketch token" x="-64" y="-16" width="64" height="32" rx="2"/>
+      <rect class="sketch token" x="-57" y="-16" width="57" height="32" rx="2"/>
     </g>
   }
 }
