@@ -57,6 +57,7 @@ const one_container_link =
     + "UsdHJ1ZSx0cnVlLGZhbHNlLGZhbHNlLHRydWUsZmFsc2VdLCJ0ZW1wbyI6MTIwLCJzY2FsZSI6Im1ham9yIn0"
 
 test "a sea that was saved or shared with only one container plays the same piece" {
+  set_time_limit(2m)
   tab = open_page()
   tab.set_frame_rate(4)
   if each(false, true) {

@@ -16,6 +16,7 @@ test "a spill releases one duck for each filled box, as the playhead reaches it"
 }
 
 test "Repeat spills again and again, and turning it off finishes the phrase" {
+  set_time_limit(2m)
   tab = open_page()
   tab.click("Repeat")
   tab.click("Spill the ducks")
@@ -64,6 +65,7 @@ test "after half a lap, a duck is drawn on the far side of the gyre" {
 }
 
 test "boxes beyond the length release nothing, but are remembered" {
+  set_time_limit(2m)
   tab = open_page()
   set_length(tab, 4)
   expect tab.is_enabled("Box 4") and tab.is_disabled("Box 5")

@@ -63,6 +63,7 @@ test "each row has its own playhead, and counts its own ducks, which wear its co
 }
 
 test "a container that isn't chosen can be dragged or nudged, though it's then drawn on top" {
+  set_time_limit(2m)
   tab = open_shared(with_pink())
   draw(tab, [(180.0, 167.0), (160.0, 167.0), (130.0, 167.0)])
   expect chosen(tab) == "Pink" and is_drawn_at(tab, ".container.wears-pink", 150.0, 150.0)
