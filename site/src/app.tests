@@ -1,6 +1,6 @@
 import test_tabs { BrowserTab, css, role, wait }
 import ./helpers {
-  choose_sea, duck_count, open_page, open_ready_made, open_whirlpool, place_container,
+  choose_sea, duck_count, duck_total, open_page, open_ready_made, open_whirlpool, place_container,
 }
 
 with test_tabs
@@ -29,15 +29,25 @@ test "the page fits a phone and a tablet, even with a chime's settings open" {
 
 test "on a laptop, every panel shows without scrolling" {
   tab = open_page()
+  if each(false, true) { spill_and_pause(tab) }
   tab.click(css(".chime text", text: "C5"))
   wait(500ms)
-  expect tab.bounding_boxes(css(".panel")).all(box => box.y + box.height <= 800.0)
+  expect tab.bounding_boxes(css(".app, .panel")).all(box => box.y + box.height <= 800.0)
 }
 
-// It has a very long name, and a chime's settings are open.
+// This brings out the line under the count.
+fn spill_and_pause(tab: BrowserTab) {
+  tab.click("Spill the ducks")
+  wait(1s)
+  tab.click("Pause")
+  expect duck_total(tab) is not none
+}
+
+// It has a very long name, a chime's settings are open, and the total is showing.
 fn open_four_rows(width: Int, height: Int) -> BrowserTab {
   tab = open_ready_made("Three Against Four")
   place_container(tab, 600, 450)
+  spill_and_pause(tab)
   choose_sea(tab, "Rename My Three Against Four")
   tab.paste("Name", " and more".repeat(30))
   tab.press("enter")

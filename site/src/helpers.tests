@@ -84,6 +84,12 @@ pub fn duck_count(tab: BrowserTab) -> List<Int> {
   tab.texts(css(".ledger dd")).map(text => text.to_int() else panic("it isn't a number"))
 }
 
+// The number in the line under the count, if that's shown.
+pub fn duck_total(tab: BrowserTab) -> Int? {
+  line = try tab.texts(css(".total")).first()
+  line.cut(' ').0.to_int() else panic("it isn't a number")
+}
+
 pub data SilentSpeaker {}
 
 pub SilentSpeaker is Speaker {

@@ -17,6 +17,11 @@ pub view Ledger() {
       <Figure label="beached" count={playback.ducks.beached.size}/>
       <Figure label="collected" count={playback.ducks.collected}/>
     </dl>
+    if playback.ducks.released > 0 {
+      <p class="hint total">
+        "{playback.ducks.released.with_noun("duck")} spilled since this page was opened"
+      </p>
+    }
   </section>
 }
 
