@@ -13,14 +13,20 @@ pub data Duck { key number: Int, color: Color, at: Point }
 // `gate` is a position in the list of gates, and `move` is the one that took the duck through.
 pub data Ring { duck: Int, color: Color, gate: Int, move: Line }
 
+// The four figures that the page shows.
+pub data Count { released: Int, afloat: Int, beached: Int, collected: Int }
+
+// `released` and `collected` never start afresh, so no two ducks have the same number.
 pub type Flotilla {
   pub readonly released: Int = 0,
   pub readonly afloat: List<Duck> = [],
   pub readonly beached: List<Duck> = [],
   pub readonly collected: Int = 0,
+  // How many had been collected when the count last started afresh.
+  pub readonly uncounted: Int = 0,
 }
   claim @released == @afloat.size + @beached.size + @collected
-  claim @collected >= 0 and @afloat.size + @beached.size <= max_in_sight
+  claim 0 <= @uncounted <= @collected and @afloat.size + @beached.size <= max_in_sight
   // The count can't be made up by one duck that's in sight twice, or one that was never released.
   claim every number: Int {
     times_in(@afloat, number) + times_in(@beached, number)
@@ -35,6 +41,32 @@ pub type Flotilla {
 spec fn times_in(ducks: [Duck], number: Int) -> Int { ducks.count(duck => duck.number == number) }
 
 pub fn Flotilla.new() -> Flotilla { Flotilla {} }
+
+pub fn Flotilla.count(self) -> Count {
+  claim result.released == result.afloat + result.beached + result.collected
+  claim result.afloat == @afloat.size and result.beached == @beached.size and result.collected >= 0
+
+  Count {
+    released: @released - @uncounted,
+    afloat: @afloat.size,
+    beached: @beached.size,
+    collected: @collected - @uncounted,
+  }
+}
+
+// The ducks that are in sight stay in the count, since they can still beach or be collected.
+pub fn Flotilla.restart_count(edit self) {
+  claim @count().collected == 0 and @has_same_ducks_as(old self)
+
+  @uncounted = @collected
+}
+
+pub spec fn Flotilla.has_same_ducks_as(self, other: Flotilla) -> Bool {
+  @afloat == other.afloat
+    and @beached == other.beached
+    and @released == other.released
+    and @collected == other.collected
+}
 
 pub fn Flotilla.release(edit self, color: Color, at: Point) -> Duck {
   claim @released == old @released + 1

@@ -30,8 +30,10 @@ pub data Voyage {
 pub fn Voyage.spill_of(self, color: Color) -> Spill { @spills[Int(color)] }
 
 pub fn Voyage.spill(edit self, chart: Chart) {
-  claim @has_just_spilled(chart) and @ducks == old @ducks and @ms == old @ms
+  claim @has_just_spilled(chart) and @ducks.has_same_ducks_as(old @ducks) and @ms == old @ms
+  claim @ducks.count().collected == 0
 
+  @ducks.restart_count()
   @stop_spilling()
   @clear_logbooks()
   for container in chart.containers { @spills[Int(container.color)].playhead = Playhead() }

@@ -176,3 +176,47 @@ test "a row that has ended stays so if Repeat is turned on while a longer one pl
   expect spills.map(it => "{it.color.label} {it.ms}")
     == ["Yellow 3750", "Yellow 4000", "Yellow 4250"]
 }
+
+type Deed = spill | sail(fiftieths: u8) | net | dismiss(Color) | collect_all
+
+fn note_sightings(edit seen: Set<Int>, ducks: Flotilla) {
+  for duck in ducks.afloat + ducks.beached { _ = seen.add(duck.number) }
+}
+
+test "the count has just the ducks that have been in sight since the latest spill" (
+  deeds: List<Deed>,
+) {
+  set_time_limit(2m)
+
+  // Pink's ducks meet the island, and the sea is full in about six seconds.
+  full = Container { ..yellow, row: row_of("xxxxxxxxxxxxxxxx") }
+  chart = Chart {
+    ..sample,
+    containers: [full, Container { ..full, color: :pink, at: Point(500.0, 170.0) }],
+    islands: [Island { center: Point(635.0, 300.0), radius: 25 }],
+    tempo: 200,
+  }
+
+  waters = Waters(chart.currents, chart.islands)
+  var voyage = Voyage { repeats: true }, seen = Set<Int>()
+  for deed in [Deed.spill] + deeds {
+    match deed {
+      :spill => {
+        seen = Set<Int>()
+        note_sightings(edit seen, voyage.ducks)
+        voyage.spill(chart)
+      }
+      // In one long frame, a duck could leave, beach and be collected unseen.
+      :sail(fiftieths) => for _ in 0..fiftieths {
+        _ = voyage.advance(voyage.ms + 20, chart, waters)
+        note_sightings(edit seen, voyage.ducks)
+      }
+      :net => voyage.ducks.collect_near(yellow.at, 100)
+      :dismiss(color) => voyage.dismiss(color)
+      :collect_all => voyage.ducks.collect_all()
+    }
+
+    (count, in_sight) = (voyage.ducks.count(), voyage.ducks.afloat.size + voyage.ducks.beached.size)
+    expect count.released == seen.size and count.collected == seen.size - in_sight
+  }
+}

@@ -1,7 +1,7 @@
 // Placing and removing containers, with the cases of the ticket that asked for them.
 import test_tabs { css, wait }
 import ../helpers {
-  SilentSpeaker, box_of, chosen, cues_heard, draw, duck_count, is_drawn_at, open_page,
+  SilentSpeaker, box_of, chosen, cues_heard, draw, duck_count, duck_total, is_drawn_at, open_page,
   open_ready_made, pattern, place_container, rows, set_length, set_tempo,
 }
 import ../music/speaker { Speaker }
@@ -122,7 +122,8 @@ test "a container that's added in mid-spill waits, and one row with a duck is en
   for box in [1, 4, 7, 9, 11, 12, 15] { tab.click(box_of(:yellow, box)) }
   tab.click("Spill the ducks")
   wait(4s)
-  expect duck_count(tab) == [31, 7, 0, 24] and rows(tab) == ["Yellow: 0 afloat", "Pink: 7 afloat"]
+  expect duck_count(tab) == [7, 7, 0, 0] and duck_total(tab) == 31
+  expect rows(tab) == ["Yellow: 0 afloat", "Pink: 7 afloat"]
 
   tab.click("Choose Pink")
   set_length(tab, 3)
@@ -130,5 +131,5 @@ test "a container that's added in mid-spill waits, and one row with a duck is en
   tab.click("Spill the ducks")
   expect tab.has_text(css(".toast"), "The boxes are all empty")
   wait(2s)
-  expect duck_count(tab) == [31, 7, 0, 24]
+  expect duck_count(tab) == [7, 7, 0, 0] and duck_total(tab) == 31
 }

@@ -1,7 +1,7 @@
 import test_tabs { css, wait }
 import ../helpers {
-  SilentSpeaker, chimes_heard, drag_through, draw, duck_count, open_page, open_ready_made,
-  open_whirlpool,
+  SilentSpeaker, chimes_heard, drag_through, draw, duck_count, duck_total, open_page,
+  open_ready_made, open_whirlpool,
 }
 import ../music/speaker { Speaker }
 
@@ -56,7 +56,7 @@ test "a lone duck in Castaway Stream is beached on every spill" {
   for spills in 1..=7 {
     tab.click("Spill the ducks")
     wait(20s)
-    expect duck_count(tab) == [spills, 0, 1, spills - 1]
+    expect duck_count(tab) == [1, 0, 1, 0] and duck_total(tab) == spills
     tab.click("Collect all")
   }
 }
@@ -68,7 +68,7 @@ test "Sea Harp's second spill plays as its first did" {
     tab.click("Spill the ducks")
     wait(35s)
     expect tab.has_text(css(".laps"), "On lap 5 it took 2.2 s.")
-    expect duck_count(tab) == [3 * spills, 3, 0, 3 * spills - 3]
+    expect duck_count(tab) == [3, 3, 0, 0] and duck_total(tab) == 3 * spills
     tab.click("Collect all")
   }
 }

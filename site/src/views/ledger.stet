@@ -2,7 +2,8 @@
 import ../state/playback
 
 pub view Ledger() {
-  live is_empty = playback.ducks.collected == playback.ducks.released and not playback.is_spilling
+  live count = playback.ducks.count()
+  live is_empty = @count.collected == @count.released and not playback.is_spilling
 
   <section class="panel">
     <header>
@@ -12,10 +13,10 @@ pub view Ledger() {
       </button>
     </header>
     <dl class="ledger">
-      <Figure label="released" count={playback.ducks.released}/>
-      <Figure label="afloat" count={playback.ducks.afloat.size}/>
-      <Figure label="beached" count={playback.ducks.beached.size}/>
-      <Figure label="collected" count={playback.ducks.collected}/>
+      <Figure label="released" count={@count.released}/>
+      <Figure label="afloat" count={@count.afloat}/>
+      <Figure label="beached" count={@count.beached}/>
+      <Figure label="collected" count={@count.collected}/>
     </dl>
     if playback.ducks.released > 0 {
       <p class="hint total">

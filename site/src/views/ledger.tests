@@ -1,6 +1,8 @@
 // The duck count and the total, with the cases of the ticket that asked for them.
 import test_tabs { BrowserTab, css, open_tab, wait }
-import ../helpers { SilentSpeaker, duck_count, duck_total, open_page }
+import ../helpers {
+  SilentSpeaker, draw, duck_count, duck_total, open_page, open_ready_made, rows, set_tempo,
+}
 import ../music/speaker { Speaker }
 
 with test_tabs, Speaker = SilentSpeaker {}
@@ -8,6 +10,79 @@ with test_tabs, Speaker = SilentSpeaker {}
 fn spill_for(tab: BrowserTab, time: Duration) {
   tab.click("Spill the ducks")
   wait(time)
+}
+
+test "each spill starts the count afresh, and the total runs on" {
+  tab = open_page()
+  expect duck_count(tab) == [0, 0, 0, 0] and duck_total(tab) is none
+  spill_for(tab, 5s)
+  expect duck_count(tab) == [7, 7, 0, 0]
+  tab.click("Collect all")
+  expect duck_count(tab) == [7, 0, 0, 7]
+  spill_for(tab, 5s)
+  expect duck_count(tab) == [7, 7, 0, 0]
+  expect tab.texts(css(".total")) == ["14 ducks spilled since this page was opened"]
+}
+
+test "Repeat, Pause and Collect all don't start the count afresh, but the key for Spill does" {
+  set_time_limit(2m)
+  tab = open_page()
+  tab.click("Repeat")
+  spill_for(tab, 10s)
+  expect duck_count(tab) == [22, 22, 0, 0]
+  for name in ["Pause", "Resume"] {
+    tab.click(name)
+    expect duck_count(tab) == [22, 22, 0, 0]
+  }
+
+  tab.click("Collect all")
+  expect duck_count(tab) == [22, 0, 0, 22]
+  tab.click("Repeat")
+  tab.press("s")
+  wait(5s)
+  expect duck_count(tab) == [7, 7, 0, 0] and duck_total(tab) == 29
+}
+
+test "ducks that the limit of 84 took are counted until the next spill" {
+  set_time_limit(3m)
+  tab = open_page()
+  for box in [2, 3, 5, 6, 8, 10, 13, 14, 16] { tab.click("Box {box}") }
+  set_tempo(tab, 200)
+  tab.click("Repeat")
+  spill_for(tab, 15_075ms)
+  expect duck_count(tab) == [101, 84, 0, 17]
+  for name in ["Collect all", "Repeat"] { tab.click(name) }
+  spill_for(tab, 5s)
+  expect duck_count(tab) == [16, 16, 0, 0] and duck_total(tab) == 117
+}
+
+test "ducks that are in sight at a spill stay in the count, afloat or beached" {
+  set_time_limit(2m)
+  tab = open_ready_made("Castaway Stream")
+  spill_for(tab, 20s)
+  expect duck_count(tab) == [7, 4, 3, 0]
+  spill_for(tab, 20s)
+  expect duck_count(tab) == [14, 8, 6, 0] and rows(tab) == ["Yellow: 8 afloat"]
+  expect tab.count(css(".duck")) == 14 and duck_total(tab) == 14
+  tab.click("Collect all")
+  expect duck_count(tab) == [14, 0, 0, 14]
+}
+
+test "a spill drops the ducks that were netted before it, and keeps those that are netted after" {
+  set_time_limit(2m)
+  tab = open_ready_made("Open Water")
+  spill_for(tab, 5s)
+
+  // In still water, the ducks stay where the container left them.
+  draw(tab, [(500.0, 150.0), (700.0, 150.0)])
+  spill_for(tab, 5s)
+  tab.click("Net")
+  draw(tab, [(700.0, 150.0)])
+  expect duck_count(tab) == [14, 7, 0, 7]
+  spill_for(tab, 5s)
+  expect duck_count(tab) == [14, 14, 0, 0] and duck_total(tab) == 21
+  draw(tab, [(500.0, 150.0)])
+  expect duck_count(tab) == [14, 7, 0, 7]
 }
 
 test "one duck is in the singular, and a spill that's refused leaves the count alone" {

@@ -1,7 +1,7 @@
 import test_tabs { css, wait }
 import ../helpers {
-  SilentSpeaker, box_of, choose_sea, chosen, cues_heard, draw, duck_count, is_drawn_at, listed_seas,
-  open_shared, pattern, rows, set_length, with_pink,
+  SilentSpeaker, box_of, choose_sea, chosen, cues_heard, draw, duck_count, duck_total, is_drawn_at,
+  listed_seas, open_shared, pattern, rows, set_length, with_pink,
 }
 import ../music/speaker { Speaker }
 
@@ -94,7 +94,7 @@ test "rows of three and four loop against each other, or without Repeat play onc
   expect squeaks_near(200.0) == [0, 800, 1600, 2400]
   for name in ["Collect all", "Repeat", "Spill the ducks"] { tab.click(name) }
   wait(4s)
-  expect duck_count(tab) == [11, 2, 0, 9]
+  expect duck_count(tab) == [2, 2, 0, 0] and duck_total(tab) == 11
   tab.click("Choose Yellow")
   set_length(tab, 16)
   expect pattern(tab) == usual
