@@ -57,6 +57,7 @@ pub fn collect_all() {
 
 pub fn end_voyage() {
   collect_all()
+  @voyage.ducks.restart_count()
   @voyage.clear_logbooks()
 }
 

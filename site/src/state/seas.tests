@@ -1,7 +1,7 @@
 import test_tabs { BrowserTab, css, wait }
 import ../helpers {
-  SilentSpeaker, choose_sea, chosen, delete_sea, duck_count, listed_seas, open_page, pattern, rows,
-  set_tempo,
+  SilentSpeaker, choose_sea, chosen, delete_sea, duck_count, duck_total, listed_seas, open_page,
+  pattern, rows, set_tempo,
 }
 import ../music/speaker { Speaker }
 import ../sea/presets { Preset }
@@ -166,7 +166,7 @@ test "deleting the sea that's showing opens another, and then North Pacific" {
   wait(500ms)
   delete_sea(tab, "My Sea Harp")
   expect listed_seas(tab) == ["My North Pacific (showing)"] and tab.value("Tempo") == "100"
-  expect duck_count(tab) == [2, 0, 0, 2]
+  expect duck_count(tab) == [0, 0, 0, 0] and duck_total(tab) == 2
   delete_sea(tab, "My North Pacific")
   for _ in 0..2 {
     expect listed_seas(tab) == [] and tab.is_disabled("Undo")

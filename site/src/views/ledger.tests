@@ -1,9 +1,11 @@
 // The duck count and the total, with the cases of the ticket that asked for them.
 import test_tabs { BrowserTab, css, open_tab, wait }
 import ../helpers {
-  SilentSpeaker, draw, duck_count, duck_total, open_page, open_ready_made, rows, set_tempo,
+  SilentSpeaker, choose_sea, delete_sea, draw, duck_count, duck_total, open_page, open_ready_made,
+  open_shared, rows, set_tempo, with_pink,
 }
 import ../music/speaker { Speaker }
+import ../sea/sharing { fragment_for }
 
 with test_tabs, Speaker = SilentSpeaker {}
 
@@ -93,6 +95,70 @@ test "one duck is in the singular, and a spill that's refused leaves the count a
   for name in ["Collect all", "Box 1", "Spill the ducks"] { tab.click(name) }
   expect tab.is_visible("The boxes are all empty. Click a few to put ducks in them.")
   expect duck_count(tab) == [1, 0, 0, 1] and duck_total(tab) == 1
+}
+
+test "opening a sea sets the count to 0, and only a reload does that to the total" {
+  set_time_limit(3m)
+  tab = open_ready_made("Castaway Stream")
+  spill_for(tab, 60s)
+  expect duck_count(tab) == [7, 4, 3, 0]
+  choose_sea(tab, "Sea Harp")
+  expect duck_count(tab) == [0, 0, 0, 0] and duck_total(tab) == 7
+  spill_for(tab, 5s)
+  expect duck_count(tab) == [3, 3, 0, 0] and duck_total(tab) == 10
+  tab.reload()
+  expect duck_count(tab) == [0, 0, 0, 0] and duck_total(tab) is none
+}
+
+test "removing a container and undoing it don't start the count afresh, but deleting the sea does" {
+  set_time_limit(2m)
+  tab = open_ready_made("Three Against Four")
+  spill_for(tab, 5s)
+  expect duck_count(tab) == [12, 12, 0, 0]
+  for name in ["Choose Pink", "Remove"] { tab.click(name) }
+  expect tab.texts(css(".sea-name")) == ["My Three Against Four"]
+  expect duck_count(tab) == [12, 10, 0, 2]
+  tab.click("Undo")
+  expect duck_count(tab) == [12, 10, 0, 2]
+  tab.click("Collect all")
+  spill_for(tab, 5s)
+  expect duck_count(tab) == [12, 12, 0, 0] and duck_total(tab) == 24
+  delete_sea(tab, "My Three Against Four")
+  expect duck_count(tab) == [0, 0, 0, 0] and duck_total(tab) == 24
+}
+
+type Way = by_link | same_sea_again | deleted_in_another_tab
+
+test "however a sea is opened, even in mid-spill, the count goes to 0 and stays there" {
+  set_time_limit(2m)
+  tab = open_page()
+  tab.click("Box 16")
+  spill_for(tab, 1s)
+  match each(Way.all) {
+    :by_link => tab.visit("/#{fragment_for(with_pink())}")
+    :same_sea_again => choose_sea(tab, "My North Pacific")
+    :deleted_in_another_tab => delete_sea(open_page(), "My North Pacific")
+  }
+
+  wait(1s)
+  expect duck_count(tab) == [0, 0, 0, 0] and duck_total(tab) == 2
+}
+
+test "keeping a shared sea isn't opening one, nor is a change in another tab or to another sea" {
+  set_time_limit(2m)
+  tab = open_shared(with_pink())
+  spill_for(tab, 1s)
+  tab.click("Collect all")
+  set_tempo(tab, 100)
+  wait(1s)
+  expect tab.texts(css(".sea-name")) == ["My Shared Sea"] and duck_count(tab) == [4, 0, 0, 4]
+
+  other = open_page()
+  set_tempo(other, 120)
+  choose_sea(other, "Sea Harp")
+  other.click("Box 2")
+  delete_sea(tab, "My Sea Harp")
+  expect tab.value("Tempo") == "120" and duck_count(tab) == [4, 0, 0, 4]
 }
 
 test "the total isn't saved, or shared by a link or with another tab" {

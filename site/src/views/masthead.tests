@@ -1,5 +1,7 @@
 import test_tabs { css, wait }
-import ../helpers { choose_sea, delete_sea, duck_count, open_page, open_shared, pattern, with_pink }
+import ../helpers {
+  choose_sea, delete_sea, duck_count, duck_total, open_page, open_shared, pattern, with_pink,
+}
 
 with test_tabs
 
@@ -10,7 +12,8 @@ test "choosing another sea collects the ducks, and isn't a step to undo" {
   tab.click("Seas")
   tab.click("Sea Harp")
   wait(1s)
-  expect duck_count(tab) == [2, 0, 0, 2] and tab.count(css(".thread")) == 0
+  expect duck_count(tab) == [0, 0, 0, 0] and duck_total(tab) == 2
+  expect tab.count(css(".duck, .thread")) == 0
   expect tab.count(css(".chime")) == 11 and pattern(tab) == "x.....x...x....."
   expect tab.is_disabled("Undo")
 }
