@@ -6,6 +6,7 @@ import ./sea/voyage { Voyage }
 import ./state/commands
 import ./state/locker
 import ./state/playback
+import ./state/seas
 import ./state/workbench
 import ./views/lap_chart { LapChart }
 import ./views/ledger { Ledger }
@@ -22,6 +23,11 @@ with Speaker = BrowserSpeaker {}
 claim never uses Flotilla.release except [Voyage.advance]
 claim never uses Flotilla.drift except [Voyage.advance]
 claim never uses Voyage.advance except [playback.advance_to]
+
+// Only a spill, or leaving a sea, can start the count afresh.
+claim never uses Flotilla.restart_count except [Voyage.spill, playback.end_voyage]
+claim never uses Voyage.spill except [playback.spill]
+claim never uses playback.end_voyage except [seas.leave_sea]
 
 // No handler can erase a sea except in the dialog that asks first.
 claim never uses locker.erase except [DeleteDialog]

@@ -69,7 +69,7 @@ pub spec fn Flotilla.has_same_ducks_as(self, other: Flotilla) -> Bool {
 }
 
 pub fn Flotilla.release(edit self, color: Color, at: Point) -> Duck {
-  claim @released == old @released + 1
+  claim @released == old @released + 1 and @uncounted == old @uncounted
   claim result == Duck { number: old @released, color, at } and @afloat.last() == result
   claim (@collected == old @collected) == (old @afloat.size + old @beached.size < max_in_sight)
 
@@ -96,7 +96,7 @@ pub fn Flotilla.release(edit self, color: Color, at: Point) -> Duck {
 
 // Collects the ducks that are under a net, whether they're afloat or beached.
 pub fn Flotilla.collect_near(edit self, net: Point, radius: Radius) {
-  claim @released == old @released and @collected >= old @collected
+  claim @released == old @released and @collected >= old @collected and @uncounted == old @uncounted
   claim @afloat == (old @afloat).filter(duck => not duck.at.is_within(radius, net))
   claim @beached == (old @beached).filter(duck => not duck.at.is_within(radius, net))
 
@@ -108,7 +108,7 @@ pub fn Flotilla.collect_near(edit self, net: Point, radius: Radius) {
 
 // Collects one container's ducks, whether they're afloat or beached.
 pub fn Flotilla.collect_color(edit self, color: Color) {
-  claim @released == old @released and @collected >= old @collected
+  claim @released == old @released and @collected >= old @collected and @uncounted == old @uncounted
   claim @afloat == (old @afloat).filter(duck => duck.color != color)
   claim @beached == (old @beached).filter(duck => duck.color != color)
 
@@ -119,7 +119,7 @@ pub fn Flotilla.collect_color(edit self, color: Color) {
 }
 
 pub fn Flotilla.collect_all(edit self) {
-  claim @released == old @released and @collected == @released
+  claim @released == old @released and @collected == @released and @uncounted == old @uncounted
 
   @collected += @afloat.size + @beached.size
   @afloat.clear()
@@ -128,7 +128,7 @@ pub fn Flotilla.collect_all(edit self) {
 
 // Carries each duck that's afloat on by one tick, and returns the rings.
 pub fn Flotilla.drift(edit self, waters: Waters, gates: [Line]) -> List<Ring> {
-  claim @released == old @released and @collected == old @collected
+  claim @released == old @released and @collected == old @collected and @uncounted == old @uncounted
   claim result == (old @afloat).flat_map(duck => rings_due(duck, waters.move_from(duck.at), gates))
 
   // Each duck ends where the move that was tested does, and is beached just when that's on land.

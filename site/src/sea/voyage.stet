@@ -31,6 +31,9 @@ pub fn Voyage.spill_of(self, color: Color) -> Spill { @spills[Int(color)] }
 
 pub fn Voyage.spill(edit self, chart: Chart) {
   claim @has_just_spilled(chart) and @ducks.has_same_ducks_as(old @ducks) and @ms == old @ms
+
+  // The count starts with the ducks that are in sight, and none that has been collected.
+  claim @ducks.count().released == @ducks.afloat.size + @ducks.beached.size
   claim @ducks.count().collected == 0
 
   @ducks.restart_count()
@@ -47,6 +50,7 @@ pub fn Voyage.dismiss(edit self, color: Color) {
   claim @ducks.afloat == (old @ducks.afloat).filter(duck => duck.color != color)
   claim @ducks.beached == (old @ducks.beached).filter(duck => duck.color != color)
   claim @ducks.released == old @ducks.released and @spill_of(color).playhead is none
+  claim @ducks.count().released == (old @ducks).count().released
   claim every other: Color {
     other == color or @spill_of(other) == (old self).spill_of(other)
   }
@@ -73,6 +77,10 @@ pub fn Voyage.advance(edit self, until_ms: Int, chart: Chart, waters: Waters) ->
   }
 
   claim result.count(it => it.cause == :spilled) == @ducks.released - old @ducks.released
+
+  // The count gains just those ducks, and loses none, however many passes go by.
+  claim result.count(it => it.cause == :spilled)
+    == @ducks.count().released - (old @ducks).count().released
 
   // Stopping here doesn't lose, repeat or shift any of the boxes that are still to come.
   claim keeps_time(old self, self, ticks, chart)

@@ -1,6 +1,7 @@
 // The voyage that's under way, and the frames that drive it.
 import widgets/toasts
 import ../sea/container { Color }
+import ../sea/flotilla { Count }
 import ../sea/point { Point }
 import ../sea/voyage { Cause, Happening, Voyage }
 import ./audio
@@ -56,6 +57,9 @@ pub fn collect_all() {
 }
 
 pub fn end_voyage() {
+  claim @voyage.ducks.count() == Count { released: 0, afloat: 0, beached: 0, collected: 0 }
+  claim @voyage.ducks.released == old @voyage.ducks.released
+
   collect_all()
   @voyage.ducks.restart_count()
   @voyage.clear_logbooks()
