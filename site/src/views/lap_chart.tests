@@ -1,6 +1,7 @@
-import test_tabs { BrowserTab, css, wait }
+import test_tabs { BrowserTab, css, role, wait }
 import ../helpers {
-  SilentSpeaker, chosen, cues_heard, duck_count, open_page, open_ready_made, place_container,
+  SilentSpeaker, chosen, cues_heard, drag_through, draw, duck_count, open_page, open_ready_made,
+  place_container,
 }
 import ../music/speaker { Speaker }
 import ../music/synth { Sound }
@@ -66,4 +67,111 @@ test "every container's phrase is logged, and the chosen one's is shown" {
   tab.click("Choose Yellow")
   expect chosen(tab) == "Yellow" and tab.count(css(".thread")) == 3
   expect tab.is_visible("The phrase first rang E♭4 for 2.0 s. On lap 5 it took 2.2 s.")
+}
+
+const changed = "The sea has changed since this spill. Spill again to start afresh."
+
+fn sentence(tab: BrowserTab) -> Text { tab.texts(css(".laps .hint"))[0] }
+
+// The number of dots, and the sentence.
+fn log_of(tab: BrowserTab) -> (Int, Text) { (tab.count(css(".thread circle")), sentence(tab)) }
+
+fn remove_chime(tab: BrowserTab, note: Str) {
+  tab.click(css(".chime text", text: note))
+  tab.click("Remove")
+}
+
+test "the log ends when its chime is removed, even if that's undone, until the next spill" {
+  set_time_limit(3m)
+  tab = open_ready_made("North Pacific")
+  tab.click("Spill the ducks")
+  wait(8s)
+  remove_chime(tab, "C5")
+  wait(3s)
+  tab.click("Undo")
+  wait(49s)
+  expect log_of(tab) == (7, changed)
+  tab.click("Collect all")
+  expect log_of(tab) == (7, "{changed} So far, 7 of the phrase's ducks have been collected.")
+  tab.click("Spill the ducks")
+  wait(25s)
+  expect log_of(tab) == (21, "The phrase first rang C5 for 2.8 s. On lap 3 it took 2.9 s.")
+}
+
+test "the log goes on when another chime is removed" {
+  set_time_limit(3m)
+  tab = open_ready_made("North Pacific")
+  tab.click("Spill the ducks")
+  wait(8s)
+  remove_chime(tab, "G4")
+  wait(52s)
+  expect log_of(tab) == (51, "The phrase first rang C5 for 2.8 s. On lap 7 it took 3.1 s.")
+}
+
+type Meddling =
+  | reverse
+  | reverse_and_undo
+  | drag_and_undo
+  | drag_and_escape
+  | quicken
+  | reverse_small_swirl
+  | drag_chime_and_escape
+
+test "the log ends when a current is changed or its chime is dragged, even if that's taken back" {
+  set_time_limit(3m)
+  meddling = each(Meddling.all)
+  tab = open_ready_made("North Pacific")
+  tab.click("Spill the ducks")
+  wait(5s)
+  tab.click(role(:button, if meddling == :reverse_small_swirl { "Swirl 2" } else { "Swirl 1" }))
+  match meddling {
+    :reverse | :reverse_and_undo | :reverse_small_swirl => tab.click("Reverse")
+    :drag_and_undo => draw(tab, [(392.0, 300.0), (392.0, 340.0)])
+    :drag_and_escape => drag_through(tab, [(392.0, 300.0), (392.0, 340.0)])
+    :quicken => {
+      tab.type("Pace", "7")
+      tab.focus("Tap")
+    }
+    :drag_chime_and_escape => drag_through(tab, [(392.0, 56.0), (420.0, 56.0)])
+  }
+
+  wait(2s)
+  if meddling is :reverse_and_undo | :drag_and_undo { tab.click("Undo") }
+  if meddling is :drag_and_escape | :drag_chime_and_escape {
+    tab.press("escape")
+    tab.pointer_up()
+  }
+
+  wait(53s)
+  expect log_of(tab) == (7, changed) and duck_count(tab) == [7, 7, 0, 0]
+}
+
+test "a log that has no chime yet ends when one is strung" {
+  set_time_limit(3m)
+  tab = open_ready_made("North Pacific")
+  for note in ["C5", "G4", "E5", "C4", "A4"] { remove_chime(tab, note) }
+  tab.click("Spill the ducks")
+  wait(2500ms)
+  tab.click("Chime")
+  draw(tab, [(392.0, 220.0), (392.0, 60.0)])
+  wait(57500ms)
+  expect log_of(tab) == (0, changed)
+  tab.click("Collect all")
+  tab.click("Spill the ducks")
+  wait(5s)
+  expect log_of(tab) == (7, "The phrase first rang C5 for 2.8 s.")
+}
+
+test "moving a chime ends just the log that it times" {
+  set_time_limit(3m)
+  tab = open_ready_made("Three Against Four")
+  tab.click("Spill the ducks")
+  wait(5s)
+  tab.press_in(role(:button, "Chime 6, D5"), "right")
+  wait(35s)
+  expect log_of(tab) == (24, "The phrase first rang E5 for 2.6 s. On lap 4 it took 2.6 s.")
+  tab.click("Choose Pink")
+  expect log_of(tab) == (10, "The phrase first rang C4 for 0.8 s. On lap 5 it took 1.0 s.")
+  tab.click("Choose Green")
+  expect log_of(tab) == (4, changed)
 }
