@@ -1,0 +1,129 @@
+// Compares each container's log with a plain model, while the sea is changed at random.
+import random
+import ../music/rhythm { row_of }
+import ../music/tuning { Note, Voice, note_count }
+import ./caption { caption_for }
+import ./chart { Chart, Gate }
+import ./container { Color, Container }
+import ./current { Current, oval }
+import ./land { Island }
+import ./line { Line }
+import ./point { Point }
+import ./voyage { Happening, Voyage }
+import ./waters { Waters }
+
+const eye = Point(500.0, 300.0)
+
+// Chimes are only strung in these places, so one is often on top of another.
+const ropes = [Point(620.0, 300.0), Point(500.0, 420.0), Point(380.0, 300.0)].map(end => Line {
+  start: eye,
+  end,
+})
+
+// A lap takes about a second. No two chimes have the same note, so the model knows each by its own.
+const sea = Chart {
+  currents: [Current { ..oval(eye, 80.0, 80.0), pace: 10 }],
+  gates: [Gate { line: ropes[1], note: 0 }, Gate { line: ropes[0], note: 1 }],
+  containers: [
+    Container { at: Point(500.0, 240.0), row: row_of("x.x..x") },
+    Container { color: :pink, at: Point(540.0, 340.0), row: row_of("...xx") },
+  ],
+  tempo: 200,
+}
+
+type Change =
+  | paint_current
+  | reverse_current
+  | string_chime
+  | move_chime
+  | remove_chime
+  | tune_chime
+  | raise_island
+  | widen_crack
+  | fill_box
+
+fn changed(take chart: Chart, change: Change, edit dice: random.Rng) -> Chart {
+  rope = ropes[dice.below(ropes.size)]
+  index = dice.below(max(chart.gates.size, 1))
+  match change {
+    :paint_current => chart.currents = [chart.currents[0], oval(Point(800.0, 300.0), 40.0, 40.0)]
+    :reverse_current => chart.currents[0].is_reversed = not chart.currents[0].is_reversed
+    :string_chime => {
+      unused = List.filled_by(note_count, i => i).filter(it => line_of(it, chart) is none)
+      chart.gates.push(Gate { line: rope, note: unused.first() else return chart })
+    }
+    :move_chime => if edit chart.gates.get(index) is some(gate) { gate.line = rope }
+    :remove_chime => if index < chart.gates.size { _ = chart.gates.remove(index) }
+    :tune_chime => if edit chart.gates.get(index) is some(gate) {
+      gate.voice = Voice.all[dice.below(Voice.all.size)]
+    }
+    :raise_island => chart.islands = [Island { center: Point(430.0, 340.0), radius: 25 }]
+    :widen_crack => chart.containers[0].crack = 20
+    :fill_box => chart.containers[1].row.boxes[2] = true
+  }
+
+  chart
+}
+
+fn line_of(note: Int, chart: Chart) -> Line? {
+  chart.gates.first_where(it => it.note == note)?.line
+}
+
+// `chime` is the one that times the laps.
+data ModelLog { chime: Note? = none, dots: Int = 0, has_ended: Bool = false }
+
+fn ModelLog.see_change(edit self, before: Chart, after: Chart) {
+  watched = if @chime is some(note) { [note] } else { List.filled_by(note_count, i => i) }
+  if after.currents != before.currents { @has_ended = true }
+  if watched.any(note => line_of(note, after) != line_of(note, before)) { @has_ended = true }
+}
+
+fn ModelLog.hear(edit self, happening: Happening) {
+  :rang(gate) = happening.cause else return
+  if @has_ended { return }
+  if @chime is none { @chime = gate.note }
+  if @chime == gate.note { @dots += 1 }
+}
+
+fn expect_alike(logs: [ModelLog], voyage: Voyage, chart: Chart) {
+  for i, log in logs {
+    caption = caption_for(voyage.logbooks[i], voyage.ducks, chart)
+    expect voyage.logbooks[i].laps().sum(lap => lap.arrivals.size) == log.dots
+    expect caption.starts_with("The sea has changed since this spill.") == log.has_ended
+    if log.chime is some(note) and not log.has_ended {
+      expect caption.contains(chart.scale.note_name(note))
+    }
+  }
+}
+
+test "a log has a dot for each ring until its currents or its chime change, and then says so" (
+  seed: u16,
+) {
+  set_time_limit(2m)
+  changes: List<Change> = Change.all + [:string_chime, :string_chime, :remove_chime, :tune_chime]
+  var dice = random.new(seed), chart = sea, history = List<Chart>(), voyage = Voyage {}
+  for _ in 0..3 {
+    var logs = [ModelLog {}; 2]
+    voyage.ducks.collect_all()
+    voyage.spill(chart)
+    for _ in 0..8 {
+      // The ducks move between any two changes.
+      until_ms = voyage.ms + 5 + dice.below(800)
+      for it in voyage.advance(until_ms, chart, Waters(chart.currents, chart.islands)) {
+        logs[Int(it.color)].hear(it)
+      }
+
+      expect_alike(logs, voyage, chart)
+      before = copy chart
+      if dice.below(4) == 0 {
+        chart = history.pop() else continue
+      } else {
+        history.push(before)
+        chart = changed(chart, changes[dice.below(changes.size)], edit dice)
+      }
+
+      for edit log in logs { log.see_change(before, chart) }
+      expect_alike(logs, voyage, chart)
+    }
+  }
+}
