@@ -4,13 +4,17 @@ import ./flotilla { Flotilla }
 import ./logbook { Logbook, max_laps }
 import ./report { seconds_text }
 
-pub fn caption_for(book: Logbook, ducks: Flotilla, chart: Chart) -> Text {
+pub fn caption_for(take book: Logbook, ducks: Flotilla, chart: Chart) -> Text {
+  // While the sea is paused or at rest, no tick shows the log a change.
+  book.watch(chart)
   lost = losses(book, ducks, "the phrase's")
-  line = book.finish_line()
+  if book.has_ended() {
+    return "The sea has changed since this spill. Spill again to start afresh.{lost}"
+  }
+
+  chime = book.chime()
     else return "Spill the ducks past a chime to see their rhythm here, with a row for each lap.{lost}"
-  gate = chart.gates.first_where(it => it.line == line)
-    else return "The chime that timed these laps has moved or gone. Spill again to start afresh.{lost}"
-  note = chart.scale.note_name(gate.note)
+  note = chart.scale.note_name(chime.note)
   left = book.among(ducks.afloat)
   if left.duck_count() > 0 and left.whole_laps().is_empty() {
     return "Each dot is a duck ringing {note}.{lost}"

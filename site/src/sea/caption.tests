@@ -4,7 +4,8 @@ import ./line { Line }
 import ./point { Point }
 import ./waters { Waters }
 
-const gate = Line { start: Point(500.0, 100.0), end: Point(500.0, 500.0) }
+const gate = Gate { line: Line { start: Point(500.0, 100.0), end: Point(500.0, 500.0) }, note: 3 }
+const sea = Chart { gates: [gate] }
 const eastward = Line { start: Point(499.0, 200.0), end: Point(501.0, 200.0) }
 const still_water = Waters([], [])
 
@@ -22,7 +23,7 @@ data Story { laps: LapCount, fate: Fate }
 
 // Each duck falls 0.1 s further behind the one before it with every lap.
 fn caption_after(stories: [Story], more_laps: Int = 0) -> Text {
-  var book = Logbook(), ducks = Flotilla()
+  var book = Logbook.opened_in(sea), ducks = Flotilla()
 
   // These two belong to an earlier spill.
   for fate in [Fate.beached, :collected] { _ = ducks.release(:yellow, fate.at) }
@@ -34,14 +35,13 @@ fn caption_after(stories: [Story], more_laps: Int = 0) -> Text {
         Ring { duck, color: :yellow, gate: 0, move: eastward },
         gate,
         lap * (9000 + 100 * place),
-        [],
       )
     }
   }
 
   _ = ducks.drift(still_water, [])
   ducks.collect_near(Fate.collected.at, 1)
-  caption_for(book, ducks, Chart { gates: [Gate { line: gate, note: 3 }] })
+  caption_for(book, ducks, sea)
 }
 
 test "whichever ducks are lost, and whenever, they're counted and the rest are still timed" (

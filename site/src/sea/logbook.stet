@@ -1,4 +1,5 @@
 // Follows one phrase, by noting when each of its ducks passes the first gate that it rings.
+import ./chart { Chart, Gate }
 import ./current { Current }
 import ./flotilla { Duck, Ring }
 import ./line { Line }
@@ -14,13 +15,19 @@ const lane_slack = 10.0
 data Track { duck: Int, passes: List<Int> = [], mark: Point? = none }
 
 // Only crossings in one direction count.
-data Finish { line: Line, is_from_right: Bool }
+data Finish { chime: Gate, is_from_right: Bool }
+
+// A log is open from its container's spill until the sea changes under it.
+type Stage = unspilled | open | ended
 
 pub type Logbook {
+  stage: Stage = :unspilled,
   tracks: List<Track> = [],
   finish: Finish? = none,
   is_phrase_over: Bool = false,
+  // The sea as the log last saw it.
   currents: List<Current> = [],
+  gates: List<Gate> = [],
 }
 
 // `place` is the duck's position in the phrase, and `ms` counts from the lap's first arrival.
@@ -31,8 +38,15 @@ pub fn Lap.length_ms(self) -> Int { @arrivals.map(arrival => arrival.ms).max() e
 
 pub fn Logbook.new() -> Logbook { Logbook {} }
 
+pub fn Logbook.opened_in(chart: Chart) -> Logbook {
+  Logbook { stage: :open, currents: chart.currents, gates: chart.gates }
+}
+
 pub fn Logbook.duck_count(self) -> Size { @tracks.size }
-pub fn Logbook.finish_line(self) -> Line? { @finish?.line }
+pub fn Logbook.has_ended(self) -> Bool { @stage == :ended }
+
+// The chime that times the laps.
+pub fn Logbook.chime(self) -> Gate? { @finish?.chime }
 
 pub fn Logbook.follow(edit self, duck: Int) {
   if not @is_phrase_over { @tracks.push(Track { duck }) }
@@ -41,19 +55,39 @@ pub fn Logbook.follow(edit self, duck: Int) {
 // An empty phrase doesn't count, so the next one is followed in its place.
 pub fn Logbook.end_phrase(edit self) { @is_phrase_over = not @tracks.is_empty() }
 
-pub fn Logbook.note(edit self, ring: Ring, line: Line, ms: Int, currents: [Current]) {
-  place = @tracks.find_where(track => track.duck == ring.duck) else return
-  crossed = Finish { line, is_from_right: line.has_on_right(ring.move.start) }
-  if @finish is none { @finish = crossed }
-  if @finish != crossed { return }
-
-  // Other currents make other lanes.
-  if currents != @currents {
-    @currents = currents
-    for edit track in @tracks { track.mark = none }
+// Other currents make other lanes, and a chime that has been away has missed some ducks. So either
+// ends the log for good. Until one chime times the laps, any of them might.
+pub fn Logbook.watch(edit self, chart: Chart) {
+  if @stage != :open { return }
+  if chart.currents != @currents { return @end() }
+  if chart.gates == @gates { return }
+  if @finish is some(finish) {
+    chime = chime_after(finish.chime, @gates, chart.gates) else return @end()
+    @finish = Finish { ..finish, chime }
+  } else if chart.gate_lines() != @gates.map(gate => gate.line) {
+    return @end()
   }
 
-  @tracks[place].pass(ring.move, ms)
+  @gates = chart.gates
+}
+
+fn Logbook.end(edit self) { @stage = :ended }
+
+// What has become of a chime, unless it has been moved or removed. Another in the very same place
+// is told from it by its sound, so it has only been tuned if there's a new sound there.
+fn chime_after(chime: Gate, before: [Gate], after: [Gate]) -> Gate? {
+  if after.has(chime) { return chime }
+  after.first_where(gate => {
+    gate.line == chime.line and after.count(it => it == gate) > before.count(it => it == gate)
+  })
+}
+
+pub fn Logbook.note(edit self, ring: Ring, gate: Gate, ms: Int) {
+  if @stage != :open { return }
+  place = @tracks.find_where(track => track.duck == ring.duck) else return
+  crossed = Finish { chime: gate, is_from_right: gate.line.has_on_right(ring.move.start) }
+  if @finish is none { @finish = crossed }
+  if @finish == crossed { @tracks[place].pass(ring.move, ms) }
 }
 
 fn Track.pass(edit self, move: Line, ms: Int) {

@@ -1,5 +1,4 @@
 import ../music/rhythm { row_of }
-import ./chart { Chart, Gate }
 import ./container { Container }
 import ./current { oval }
 import ./point { Point }
@@ -9,11 +8,12 @@ import ./voyage { Voyage }
 import ./waters { Waters }
 
 const gate = Line { start: Point(500.0, 100.0), end: Point(500.0, 500.0) }
+const sea = Chart { gates: [Gate { line: gate, note: 0 }] }
 const eastward = Line { start: Point(499.0, 200.0), end: Point(501.0, 200.0) }
 const westward = Line { start: Point(501.0, 400.0), end: Point(499.0, 400.0) }
 
 fn two_ducks() -> Logbook {
-  var book = Logbook()
+  var book = Logbook.opened_in(sea)
   book.end_phrase()
   book.follow(10)
   book.follow(11)
@@ -22,15 +22,8 @@ fn two_ducks() -> Logbook {
   book
 }
 
-fn pass(
-  edit book: Logbook,
-  duck: Int,
-  ms: Int,
-  line: Line = gate,
-  move: Line = eastward,
-  currents: [Current] = [],
-) {
-  book.note(Ring { duck, color: :yellow, gate: 0, move }, line, ms, currents)
+fn pass(edit book: Logbook, duck: Int, ms: Int, line: Line = gate, move: Line = eastward) {
+  book.note(Ring { duck, color: :yellow, gate: 0, move }, Gate { line, note: 0 }, ms)
 }
 
 fn timings(book: Logbook) -> List<Text> {
@@ -56,12 +49,13 @@ test "later phrases, other gates and the way back through the gate are left out"
   expect timings(book) == ["0@0"]
 }
 
-test "laps are still counted after a change of current has moved the lane" {
+test "no lap is counted after a change of current, even once it's undone" {
   var book = two_ducks()
   pass(edit book, 10, 100)
-  further_south = Line { start: Point(499.0, 260.0), end: Point(501.0, 260.0) }
-  pass(edit book, 10, 5000, move: further_south, currents: [oval(gate.end, 90.0, 90.0)])
-  expect book.laps().size == 2
+  book.watch(Chart { ..sea, currents: [oval(gate.end, 90.0, 90.0)] })
+  book.watch(sea)
+  pass(edit book, 10, 5000)
+  expect book.has_ended() and timings(book) == ["0@0"]
 }
 
 test "the log stops growing after 24 laps" {

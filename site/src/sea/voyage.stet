@@ -39,7 +39,10 @@ pub fn Voyage.spill(edit self, chart: Chart) {
   @ducks.restart_count()
   @stop_spilling()
   @clear_logbooks()
-  for container in chart.containers { @spills[Int(container.color)].playhead = Playhead() }
+  for container in chart.containers {
+    @spills[Int(container.color)].playhead = Playhead()
+    @logbooks[Int(container.color)] = Logbook.opened_in(chart)
+  }
 }
 
 pub fn Voyage.stop_spilling(edit self) { @spills.fill(Spill {}) }
@@ -196,6 +199,7 @@ fn Voyage.drift(edit self, chart: Chart, waters: Waters) -> List<Happening> {
   claim @ducks.released == old @ducks.released
   claim self == Voyage { ..old self, ducks: @ducks, logbooks: @logbooks }
 
+  for edit logbook in @logbooks { logbook.watch(chart) }
   beached_before = @ducks.beached.size
   rings = @ducks.drift(waters, chart.gate_lines())
   var happenings = List<Happening>()
@@ -204,7 +208,7 @@ fn Voyage.drift(edit self, chart: Chart, waters: Waters) -> List<Happening> {
     invariant happenings == chimes_for(rings[..done], chart.gates, @ms)
 
     gate = chart.gates[ring.gate]
-    @logbooks[Int(ring.color)].note(ring, gate.line, @ms, chart.currents)
+    @logbooks[Int(ring.color)].note(ring, gate, @ms)
     happenings.push(Happening { ms: @ms, color: ring.color, at: ring.move.end, cause: :rang(gate) })
   }
 

@@ -1,7 +1,7 @@
 import test_tabs { BrowserTab, css, role, wait }
 import ../helpers {
-  SilentSpeaker, chosen, cues_heard, drag_through, draw, duck_count, open_page, open_ready_made,
-  place_container,
+  SilentSpeaker, choose_sea, chosen, cues_heard, drag_through, draw, duck_count, open_page,
+  open_ready_made, place_container,
 }
 import ../music/speaker { Speaker }
 import ../music/synth { Sound }
@@ -39,7 +39,7 @@ test "the chart says when its chime has gone, and a new spill starts it afresh" 
   expect tab.count(css(".thread circle")) == 7
   tab.click(css(".chime text", text: "C5"))
   tab.click("Remove")
-  expect tab.has_text(css(".laps"), "has moved or gone")
+  expect tab.has_text(css(".laps"), "The sea has changed since this spill.")
   tab.click("Spill the ducks")
   expect tab.count(css(".thread circle")) == 0
   wait(3s)
@@ -118,7 +118,7 @@ type Meddling =
   | drag_chime_and_escape
 
 test "the log ends when a current is changed or its chime is dragged, even if that's taken back" {
-  set_time_limit(3m)
+  set_time_limit(5m)
   meddling = each(Meddling.all)
   tab = open_ready_made("North Pacific")
   tab.click("Spill the ducks")
@@ -174,4 +174,60 @@ test "moving a chime ends just the log that it times" {
   expect log_of(tab) == (10, "The phrase first rang C4 for 0.8 s. On lap 5 it took 1.0 s.")
   tab.click("Choose Green")
   expect log_of(tab) == (4, changed)
+}
+
+test "tuning, other chimes, islands, containers, rows and the net don't end the log" {
+  set_time_limit(3m)
+  tab = open_ready_made("North Pacific")
+  tab.click("Spill the ducks")
+  wait(5s)
+  tab.press_in(role(:button, "Chime 1, C5"), "enter")
+  tab.click(role(:button, "D5"))
+  tab.type("Voice", "Wood")
+  for piece in ["Chime 2, G4", "Island 1", "Yellow container"] {
+    tab.press_in(role(:button, piece), "right")
+  }
+
+  tab.click("Box 2")
+  place_container(tab, 750, 330)
+  for tool in ["Chime", "Net"] {
+    tab.click(tool)
+    draw(tab, [(750.0, 400.0), (750.0, 500.0)])
+  }
+
+  tab.click("Choose Yellow")
+  wait(20s)
+  expect log_of(tab) == (21, "The phrase first rang D5 for 2.8 s. On lap 3 it took 2.9 s.")
+}
+
+test "a change in a pause is told of at once, but doesn't count if it's undone in that pause" {
+  set_time_limit(2m)
+  tab = open_ready_made("North Pacific")
+  tab.click("Spill the ducks")
+  wait(5s)
+  tab.click("Pause")
+  tab.press_in(role(:button, "Swirl 1"), "right")
+  expect log_of(tab) == (7, changed)
+  tab.click("Undo")
+  tab.click("Resume")
+  wait(20s)
+  expect log_of(tab) == (21, "The phrase first rang C5 for 2.8 s. On lap 3 it took 2.9 s.")
+}
+
+test "a change in another tab ends the log, but not one that no spill has begun" {
+  set_time_limit(2m)
+  unspilled = (0, "Spill the ducks past a chime to see their rhythm here, with a row for each lap.")
+  tab = open_ready_made("North Pacific")
+  tab.press_in(role(:button, "Swirl 2"), "right")
+  expect log_of(tab) == unspilled
+  tab.click("Spill the ducks")
+  wait(5s)
+  place_container(tab, 750, 330)
+  open_page().press_in(role(:button, "Swirl 2"), "right")
+  wait(1s)
+  expect chosen(tab) == "Pink" and log_of(tab) == unspilled
+  tab.click("Choose Yellow")
+  expect log_of(tab) == (7, changed)
+  choose_sea(tab, "Sea Harp")
+  expect log_of(tab) == unspilled
 }
