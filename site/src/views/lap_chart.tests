@@ -1,7 +1,7 @@
 import test_tabs { BrowserTab, css, role, wait }
 import ../helpers {
   SilentSpeaker, choose_sea, chosen, cues_heard, drag_through, draw, duck_count, open_page,
-  open_ready_made, place_container,
+  open_ready_made, place_container, set_tempo,
 }
 import ../music/speaker { Speaker }
 import ../music/synth { Sound }
@@ -230,4 +230,38 @@ test "a change in another tab ends the log, but not one that no spill has begun"
   expect log_of(tab) == (7, changed)
   choose_sea(tab, "Sea Harp")
   expect log_of(tab) == unspilled
+}
+
+test "the phrase isn't timed while it's still being spilled" {
+  set_time_limit(2m)
+  tab = open_page()
+  for box in [4, 7, 9, 11, 12] { tab.click("Box {box}") }
+  set_tempo(tab, 60)
+  tab.click("Spill the ducks")
+  wait(2s)
+  always(() => sentence(tab) == "Each dot is a duck ringing C5.", () => wait(6s))
+  wait(1s)
+  expect sentence(tab) == "The phrase first rang C5 for 7.0 s."
+}
+
+test "losses are told of while the phrase is being spilled, and the sentence doesn't flip" {
+  set_time_limit(2m)
+  tab = open_page()
+  choose_sea(tab, "Castaway Stream")
+  tab.click("Spill the ducks")
+  always(
+    () => not sentence(tab).contains("first rang"),
+    () => {
+      wait(1s)
+      expect sentence(tab) == "Each dot is a duck ringing G4."
+      wait(1600ms)
+      expect sentence(tab)
+        == "Each dot is a duck ringing G4. So far, 1 of the phrase's ducks has been beached."
+      wait(400ms)
+    },
+  )
+
+  wait(2s)
+  expect sentence(tab)
+    == "The phrase first rang G4 for 2.9 s. So far, 3 of its ducks have been beached."
 }
