@@ -1,6 +1,6 @@
-// Compares each container's log with a plain model, while the sea is changed at random.
+// Compares each container's log with a plain model of what its ducks have rung.
 import random
-import ../music/rhythm { row_of }
+import ../music/rhythm { Tempo, row_of }
 import ../music/tuning { Note, Voice, note_count }
 import ./caption { caption_for }
 import ./chart { Chart, Gate }
@@ -8,7 +8,9 @@ import ./container { Color, Container }
 import ./current { Current, oval }
 import ./land { Island }
 import ./line { Line }
+import ./plans { RowPlan }
 import ./point { Point }
+import ./report { seconds_text }
 import ./voyage { Happening, Voyage }
 import ./waters { Waters }
 
@@ -125,5 +127,50 @@ test "a log has a dot for each ring until its currents or its chime change, and 
       for edit log in logs { log.see_change(before, chart) }
       expect_alike(logs, voyage, chart)
     }
+  }
+}
+
+test "any phrase is timed just when its first pass is over and has all rung, or is collected" (
+  plan: RowPlan,
+  tempo: Tempo,
+  repeats: Bool,
+  has_island: Bool,
+  collect_frame: u8,
+) {
+  // The ducks reach the chime in order, and then the island. None gets round in the 10 seconds.
+  row = plan.row()
+  chart = Chart {
+    currents: [Current { ..oval(eye, 250.0, 250.0), pace: 2 }],
+    gates: [Gate { line: Line { start: eye, end: Point(500.0, 50.0) }, note: 5 }],
+    islands: if has_island { [Island { center: Point(560.0, 130.0), radius: 25 }] } else { [] },
+    containers: [Container { at: Point(480.0, 120.0), row }],
+    tempo,
+  }
+
+  waters = Waters(chart.currents, chart.islands)
+  phrase_size = row.boxes[..row.length].count(has_duck => has_duck)
+  pass_ms = (row.length * 30_000).ceil_div(tempo * 5) * 5
+  var voyage = Voyage { repeats }, rings = List<Int>()
+  voyage.spill(chart)
+  for frame in 1..=200 {
+    for it in voyage.advance(50 * frame, chart, waters) {
+      if it.cause is :rang(_) and rings.size < phrase_size { rings.push(it.ms) }
+    }
+
+    if frame == Int(collect_frame) + 1 {
+      voyage.stop_spilling()
+      voyage.ducks.collect_all()
+    }
+
+    is_whole = frame > collect_frame or (voyage.ms > pass_ms and rings.size == phrase_size)
+    expect caption_for(voyage.logbooks[0], voyage.ducks, chart).starts_with(
+      if rings.is_empty() {
+        "Spill the ducks past a chime"
+      } else if is_whole {
+        "The phrase first rang C5 for {seconds_text(rings[rings.size - 1] - rings[0])}."
+      } else {
+        "Each dot is a duck ringing C5."
+      }
+    )
   }
 }
