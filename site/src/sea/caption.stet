@@ -16,7 +16,7 @@ pub fn caption_for(take book: Logbook, ducks: Flotilla, chart: Chart) -> Text {
     else return "Spill the ducks past a chime to see their rhythm here, with a row for each lap.{lost}"
   note = chart.scale.note_name(chime.note)
   left = book.among(ducks.afloat)
-  if left.duck_count() > 0 and left.whole_laps().is_empty() {
+  if not book.is_phrase_over or (left.duck_count() > 0 and left.whole_laps().is_empty()) {
     return "Each dot is a duck ringing {note}.{lost}"
   }
 

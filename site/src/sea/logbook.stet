@@ -24,7 +24,7 @@ pub type Logbook {
   stage: Stage = :unspilled,
   tracks: List<Track> = [],
   finish: Finish? = none,
-  is_phrase_over: Bool = false,
+  pub readonly is_phrase_over: Bool = false,
   // The sea as the log last saw it.
   currents: List<Current> = [],
   gates: List<Gate> = [],

@@ -16,7 +16,7 @@ pub data Spill {
 }
 
 // What a container does in one tick.
-pub data Turn { next: Spill, begins_pass: Bool = false, releases: Bool = false }
+pub data Turn { next: Spill, is_between_passes: Bool = false, releases: Bool = false }
 
 pub fn Spill.turn(self, row: Row, tempo: Tempo, repeats: Bool) -> Turn {
   claim Int(result.releases) == @ducks_due(1, row, tempo, repeats)
@@ -31,11 +31,11 @@ pub fn Spill.turn(self, row: Row, tempo: Tempo, repeats: Bool) -> Turn {
   var playhead = @playhead else return Turn { next: self }
   match playhead.step(tick_ms, row.length, tempo, repeats) {
     :waiting => Turn { next: Spill { playhead, slot: @slot } }
-    :finished => Turn { next: Spill { slot: @slot } }
+    :finished => Turn { next: Spill { slot: @slot }, is_between_passes: true }
     :begins(box) => {
       releases = row.boxes[box]
       slot = if releases { (@slot + slot_stride) % slot_count } else { @slot }
-      Turn { next: Spill { playhead, slot }, begins_pass: box == 0, releases }
+      Turn { next: Spill { playhead, slot }, is_between_passes: box == 0, releases }
     }
   }
 }

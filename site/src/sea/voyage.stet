@@ -45,7 +45,11 @@ pub fn Voyage.spill(edit self, chart: Chart) {
   }
 }
 
-pub fn Voyage.stop_spilling(edit self) { @spills.fill(Spill {}) }
+pub fn Voyage.stop_spilling(edit self) {
+  @spills.fill(Spill {})
+  for edit logbook in @logbooks { logbook.end_phrase() }
+}
+
 pub fn Voyage.clear_logbooks(edit self) { @logbooks.fill(Logbook()) }
 
 // A container that has gone takes its ducks, its spill and its log with it.
@@ -182,7 +186,7 @@ fn Voyage.release_if_due(edit self, color: Color, chart: Chart, waters: Waters) 
   before = copy @spill_of(color)
   turn = before.turn(container.row, chart.tempo, @repeats)
   @spills[Int(color)] = turn.next
-  if turn.begins_pass { @logbooks[Int(color)].end_phrase() }
+  if turn.is_between_passes { @logbooks[Int(color)].end_phrase() }
   if not turn.releases { return none }
   duck = @ducks.release(color, waters.slots(container.at, container.crack)[before.slot])
   @logbooks[Int(color)].follow(duck.number)
