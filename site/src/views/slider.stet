@@ -1,15 +1,35 @@
 import ../state/workbench
 
 // A slider for a part of the chart. `on.slide` should preview the change, and the whole slide is
-// then kept as one step to undo.
+// then kept as one step to undo, or dropped if it's interrupted.
 pub view Slider(label: Str, amount: Int, least: Int, most: Int, on.slide: Int) {
   var is_key_repeat = false
 
+  // Whether it has previewed a change that hasn't been kept or dropped yet.
+  var is_sliding = false
+
+  fn slide(to: Int) {
+    @is_sliding = true
+    on.slide(to)
+  }
+
   // A key that's held makes a change each time that it repeats.
   fn keep_change() {
+    if not @is_sliding { return }
+    @is_sliding = false
     if not @is_key_repeat { workbench.end_amending() }
     @is_key_repeat = false
     workbench.amend_with_preview()
+  }
+
+  fn drop_change() {
+    if @is_sliding { workbench.discard_preview() }
+    @is_sliding = false
+  }
+
+  task drop_change_when_removed {
+    on_exit(() => drop_change())
+    await sleep(forever)
   }
 
   <label class="setting">
@@ -20,9 +40,13 @@ pub view Slider(label: Str, amount: Int, least: Int, most: Int, on.slide: Int) {
       min={least}
       max={most}
       value={amount}
-      on.input={on.slide(value)}
+      on.input={slide(value)}
       on.keydown={@is_key_repeat = event.repeat}
       on.change={keep_change()}
+      // A browser sends no change if the slider is let go where it began, though a key may have
+      // changed the chart meanwhile.
+      on.pointerup={keep_change()}
+      on.pointercancel={drop_change()}
     />
     <span class="reading" aria-hidden="true">"{amount}"</span>
   </label>
