@@ -54,6 +54,12 @@ pub fn set_length(tab: BrowserTab, length: Int) {
   tab.focus("Tap")
 }
 
+pub fn hold_key(tab: BrowserTab, key: Str, repeats: Int = 3) {
+  tab.key_down(key)
+  for _ in 0..repeats { tab.key_repeat(key) }
+  tab.key_up(key)
+}
+
 // A sea whose ducks ring hundreds of times a second.
 pub fn open_whirlpool() -> BrowserTab {
   gate = Gate { line: Line { start: Point(500.0, 100.0), end: Point(500.0, 500.0) }, note: 0 }

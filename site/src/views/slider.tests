@@ -1,7 +1,7 @@
 import json
 import random
 import test_tabs { BrowserTab, css, open_blank_tab, role }
-import ../helpers { chosen, open_page, open_ready_made, pattern, place_container }
+import ../helpers { chosen, hold_key, open_page, open_ready_made, pattern, place_container }
 import ../sea/chart { Chart }
 import ../sea/desk { OwnSea }
 import ../sea/land { largest_island, smallest_island }
@@ -189,4 +189,18 @@ test "whatever happens during a slide, and however it ends, the page then shows 
     while tab.count(css(".container, .current, .island")) < 5 { tab.click("Undo") }
     tab.click("Current")
   }
+}
+
+test "a key that was held past a slider's end doesn't join two later changes into one step" {
+  set_time_limit(2m)
+  tab = open_page()
+  tab.focus(slider("Tempo"))
+  hold_key(tab, "right", repeats: 49 + 5)
+  for label in ["Crack", "Tempo"] { tab.click(slider(label)) }
+  for expected in [["130", "16"], ["200", "16"], ["200", "4"]] {
+    expect [setting(tab, "Tempo"), setting(tab, "Crack")] == expected
+    tab.click("Undo")
+  }
+
+  expect [setting(tab, "Tempo"), setting(tab, "Crack")] == ["150", "4"] and tab.is_disabled("Undo")
 }
