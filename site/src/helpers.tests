@@ -1,10 +1,12 @@
 // What the page tests share.
+import json
 import test_tabs { BrowserTab, css, open_tab, role }
 import ./music/mixer { Cue }
 import ./music/speaker { Speaker }
 import ./sea/chart { Chart, Gate }
 import ./sea/container { Color, Container }
 import ./sea/current { Current, oval }
+import ./sea/desk { OwnSea }
 import ./sea/line { Line }
 import ./sea/point { Point }
 import ./sea/presets { Preset }
@@ -42,6 +44,12 @@ pub fn listed_seas(tab: BrowserTab) -> List<Text> {
 pub fn delete_sea(tab: BrowserTab, name: Str) {
   choose_sea(tab, "Delete {name}")
   tab.click(role(:button, "Delete"))
+}
+
+// The listener's only sea, as the browser has it.
+pub fn saved_chart(tab: BrowserTab) -> Chart {
+  key = tab.stored_keys(:local).first_where(it => it.starts_with("chart/")) else panic("no sea")
+  json.decode<OwnSea>(tab.stored(:local, key) else panic("it's listed")).chart
 }
 
 pub fn set_tempo(tab: BrowserTab, tempo: Int) {

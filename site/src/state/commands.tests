@@ -1,8 +1,11 @@
-import test_tabs { css, role, wait }
+import random
+import test_tabs { BrowserTab, css, role, wait }
 import ../helpers {
-  SilentSpeaker, drag_through, duck_count, is_drawn_at, open_page, pattern, set_length,
+  SilentSpeaker, drag_through, duck_count, hold_key, is_drawn_at, open_page, pattern, saved_chart,
+  set_length,
 }
 import ../music/speaker { Speaker }
+import ../sea/chart { Chart }
 
 with test_tabs, Speaker = SilentSpeaker {}
 
@@ -109,4 +112,59 @@ test "an arrow key that's held on a slider is one step to undo" {
   expect tab.value("Tempo") == "145"
   tab.click("Undo")
   expect tab.value("Tempo") == "149"
+}
+
+type Deed = set_slider | hold_arrow | bring_held_arrow | tap
+
+fn act(tab: BrowserTab, deed: Deed, edit dice: random.Rng) {
+  arrow = ["left", "right"][dice.below(2)]
+  target = ["Tempo", "Crack", "Yellow container", "Island 1"][dice.below(4)]
+  match deed {
+    // These are near the ends, where a key that's held soon stops making changes.
+    :set_slider => {
+      (name, ends) = [("Tempo", [61, 199]), ("Crack", [3, 29])][dice.below(2)]
+      tab.type(name, "{ends[dice.below(2)]}")
+      tab.focus("Tap")
+    }
+    :hold_arrow => {
+      tab.focus(target)
+      hold_key(tab, arrow)
+    }
+    // The focus moves while the key is down, so the target only hears its repeats.
+    :bring_held_arrow => {
+      tab.focus("Tap")
+      tab.key_down(arrow)
+      tab.focus(target)
+      for _ in 0..2 { tab.key_repeat(arrow) }
+      tab.key_up(arrow)
+    }
+    :tap => {
+      wait(300ms)
+      tab.press("t")
+    }
+  }
+}
+
+test "each slide, held key or unbroken run of taps is one step to undo, whatever came before" {
+  set_time_limit(3m)
+  tab = open_page()
+  tab.click("Box 2")
+  var dice = random.new(each(1, 2, 3)), earlier = List<Chart>()
+  for _ in 0..8 {
+    // Any take is over by now, and the next lasts for all of these deeds.
+    wait(10s)
+    var is_tapping = false
+    for _ in 0..7 {
+      (deed, before) = (Deed.all[dice.below(Deed.all.size)], saved_chart(tab))
+      act(tab, deed, edit dice)
+      if saved_chart(tab) == before { continue }
+      if not (is_tapping and deed == :tap) { earlier.push(before) }
+      is_tapping = deed == :tap
+    }
+  }
+
+  for chart in earlier.reversed() {
+    tab.click("Undo")
+    expect saved_chart(tab) == chart
+  }
 }

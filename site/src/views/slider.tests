@@ -1,9 +1,6 @@
-import json
 import random
 import test_tabs { BrowserTab, css, open_blank_tab, role }
-import ../helpers { chosen, hold_key, open_page, open_ready_made, pattern, place_container }
-import ../sea/chart { Chart }
-import ../sea/desk { OwnSea }
+import ../helpers { chosen, hold_key, open_page, open_ready_made, pattern, place_container, saved_chart }
 import ../sea/land { largest_island, smallest_island }
 import ../sea/sharing { fragment_for }
 
@@ -86,11 +83,6 @@ test "a slide that ends where it began is saved, if the slider has come to mean 
   expect chosen(tab) == "Yellow" and setting(tab, "Length") == "12"
   tab.reload()
   expect chosen(tab) == "Yellow" and setting(tab, "Length") == "12"
-}
-
-fn saved_chart(tab: BrowserTab) -> Chart {
-  key = tab.stored_keys(:local).first_where(it => it.starts_with("chart/")) else panic("no sea")
-  json.decode<OwnSea>(tab.stored(:local, key) else panic("it's listed")).chart
 }
 
 // Each slider that can be showing, with the piece that's selected to slide it.
