@@ -37,6 +37,8 @@ view Page() {
     class="app dark"
     style.--rows={workbench.chart.containers.size}
     on.keydown={commands.press(event)}
+    // A key that's still held goes on to change something else.
+    on.focusout={workbench.end_run(:held_key)}
   >
     <Masthead/>
     <main><Sea/><Toolbar/><RhythmBar/></main>

@@ -1,8 +1,8 @@
 import random
 import test_tabs { BrowserTab, css, role, wait }
 import ../helpers {
-  SilentSpeaker, drag_through, duck_count, hold_key, is_drawn_at, open_page, pattern, saved_chart,
-  set_length,
+  SilentSpeaker, drag_through, duck_count, hold_key, is_drawn_at, open_page, open_ready_made,
+  pattern, saved_chart, set_length,
 }
 import ../music/speaker { Speaker }
 import ../sea/chart { Chart }
@@ -146,8 +146,9 @@ fn act(tab: BrowserTab, deed: Deed, edit dice: random.Rng) {
 }
 
 test "each slide, held key or unbroken run of taps is one step to undo, whatever came before" {
-  set_time_limit(3m)
+  set_time_limit(5m)
   tab = open_page()
+  tab.set_frame_rate(1)
   tab.click("Box 2")
   var dice = random.new(each(1, 2, 3)), earlier = List<Chart>()
   for _ in 0..8 {
@@ -167,4 +168,17 @@ test "each slide, held key or unbroken run of taps is one step to undo, whatever
     tab.click("Undo")
     expect saved_chart(tab) == chart
   }
+}
+
+test "an arrow key that's held is one step to undo, even as it brings a container to the front" {
+  set_time_limit(2m)
+  tab = open_ready_made("Three Against Four")
+
+  // This moves the test to Chromium, where an element that's moved can lose the focus.
+  _ = tab.bounding_box(css("#sea"))
+  tab.focus("Pink container")
+  hold_key(tab, "left")
+  expect is_drawn_at(tab, ".container.wears-pink", 325.0, 200.0)
+  tab.click("Undo")
+  expect is_drawn_at(tab, ".container.wears-pink", 345.0, 200.0) and tab.is_disabled("Undo")
 }

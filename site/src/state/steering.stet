@@ -22,8 +22,8 @@ pub fn press_key_on(grip: Grip, key: KeyEvent) {
   workbench.select(grip.piece())
 
   // A key that's held makes one step to undo, however far the piece goes.
-  if not key.repeat { workbench.end_amending() }
-  workbench.amend(chart => editing.move(edit chart, grip, offset))
+  if not key.repeat { workbench.end_run(:held_key) }
+  workbench.amend(:held_key, chart => editing.move(edit chart, grip, offset))
 }
 
 // Enter or Space puts the tool down, and then lifts it.

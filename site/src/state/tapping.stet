@@ -27,7 +27,7 @@ pub fn tap(made_ms: F64) {
   if @recording is some(recording) {
     box = ((made_ms - recording.first_tap_ms) / recording.box_ms).round().to_int_clamped()
     if box < workbench.chosen.row.length {
-      workbench.amend(chart => workbench.in_chosen(edit chart, it => it.row.boxes[box] = true))
+      workbench.amend(:taps, chart => workbench.in_chosen(edit chart, it => it.row.boxes[box] = true))
     }
   } else {
     run_along_boxes(Take {
@@ -36,8 +36,8 @@ pub fn tap(made_ms: F64) {
       box_ms: box_ms(workbench.chart.tempo),
     })
 
-    workbench.end_amending()
-    workbench.amend(chart => workbench.in_chosen(edit chart, it => {
+    workbench.end_run(:taps)
+    workbench.amend(:taps, chart => workbench.in_chosen(edit chart, it => {
       for box in 0..it.row.length { it.row.boxes[box] = box == 0 }
     }))
   }

@@ -25,8 +25,11 @@ var draft: Chart? = none
 // Each of the listener's seas has its own steps to undo, under its id.
 var histories = Map<Text, History<Chart>>()
 
-// Whether the latest step to undo was made by `amend`, and can take more changes.
-var is_amending = false
+// What can make one step to undo out of many changes.
+pub type Run = taps | held_key
+
+// The run that made the latest step to undo, while it can add more changes to it.
+var amending: Run? = none
 
 pub live own_seas = @desk.seas
 pub live showing = @desk.showing
@@ -80,7 +83,7 @@ pub fn in_chosen(edit chart: Chart, make_change: fn(edit Container)) {
 pub fn settle(next: Chart) {
   @draft = none
   if next == @settled { return }
-  @is_amending = false
+  @amending = none
   save_as_step(next)
 }
 
@@ -102,20 +105,22 @@ pub fn delete(id: Str) {
   locker.erase(id)
 }
 
-// An unbroken run of these changes is one step to undo.
-pub fn amend(make_change: fn(edit Chart)) {
+// An unbroken run of these changes is one step to undo. Any other change breaks it.
+pub fn amend(run: Run, make_change: fn(edit Chart)) {
   preview(make_change)
-  amend_with_preview()
+  amend_with_preview(run)
 }
 
-pub fn amend_with_preview() {
+pub fn amend_with_preview(run: Run) {
   if @chart == @settled { return discard_preview() }
-  if @is_amending { _ = save(@chart) } else { save_as_step(@chart) }
-  @is_amending = true
+  if @amending == run { _ = save(@chart) } else { save_as_step(@chart) }
+  @amending = run
   @draft = none
 }
 
-pub fn end_amending() { @is_amending = false }
+pub fn end_run(run: Run) {
+  if @amending == run { @amending = none }
+}
 
 pub fn remove_selected() {
   piece = @selected else return
@@ -139,7 +144,7 @@ fn retrace(step: fn(edit History<Chart>, edit Chart) -> Bool) {
 fn let_go() {
   @draft = none
   @selected = none
-  @is_amending = false
+  @amending = none
 }
 
 fn save_as_step(next: Chart) {

@@ -13,22 +13,18 @@ pub view Slider(label: Str, amount: Int, least: Int, most: Int, on.slide: Int) {
     on.slide(to)
   }
 
+  fn end_slide(settle: fn()) {
+    if replace(edit @is_sliding, false) { settle() }
+  }
+
   // A key that's held makes a change each time that it repeats.
   fn keep_change() {
-    if not @is_sliding { return }
-    @is_sliding = false
-    if not @is_key_repeat { workbench.end_amending() }
-    @is_key_repeat = false
-    workbench.amend_with_preview()
+    if not @is_key_repeat { workbench.end_run(:held_key) }
+    workbench.amend_with_preview(:held_key)
   }
 
-  fn drop_change() {
-    if @is_sliding { workbench.discard_preview() }
-    @is_sliding = false
-  }
-
-  task drop_change_when_removed {
-    on_exit(() => drop_change())
+  task drop_slide_when_removed {
+    on_exit(() => end_slide(workbench.discard_preview))
     await sleep(forever)
   }
 
@@ -42,11 +38,12 @@ pub view Slider(label: Str, amount: Int, least: Int, most: Int, on.slide: Int) {
       value={amount}
       on.input={slide(value)}
       on.keydown={@is_key_repeat = event.repeat}
-      on.change={keep_change()}
+      on.keyup={@is_key_repeat = false}
+      on.change={end_slide(keep_change)}
       // A browser sends no change if the slider is let go where it began, though a key may have
       // changed the chart meanwhile.
-      on.pointerup={keep_change()}
-      on.pointercancel={drop_change()}
+      on.pointerup={end_slide(workbench.keep_preview)}
+      on.pointercancel={end_slide(workbench.discard_preview)}
     />
     <span class="reading" aria-hidden="true">"{amount}"</span>
   </label>
