@@ -2,6 +2,7 @@ import widgets/toasts
 import widgets/tooltips
 import ./music/speaker { BrowserSpeaker, Speaker }
 import ./sea/flotilla { Flotilla }
+import ./sea/logbook { Logbook }
 import ./sea/voyage { Voyage }
 import ./state/commands
 import ./state/locker
@@ -28,6 +29,9 @@ claim never uses Voyage.advance except [playback.advance_to]
 claim never uses Flotilla.restart_count except [Voyage.spill, playback.end_voyage]
 claim never uses Voyage.spill except [playback.spill]
 claim never uses playback.end_voyage except [seas.leave_sea]
+
+// Nor can one add a dot to a log except in a frame, which first looks for changes to the sea.
+claim never uses Logbook.note except [Voyage.advance]
 
 // No handler can erase a sea except in the dialog that asks first.
 claim never uses locker.erase except [DeleteDialog]

@@ -58,9 +58,11 @@ pub fn Logbook.end_phrase(edit self) { @is_phrase_over = not @tracks.is_empty() 
 // Other currents make other lanes, and a chime that has been away has missed some ducks. So either
 // ends the log for good. Until one chime times the laps, any of them might.
 pub fn Logbook.watch(edit self, chart: Chart) {
+  claim @dots() == (old self).dots() and @currents == old @currents
+  claim if (old self).is_outdated_by(chart) { @has_ended() }
+
   if @stage != :open { return }
   if chart.currents != @currents { return @end() }
-  if chart.gates == @gates { return }
   if @finish is some(finish) {
     chime = chime_after(finish.chime, @gates, chart.gates) else return @end()
     @finish = Finish { ..finish, chime }
@@ -83,6 +85,8 @@ fn chime_after(chime: Gate, before: [Gate], after: [Gate]) -> Gate? {
 }
 
 pub fn Logbook.note(edit self, ring: Ring, gate: Gate, ms: Int) {
+  claim if (old self).has_ended() { identical(self, old self) }
+
   if @stage != :open { return }
   place = @tracks.find_where(track => track.duck == ring.duck) else return
   crossed = Finish { chime: gate, is_from_right: gate.line.has_on_right(ring.move.start) }
@@ -120,4 +124,16 @@ fn Logbook.lap_at(self, lap: Int) -> Lap {
   }
 
   Lap { arrivals }
+}
+
+// Each duck that has a dot, with the times of all its dots.
+pub spec fn Logbook.dots(self) -> [Track] { @tracks.filter(track => not track.passes.is_empty()) }
+
+// It has already ended, or this chart has other currents, or no chime where the log's one was.
+// Before it has one, all the chimes count.
+pub spec fn Logbook.is_outdated_by(self, chart: Chart) -> Bool {
+  if @stage != :open { return @stage == :ended }
+  if chart.currents != @currents { return true }
+  finish = @finish else return chart.gates.map(it => it.line) != @gates.map(it => it.line)
+  every gate in chart.gates { gate.line != finish.chime.line }
 }

@@ -92,6 +92,9 @@ pub fn Voyage.advance(edit self, until_ms: Int, chart: Chart, waters: Waters) ->
   // Stopping here doesn't lose, repeat or shift any of the boxes that are still to come.
   claim keeps_time(old self, self, ticks, chart)
 
+  // A log whose currents or chime have changed ends in the first tick, and never gains a dot.
+  claim if ticks > 0 { ends_outdated_logs(old self, self, chart) }
+
   var happenings = List<Happening>()
   spec var done = 0
   while @ms + tick_ms <= until_ms {
@@ -103,6 +106,7 @@ pub fn Voyage.advance(edit self, until_ms: Int, chart: Chart, waters: Waters) ->
     }
 
     invariant keeps_time(old self, self, done, chart)
+    invariant if done > 0 { ends_outdated_logs(old self, self, chart) }
     invariant identical(some(self), (old self).after(done, chart, waters))
 
     happenings.append(@tick(chart, waters))
@@ -117,6 +121,7 @@ fn Voyage.tick(edit self, chart: Chart, waters: Waters) -> List<Happening> {
   claim every it in result { old @ms <= it.ms <= @ms }
   claim result == (old self).next_happenings(chart, waters)
   claim keeps_time(old self, self, 1, chart) and @repeats == old @repeats
+  claim ends_outdated_logs(old self, self, chart)
   claim every color: Color { @spill_of(color) == (old self).next_spill(color, chart) }
   claim every color: Color {
     spilled_by(color, result) == (old self).ducks_due(color, 1, chart)
@@ -143,12 +148,13 @@ fn Voyage.release_all_due(edit self, chart: Chart, waters: Waters) -> List<Happe
 
   claim @ducks.released == old @ducks.released + result.size
   claim @ducks.afloat == (old self).next_adrift(chart, waters)
+  claim leaves_logs(old self, self, chart)
 
   proof one_duck_for_each_box(self, chart, waters)
   var happenings = List<Happening>()
   for done, color in Color.all {
     // The claims hold of the colors that are done.
-    invariant @ms == old @ms and @repeats == old @repeats
+    invariant @ms == old @ms and @repeats == old @repeats and leaves_logs(old self, self, chart)
     invariant happenings == splashes((old self).next_spilled(Color.all[..done], chart, waters), @ms)
     invariant @ducks.released == old @ducks.released + happenings.size
     invariant @ducks.afloat
@@ -167,7 +173,7 @@ fn Voyage.release_all_due(edit self, chart: Chart, waters: Waters) -> List<Happe
 
 // Returns where a duck was released, if one was.
 fn Voyage.release_if_due(edit self, color: Color, chart: Chart, waters: Waters) -> Point? {
-  claim @ms == old @ms and @repeats == old @repeats
+  claim @ms == old @ms and @repeats == old @repeats and leaves_logs(old self, self, chart)
   claim result == (old self).next_launch(color, chart, waters)
   claim @spill_of(color) == (old self).next_spill(color, chart)
   claim every other: Color {
@@ -202,6 +208,7 @@ fn Voyage.drift(edit self, chart: Chart, waters: Waters) -> List<Happening> {
   claim @ducks.afloat == carried(old @ducks.afloat, waters).filter(it => not waters.is_land(it.at))
   claim @ducks.released == old @ducks.released
   claim self == Voyage { ..old self, ducks: @ducks, logbooks: @logbooks }
+  claim ends_outdated_logs(old self, self, chart)
 
   for edit logbook in @logbooks { logbook.watch(chart) }
   beached_before = @ducks.beached.size
@@ -210,6 +217,7 @@ fn Voyage.drift(edit self, chart: Chart, waters: Waters) -> List<Happening> {
   proof rings_are_chimes(old @ducks.afloat, chart, waters, @ms)
   for done, ring in rings {
     invariant happenings == chimes_for(rings[..done], chart.gates, @ms)
+    invariant ends_outdated_logs(old self, self, chart)
 
     gate = chart.gates[ring.gate]
     @logbooks[Int(ring.color)].note(ring, gate, @ms)
@@ -263,6 +271,21 @@ spec fn keeps_time(earlier: Voyage, later: Voyage, ticks: Int, chart: Chart) -> 
       due = earlier.ducks_due(color, ticks + more.count, chart)
       if more.count >= 0 { spilled + later.ducks_due(color, more.count, chart) == due }
     }
+  }
+}
+
+spec fn ends_outdated_logs(earlier: Voyage, later: Voyage, chart: Chart) -> Bool {
+  every i in 0..max_containers {
+    (before, after) = (earlier.logbooks[i], later.logbooks[i])
+    if before.is_outdated_by(chart) { after.has_ended() and after.dots() == before.dots() }
+  }
+}
+
+// Releasing a duck adds no dot, and makes no log current again.
+spec fn leaves_logs(earlier: Voyage, later: Voyage, chart: Chart) -> Bool {
+  every i in 0..max_containers {
+    (before, after) = (earlier.logbooks[i], later.logbooks[i])
+    after.dots() == before.dots() and after.is_outdated_by(chart) == before.is_outdated_by(chart)
   }
 }
 

@@ -27,7 +27,10 @@ pub fn tap(made_ms: F64) {
   if @recording is some(recording) {
     box = ((made_ms - recording.first_tap_ms) / recording.box_ms).round().to_int_clamped()
     if box < workbench.chosen.row.length {
-      workbench.amend(:taps, chart => workbench.in_chosen(edit chart, it => it.row.boxes[box] = true))
+      workbench.amend(
+        :taps,
+        chart => workbench.in_chosen(edit chart, it => it.row.boxes[box] = true),
+      )
     }
   } else {
     run_along_boxes(Take {
