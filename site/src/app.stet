@@ -30,7 +30,7 @@ claim never uses Flotilla.restart_count except [Voyage.spill, playback.end_voyag
 claim never uses Voyage.spill except [playback.spill]
 claim never uses playback.end_voyage except [seas.leave_sea]
 
-// Nor can one add a dot to a log except in a frame, which first looks for changes to the sea.
+// No handler can add a dot to a log except in a frame, which first looks for changes to the sea.
 claim never uses Logbook.note except [Voyage.advance]
 
 // No handler can erase a sea except in the dialog that asks first.
@@ -41,7 +41,7 @@ view Page() {
     class="app dark"
     style.--rows={workbench.chart.containers.size}
     on.keydown={commands.press(event)}
-    // A key that's still held goes on to change something else.
+    // A key that's still held when the focus moves begins another step to undo.
     on.focusout={workbench.end_run(:held_key)}
   >
     <Masthead/>

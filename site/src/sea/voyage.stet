@@ -281,7 +281,7 @@ spec fn ends_outdated_logs(earlier: Voyage, later: Voyage, chart: Chart) -> Bool
   }
 }
 
-// Releasing a duck adds no dot, and makes no log current again.
+// Releasing a duck adds no dot, and doesn't change which logs are outdated.
 spec fn leaves_logs(earlier: Voyage, later: Voyage, chart: Chart) -> Bool {
   every i in 0..max_containers {
     (before, after) = (earlier.logbooks[i], later.logbooks[i])
