@@ -1,6 +1,7 @@
 import test_tabs { BrowserTab, css, role, wait }
 import ./helpers {
-  choose_sea, duck_count, duck_total, open_page, open_ready_made, open_whirlpool, place_container,
+  choose_sea, click_chime, duck_count, duck_total, open_page, open_ready_made, open_whirlpool,
+  place_container,
 }
 
 with test_tabs
@@ -22,7 +23,7 @@ test "Help lists the keys, and closes again" {
 test "the page fits a phone and a tablet, even with a chime's settings open" {
   tab = open_page()
   tab.resize(each(340, 390, 800), 800)
-  tab.click(css(".chime text", text: "C5"))
+  click_chime(tab, "C5")
   wait(500ms)
   expect tab.is_visible("Remove") and not tab.overflows_horizontally(css("html"))
 }
@@ -30,7 +31,7 @@ test "the page fits a phone and a tablet, even with a chime's settings open" {
 test "on a laptop, every panel shows without scrolling" {
   tab = open_page()
   if each(false, true) { spill_and_pause(tab) }
-  tab.click(css(".chime text", text: "C5"))
+  click_chime(tab, "C5")
   wait(500ms)
   expect tab.bounding_boxes(css(".app, .panel")).all(box => box.y + box.height <= 800.0)
 }
@@ -51,7 +52,7 @@ fn open_four_rows(width: Int, height: Int) -> BrowserTab {
   choose_sea(tab, "Rename My Three Against Four")
   tab.paste("Name", " and more".repeat(30))
   tab.press("enter")
-  tab.click(css(".chime text", text: "C5"))
+  click_chime(tab, "C5")
   tab.resize(width, height)
   wait(500ms)
   expect tab.count(css(".phrase")) == 4 and tab.is_visible("Voice")
@@ -104,8 +105,7 @@ test "the page plays on through the browser's own speaker when it has to cut sou
 
 test "the count of ducks adds up after random use" {
   set_time_limit(3m)
-  tab = open_page()
-  tab.set_frame_rate(2)
+  tab = open_page(frame_rate: 2)
   tab.click("Spill the ducks")
   tab.run_random_steps(40)
   count = duck_count(tab)
@@ -114,7 +114,7 @@ test "the count of ducks adds up after random use" {
 
 test "every select has a label that can be seen" {
   tab = open_page()
-  tab.click(css(".chime text", text: "C5"))
+  click_chime(tab, "C5")
   expect tab.count(css("select")) == 3 and tab.count(css("label > select")) == 3
   for name in ["Pitch", "Scale", "Voice"] {
     expect tab.has_text(css("label:has(> select[aria-label={name}])"), name)

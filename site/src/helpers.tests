@@ -12,17 +12,21 @@ import ./sea/point { Point }
 import ./sea/presets { Preset }
 import ./sea/sharing { fragment_for }
 
+// North Pacific's row, as `pattern` gives it.
+pub const usual = "x..x..x.x.xx..x."
+
 // A low frame rate keeps long waits quick, and doesn't change what happens on the sea.
-pub fn open_page() -> BrowserTab {
+pub fn open_page(frame_rate: Int = 10) -> BrowserTab {
   tab = open_tab("/")
-  tab.set_frame_rate(10)
+  tab.set_frame_rate(frame_rate)
   tab
 }
 
-// This is the lowest frame rate at which the sea keeps up with the clock.
+// This has the lowest frame rate at which the sea keeps up with the clock.
+pub fn open_for_long_waits() -> BrowserTab { open_page(frame_rate: 4) }
+
 pub fn open_ready_made(label: Str) -> BrowserTab {
-  tab = open_tab("/")
-  tab.set_frame_rate(4)
+  tab = open_for_long_waits()
   choose_sea(tab, label)
   tab
 }
@@ -52,14 +56,19 @@ pub fn saved_chart(tab: BrowserTab) -> Chart {
   json.decode<OwnSea>(tab.stored(:local, key) else panic("it's listed")).chart
 }
 
-pub fn set_tempo(tab: BrowserTab, tempo: Int) {
-  tab.type("Tempo", "{tempo}")
+// Typing only previews a slider's change. It's saved once the focus leaves, and Tap is a button
+// that's always there to take it.
+pub fn set_slider(tab: BrowserTab, label: Str, amount: Int) {
+  tab.type(label, "{amount}")
   tab.focus("Tap")
 }
 
-pub fn set_length(tab: BrowserTab, length: Int) {
-  tab.type("Length", "{length}")
-  tab.focus("Tap")
+pub fn click_chime(tab: BrowserTab, note: Str) { tab.click(css(".chime text", text: note)) }
+
+// Presses Share, and returns an address that a tab can visit.
+pub fn share(tab: BrowserTab) -> Text {
+  tab.click("Share")
+  "/#" + (tab.copied()?.cut('#').1 else panic("no link was copied"))
 }
 
 pub fn hold_key(tab: BrowserTab, key: Str, repeats: Int = 3) {

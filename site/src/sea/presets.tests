@@ -1,17 +1,12 @@
 import ./container { Color }
+import ./playing { play }
 import ./survey { Survey }
 import ./voyage { Cause, Happening, Voyage }
 import ./waters { Waters }
 
-fn first_seconds(chart: Chart, seconds: Int) -> List<Happening> {
-  var voyage = Voyage {}
-  voyage.spill(chart)
-  voyage.advance(seconds * 1000, chart, Waters(chart.currents, chart.islands))
-}
-
 test "every ready-made sea rings all its chimes, and has a spill point to recommend" {
   preset: Preset = each(:north_pacific, :harp, :twins, :castaway, :cross_rhythm)
-  happenings = first_seconds(preset.chart(), 20)
+  happenings = play(preset.chart(), [20_000])
   for gate in preset.chart().gates { expect happenings.any(it => it.cause == Cause.rang(gate)) }
   for container in preset.chart().containers {
     expect Survey.run(preset.chart(), container).recommended is not none
@@ -20,18 +15,17 @@ test "every ready-made sea rings all its chimes, and has a spill point to recomm
 
 test "only some of the seven ducks go round both of the twins" {
   far_gate = twins().gates[3]
-  expect 2 <= first_seconds(twins(), 10).count(it => it.cause == Cause.rang(far_gate)) <= 5
+  expect 2 <= play(twins(), [10_000]).count(it => it.cause == Cause.rang(far_gate)) <= 5
 }
 
 test "only some of the seven ducks are cast away" {
-  expect 1 <= first_seconds(castaway(), 30).count(it => it.cause == :beached) <= 3
+  expect 1 <= play(castaway(), [30_000]).count(it => it.cause == :beached) <= 3
 }
 
 // How many things happen in 45 seconds on Repeat, and a hash of their times, places and notes.
 fn digest(chart: Chart) -> (Int, Int) {
-  var voyage = Voyage { repeats: true }, hash = 0
-  voyage.spill(chart)
-  happenings = voyage.advance(45_000, chart, Waters(chart.currents, chart.islands))
+  happenings = play(chart, [45_000], repeats: true)
+  var hash = 0
   for it in happenings {
     kind = match it.cause {
       :spilled => 0
@@ -78,9 +72,7 @@ test "in Three Against Four, every container's ducks ring, in two swirls, and no
   chart = cross_rhythm()
   expect chart.containers.map(it => (it.row.length, it.pitch))
     == [(16, :middle), (8, :low), (12, :high)]
-  var voyage = Voyage { repeats: each(false, true) }
-  voyage.spill(chart)
-  happenings = voyage.advance(60_000, chart, Waters(chart.currents, chart.islands))
+  happenings = play(chart, [60_000], repeats: each(false, true))
   expect not happenings.any(it => it.cause == :beached)
   notes = chart.containers.map(it => {
     Set.of(rings_by(it.color, happenings, chart).map(ring => "{ring.first_bytes(2)}")).keys()

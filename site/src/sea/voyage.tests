@@ -4,6 +4,7 @@ import ./current { oval }
 import ./land { Island }
 import ./line { Line }
 import ./plans { Plan, RowPlan, containers_from }
+import ./playing { play }
 
 const yellow = Container { at: Point(500.0, 200.0), row: row_of("xx.x...........x") }
 
@@ -15,14 +16,6 @@ const sample = Chart {
 }
 
 fn sample_with(container: Container) -> Chart { Chart { ..sample, containers: [container] } }
-
-fn play(chart: Chart, frame_times: [Int], repeats: Bool = false) -> List<Happening> {
-  waters = Waters(chart.currents, chart.islands)
-  var voyage = Voyage { repeats }, happenings = List<Happening>()
-  voyage.spill(chart)
-  for ms in frame_times { happenings.append(voyage.advance(ms, chart, waters)) }
-  happenings
-}
 
 fn times_of(happenings: [Happening], cause: Cause) -> List<Int> {
   happenings.filter(it => it.cause == cause).map(it => it.ms)

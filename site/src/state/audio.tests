@@ -1,5 +1,7 @@
 import test_tabs { css, role, wait }
-import ../helpers { SilentSpeaker, chimes_heard, cues_heard, open_page, place_container }
+import ../helpers {
+  SilentSpeaker, chimes_heard, click_chime, cues_heard, open_page, place_container,
+}
 import ../music/mixer { Mixer }
 
 with test_tabs, Speaker = SilentSpeaker {}
@@ -15,8 +17,7 @@ test "each duck squeaks on the beat of its box" {
 }
 
 test "a lone duck plays each chime once a lap, from its own side, at any frame rate" {
-  tab = open_page()
-  tab.set_frame_rate(each(4, 30))
+  tab = open_page(frame_rate: each(4, 30))
   for box in [4, 7, 9, 11, 12, 15] { tab.click("Box {box}") }
   tab.click("Spill the ducks")
   wait(17s)
@@ -39,8 +40,7 @@ test "the tempo sets how far apart the squeaks are" {
 }
 
 test "at any frame rate, the speaker is asked for each sound before it's due" {
-  tab = open_page()
-  tab.set_frame_rate(each(4, 6, 9, 13, 24, 60))
+  tab = open_page(frame_rate: each(4, 6, 9, 13, 24, 60))
   tab.click("Spill the ducks")
   wait(3500ms)
   expect cues_heard().size > 7
@@ -69,7 +69,7 @@ test "a change of pitch reaches a duck that's afloat, but not the buoy or its tu
   wait(2s)
   tab.type("Pitch", "High")
   wait(9s)
-  tab.click(css(".chime text", text: "C5"))
+  click_chime(tab, "C5")
   tab.click(role(:button, "C5"))
   expect c5_bell_pitches() == [262, 1047, 523]
 }

@@ -2,7 +2,7 @@ import random
 import test_tabs { BrowserTab, css, role, wait }
 import ../helpers {
   SilentSpeaker, drag_through, duck_count, hold_key, is_drawn_at, open_page, open_ready_made,
-  pattern, saved_chart, set_length,
+  pattern, saved_chart, set_slider, usual,
 }
 import ../music/speaker { Speaker }
 import ../sea/chart { Chart }
@@ -21,7 +21,7 @@ test "taps land in the nearest boxes, and the take is one step to undo" {
 
   expect pattern(tab) == "x.xx...........x"
   tab.click("Undo")
-  expect pattern(tab) == "x..x..x.x.xx..x." and tab.is_disabled("Undo")
+  expect pattern(tab) == usual and tab.is_disabled("Undo")
 }
 
 test "a tap that runs just past the last box is ignored, but a later one starts a new take" {
@@ -41,7 +41,7 @@ test "a tap that runs just past the last box is ignored, but a later one starts 
 
 test "taps fill a row only up to its length, and leave the boxes beyond it" {
   tab = open_page()
-  set_length(tab, 5)
+  set_slider(tab, "Length", 5)
   for gap in [0s, 800ms, 200ms] {
     wait(gap)
     tab.press("t")
@@ -95,9 +95,7 @@ test "deleting a piece in the middle of its drag doesn't drag the next one" {
 test "an arrow key that's held is one step to undo" {
   tab = open_page()
   tab.press_in("Yellow container", "down")
-  tab.key_down("left")
-  for _ in 0..3 { tab.key_repeat("left") }
-  tab.key_up("left")
+  hold_key(tab, "left")
   expect is_drawn_at(tab, ".container", 242.0, 237.0)
   tab.click("Undo")
   expect is_drawn_at(tab, ".container", 262.0, 237.0)
@@ -106,9 +104,7 @@ test "an arrow key that's held is one step to undo" {
 test "an arrow key that's held on a slider is one step to undo" {
   tab = open_page()
   tab.press_in("Tempo", "left")
-  tab.key_down("left")
-  for _ in 0..3 { tab.key_repeat("left") }
-  tab.key_up("left")
+  hold_key(tab, "left")
   expect tab.value("Tempo") == "145"
   tab.click("Undo")
   expect tab.value("Tempo") == "149"
@@ -123,8 +119,7 @@ fn act(tab: BrowserTab, deed: Deed, edit dice: random.Rng) {
     // These are near the ends, where a key that's held soon stops making changes.
     :set_slider => {
       (name, ends) = [("Tempo", [61, 199]), ("Crack", [3, 29])][dice.below(2)]
-      tab.type(name, "{ends[dice.below(2)]}")
-      tab.focus("Tap")
+      set_slider(tab, name, ends[dice.below(2)])
     }
     :hold_arrow => {
       tab.focus(target)
@@ -147,8 +142,7 @@ fn act(tab: BrowserTab, deed: Deed, edit dice: random.Rng) {
 
 test "each slide, held key or unbroken run of taps is one step to undo, whatever came before" {
   set_time_limit(5m)
-  tab = open_page()
-  tab.set_frame_rate(1)
+  tab = open_page(frame_rate: 1)
   tab.click("Box 2")
   var dice = random.new(each(1, 2, 3)), earlier = List<Chart>()
   for _ in 0..8 {

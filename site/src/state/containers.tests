@@ -2,13 +2,11 @@
 import test_tabs { css, wait }
 import ../helpers {
   SilentSpeaker, box_of, chosen, cues_heard, draw, duck_count, duck_total, is_drawn_at, open_page,
-  open_ready_made, pattern, place_container, rows, set_length, set_tempo,
+  open_ready_made, pattern, place_container, rows, set_slider, usual,
 }
 import ../music/speaker { Speaker }
 
 with test_tabs, Speaker = SilentSpeaker {}
-
-const usual = "x..x..x.x.xx..x."
 
 test "a click places a copy of the chosen container, even while another piece is selected" {
   set_time_limit(2m)
@@ -18,7 +16,7 @@ test "a click places a copy of the chosen container, even while another piece is
   expect chosen(tab) == "Pink" and is_drawn_at(tab, ".container.wears-pink", 200.0, 150.0)
   tab.click(box_of(:pink, 16))
   tab.type("Crack", "12")
-  set_length(tab, 5)
+  set_slider(tab, "Length", 5)
   tab.type("Pitch", "Low")
   draw(tab, [(560.0, 300.0)])
   expect chosen(tab) == "Green" and pattern(tab, color: :green) == "x..x..x.x.xx..xx"
@@ -29,7 +27,7 @@ test "four full rows reach the limit of 84 together, and a fifth container is re
   set_time_limit(3m)
   tab = open_page()
   for box in [2, 3, 5, 6, 8, 10, 13, 14, 16] { tab.click("Box {box}") }
-  set_tempo(tab, 200)
+  set_slider(tab, "Tempo", 200)
   tab.click("Container")
   for place in [(200.0, 150.0), (560.0, 300.0), (392.0, 470.0), (750.0, 330.0)] {
     draw(tab, [place])
@@ -126,7 +124,7 @@ test "a container that's added in mid-spill waits, and one row with a duck is en
   expect rows(tab) == ["Yellow: 0 afloat", "Pink: 7 afloat"]
 
   tab.click("Choose Pink")
-  set_length(tab, 3)
+  set_slider(tab, "Length", 3)
   tab.click(box_of(:pink, 1))
   tab.click("Spill the ducks")
   expect tab.has_text(css(".toast"), "The boxes are all empty")

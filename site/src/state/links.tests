@@ -1,19 +1,17 @@
 import test_tabs { BrowserTab, css, open_tab }
 import ../helpers {
-  box_of, choose_sea, listed_seas, open_page, pattern, place_container, set_length,
+  box_of, choose_sea, click_chime, listed_seas, open_page, pattern, place_container, set_slider,
+  share, usual,
 }
 import ../sea/container { Color }
 
 with test_tabs
 
-const usual = "x..x..x.x.xx..x."
-
 // A link to the usual sea, with a duck added in box 2.
 fn shared_address() -> Text {
   tab = open_tab("/", browser: "friend")
   tab.click("Box 2")
-  tab.click("Share")
-  "/#" + (tab.copied()?.cut('#').1 else panic("no link was copied"))
+  share(tab)
 }
 
 test "a sea is still there after a reload, and so is an undo" {
@@ -27,9 +25,9 @@ test "a sea is still there after a reload, and so is an undo" {
 test "a change to the same sea in another tab shows here, and can't be undone from here" {
   tab = open_page()
   tab.click("Box 2")
-  tab.click(css(".chime text", text: "A4"))
+  click_chime(tab, "A4")
   other = open_page()
-  other.click(css(".chime text", text: "C5"))
+  click_chime(other, "C5")
   other.click("Remove")
   expect tab.count(css(".chime")) == 4 and tab.is_disabled("Undo") and not tab.is_visible("Remove")
 }
@@ -84,8 +82,7 @@ fn open_own_sea() -> BrowserTab {
 
 test "listening to a ready-made sea doesn't replace your own" {
   tab = open_own_sea()
-  tab.click("Seas")
-  tab.click("Sea Harp")
+  choose_sea(tab, "Sea Harp")
   tab.reload()
   expect pattern(tab) == own
 }
@@ -116,8 +113,7 @@ test "a shared sea stays open while your own is changed in another tab" {
 test "a ready-made sea can follow a shared one, and undoing a change to it leaves it on the list" {
   tab = open_own_sea()
   tab.visit(shared_address())
-  tab.click("Seas")
-  tab.click("Sea Harp")
+  choose_sea(tab, "Sea Harp")
   tab.click("Box 2")
   expect pattern(open_page()) == "xx....x...x....."
   tab.click("Undo")
@@ -145,7 +141,7 @@ test "four containers are the same after a reload and through Share, with their 
   for i, color in Color.all {
     tab.click(box_of(color, 13 + i))
     tab.type("Crack", "{5 + i}")
-    set_length(tab, 1 + 4 * i)
+    set_slider(tab, "Length", 1 + 4 * i)
     tab.type("Pitch", ["High", "Low", "Middle", "Low"][i])
   }
 
@@ -158,7 +154,5 @@ test "four containers are the same after a reload and through Share, with their 
 
   tab.reload()
   expect settings(tab) == expected
-  tab.click("Share")
-  link = tab.copied()?.cut('#').1 else panic("no link was copied")
-  expect settings(open_tab("/#{link}", browser: "friend")) == expected
+  expect settings(open_tab(share(tab), browser: "friend")) == expected
 }

@@ -1,5 +1,7 @@
 import test_tabs { css, wait }
-import ../helpers { choose_sea, delete_sea, listed_seas, open_page, pattern, rows, set_tempo }
+import ../helpers {
+  choose_sea, delete_sea, listed_seas, open_for_long_waits, open_page, pattern, rows, set_slider,
+}
 import ../sea/presets { Preset }
 import ../sea/sharing { fragment_for }
 
@@ -58,8 +60,7 @@ const one_container_link =
 
 test "a sea that was saved or shared with only one container plays the same piece" {
   set_time_limit(2m)
-  tab = open_page()
-  tab.set_frame_rate(4)
+  tab = open_for_long_waits()
   if each(false, true) {
     tab.store(:local, "chart/earlier", one_container_save, is_heard: false)
     tab.reload()
@@ -89,8 +90,8 @@ test "two tabs that change different seas both keep their work" {
   first.click("Box 16")
   choose_sea(second, "Sea Harp")
   second.click("Box 2")
-  set_tempo(first, 90)
-  set_tempo(second, 180)
+  set_slider(first, "Tempo", 90)
+  set_slider(second, "Tempo", 180)
   first.click("Box 3")
   second.reload()
   expect listed_seas(second) == ["My North Pacific (showing)", "My Sea Harp"]

@@ -1,6 +1,6 @@
 import test_tabs { css, wait }
 import ../helpers {
-  SilentSpeaker, chimes_heard, drag_through, draw, duck_count, duck_total, open_page,
+  SilentSpeaker, chimes_heard, choose_sea, drag_through, draw, duck_count, duck_total, open_page,
   open_ready_made, open_whirlpool,
 }
 import ../music/speaker { Speaker }
@@ -23,8 +23,7 @@ test "spilling an empty row says what's missing" {
 
 test "the sea can be resumed after its last duck was netted in a pause" {
   tab = open_page()
-  tab.click("Seas")
-  tab.click("Open Water")
+  choose_sea(tab, "Open Water")
   tab.click("Spill the ducks")
   wait(4500ms)
   tab.click("Pause")
@@ -35,8 +34,7 @@ test "the sea can be resumed after its last duck was netted in a pause" {
 
 test "the net takes ducks as far out as it's drawn, and no further" {
   tab = open_page()
-  tab.click("Seas")
-  tab.click("Open Water")
+  choose_sea(tab, "Open Water")
   tab.click("Spill the ducks")
   wait(4500ms)
   tab.click("Net")

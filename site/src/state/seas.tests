@@ -1,7 +1,7 @@
 import test_tabs { BrowserTab, css, wait }
 import ../helpers {
-  SilentSpeaker, choose_sea, chosen, delete_sea, duck_count, duck_total, listed_seas, open_page,
-  pattern, rows, set_tempo,
+  SilentSpeaker, choose_sea, chosen, click_chime, delete_sea, duck_count, duck_total, listed_seas,
+  open_page, pattern, rows, set_slider, usual,
 }
 import ../music/speaker { Speaker }
 import ../sea/presets { Preset }
@@ -10,12 +10,11 @@ import ./commands
 
 with test_tabs, Speaker = SilentSpeaker {}
 
-const usual = "x..x..x.x.xx..x."
 const changed_harp = "xx....x...x....."
 
 fn open_two_seas() -> BrowserTab {
   tab = open_page()
-  set_tempo(tab, 100)
+  set_slider(tab, "Tempo", 100)
   choose_sea(tab, "Sea Harp")
   tab.click("Box 2")
   tab
@@ -81,7 +80,7 @@ test "each sea has its own Undo and Redo, which wait while another is showing" {
 
 test "another tab's work on a different sea leaves the selection and Undo alone" {
   tab = open_two_seas()
-  tab.click(css(".chime text", text: "C5"))
+  click_chime(tab, "C5")
   other = open_page()
   choose_sea(other, "My North Pacific")
   other.click("Box 3")
@@ -136,7 +135,7 @@ test "a blank or taken name is refused, with the reason" {
 
 test "typing a name doesn't set off the shortcuts" {
   tab = open_two_seas()
-  tab.click(css(".chime text", text: "C5"))
+  click_chime(tab, "C5")
   choose_sea(tab, "Rename My Sea Harp")
   for key in ["t", "backspace", "ctrl+z"] { tab.press_in("Name", key) }
   tab.click("Cancel")
@@ -185,7 +184,7 @@ test "a sea that's deleted in another tab goes from this one too, even while it'
 
 test "pressing Delete on a sea in the menu doesn't remove a chime from the one that's showing" {
   tab = open_two_seas()
-  tab.click(css(".chime text", text: "C5"))
+  click_chime(tab, "C5")
   tab.click("Seas")
   tab.press_in("My North Pacific", "delete")
   expect tab.count(css(".chime")) == 11
@@ -193,7 +192,7 @@ test "pressing Delete on a sea in the menu doesn't remove a chime from the one t
 
 test "no shortcut changes the sea while the menu is open" {
   tab = open_two_seas()
-  tab.click(css(".chime text", text: "C5"))
+  click_chime(tab, "C5")
   tab.click("Seas")
   if each(false, true) { tab.focus("My North Pacific") }
   for command in commands.all.reversed() {

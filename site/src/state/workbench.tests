@@ -1,7 +1,7 @@
 import json
 import random
 import test_tabs { BrowserTab }
-import ../helpers { choose_sea, delete_sea, listed_seas, open_page, set_tempo }
+import ../helpers { choose_sea, delete_sea, listed_seas, open_page, set_slider }
 import ../sea/presets { Preset }
 import ../sea/sharing { fragment_for }
 
@@ -12,10 +12,7 @@ type Look = choose(Preset) | follow_link(Preset) | follow_damaged_link | undo | 
 
 fn look_around(tab: BrowserTab, look: Look) {
   match look {
-    :choose(preset) => {
-      tab.click("Seas")
-      tab.click(preset.label)
-    }
+    :choose(preset) => choose_sea(tab, preset.label)
     :follow_link(preset) => tab.visit("/#{fragment_for(preset.chart())}")
     :follow_damaged_link => tab.visit("/#sea=e3")
     :undo => tab.press("ctrl+z")
@@ -86,7 +83,7 @@ type Deed = change | undo | visit | open | rename | delete | reload
 fn Model.act(edit self, tab: BrowserTab, who: Int, deed: Deed, target: Int, now: Int) {
   match deed {
     :change => {
-      set_tempo(tab, 60 + now)
+      set_slider(tab, "Tempo", 60 + now)
       @set_tempo(who, 60 + now, now)
     }
     :undo => {

@@ -1,12 +1,12 @@
 import test_tabs { css, role, wait }
-import ../helpers { SilentSpeaker, chimes_heard, cues_heard, draw, open_page }
+import ../helpers { SilentSpeaker, chimes_heard, click_chime, draw, open_page }
 import ../music/speaker { Speaker }
 
 with test_tabs, Speaker = SilentSpeaker {}
 
 test "tuning a chime lets you hear it, and the ducks then play the new note" {
   tab = open_page()
-  tab.click(css(".chime text", text: "C5"))
+  click_chime(tab, "C5")
   tab.click(role(:button, "D5"))
   tab.type("Voice", "Wood")
   expect chimes_heard() == ["D5 bell", "D5 wood"]
@@ -30,7 +30,7 @@ test "a reversed swirl plays its chimes backward, and at twice the pace it laps 
 
 test "Remove takes just the selected piece, and Undo brings it back" {
   tab = open_page()
-  tab.click(css(".chime text", text: "E5"))
+  click_chime(tab, "E5")
   tab.click("Remove")
   expect tab.texts(css(".chime text")) == ["C5", "G4", "C4", "A4"] and not tab.is_visible("Remove")
   tab.click("Undo")

@@ -1,7 +1,7 @@
 import test_tabs { BrowserTab, css, role, wait }
 import ../helpers {
-  SilentSpeaker, choose_sea, chosen, cues_heard, drag_through, draw, duck_count, open_page,
-  open_ready_made, place_container, set_tempo,
+  SilentSpeaker, choose_sea, chosen, click_chime, cues_heard, drag_through, draw, duck_count,
+  open_for_long_waits, open_page, open_ready_made, place_container, set_slider,
 }
 import ../music/speaker { Speaker }
 import ../music/synth { Sound }
@@ -31,13 +31,13 @@ test "the chart shows the rhythm that was heard, as it stretches" {
   }
 }
 
-test "the chart says when its chime has gone, and a new spill starts it afresh" {
+test "removing the log's chime says that the sea has changed, and a new spill starts afresh" {
   tab = open_page()
   tab.click("Repeat")
   tab.click("Spill the ducks")
   wait(6s)
   expect tab.count(css(".thread circle")) == 7
-  tab.click(css(".chime text", text: "C5"))
+  click_chime(tab, "C5")
   tab.click("Remove")
   expect tab.has_text(css(".laps"), "The sea has changed since this spill.")
   tab.click("Spill the ducks")
@@ -77,13 +77,13 @@ fn sentence(tab: BrowserTab) -> Text { tab.texts(css(".laps .hint"))[0] }
 fn log_of(tab: BrowserTab) -> (Int, Text) { (tab.count(css(".thread circle")), sentence(tab)) }
 
 fn remove_chime(tab: BrowserTab, note: Str) {
-  tab.click(css(".chime text", text: note))
+  click_chime(tab, note)
   tab.click("Remove")
 }
 
 test "the log ends when its chime is removed, even if that's undone, until the next spill" {
   set_time_limit(3m)
-  tab = open_ready_made("North Pacific")
+  tab = open_for_long_waits()
   tab.click("Spill the ducks")
   wait(8s)
   remove_chime(tab, "C5")
@@ -100,7 +100,7 @@ test "the log ends when its chime is removed, even if that's undone, until the n
 
 test "the log goes on when another chime is removed" {
   set_time_limit(3m)
-  tab = open_ready_made("North Pacific")
+  tab = open_for_long_waits()
   tab.click("Spill the ducks")
   wait(8s)
   remove_chime(tab, "G4")
@@ -120,7 +120,7 @@ type Meddling =
 test "the log ends when a current is changed or its chime is dragged, even if that's taken back" {
   set_time_limit(5m)
   meddling = each(Meddling.all)
-  tab = open_ready_made("North Pacific")
+  tab = open_for_long_waits()
   tab.click("Spill the ducks")
   wait(5s)
   tab.click(role(:button, if meddling == :reverse_small_swirl { "Swirl 2" } else { "Swirl 1" }))
@@ -128,10 +128,7 @@ test "the log ends when a current is changed or its chime is dragged, even if th
     :reverse | :reverse_and_undo | :reverse_small_swirl => tab.click("Reverse")
     :drag_and_undo => draw(tab, [(392.0, 300.0), (392.0, 340.0)])
     :drag_and_escape => drag_through(tab, [(392.0, 300.0), (392.0, 340.0)])
-    :quicken => {
-      tab.type("Pace", "7")
-      tab.focus("Tap")
-    }
+    :quicken => set_slider(tab, "Pace", 7)
     :drag_chime_and_escape => drag_through(tab, [(392.0, 56.0), (420.0, 56.0)])
   }
 
@@ -148,7 +145,7 @@ test "the log ends when a current is changed or its chime is dragged, even if th
 
 test "a log that has no chime yet ends when one is strung" {
   set_time_limit(3m)
-  tab = open_ready_made("North Pacific")
+  tab = open_for_long_waits()
   for note in ["C5", "G4", "E5", "C4", "A4"] { remove_chime(tab, note) }
   tab.click("Spill the ducks")
   wait(2500ms)
@@ -178,7 +175,7 @@ test "moving a chime ends just the log that it times" {
 
 test "tuning, other chimes, islands, containers, rows and the net don't end the log" {
   set_time_limit(3m)
-  tab = open_ready_made("North Pacific")
+  tab = open_for_long_waits()
   tab.click("Spill the ducks")
   wait(5s)
   tab.press_in(role(:button, "Chime 1, C5"), "enter")
@@ -202,7 +199,7 @@ test "tuning, other chimes, islands, containers, rows and the net don't end the 
 
 test "a change in a pause is told of at once, but doesn't count if it's undone in that pause" {
   set_time_limit(2m)
-  tab = open_ready_made("North Pacific")
+  tab = open_for_long_waits()
   tab.click("Spill the ducks")
   wait(5s)
   tab.click("Pause")
@@ -217,7 +214,7 @@ test "a change in a pause is told of at once, but doesn't count if it's undone i
 test "a change in another tab ends the log, but not one that no spill has begun" {
   set_time_limit(2m)
   unspilled = (0, "Spill the ducks past a chime to see their rhythm here, with a row for each lap.")
-  tab = open_ready_made("North Pacific")
+  tab = open_for_long_waits()
   tab.press_in(role(:button, "Swirl 2"), "right")
   expect log_of(tab) == unspilled
   tab.click("Spill the ducks")
@@ -236,7 +233,7 @@ test "the phrase isn't timed while it's still being spilled" {
   set_time_limit(2m)
   tab = open_page()
   for box in [4, 7, 9, 11, 12] { tab.click("Box {box}") }
-  set_tempo(tab, 60)
+  set_slider(tab, "Tempo", 60)
   tab.click("Spill the ducks")
   wait(2s)
   always(() => sentence(tab) == "Each dot is a duck ringing C5.", () => wait(6s))

@@ -2,7 +2,7 @@
 import test_tabs { BrowserTab, css, open_tab, wait }
 import ../helpers {
   SilentSpeaker, choose_sea, delete_sea, draw, duck_count, duck_total, open_page, open_ready_made,
-  open_shared, rows, set_tempo, with_pink,
+  open_shared, rows, set_slider, share, with_pink,
 }
 import ../music/speaker { Speaker }
 import ../sea/sharing { fragment_for }
@@ -49,7 +49,7 @@ test "ducks that the limit of 84 took are counted until the next spill" {
   set_time_limit(3m)
   tab = open_page()
   for box in [2, 3, 5, 6, 8, 10, 13, 14, 16] { tab.click("Box {box}") }
-  set_tempo(tab, 200)
+  set_slider(tab, "Tempo", 200)
   tab.click("Repeat")
   spill_for(tab, 15_075ms)
   expect duck_count(tab) == [101, 84, 0, 17]
@@ -149,12 +149,12 @@ test "keeping a shared sea isn't opening one, nor is a change in another tab or 
   tab = open_shared(with_pink())
   spill_for(tab, 1s)
   tab.click("Collect all")
-  set_tempo(tab, 100)
+  set_slider(tab, "Tempo", 100)
   wait(1s)
   expect tab.texts(css(".sea-name")) == ["My Shared Sea"] and duck_count(tab) == [4, 0, 0, 4]
 
   other = open_page()
-  set_tempo(other, 120)
+  set_slider(other, "Tempo", 120)
   choose_sea(other, "Sea Harp")
   other.click("Box 2")
   delete_sea(tab, "My Sea Harp")
@@ -164,10 +164,10 @@ test "keeping a shared sea isn't opening one, nor is a change in another tab or 
 test "the total isn't saved, or shared by a link or with another tab" {
   tab = open_page()
   spill_for(tab, 1s)
-  for name in ["Box 16", "Share"] { tab.click(name) }
+  tab.click("Box 16")
+  link = share(tab)
   expect duck_total(tab) == 2 and duck_total(open_page()) is none
-  fragment = tab.copied()?.cut('#').1 else panic("no link was copied")
-  expect duck_total(open_tab("/#{fragment}", browser: "friend")) is none
+  expect duck_total(open_tab(link, browser: "friend")) is none
   tab.reload()
   expect duck_total(tab) is none
 }

@@ -9,8 +9,7 @@ test "choosing another sea collects the ducks, and isn't a step to undo" {
   tab = open_page()
   tab.click("Spill the ducks")
   wait(1s)
-  tab.click("Seas")
-  tab.click("Sea Harp")
+  choose_sea(tab, "Sea Harp")
   wait(1s)
   expect duck_count(tab) == [0, 0, 0, 0] and duck_total(tab) == 2
   expect tab.count(css(".duck, .thread")) == 0
@@ -20,8 +19,7 @@ test "choosing another sea collects the ducks, and isn't a step to undo" {
 
 test "ducks that are spilled on open water stay afloat, and the page says what's missing" {
   tab = open_page()
-  tab.click("Seas")
-  tab.click("Open Water")
+  choose_sea(tab, "Open Water")
   tab.click("Spill the ducks")
   wait(1s)
   expect duck_count(tab) == [2, 2, 0, 0] and tab.has_text(css(".advice"), "Paint a swirl")

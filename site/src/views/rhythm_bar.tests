@@ -1,5 +1,5 @@
 import test_tabs { css, wait }
-import ../helpers { duck_count, open_page, pattern, place_of, set_length }
+import ../helpers { duck_count, open_page, pattern, place_of, set_slider }
 
 with test_tabs
 
@@ -67,15 +67,15 @@ test "after half a lap, a duck is drawn on the far side of the gyre" {
 test "boxes beyond the length release nothing, but are remembered" {
   set_time_limit(2m)
   tab = open_page()
-  set_length(tab, 4)
+  set_slider(tab, "Length", 4)
   expect tab.is_enabled("Box 4") and tab.is_disabled("Box 5")
   tab.click("Spill the ducks")
   wait(4s)
   expect duck_count(tab) == [2, 2, 0, 0]
   tab.click("Box 1")
-  set_length(tab, 3)
+  set_slider(tab, "Length", 3)
   tab.click("Spill the ducks")
   expect tab.has_text(css(".toast"), "The boxes are all empty")
-  set_length(tab, 16)
+  set_slider(tab, "Length", 16)
   expect pattern(tab) == "...x..x.x.xx..x." and tab.is_enabled("Box 16")
 }

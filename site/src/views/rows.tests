@@ -1,13 +1,11 @@
 import test_tabs { css, wait }
 import ../helpers {
   SilentSpeaker, box_of, choose_sea, chosen, cues_heard, draw, duck_count, duck_total, is_drawn_at,
-  listed_seas, open_shared, pattern, rows, set_length, with_pink,
+  listed_seas, open_shared, pattern, rows, set_slider, usual, with_pink,
 }
 import ../music/speaker { Speaker }
 
 with test_tabs, Speaker = SilentSpeaker {}
-
-const usual = "x..x..x.x.xx..x."
 
 test "a container is chosen by its row or on the sea, which changes nothing" {
   tab = open_shared(with_pink())
@@ -25,7 +23,7 @@ test "a box, the settings and Tap each change one row, and another sea starts at
   tab = open_shared(with_pink())
   tab.click(box_of(:pink, 2))
   expect chosen(tab) == "Pink" and pattern(tab, color: :pink) == "xx.x..x.x.xx..x."
-  set_length(tab, 8)
+  set_slider(tab, "Length", 8)
   tab.type("Pitch", "High")
   tab.click("Tap")
   expect pattern(tab, color: :pink) == "x.......x.xx..x." and pattern(tab) == usual
@@ -52,7 +50,7 @@ test "a tap in a newly chosen row starts a rhythm of its own" {
 test "each row has its own playhead, and counts its own ducks, which wear its color" {
   tab = open_shared(with_pink())
   tab.click("Choose Pink")
-  set_length(tab, 4)
+  set_slider(tab, "Length", 4)
   tab.click("Repeat")
   tab.click("Spill the ducks")
   wait(1150ms)
@@ -84,9 +82,9 @@ fn squeaks_near(x: F64) -> List<Int> {
 
 test "rows of three and four loop against each other, or without Repeat play once" {
   tab = open_shared(with_pink())
-  set_length(tab, 3)
+  set_slider(tab, "Length", 3)
   tab.click(box_of(:pink, 4))
-  set_length(tab, 4)
+  set_slider(tab, "Length", 4)
   tab.click("Repeat")
   tab.click("Spill the ducks")
   wait(2700ms)
@@ -96,6 +94,6 @@ test "rows of three and four loop against each other, or without Repeat play onc
   wait(4s)
   expect duck_count(tab) == [2, 2, 0, 0] and duck_total(tab) == 11
   tab.click("Choose Yellow")
-  set_length(tab, 16)
+  set_slider(tab, "Length", 16)
   expect pattern(tab) == usual
 }

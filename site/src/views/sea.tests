@@ -1,6 +1,6 @@
 // The keyboard can do all that the pointer can on the sea.
 import test_tabs { BrowserTab, css, wait }
-import ../helpers { SilentSpeaker, duck_count, is_drawn_at, open_page }
+import ../helpers { SilentSpeaker, choose_sea, duck_count, is_drawn_at, open_page }
 import ../music/speaker { Speaker }
 import ../state/gestures { Tool }
 
@@ -9,8 +9,7 @@ with test_tabs, Speaker = SilentSpeaker {}
 // The cursor starts at (500, 300).
 fn open_empty_sea() -> BrowserTab {
   tab = open_page()
-  tab.click("Seas")
-  tab.click("Open Water")
+  choose_sea(tab, "Open Water")
   tab.focus("Cursor")
   tab
 }

@@ -1,7 +1,7 @@
 import random
 import test_tabs { BrowserTab, css, open_blank_tab, role }
 import ../helpers {
-  chosen, hold_key, open_page, open_ready_made, pattern, place_container, saved_chart,
+  chosen, hold_key, open_page, open_ready_made, pattern, place_container, saved_chart, usual,
 }
 import ../sea/land { largest_island, smallest_island }
 import ../sea/sharing { fragment_for }
@@ -52,7 +52,7 @@ test "a slide whose touch is interrupted goes back at once, with no step to undo
   tab.cancel_touch()
   expect setting(tab, "Tempo") == "150"
   tab.click("Undo")
-  expect pattern(tab) == "x..x..x.x.xx..x." and tab.is_disabled("Undo")
+  expect pattern(tab) == usual and tab.is_disabled("Undo")
   expect setting(tab, "Tempo") == "150"
 }
 
