@@ -56,6 +56,10 @@ pub fn saved_chart(tab: BrowserTab) -> Chart {
   json.decode<OwnSea>(tab.stored(:local, key) else panic("it's listed")).chart
 }
 
+pub fn all_stored(tab: BrowserTab) -> List<Text> {
+  tab.stored_keys(:local).filter_map(key => tab.stored(:local, key))
+}
+
 // Typing only previews a slider's change. It's saved once the focus leaves, and Tap is a button
 // that's always there to take it.
 pub fn set_slider(tab: BrowserTab, label: Str, amount: Int) {

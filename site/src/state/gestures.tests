@@ -1,7 +1,5 @@
 import test_tabs { css, wait }
-import ../helpers {
-  SilentSpeaker, chimes_heard, drag_through, draw, duck_count, is_drawn_at, open_page,
-}
+import ../helpers { SilentSpeaker, chimes_heard, drag_through, draw, duck_count, is_drawn_at, open_page }
 import ../music/speaker { Speaker }
 
 with test_tabs, Speaker = SilentSpeaker {}

@@ -1,7 +1,6 @@
 import test_tabs { BrowserTab, css, open_tab }
 import ../helpers {
-  box_of, choose_sea, click_chime, listed_seas, open_page, pattern, place_container, set_slider,
-  share, usual,
+  box_of, choose_sea, listed_seas, open_page, pattern, place_container, set_slider, share, usual,
 }
 import ../sea/container { Color }
 
@@ -12,31 +11,6 @@ fn shared_address() -> Text {
   tab = open_tab("/", browser: "friend")
   tab.click("Box 2")
   share(tab)
-}
-
-test "a sea is still there after a reload, and so is an undo" {
-  tab = open_page()
-  for box in [2, 3] { tab.click("Box {box}") }
-  tab.click("Undo")
-  tab.reload()
-  expect pattern(tab) == "xx.x..x.x.xx..x."
-}
-
-test "a change to the same sea in another tab shows here, and can't be undone from here" {
-  tab = open_page()
-  tab.click("Box 2")
-  click_chime(tab, "A4")
-  other = open_page()
-  click_chime(other, "C5")
-  other.click("Remove")
-  expect tab.count(css(".chime")) == 4 and tab.is_disabled("Undo") and not tab.is_visible("Remove")
-}
-
-test "a saved sea that can't be read gives the usual one" {
-  tab = open_page()
-  tab.store(:local, "chart", `{"rhythm":[]}`)
-  tab.reload()
-  expect pattern(tab) == usual
 }
 
 test "looking at a shared sea doesn't replace your own" {
@@ -78,13 +52,6 @@ fn open_own_sea() -> BrowserTab {
   tab = open_page()
   tab.click("Box 16")
   tab
-}
-
-test "listening to a ready-made sea doesn't replace your own" {
-  tab = open_own_sea()
-  choose_sea(tab, "Sea Harp")
-  tab.reload()
-  expect pattern(tab) == own
 }
 
 test "going back to a shared sea with Forward doesn't replace your own" {

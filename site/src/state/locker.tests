@@ -1,11 +1,28 @@
-import test_tabs { css, wait }
+import random
+import test_tabs { BrowserTab, css, wait }
 import ../helpers {
-  choose_sea, delete_sea, listed_seas, open_for_long_waits, open_page, pattern, rows, set_slider,
+  all_stored, choose_sea, delete_sea, listed_seas, open_for_long_waits, open_page, pattern, rows,
+  usual,
 }
 import ../sea/presets { Preset }
 import ../sea/sharing { fragment_for }
 
 with test_tabs
+
+test "a sea is still there after a reload, and so is an undo" {
+  tab = open_page()
+  for box in [2, 3] { tab.click("Box {box}") }
+  tab.click("Undo")
+  tab.reload()
+  expect pattern(tab) == "xx.x..x.x.xx..x."
+}
+
+test "a saved sea that can't be read gives the usual one" {
+  tab = open_page()
+  tab.store(:local, "chart", `{"rhythm":[]}`)
+  tab.reload()
+  expect pattern(tab) == usual
+}
 
 // Castaway Stream with box 2 filled, as the page saved it when it kept only one sea.
 const old_save =
@@ -85,21 +102,6 @@ test "a sea that can't be read is left alone, and doesn't hide the others" {
   expect tab.stored(:local, "chart") == `{"rhythm":[]}`
 }
 
-test "two tabs that change different seas both keep their work" {
-  (first, second) = (open_page(), open_page())
-  first.click("Box 16")
-  choose_sea(second, "Sea Harp")
-  second.click("Box 2")
-  set_slider(first, "Tempo", 90)
-  set_slider(second, "Tempo", 180)
-  first.click("Box 3")
-  second.reload()
-  expect listed_seas(second) == ["My North Pacific (showing)", "My Sea Harp"]
-  expect second.value("Tempo") == "90" and pattern(second) == "x.xx..x.x.xx..xx"
-  choose_sea(second, "My Sea Harp")
-  expect second.value("Tempo") == "180" and pattern(second) == "xx....x...x....."
-}
-
 test "a tab doesn't write over a sea that it hasn't heard of yet" {
   tab = open_page()
   tab.store(:local, "chart/elsewhere", old_save, is_heard: false)
@@ -139,4 +141,41 @@ test "a save that failed doesn't later undo another tab's work on that sea" {
   choose_sea(tab, "Sea Harp")
   tab.click("Box 2")
   expect pattern(other) == "xxxx..x.x.xx..x."
+}
+
+// All the ways to go from one sea to another without changing any.
+type Look = choose(Preset) | follow_link(Preset) | follow_damaged_link | undo | redo | reload
+
+fn look_around(tab: BrowserTab, look: Look) {
+  match look {
+    :choose(preset) => choose_sea(tab, preset.label)
+    :follow_link(preset) => tab.visit("/#{fragment_for(preset.chart())}")
+    :follow_damaged_link => tab.visit("/#sea=e3")
+    :undo => tab.press("ctrl+z")
+    :redo => tab.press("ctrl+shift+z")
+    :reload => tab.reload()
+  }
+}
+
+test "no amount of looking at other seas changes what's saved" {
+  set_time_limit(3m)
+  tab = open_page()
+  tab.click("Box 16")
+  tab.reload()
+  own = all_stored(tab)
+  expect own.any(text => text.contains("boxes"))
+  var dice = random.new(each(1, 2, 3))
+  for _ in 0..30 {
+    preset = Preset.all[dice.below(Preset.all.size)]
+    looks: List<Look> = [
+      :choose(preset),
+      :follow_link(preset),
+      :follow_damaged_link,
+      :undo,
+      :redo,
+      :reload,
+    ]
+    look_around(tab, looks[dice.below(looks.size)])
+    expect all_stored(tab) == own
+  }
 }

@@ -36,6 +36,14 @@ test "changing a second sea keeps the first, and leaves the ready-made one as it
   expect listed_seas(tab) == ["My North Pacific (showing)", "My Sea Harp"]
 }
 
+test "listening to a ready-made sea doesn't replace your own" {
+  tab = open_page()
+  tab.click("Box 16")
+  choose_sea(tab, "Sea Harp")
+  tab.reload()
+  expect pattern(tab) == "x..x..x.x.xx..xx"
+}
+
 test "looking and spilling add nothing, and a second change to Sea Harp gets a new name" {
   tab = open_two_seas()
   for preset in Preset.all {

@@ -1,8 +1,5 @@
 import test_tabs { BrowserTab, css, role, wait }
-import ../helpers {
-  SilentSpeaker, choose_sea, chosen, click_chime, cues_heard, drag_through, draw, duck_count,
-  open_for_long_waits, open_page, open_ready_made, place_container, set_slider,
-}
+import ../helpers { SilentSpeaker, choose_sea, chosen, click_chime, cues_heard, drag_through, draw, duck_count, open_for_long_waits, open_page, open_ready_made, place_container, set_slider }
 import ../music/speaker { Speaker }
 import ../music/synth { Sound }
 

@@ -1,9 +1,6 @@
 // The duck count and the total, with the cases of the ticket that asked for them.
 import test_tabs { BrowserTab, css, open_tab, wait }
-import ../helpers {
-  SilentSpeaker, choose_sea, delete_sea, draw, duck_count, duck_total, open_page, open_ready_made,
-  open_shared, rows, set_slider, share, with_pink,
-}
+import ../helpers { SilentSpeaker, choose_sea, delete_sea, draw, duck_count, duck_total, open_page, open_ready_made, open_shared, rows, set_slider, share, with_pink }
 import ../music/speaker { Speaker }
 import ../sea/sharing { fragment_for }
 

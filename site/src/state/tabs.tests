@@ -1,51 +1,37 @@
+// Two tabs that share one browser's seas.
 import json
 import random
-import test_tabs { BrowserTab }
-import ../helpers { choose_sea, delete_sea, listed_seas, open_page, set_slider }
-import ../sea/presets { Preset }
-import ../sea/sharing { fragment_for }
+import test_tabs { BrowserTab, css }
+import ../helpers {
+  all_stored, choose_sea, click_chime, delete_sea, listed_seas, open_page, pattern, set_slider,
+}
+import ../sea/desk { OwnSea }
 
 with test_tabs
 
-// All the ways to go from one sea to another without changing any.
-type Look = choose(Preset) | follow_link(Preset) | follow_damaged_link | undo | redo | reload
-
-fn look_around(tab: BrowserTab, look: Look) {
-  match look {
-    :choose(preset) => choose_sea(tab, preset.label)
-    :follow_link(preset) => tab.visit("/#{fragment_for(preset.chart())}")
-    :follow_damaged_link => tab.visit("/#sea=e3")
-    :undo => tab.press("ctrl+z")
-    :redo => tab.press("ctrl+shift+z")
-    :reload => tab.reload()
-  }
-}
-
-fn all_stored(tab: BrowserTab) -> List<Text> {
-  tab.stored_keys(:local).filter_map(key => tab.stored(:local, key))
-}
-
-test "no amount of looking at other seas changes what's saved" {
-  set_time_limit(3m)
+test "a change to the same sea in another tab shows here, and can't be undone from here" {
   tab = open_page()
-  tab.click("Box 16")
-  tab.reload()
-  own = all_stored(tab)
-  expect own.any(text => text.contains("boxes"))
-  var dice = random.new(each(1, 2, 3))
-  for _ in 0..30 {
-    preset = Preset.all[dice.below(Preset.all.size)]
-    looks: List<Look> = [
-      :choose(preset),
-      :follow_link(preset),
-      :follow_damaged_link,
-      :undo,
-      :redo,
-      :reload,
-    ]
-    look_around(tab, looks[dice.below(looks.size)])
-    expect all_stored(tab) == own
-  }
+  tab.click("Box 2")
+  click_chime(tab, "A4")
+  other = open_page()
+  click_chime(other, "C5")
+  other.click("Remove")
+  expect tab.count(css(".chime")) == 4 and tab.is_disabled("Undo") and not tab.is_visible("Remove")
+}
+
+test "two tabs that change different seas both keep their work" {
+  (first, second) = (open_page(), open_page())
+  first.click("Box 16")
+  choose_sea(second, "Sea Harp")
+  second.click("Box 2")
+  set_slider(first, "Tempo", 90)
+  set_slider(second, "Tempo", 180)
+  first.click("Box 3")
+  second.reload()
+  expect listed_seas(second) == ["My North Pacific (showing)", "My Sea Harp"]
+  expect second.value("Tempo") == "90" and pattern(second) == "x.xx..x.x.xx..xx"
+  choose_sea(second, "My Sea Harp")
+  expect second.value("Tempo") == "180" and pattern(second) == "xx....x...x....."
 }
 
 // A plain model of two tabs, in which a sea is just a name and a tempo. Its steps to undo belong to
