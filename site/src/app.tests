@@ -1,5 +1,8 @@
 import test_tabs { BrowserTab, css, role, wait }
-import ./helpers { choose_sea, click_chime, duck_count, duck_total, open_page, open_ready_made, open_whirlpool, place_container }
+import ./helpers {
+  choose_sea, click_chime, duck_count, duck_total, open_page, open_ready_made, open_whirlpool,
+  place_container,
+}
 
 with test_tabs
 

@@ -1,5 +1,7 @@
 import test_tabs { css, role, wait }
-import ../helpers { SilentSpeaker, chimes_heard, click_chime, cues_heard, open_page, place_container }
+import ../helpers {
+  SilentSpeaker, chimes_heard, click_chime, cues_heard, open_page, place_container,
+}
 import ../music/mixer { Mixer }
 
 with test_tabs, Speaker = SilentSpeaker {}

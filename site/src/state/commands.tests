@@ -1,5 +1,7 @@
-import test_tabs { css, wait }
-import ../helpers { SilentSpeaker, drag_through, duck_count, is_drawn_at, open_page }
+import test_tabs { css, role, wait }
+import ../helpers {
+  SilentSpeaker, drag_through, draw, duck_count, is_drawn_at, open_page, pattern, usual,
+}
 import ../music/speaker { Speaker }
 
 with test_tabs, Speaker = SilentSpeaker {}
@@ -32,4 +34,19 @@ test "deleting a piece in the middle of its drag doesn't drag the next one" {
   tab.point_at(css("#sea"), 300.0, 400.0)
   tab.pointer_up()
   expect is_drawn_at(tab, ".current", 862.0, 178.0)
+}
+
+test "Delete takes the selected piece, and not the one that has the focus" {
+  tab = open_page()
+  draw(tab, [(392.0, 300.0)])
+  tab.press_in(role(:button, "Chime 1, C5"), "delete")
+  expect tab.count(css(".current")) == 1 and is_drawn_at(tab, ".current", 862.0, 178.0)
+  expect tab.count(css(".chime")) == 5
+}
+
+test "a select that has the focus keeps its own keys" {
+  tab = open_page()
+  for key in ["s", "t"] { tab.press_in("Pitch", key) }
+  wait(1s)
+  expect duck_count(tab) == [0, 0, 0, 0] and pattern(tab) == usual
 }

@@ -1,6 +1,9 @@
 // Placing and removing containers, with the cases of the ticket that asked for them.
 import test_tabs { css, wait }
-import ../helpers { SilentSpeaker, box_of, chosen, cues_heard, draw, duck_count, duck_total, is_drawn_at, open_page, open_ready_made, pattern, place_container, rows, set_slider, usual }
+import ../helpers {
+  SilentSpeaker, box_of, chosen, cues_heard, draw, duck_count, duck_total, is_drawn_at, open_page,
+  open_ready_made, pattern, place_container, rows, set_slider, usual,
+}
 import ../music/speaker { Speaker }
 
 with test_tabs, Speaker = SilentSpeaker {}

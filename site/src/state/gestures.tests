@@ -1,5 +1,8 @@
 import test_tabs { css, wait }
-import ../helpers { SilentSpeaker, chimes_heard, drag_through, draw, duck_count, is_drawn_at, open_page }
+import ../helpers {
+  SilentSpeaker, chimes_heard, drag_through, draw, duck_count, is_drawn_at, open_page,
+  open_ready_made,
+}
 import ../music/speaker { Speaker }
 
 with test_tabs, Speaker = SilentSpeaker {}
@@ -15,6 +18,17 @@ test "a painted loop becomes a swirl, and a line a stream, and each is one step 
   expect tab.count(css(".current")) == 2 and tab.is_disabled("Undo")
   tab.click("Redo")
   expect tab.count(css(".current")) == 3
+}
+
+test "an open V goes round its own middle and is a swirl, but a closed L is a stream" {
+  tab = open_ready_made("Open Water")
+  draw(tab, [(300.0, 100.0), (450.0, 520.0), (600.0, 100.0)])
+  expect tab.name_of(css(".selected")) == "Swirl 1"
+  draw(tab, [
+    (200.0, 100.0), (280.0, 100.0), (280.0, 420.0), (700.0, 420.0), (700.0, 500.0), (200.0, 500.0),
+    (200.0, 100.0),
+  ])
+  expect tab.name_of(css(".selected")) == "Stream 2"
 }
 
 test "a new chime rings for every duck that passes" {

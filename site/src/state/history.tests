@@ -2,7 +2,8 @@
 import random
 import test_tabs { BrowserTab, css, wait }
 import ../helpers {
-  SilentSpeaker, hold_key, is_drawn_at, open_page, open_ready_made, saved_chart, set_slider,
+  SilentSpeaker, hold_key, is_drawn_at, open_page, open_ready_made, pattern, saved_chart,
+  set_slider,
 }
 import ../music/speaker { Speaker }
 import ../sea/chart { Chart }
@@ -92,4 +93,16 @@ test "each slide, held key or unbroken run of taps is one step to undo, whatever
     tab.click("Undo")
     expect saved_chart(tab) == chart
   }
+}
+
+test "a sea has 200 steps to undo" {
+  set_time_limit(5m)
+  tab = open_page(frame_rate: 1)
+  for _ in 0..205 { tab.click("Box 2") }
+  for _ in 0..200 {
+    expect tab.is_enabled("Undo")
+    tab.click("Undo")
+  }
+
+  expect tab.is_disabled("Undo") and pattern(tab) == "xx.x..x.x.xx..x."
 }

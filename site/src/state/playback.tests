@@ -1,5 +1,8 @@
 import test_tabs { css, wait }
-import ../helpers { SilentSpeaker, chimes_heard, choose_sea, drag_through, draw, duck_count, duck_total, open_page, open_ready_made, open_whirlpool }
+import ../helpers {
+  SilentSpeaker, chimes_heard, choose_sea, drag_through, draw, duck_count, duck_total, open_page,
+  open_ready_made, open_whirlpool,
+}
 import ../music/speaker { Speaker }
 
 with test_tabs, Speaker = SilentSpeaker {}

@@ -34,6 +34,21 @@ test "a tap that runs just past the last box is ignored, but a later one starts 
   expect pattern(tab) == "x....x.........."
 }
 
+test "tapping on for over a second past the row's end starts a new take" {
+  odd_boxes = "x.x.x.x.x.x.x.x."
+  tab = open_page()
+  for taps in 1..=11 {
+    tab.press("t")
+    if taps >= 8 { expect pattern(tab) == odd_boxes }
+    wait(400ms)
+  }
+
+  tab.press("t")
+  expect pattern(tab) == "x..............."
+  tab.click("Undo")
+  expect pattern(tab) == odd_boxes
+}
+
 test "taps fill a row only up to its length, and leave the boxes beyond it" {
   tab = open_page()
   set_slider(tab, "Length", 5)

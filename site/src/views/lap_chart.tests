@@ -1,5 +1,8 @@
 import test_tabs { BrowserTab, css, role, wait }
-import ../helpers { SilentSpeaker, choose_sea, chosen, click_chime, cues_heard, drag_through, draw, duck_count, open_for_long_waits, open_page, open_ready_made, place_container, set_slider }
+import ../helpers {
+  SilentSpeaker, choose_sea, chosen, click_chime, cues_heard, drag_through, draw, duck_count,
+  open_for_long_waits, open_page, open_ready_made, place_container, set_slider,
+}
 import ../music/speaker { Speaker }
 import ../music/synth { Sound }
 
@@ -208,6 +211,30 @@ test "a change in a pause is told of at once, but doesn't count if it's undone i
   expect log_of(tab) == (21, "The phrase first rang C5 for 2.8 s. On lap 3 it took 2.9 s.")
 }
 
+test "a change at rest is told of at once, but doesn't count if it's undone before the sea moves" {
+  set_time_limit(2m)
+  tab = open_for_long_waits()
+  tab.click("Spill the ducks")
+  wait(5s)
+  tab.click("Collect all")
+  wait(3s)
+  tab.press_in(role(:button, "Swirl 1"), "right")
+  expect log_of(tab) == (7, "{changed} So far, 7 of the phrase's ducks have been collected.")
+  tab.click("Undo")
+  expect log_of(tab)
+    == (7, "The phrase first rang C5 for 2.8 s. So far, 7 of its ducks have been collected.")
+}
+
+test "a chime that's tuned in a pause has its new name in the sentence at once" {
+  tab = open_for_long_waits()
+  tab.click("Spill the ducks")
+  wait(5s)
+  tab.click("Pause")
+  click_chime(tab, "C5")
+  tab.click(role(:button, "D5"))
+  expect log_of(tab) == (7, "The phrase first rang D5 for 2.8 s.")
+}
+
 test "a change in another tab ends the log, but not one that no spill has begun" {
   set_time_limit(2m)
   unspilled = (0, "Spill the ducks past a chime to see their rhythm here, with a row for each lap.")
@@ -258,4 +285,16 @@ test "losses are told of while the phrase is being spilled, and the sentence doe
   wait(2s)
   expect sentence(tab)
     == "The phrase first rang G4 for 2.9 s. So far, 3 of its ducks have been beached."
+}
+
+test "a log holds 24 laps, and says so" {
+  set_time_limit(5m)
+  full =
+    (168, "The phrase first rang C5 for 2.8 s. On lap 24 it took 3.9 s, and there the log ends.")
+  tab = open_for_long_waits()
+  tab.click("Spill the ducks")
+  wait(220s)
+  expect log_of(tab) == full
+  wait(30s)
+  expect log_of(tab) == full
 }

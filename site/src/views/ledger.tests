@@ -1,6 +1,9 @@
 // The duck count and the total, with the cases of the ticket that asked for them.
-import test_tabs { BrowserTab, css, open_tab, wait }
-import ../helpers { SilentSpeaker, choose_sea, delete_sea, draw, duck_count, duck_total, open_page, open_ready_made, open_shared, rows, set_slider, share, with_pink }
+import test_tabs { BrowserTab, css, open_tab, role, wait }
+import ../helpers {
+  SilentSpeaker, choose_sea, delete_sea, draw, duck_count, duck_total, open_page, open_ready_made,
+  open_shared, rows, set_slider, share, with_pink,
+}
 import ../music/speaker { Speaker }
 import ../sea/sharing { fragment_for }
 
@@ -65,6 +68,17 @@ test "ducks that are in sight at a spill stay in the count, afloat or beached" {
   expect tab.count(css(".duck")) == 14 and duck_total(tab) == 14
   tab.click("Collect all")
   expect duck_count(tab) == [14, 0, 0, 14]
+}
+
+test "beached ducks stay when their island is removed" {
+  set_time_limit(2m)
+  tab = open_ready_made("Castaway Stream")
+  spill_for(tab, 12s)
+  tab.press_in(role(:button, "Island 1"), "enter")
+  tab.click("Remove")
+  expect duck_count(tab) == [7, 4, 3, 0] and tab.count(css(".island")) == 1
+  wait(10s)
+  expect duck_count(tab) == [7, 4, 3, 0] and tab.count(css(".duck.beached")) == 3
 }
 
 test "a spill drops the ducks that were netted before it, and keeps those that are netted after" {
@@ -139,6 +153,24 @@ test "however a sea is opened, even in mid-spill, the count goes to 0 and stays 
 
   wait(1s)
   expect duck_count(tab) == [0, 0, 0, 0] and duck_total(tab) == 2
+}
+
+test "going to the link that's already showing doesn't start the count afresh" {
+  tab = open_page()
+  link = share(tab)
+  tab.visit(link)
+  spill_for(tab, 5s)
+  tab.visit(link)
+  expect tab.texts(css(".sea-name")) == ["Shared Sea"] and duck_count(tab) == [7, 7, 0, 0]
+}
+
+test "a damaged link leaves a ready-made sea, and so sets the count to 0" {
+  tab = open_ready_made("Sea Harp")
+  spill_for(tab, 5s)
+  tab.visit("/#sea=e3")
+  expect tab.texts(css(".sea-name")) == ["North Pacific"]
+  expect duck_count(tab) == [0, 0, 0, 0] and duck_total(tab) == 3
+  expect tab.is_visible("That link is damaged, so its sea can't be opened.")
 }
 
 test "keeping a shared sea isn't opening one, nor is a change in another tab or to another sea" {

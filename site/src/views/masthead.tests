@@ -1,5 +1,7 @@
 import test_tabs { css, wait }
-import ../helpers { choose_sea, delete_sea, duck_count, duck_total, open_page, open_shared, pattern, with_pink }
+import ../helpers {
+  choose_sea, delete_sea, duck_count, duck_total, open_page, open_shared, pattern, with_pink,
+}
 
 with test_tabs
 

@@ -1,5 +1,8 @@
 import test_tabs { css, wait }
-import ../helpers { SilentSpeaker, box_of, choose_sea, chosen, cues_heard, draw, duck_count, duck_total, is_drawn_at, listed_seas, open_shared, pattern, rows, set_slider, usual, with_pink }
+import ../helpers {
+  SilentSpeaker, box_of, choose_sea, chosen, cues_heard, draw, duck_count, duck_total, is_drawn_at,
+  listed_seas, open_shared, pattern, rows, set_slider, usual, with_pink,
+}
 import ../music/speaker { Speaker }
 
 with test_tabs, Speaker = SilentSpeaker {}

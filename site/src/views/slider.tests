@@ -1,6 +1,8 @@
 import random
 import test_tabs { BrowserTab, css, open_blank_tab, role }
-import ../helpers { chosen, hold_key, open_page, open_ready_made, pattern, place_container, saved_chart, usual }
+import ../helpers {
+  chosen, hold_key, open_page, open_ready_made, pattern, place_container, saved_chart, usual,
+}
 import ../sea/land { largest_island, smallest_island }
 import ../sea/sharing { fragment_for }
 
