@@ -75,7 +75,7 @@ fn logged_in_three_laps(lines: [Line]) -> Int {
 
   waters = Waters(chart.currents, [])
   :lapped(times) =
-    Trial.run(waters, container.at, container.crack).outcome else panic("it has no lap")
+    Trial.run(waters, container.at, container.crack, []).outcome else panic("it has no lap")
   var voyage = Voyage {}
   voyage.spill(chart)
   _ = voyage.advance(3 * times[0], chart, waters)

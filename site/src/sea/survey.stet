@@ -51,9 +51,7 @@ pub fn Survey.run(chart: Chart, container: Container) -> Survey {
   // container's crack.
   spec sea = Waters(chart.currents, chart.islands)
   spec lines = chart.gate_lines()
-  claim every trial in result.trials {
-    trial == Trial.run(sea, trial.site, container.crack, gates: lines)
-  }
+  claim every trial in result.trials { trial == Trial.run(sea, trial.site, container.crack, lines) }
 
   // Taking the advice never strands a duck on its first lap, whichever slot it leaves by.
   claim if result.recommended is some(best) {
@@ -82,7 +80,7 @@ pub fn Survey.run(chart: Chart, container: Container) -> Survey {
   var sites = sites_for(chart, waters)
   if not sites.has(container.at) { sites.push(container.at) }
   gates = chart.gate_lines()
-  Survey.of(sites.map(site => Trial.run(waters, site, container.crack, gates: gates)))
+  Survey.of(sites.map(site => Trial.run(waters, site, container.crack, gates)))
 }
 
 // A lane that passes no gate makes no music, so the sites are just upstream of the gates. Each is

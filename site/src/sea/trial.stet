@@ -58,18 +58,19 @@ pub fn Trial.place_after(self, ms: F64) -> Vector? {
 }
 
 // Sends one trial duck from each of the slots that the real ones would use.
-pub fn Trial.run(waters: Waters, site: Point, crack: CrackWidth, gates: [Line] = []) -> Trial {
+pub fn Trial.run(waters: Waters, site: Point, crack: CrackWidth, gates: [Line]) -> Trial {
   claim result.site == site
 
   // A site has the lap time of each of its seven ducks, or else the fate of one that didn't lap.
   spec starts = waters.slots(site, crack)
   spec all_come_round = every start in starts { comes_round(waters, start, gates) }
   claim (result.outcome is :lapped(_) | :silent) == all_come_round
-  claim if result.outcome is :lapped(laps) {
-    laps.size == 7
-      and every i, start in starts { follow(waters, start, gates).outcome == :lapped([laps[i]]) }
-  } else {
-    all_come_round or any start in starts { follow(waters, start, gates).outcome == result.outcome }
+  claim match result.outcome {
+    :lapped(laps) => laps.size == 7
+      and every i, start in starts { follow(waters, start, gates).fate == :lapped(laps[i]) }
+    :beached => any start in starts { follow(waters, start, gates).fate == :beached }
+    :becalmed => any start in starts { follow(waters, start, gates).fate == :becalmed }
+    :silent => all_come_round
   }
 
   spec one_rings = any start in starts { rings_on_first_lap(waters, start, gates) }
@@ -79,8 +80,12 @@ pub fn Trial.run(waters: Waters, site: Point, crack: CrackWidth, gates: [Line] =
   var times = List<LapTime>(), has_rung = false
   for start in waters.slots(site, crack) {
     duck = follow(waters, start, gates)
-    :lapped(time) = duck.outcome else return Trial { site, outcome: duck.outcome, lane }
-    times.extend(time)
+    match duck.fate {
+      :lapped(time) => times.push(time)
+      :beached => return Trial { site, outcome: :beached, lane }
+      :becalmed => return Trial { site, outcome: :becalmed, lane }
+    }
+
     has_rung = has_rung or duck.has_rung
   }
 
@@ -88,7 +93,7 @@ pub fn Trial.run(waters: Waters, site: Point, crack: CrackWidth, gates: [Line] =
 }
 
 pub spec fn comes_round(waters: Waters, start: Point, gates: [Line]) -> Bool {
-  follow(waters, start, gates).outcome is :lapped(_)
+  follow(waters, start, gates).fate is :lapped(_)
 }
 
 pub spec fn rings_on_first_lap(waters: Waters, start: Point, gates: [Line]) -> Bool {
@@ -97,26 +102,24 @@ pub spec fn rings_on_first_lap(waters: Waters, start: Point, gates: [Line]) -> B
   }
 }
 
-// The trial of a single duck.
-data Passage { outcome: Outcome, lane: List<Point>, has_rung: Bool }
+// What becomes of a single duck.
+type Fate = lapped(LapTime) | beached | becalmed
+data Passage { fate: Fate, lane: List<Point>, has_rung: Bool }
 
 fn follow(waters: Waters, site: Point, gates: [Line]) -> Passage {
-  claim match result.outcome {
-    :lapped(times) => times.size == 1 and any tick in 0..most_ticks {
+  claim match result.fate {
+    :lapped(lap) => any tick in 0..most_ticks {
       sails_until(waters, site, tick)
-        and fate_in(waters, site, tick) == :finishes
-        and tick * tick_ms <= times[0] <= (tick + 1) * tick_ms
+        and progress_in(waters, site, tick) == :finishes
+        and tick * tick_ms <= lap <= (tick + 1) * tick_ms
     }
     :beached => any tick in 0..most_ticks {
-      sails_until(waters, site, tick) and fate_in(waters, site, tick) == :runs_aground
+      sails_until(waters, site, tick) and progress_in(waters, site, tick) == :runs_aground
     }
     :becalmed => sails_until(waters, site, most_ticks)
-    :silent => false
   }
 
-  claim if result.outcome is :lapped(_) {
-    result.has_rung == rings_on_first_lap(waters, site, gates)
-  }
+  claim if result.fate is :lapped(_) { result.has_rung == rings_on_first_lap(waters, site, gates) }
 
   finish = waters.line_across(site, finish_width)
   var here = site, lane = List<Point>(), has_rung = false
@@ -128,7 +131,7 @@ fn follow(waters: Waters, site: Point, gates: [Line]) -> Passage {
     move = waters.move_from(here)
     has_rung = has_rung or gates.any(gate => gate.is_crossed_by(move))
     if waters.is_land(move.end) {
-      return Passage { outcome: :beached, lane: lane + [move.end], has_rung }
+      return Passage { fate: :beached, lane: lane + [move.end], has_rung }
     }
 
     if move.end == here {
@@ -138,13 +141,13 @@ fn follow(waters: Waters, site: Point, gates: [Line]) -> Passage {
 
     if tick > 0 and finish.has_on_right(here) and finish.is_crossed_by(move) {
       time: LapTime = tick * tick_ms + ms_to_reach(finish, move)
-      return Passage { outcome: :lapped([time]), lane: lane + [site], has_rung }
+      return Passage { fate: :lapped(time), lane: lane + [site], has_rung }
     }
 
     here = move.end
   }
 
-  Passage { outcome: :becalmed, lane, has_rung }
+  Passage { fate: :becalmed, lane, has_rung }
 }
 
 // Where the water has carried a duck after some ticks, by the same moves as a real one makes.
@@ -158,9 +161,10 @@ spec fn rings_in(waters: Waters, start: Point, tick: Int, gates: [Line]) -> Bool
   }
 }
 
-type Fate = sails_on | runs_aground | finishes
+// What one tick does to a duck.
+type Progress = sails_on | runs_aground | finishes
 
-spec fn fate_in(waters: Waters, start: Point, tick: Int) -> Fate {
+spec fn progress_in(waters: Waters, start: Point, tick: Int) -> Progress {
   move = waters.move_from(place_at(waters, start, tick))
   finish = waters.line_across(start, finish_width)
   if waters.is_land(move.end) { return :runs_aground }
@@ -169,7 +173,7 @@ spec fn fate_in(waters: Waters, start: Point, tick: Int) -> Fate {
 }
 
 spec fn sails_until(waters: Waters, start: Point, ticks: Int) -> Bool {
-  every tick in 0..ticks { fate_in(waters, start, tick) == :sails_on }
+  every tick in 0..ticks { progress_in(waters, start, tick) == :sails_on }
 }
 
 // How far into its tick a move crosses a line.

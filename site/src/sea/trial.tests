@@ -8,7 +8,7 @@ const swirl = oval(eye, 200.0, 200.0)
 type Radius = Int where 60 <= it <= 250
 
 fn lap_times(waters: Waters, site: Point, crack: CrackWidth) -> List<LapTime> {
-  :lapped(times) = Trial.run(waters, site, crack).outcome else panic("they didn't come round")
+  :lapped(times) = Trial.run(waters, site, crack, []).outcome else panic("they didn't come round")
   times
 }
 
@@ -42,32 +42,32 @@ test "a real duck rings a gate as often as its trial duck foretold" {
 
 test "a site has no spread if even one of its ducks is beached" {
   waters = Waters([swirl], [Island { center: Point(500.0, 480.0), radius: 20 }])
-  expect Trial.run(waters, Point(500.0, 150.0), 4).spread() is not none
-  expect Trial.run(waters, Point(500.0, 150.0), 30).outcome == :beached
+  expect Trial.run(waters, Point(500.0, 150.0), 4, []).spread() is not none
+  expect Trial.run(waters, Point(500.0, 150.0), 30, []).outcome == :beached
 }
 
 test "a site is becalmed if its outer ducks are, though its middle one comes round" {
   (waters, site) = (Waters([oval(eye, 100.0, 100.0)], []), Point(635.0, 300.0))
-  expect Trial.run(waters, site, 2).spread() is not none
-  expect Trial.run(waters, site, 30).outcome == :becalmed
+  expect Trial.run(waters, site, 2, []).spread() is not none
+  expect Trial.run(waters, site, 30, []).outcome == :becalmed
 }
 
 test "ducks in still water are becalmed, and ducks on land are beached" {
-  expect Trial.run(Waters([], []), eye, 8).outcome == :becalmed
-  expect Trial.run(Waters([], []), Point(0.0, 0.0), 8).outcome == :beached
+  expect Trial.run(Waters([], []), eye, 8, []).outcome == :becalmed
+  expect Trial.run(Waters([], []), Point(0.0, 0.0), 8, []).outcome == :beached
 }
 
 expect spread_of([7000, 6900, 7250, 7100]) == 350
 
 test "a trial duck is shown on the far side of its swirl after a lap and a half" {
-  trial = Trial.run(Waters([swirl], []), Point(500.0, 150.0), 8)
+  trial = Trial.run(Waters([swirl], []), Point(500.0, 150.0), 8, [])
   place = trial.place_after(1.5 * 6926.0) else panic("it has no lane")
   expect (place - Vector { x: 500.0, y: 450.0 }).length() < 7.0
 }
 
 test "ducks in a great gyre at the slowest pace aren't becalmed" {
   waters = Waters([Current { ..oval(eye, 470.0, 270.0), pace: 1 }], [])
-  expect Trial.run(waters, Point(500.0, 85.0), 4).outcome is :lapped(_)
+  expect Trial.run(waters, Point(500.0, 85.0), 4, []).outcome is :lapped(_)
 }
 
 type HalfWidth = Int where 60 <= it <= 470
@@ -79,7 +79,7 @@ test "ducks come round the outline of any oval that fits the sea, at any pace" (
   pace: Pace,
 ) {
   waters = Waters([Current { ..oval(eye, F64(across), F64(down)), pace }], [])
-  expect Trial.run(waters, Point(500.0, 300.0 - F64(down)), 4).outcome is :lapped(_)
+  expect Trial.run(waters, Point(500.0, 300.0 - F64(down)), 4, []).outcome is :lapped(_)
 }
 
 // This reaches from `nearest` to 280 south of the eye.
@@ -90,13 +90,13 @@ fn southern_gate(nearest: F64) -> Line {
 test "a site is silent only if not one of its seven ducks rings" {
   // The slots are 135 to 165 from the eye.
   (waters, site) = (Waters([swirl], []), Point(500.0, 150.0))
-  expect Trial.run(waters, site, 30, gates: [southern_gate(163.0)]) == Trial.run(waters, site, 30)
-  expect Trial.run(waters, site, 30, gates: [southern_gate(167.0)]).outcome == :silent
+  expect Trial.run(waters, site, 30, [southern_gate(163.0)]) == Trial.run(waters, site, 30, [])
+  expect Trial.run(waters, site, 30, [southern_gate(167.0)]).outcome == :silent
 }
 
 test "a site that rings nothing is still marked as beached or becalmed" {
   waters = Waters([swirl], [Island { center: Point(500.0, 480.0), radius: 20 }])
   gates = [southern_gate(250.0)]
-  expect Trial.run(waters, Point(500.0, 150.0), 30, gates: gates).outcome == :beached
-  expect Trial.run(waters, Point(100.0, 300.0), 30, gates: gates).outcome == :becalmed
+  expect Trial.run(waters, Point(500.0, 150.0), 30, gates).outcome == :beached
+  expect Trial.run(waters, Point(100.0, 300.0), 30, gates).outcome == :becalmed
 }
