@@ -124,7 +124,7 @@ fn listen_to(preset: Preset) -> List<Heard> {
     starts.append(started)
   }
 
-  expect voyage.ducks.collected > 0
+  expect voyage.ducks.total_collected > 0
   listen(starts)
 }
 

@@ -13,27 +13,27 @@ pub data Duck { key number: Int, color: Color, at: Point }
 // `gate` is a position in the list of gates, and `move` is the one that took the duck through.
 pub data Ring { duck: Int, color: Color, gate: Int, move: Line }
 
-// The four figures that the page shows.
+// The four figures that the page shows. They start afresh with each spill.
 pub data Count { released: Int, afloat: Int, beached: Int, collected: Int }
 
-// `released` and `collected` never start afresh, so no two ducks have the same number.
+// The totals run from the page's opening, so no two ducks have the same number.
 pub type Flotilla {
-  pub readonly released: Int = 0,
+  pub readonly total_released: Int = 0,
   pub readonly afloat: List<Duck> = [],
   pub readonly beached: List<Duck> = [],
-  pub readonly collected: Int = 0,
+  pub readonly total_collected: Int = 0,
   // How many had been collected when the count last started afresh.
   pub readonly uncounted: Int = 0,
 }
-  claim @released == @afloat.size + @beached.size + @collected
-  claim 0 <= @uncounted <= @collected and @afloat.size + @beached.size <= max_in_sight
+  claim @total_released == @afloat.size + @beached.size + @total_collected
+  claim 0 <= @uncounted <= @total_collected and @afloat.size + @beached.size <= max_in_sight
   // The count can't be made up by one duck that's in sight twice, or one that was never released.
   claim every number: Int {
     times_in(@afloat, number) + times_in(@beached, number)
-      <= if 0 <= number < @released { 1 } else { 0 }
+      <= if 0 <= number < @total_released { 1 } else { 0 }
   }
   // The ducks afloat are in the order of their release, so the first is the oldest.
-  claim every duck in @afloat { duck.number < @released }
+  claim every duck in @afloat { duck.number < @total_released }
   claim every later in 0..@afloat.size {
     every earlier in 0..later { @afloat[earlier].number < @afloat[later].number }
   }
@@ -47,10 +47,10 @@ pub fn Flotilla.count(self) -> Count {
   claim result.afloat == @afloat.size and result.beached == @beached.size and result.collected >= 0
 
   Count {
-    released: @released - @uncounted,
+    released: @total_released - @uncounted,
     afloat: @afloat.size,
     beached: @beached.size,
-    collected: @collected - @uncounted,
+    collected: @total_collected - @uncounted,
   }
 }
 
@@ -58,20 +58,21 @@ pub fn Flotilla.count(self) -> Count {
 pub fn Flotilla.restart_count(edit self) {
   claim @count().collected == 0 and @has_same_ducks_as(old self)
 
-  @uncounted = @collected
+  @uncounted = @total_collected
 }
 
 pub spec fn Flotilla.has_same_ducks_as(self, other: Flotilla) -> Bool {
   @afloat == other.afloat
     and @beached == other.beached
-    and @released == other.released
-    and @collected == other.collected
+    and @total_released == other.total_released
+    and @total_collected == other.total_collected
 }
 
 pub fn Flotilla.release(edit self, color: Color, at: Point) -> Duck {
-  claim @released == old @released + 1 and @uncounted == old @uncounted
-  claim result == Duck { number: old @released, color, at } and @afloat.last() == result
-  claim (@collected == old @collected) == (old @afloat.size + old @beached.size < max_in_sight)
+  claim @total_released == old @total_released + 1 and @uncounted == old @uncounted
+  claim result == Duck { number: old @total_released, color, at } and @afloat.last() == result
+  claim (@total_collected == old @total_collected)
+    == (old @afloat.size + old @beached.size < max_in_sight)
 
   // The duck that makes room is the one that was beached first, or else the oldest afloat. All the
   // others stay as they were.
@@ -85,50 +86,62 @@ pub fn Flotilla.release(edit self, color: Color, at: Point) -> Duck {
 
   if @afloat.size + @beached.size == max_in_sight {
     _ = if @beached.is_empty() { @afloat.remove(0) } else { @beached.remove(0) }
-    @collected += 1
+    @total_collected += 1
   }
 
-  duck = Duck { number: @released, color, at }
+  duck = Duck { number: @total_released, color, at }
   @afloat.push(duck)
-  @released += 1
+  @total_released += 1
   duck
 }
 
 // Collects the ducks that are under a net, whether they're afloat or beached.
 pub fn Flotilla.collect_near(edit self, net: Point, radius: Radius) {
-  claim @released == old @released and @collected >= old @collected and @uncounted == old @uncounted
+  claim @has_only_collected_since(old self)
   claim @afloat == (old @afloat).filter(duck => not duck.at.is_within(radius, net))
   claim @beached == (old @beached).filter(duck => not duck.at.is_within(radius, net))
 
-  in_sight = @afloat.size + @beached.size
-  @afloat.retain(duck => not duck.at.is_within(radius, net))
-  @beached.retain(duck => not duck.at.is_within(radius, net))
-  @collected += in_sight - @afloat.size - @beached.size
+  @collect_where(duck => duck.at.is_within(radius, net))
 }
 
 // Collects one container's ducks, whether they're afloat or beached.
 pub fn Flotilla.collect_color(edit self, color: Color) {
-  claim @released == old @released and @collected >= old @collected and @uncounted == old @uncounted
+  claim @has_only_collected_since(old self)
   claim @afloat == (old @afloat).filter(duck => duck.color != color)
   claim @beached == (old @beached).filter(duck => duck.color != color)
 
+  @collect_where(duck => duck.color == color)
+}
+
+fn Flotilla.collect_where(edit self, is_taken: fn(Duck) -> Bool) {
   in_sight = @afloat.size + @beached.size
-  @afloat.retain(duck => duck.color != color)
-  @beached.retain(duck => duck.color != color)
-  @collected += in_sight - @afloat.size - @beached.size
+  @afloat.retain(duck => not is_taken(duck))
+  @beached.retain(duck => not is_taken(duck))
+  @total_collected += in_sight - @afloat.size - @beached.size
+}
+
+// No duck has been released or given back, and the count hasn't started afresh.
+spec fn Flotilla.has_only_collected_since(self, earlier: Flotilla) -> Bool {
+  @total_released == earlier.total_released
+    and @total_collected >= earlier.total_collected
+    and @uncounted == earlier.uncounted
 }
 
 pub fn Flotilla.collect_all(edit self) {
-  claim @released == old @released and @collected == @released and @uncounted == old @uncounted
+  claim @total_released == old @total_released
+    and @total_collected == @total_released
+    and @uncounted == old @uncounted
 
-  @collected += @afloat.size + @beached.size
+  @total_collected += @afloat.size + @beached.size
   @afloat.clear()
   @beached.clear()
 }
 
 // Carries each duck that's afloat on by one tick, and returns the rings.
 pub fn Flotilla.drift(edit self, waters: Waters, gates: [Line]) -> List<Ring> {
-  claim @released == old @released and @collected == old @collected and @uncounted == old @uncounted
+  claim @total_released == old @total_released
+    and @total_collected == old @total_collected
+    and @uncounted == old @uncounted
   claim result == (old @afloat).flat_map(duck => rings_due(duck, waters.move_from(duck.at), gates))
 
   // Each duck ends where the move that was tested does, and is beached just when that's on land.

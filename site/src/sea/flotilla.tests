@@ -8,7 +8,7 @@ const swirl = oval(eye, 150.0, 150.0)
 const island = Island { center: Point(600.0, 300.0), radius: 25 }
 
 fn tally(ducks: Flotilla) -> List<Int> {
-  [ducks.released, ducks.afloat.size, ducks.beached.size, ducks.collected]
+  [ducks.total_released, ducks.afloat.size, ducks.beached.size, ducks.total_collected]
 }
 
 fn drift_for(edit ducks: Flotilla, ticks: Int, waters: Waters, gates: [Line]) -> List<Ring> {

@@ -65,7 +65,7 @@ test "any chart that a link can hold can be played and surveyed" (generated: Par
   var voyage = Voyage {}
   voyage.spill(chart)
   _ = voyage.advance(8000, chart, Waters(chart.currents, chart.islands))
-  expect voyage.ducks.released
+  expect voyage.ducks.total_released
     == chart.containers.sum(it => it.row.boxes[..it.row.length].count(has_duck => has_duck))
   container = chart.containers[chart.containers.size - 1]
   expect Survey.run(chart, container).trials.any(trial => trial.site == container.at)

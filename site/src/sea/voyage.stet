@@ -56,7 +56,7 @@ pub fn Voyage.clear_logbooks(edit self) { @logbooks.fill(Logbook()) }
 pub fn Voyage.dismiss(edit self, color: Color) {
   claim @ducks.afloat == (old @ducks.afloat).filter(duck => duck.color != color)
   claim @ducks.beached == (old @ducks.beached).filter(duck => duck.color != color)
-  claim @ducks.released == old @ducks.released and @spill_of(color).playhead is none
+  claim @ducks.total_released == old @ducks.total_released and @spill_of(color).playhead is none
   claim @ducks.count().released == (old @ducks).count().released
   claim every other: Color {
     other == color or @spill_of(other) == (old self).spill_of(other)
@@ -83,7 +83,8 @@ pub fn Voyage.advance(edit self, until_ms: Int, chart: Chart, waters: Waters) ->
     spilled_by(color, result) == (old self).ducks_due(color, ticks, chart)
   }
 
-  claim result.count(it => it.cause == :spilled) == @ducks.released - old @ducks.released
+  claim result.count(it => it.cause == :spilled)
+    == @ducks.total_released - old @ducks.total_released
 
   // The count gains just those ducks, and loses none, however many passes go by.
   claim result.count(it => it.cause == :spilled)
@@ -127,7 +128,8 @@ fn Voyage.tick(edit self, chart: Chart, waters: Waters) -> List<Happening> {
     spilled_by(color, result) == (old self).ducks_due(color, 1, chart)
   }
 
-  claim result.count(it => it.cause == :spilled) == @ducks.released - old @ducks.released
+  claim result.count(it => it.cause == :spilled)
+    == @ducks.total_released - old @ducks.total_released
 
   // No duck moves but by the move that was tested, so none can slip past a gate between ticks.
   spec ends = carried((old self).next_adrift(chart, waters), waters)
@@ -146,7 +148,7 @@ fn Voyage.release_all_due(edit self, chart: Chart, waters: Waters) -> List<Happe
     spilled_by(color, result) == (old self).ducks_due(color, 1, chart)
   }
 
-  claim @ducks.released == old @ducks.released + result.size
+  claim @ducks.total_released == old @ducks.total_released + result.size
   claim @ducks.afloat == (old self).next_adrift(chart, waters)
   claim leaves_logs(old self, self, chart)
 
@@ -156,7 +158,7 @@ fn Voyage.release_all_due(edit self, chart: Chart, waters: Waters) -> List<Happe
     // The claims hold of the colors that are done.
     invariant @ms == old @ms and @repeats == old @repeats and leaves_logs(old self, self, chart)
     invariant happenings == splashes((old self).next_spilled(Color.all[..done], chart, waters), @ms)
-    invariant @ducks.released == old @ducks.released + happenings.size
+    invariant @ducks.total_released == old @ducks.total_released + happenings.size
     invariant @ducks.afloat
       == newest(old @ducks.afloat + (old self).next_spilled(Color.all[..done], chart, waters))
     invariant every it: Color {
@@ -180,10 +182,10 @@ fn Voyage.release_if_due(edit self, color: Color, chart: Chart, waters: Waters) 
     other == color or @spill_of(other) == (old self).spill_of(other)
   }
 
-  claim @ducks.released == old @ducks.released + Int(result is not none)
+  claim @ducks.total_released == old @ducks.total_released + Int(result is not none)
   claim @ducks.afloat
     == if result is some(at) {
-      newest(old @ducks.afloat + [Duck { number: old @ducks.released, color, at }])
+      newest(old @ducks.afloat + [Duck { number: old @ducks.total_released, color, at }])
     } else {
       old @ducks.afloat
     }
@@ -206,7 +208,7 @@ fn Voyage.drift(edit self, chart: Chart, waters: Waters) -> List<Happening> {
   claim every color: Color { spilled_by(color, result) == 0 }
   claim every it in result { it.ms == @ms }
   claim @ducks.afloat == carried(old @ducks.afloat, waters).filter(it => not waters.is_land(it.at))
-  claim @ducks.released == old @ducks.released
+  claim @ducks.total_released == old @ducks.total_released
   claim self == Voyage { ..old self, ducks: @ducks, logbooks: @logbooks }
   claim ends_outdated_logs(old self, self, chart)
 
@@ -308,7 +310,7 @@ spec fn Voyage.next_spilled(self, colors: [Color], chart: Chart, waters: Waters)
   color = colors.last() else return []
   earlier = @next_spilled(colors[..colors.size - 1], chart, waters)
   at = @next_launch(color, chart, waters) else return earlier
-  number = Int.of(@ducks.released + earlier.size) else 0
+  number = Int.of(@ducks.total_released + earlier.size) else 0
   earlier + [Duck { number, color, at }]
 }
 

@@ -58,7 +58,7 @@ pub fn collect_all() {
 
 pub fn end_voyage() {
   claim @voyage.ducks.count() == Count { released: 0, afloat: 0, beached: 0, collected: 0 }
-  claim @voyage.ducks.released == old @voyage.ducks.released
+  claim @voyage.ducks.total_released == old @voyage.ducks.total_released
 
   collect_all()
   @voyage.ducks.restart_count()

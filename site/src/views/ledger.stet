@@ -3,6 +3,7 @@ import ../state/playback
 
 pub view Ledger() {
   live count = playback.ducks.count()
+  live total = playback.ducks.total_released
   live is_empty = @count.collected == @count.released and not playback.is_spilling
 
   <section class="panel">
@@ -18,9 +19,9 @@ pub view Ledger() {
       <Figure label="beached" count={@count.beached}/>
       <Figure label="collected" count={@count.collected}/>
     </dl>
-    if playback.ducks.released > 0 {
+    if @total > 0 {
       <p class="hint total">
-        "{playback.ducks.released.with_noun("duck")} spilled since this page was opened"
+        "{@total.with_noun("duck")} spilled since this page was opened"
       </p>
     }
   </section>
