@@ -50,6 +50,8 @@ pub type Beat = waiting | begins(box: Int) | finished
 
 pub fn Playhead.new() -> Playhead { Playhead {} }
 
+pub fn Playhead.has_begun(self) -> Bool { @boxes_begun > 0 }
+
 pub fn Playhead.box(self) -> Int { max(@boxes_begun - 1, 0) }
 
 pub fn Playhead.step(edit self, ms: StepMs, length: Length, tempo: Tempo, repeats: Bool) -> Beat {

@@ -8,7 +8,7 @@ pub fn caption_for(take book: Logbook, ducks: Flotilla, chart: Chart) -> Text {
   // While the sea is paused or at rest, no tick shows the log a change.
   book.watch(chart)
   lost = losses(book, ducks, "the phrase's")
-  if book.has_ended() {
+  if book.is_outdated() {
     return "The sea has changed since this spill. Spill again to start afresh.{lost}"
   }
 
@@ -16,7 +16,7 @@ pub fn caption_for(take book: Logbook, ducks: Flotilla, chart: Chart) -> Text {
     else return "Spill the ducks past a chime to see their rhythm here, with a row for each lap.{lost}"
   note = chart.scale.note_name(chime.note)
   left = book.among(ducks.afloat)
-  if not book.is_phrase_over or (left.duck_count() > 0 and left.whole_laps().is_empty()) {
+  if not book.is_phrase_complete or (left.duck_count() > 0 and left.whole_laps().is_empty()) {
     return "Each dot is a duck ringing {note}.{lost}"
   }
 
@@ -41,11 +41,11 @@ fn losses(book: Logbook, ducks: Flotilla, whose: Str) -> Text {
 fn latest_lap(timed: Logbook, phrase_size: Size) -> Text {
   laps = timed.whole_laps()
   if laps.size < 2 { return "" }
-  ending = if laps.size == max_laps { ", and there the log ends" } else { "" }
+  if_full = if laps.size == max_laps { ", and there the log ends" } else { "" }
   length = seconds_text(laps[laps.size - 1].length_ms())
   match timed.duck_count() {
-    count if count == phrase_size => " On lap {laps.size} it took {length}{ending}."
-    1 => " The last has made {laps.size} laps{ending}."
-    count => " On lap {laps.size} the other {count} took {length}{ending}."
+    count if count == phrase_size => " On lap {laps.size} it took {length}{if_full}."
+    1 => " The last has made {laps.size} laps{if_full}."
+    count => " On lap {laps.size} the other {count} took {length}{if_full}."
   }
 }

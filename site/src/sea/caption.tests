@@ -39,7 +39,7 @@ fn caption_after(stories: [Story], more_laps: Int = 0) -> Text {
     }
   }
 
-  book.end_phrase()
+  book.complete_phrase()
   _ = ducks.drift(still_water, [])
   ducks.collect_near(Fate.collected.at, 1)
   caption_for(book, ducks, sea)

@@ -1,4 +1,8 @@
 // Follows one phrase, by noting when each of its ducks passes the first gate that it rings.
+//
+// A spill opens a log, which then follows each duck that leaves until its phrase is *complete*. A
+// duck gets a dot on each lap, until its track is *full*. If the sea changes under a log, it's
+// *outdated* for good, and only keeps the dots that it has.
 import ./chart { Chart, Gate }
 import ./current { Current }
 import ./flotilla { Duck, Ring }
@@ -12,19 +16,18 @@ const lane_slack = 10.0
 
 // A winding lane can meet a gate in several places, so a lap has to end at the `mark` where the
 // last one did.
-data Track { duck: Int, passes: List<Int> = [], mark: Point? = none }
+data Track { duck: Int, times: List<Int> = [], mark: Point? = none }
 
 // Only crossings in one direction count.
 data Finish { chime: Gate, is_from_right: Bool }
 
-// A log is open from its container's spill until the sea changes under it.
-type Stage = unspilled | open | ended
+type Stage = unspilled | open | outdated
 
 pub type Logbook {
   stage: Stage = :unspilled,
   tracks: List<Track> = [],
   finish: Finish? = none,
-  pub readonly is_phrase_over: Bool = false,
+  pub readonly is_phrase_complete: Bool = false,
   // The sea as the log last saw it.
   currents: List<Current> = [],
   gates: List<Gate> = [],
@@ -43,37 +46,40 @@ pub fn Logbook.opened_in(chart: Chart) -> Logbook {
 }
 
 pub fn Logbook.duck_count(self) -> Size { @tracks.size }
-pub fn Logbook.has_ended(self) -> Bool { @stage == :ended }
+pub fn Logbook.is_outdated(self) -> Bool { @stage == :outdated }
 
 // The chime that times the laps.
 pub fn Logbook.chime(self) -> Gate? { @finish?.chime }
 
 pub fn Logbook.follow(edit self, duck: Int) {
-  if not @is_phrase_over { @tracks.push(Track { duck }) }
+  if not @is_phrase_complete { @tracks.push(Track { duck }) }
 }
 
-// An empty phrase doesn't count, so the next one is followed in its place.
-pub fn Logbook.end_phrase(edit self) { @is_phrase_over = not @tracks.is_empty() }
+// The row's pass is over, or has been stopped. One that had no duck isn't a phrase, so with Repeat
+// the next pass is followed in its place.
+pub fn Logbook.complete_phrase(edit self) {
+  if not @tracks.is_empty() { @is_phrase_complete = true }
+}
 
 // Other currents make other lanes, and a chime that has been away has missed some ducks. So either
-// ends the log for good. Until one chime times the laps, any of them might.
+// outdates the log. Until one chime times the laps, any of them might.
 pub fn Logbook.watch(edit self, chart: Chart) {
   claim @dots() == (old self).dots() and @currents == old @currents
-  claim if (old self).is_outdated_by(chart) { @has_ended() }
+  claim if (old self).is_outdated_by(chart) { @is_outdated() }
 
   if @stage != :open { return }
-  if chart.currents != @currents { return @end() }
+  if chart.currents != @currents { return @outdate() }
   if @finish is some(finish) {
-    chime = chime_after(finish.chime, @gates, chart.gates) else return @end()
+    chime = chime_after(finish.chime, @gates, chart.gates) else return @outdate()
     @finish = Finish { ..finish, chime }
   } else if chart.gate_lines() != @gates.map(gate => gate.line) {
-    return @end()
+    return @outdate()
   }
 
   @gates = chart.gates
 }
 
-fn Logbook.end(edit self) { @stage = :ended }
+fn Logbook.outdate(edit self) { @stage = :outdated }
 
 // What has become of a chime, unless it has been moved or removed. Another in the very same place
 // is told from it by its sound, so it has only been tuned if there's a new sound there.
@@ -85,25 +91,29 @@ fn chime_after(chime: Gate, before: [Gate], after: [Gate]) -> Gate? {
 }
 
 pub fn Logbook.note(edit self, ring: Ring, gate: Gate, ms: Int) {
-  claim if (old self).has_ended() { identical(self, old self) }
+  claim if (old self).is_outdated() { identical(self, old self) }
 
   if @stage != :open { return }
   place = @tracks.find_where(track => track.duck == ring.duck) else return
   crossed = Finish { chime: gate, is_from_right: gate.line.has_on_right(ring.move.start) }
   if @finish is none { @finish = crossed }
-  if @finish == crossed { @tracks[place].pass(ring.move, ms) }
+  if @finish == crossed { @tracks[place].add_dot(ring.move, ms) }
 }
 
-fn Track.pass(edit self, move: Line, ms: Int) {
+fn Track.is_full(self) -> Bool { @times.size == max_laps }
+
+fn Track.add_dot(edit self, move: Line, ms: Int) {
+  if @is_full() { return }
+
   // Two gates in one place ring at the same time.
-  if @passes.size == max_laps or @passes.last() == ms { return }
+  if @times.last() == ms { return }
   if @mark is some(mark) and mark.distance_to(move.end) > move.length() + lane_slack { return }
-  @passes.push(ms)
+  @times.push(ms)
   @mark = move.end
 }
 
 pub fn Logbook.laps(self) -> List<Lap> {
-  List.filled_by(@tracks.map(track => track.passes.size).max() else 0, lap => @lap_at(lap))
+  List.filled_by(@tracks.map(track => track.times.size).max() else 0, lap => @lap_at(lap))
 }
 
 // The laps that every duck has made.
@@ -117,22 +127,22 @@ pub fn Logbook.among(self, ducks: [Duck]) -> Logbook {
 }
 
 fn Logbook.lap_at(self, lap: Int) -> Lap {
-  first = @tracks.filter_map(track => track.passes.get(lap)).min() else panic("a lap has a duck")
+  first = @tracks.filter_map(track => track.times.get(lap)).min() else panic("a lap has a duck")
   var arrivals = List<Arrival>()
   for place, track in @tracks {
-    if track.passes.get(lap) is some(ms) { arrivals.push(Arrival { place, ms: ms - first }) }
+    if track.times.get(lap) is some(ms) { arrivals.push(Arrival { place, ms: ms - first }) }
   }
 
   Lap { arrivals }
 }
 
 // Each duck that has a dot, with the times of all its dots.
-pub spec fn Logbook.dots(self) -> [Track] { @tracks.filter(track => not track.passes.is_empty()) }
+pub spec fn Logbook.dots(self) -> [Track] { @tracks.filter(track => not track.times.is_empty()) }
 
-// It has already ended, or this chart has other currents, or no chime where the log's one was.
+// It's outdated already, or this chart has other currents, or no chime where the log's one was.
 // Before it has one, all the chimes count.
 pub spec fn Logbook.is_outdated_by(self, chart: Chart) -> Bool {
-  if @stage != :open { return @stage == :ended }
+  if @stage != :open { return @stage == :outdated }
   if chart.currents != @currents { return true }
   finish = @finish else return chart.gates.map(it => it.line) != @gates.map(it => it.line)
   every gate in chart.gates { gate.line != finish.chime.line }

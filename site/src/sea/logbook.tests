@@ -14,10 +14,9 @@ const westward = Line { start: Point(501.0, 400.0), end: Point(499.0, 400.0) }
 
 fn two_ducks() -> Logbook {
   var book = Logbook.opened_in(sea)
-  book.end_phrase()
   book.follow(10)
   book.follow(11)
-  book.end_phrase()
+  book.complete_phrase()
   book.follow(12)
   book
 }
@@ -49,13 +48,28 @@ test "later phrases, other gates and the way back through the gate are left out"
   expect timings(book) == ["0@0"]
 }
 
+fn with_row(pattern: Str) -> Chart { Chart { containers: [Container { row: row_of(pattern) }] } }
+
+test "a pass with no duck isn't the phrase, so with Repeat the next one is" {
+  (empty, filled) = (with_row("...."), with_row("x.x."))
+  waters = Waters([], [])
+  var voyage = Voyage { repeats: true }
+  voyage.spill(empty)
+
+  // A pass lasts 800 ms.
+  _ = voyage.advance(1500, empty, waters)
+  expect not voyage.logbooks[0].is_phrase_complete
+  _ = voyage.advance(4000, filled, waters)
+  expect voyage.logbooks[0].is_phrase_complete and voyage.logbooks[0].duck_count() == 2
+}
+
 test "no lap is counted after a change of current, even once it's undone" {
   var book = two_ducks()
   pass(edit book, 10, 100)
   book.watch(Chart { ..sea, currents: [oval(gate.end, 90.0, 90.0)] })
   book.watch(sea)
   pass(edit book, 10, 5000)
-  expect book.has_ended() and timings(book) == ["0@0"]
+  expect book.is_outdated() and timings(book) == ["0@0"]
 }
 
 test "the log stops growing after 24 laps" {

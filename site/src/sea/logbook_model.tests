@@ -72,17 +72,17 @@ fn line_of(note: Int, chart: Chart) -> Line? {
 }
 
 // `chime` is the one that times the laps.
-data ModelLog { chime: Note? = none, dots: Int = 0, has_ended: Bool = false }
+data ModelLog { chime: Note? = none, dots: Int = 0, is_outdated: Bool = false }
 
 fn ModelLog.see_change(edit self, before: Chart, after: Chart) {
   watched = if @chime is some(note) { [note] } else { List.filled_by(note_count, i => i) }
-  if after.currents != before.currents { @has_ended = true }
-  if watched.any(note => line_of(note, after) != line_of(note, before)) { @has_ended = true }
+  if after.currents != before.currents { @is_outdated = true }
+  if watched.any(note => line_of(note, after) != line_of(note, before)) { @is_outdated = true }
 }
 
 fn ModelLog.hear(edit self, happening: Happening) {
   :rang(gate) = happening.cause else return
-  if @has_ended { return }
+  if @is_outdated { return }
   if @chime is none { @chime = gate.note }
   if @chime == gate.note { @dots += 1 }
 }
@@ -91,8 +91,8 @@ fn expect_alike(logs: [ModelLog], voyage: Voyage, chart: Chart) {
   for i, log in logs {
     caption = caption_for(voyage.logbooks[i], voyage.ducks, chart)
     expect voyage.logbooks[i].laps().sum(lap => lap.arrivals.size) == log.dots
-    expect caption.starts_with("The sea has changed since this spill.") == log.has_ended
-    if log.chime is some(note) and not log.has_ended {
+    expect caption.starts_with("The sea has changed since this spill.") == log.is_outdated
+    if log.chime is some(note) and not log.is_outdated {
       expect caption.contains(chart.scale.note_name(note))
     }
   }

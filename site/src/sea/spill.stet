@@ -15,8 +15,8 @@ pub data Spill {
   slot: Slot = 0,
 }
 
-// What a container does in one tick.
-pub data Turn { next: Spill, is_between_passes: Bool = false, releases: Bool = false }
+// What a container does in one tick. A duck that it releases as it completes a pass is in the next.
+pub data Turn { next: Spill, completes_pass: Bool = false, releases: Bool = false }
 
 pub fn Spill.turn(self, row: Row, tempo: Tempo, repeats: Bool) -> Turn {
   claim Int(result.releases) == @ducks_due(1, row, tempo, repeats)
@@ -29,13 +29,14 @@ pub fn Spill.turn(self, row: Row, tempo: Tempo, repeats: Bool) -> Turn {
   }
 
   var playhead = @playhead else return Turn { next: self }
+  was_under_way = playhead.has_begun()
   match playhead.step(tick_ms, row.length, tempo, repeats) {
     :waiting => Turn { next: Spill { playhead, slot: @slot } }
-    :finished => Turn { next: Spill { slot: @slot }, is_between_passes: true }
+    :finished => Turn { next: Spill { slot: @slot }, completes_pass: true }
     :begins(box) => {
       releases = row.boxes[box]
       slot = if releases { (@slot + slot_stride) % slot_count } else { @slot }
-      Turn { next: Spill { playhead, slot }, is_between_passes: box == 0, releases }
+      Turn { next: Spill { playhead, slot }, completes_pass: was_under_way and box == 0, releases }
     }
   }
 }

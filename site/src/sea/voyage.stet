@@ -37,7 +37,7 @@ pub fn Voyage.spill(edit self, chart: Chart) {
   claim @ducks.count().collected == 0
 
   @ducks.restart_count()
-  @stop_spilling()
+  @spills.fill(Spill {})
   @clear_logbooks()
   for container in chart.containers {
     @spills[Int(container.color)].playhead = Playhead()
@@ -47,7 +47,7 @@ pub fn Voyage.spill(edit self, chart: Chart) {
 
 pub fn Voyage.stop_spilling(edit self) {
   @spills.fill(Spill {})
-  for edit logbook in @logbooks { logbook.end_phrase() }
+  for edit logbook in @logbooks { logbook.complete_phrase() }
 }
 
 pub fn Voyage.clear_logbooks(edit self) { @logbooks.fill(Logbook()) }
@@ -93,8 +93,9 @@ pub fn Voyage.advance(edit self, until_ms: Int, chart: Chart, waters: Waters) ->
   // Stopping here doesn't lose, repeat or shift any of the boxes that are still to come.
   claim keeps_time(old self, self, ticks, chart)
 
-  // A log whose currents or chime have changed ends in the first tick, and never gains a dot.
-  claim if ticks > 0 { ends_outdated_logs(old self, self, chart) }
+  // A log whose currents or chime have changed is outdated in the first tick, and never gains a
+  // dot.
+  claim if ticks > 0 { freezes_outdated_logs(old self, self, chart) }
 
   var happenings = List<Happening>()
   spec var done = 0
@@ -107,7 +108,7 @@ pub fn Voyage.advance(edit self, until_ms: Int, chart: Chart, waters: Waters) ->
     }
 
     invariant keeps_time(old self, self, done, chart)
-    invariant if done > 0 { ends_outdated_logs(old self, self, chart) }
+    invariant if done > 0 { freezes_outdated_logs(old self, self, chart) }
     invariant identical(some(self), (old self).after(done, chart, waters))
 
     happenings.append(@tick(chart, waters))
@@ -122,7 +123,7 @@ fn Voyage.tick(edit self, chart: Chart, waters: Waters) -> List<Happening> {
   claim every it in result { old @ms <= it.ms <= @ms }
   claim result == (old self).next_happenings(chart, waters)
   claim keeps_time(old self, self, 1, chart) and @repeats == old @repeats
-  claim ends_outdated_logs(old self, self, chart)
+  claim freezes_outdated_logs(old self, self, chart)
   claim every color: Color { @spill_of(color) == (old self).next_spill(color, chart) }
   claim every color: Color {
     spilled_by(color, result) == (old self).ducks_due(color, 1, chart)
@@ -194,7 +195,7 @@ fn Voyage.release_if_due(edit self, color: Color, chart: Chart, waters: Waters) 
   before = copy @spill_of(color)
   turn = before.turn(container.row, chart.tempo, @repeats)
   @spills[Int(color)] = turn.next
-  if turn.is_between_passes { @logbooks[Int(color)].end_phrase() }
+  if turn.completes_pass { @logbooks[Int(color)].complete_phrase() }
   if not turn.releases { return none }
   duck = @ducks.release(color, waters.slots(container.at, container.crack)[before.slot])
   @logbooks[Int(color)].follow(duck.number)
@@ -210,7 +211,7 @@ fn Voyage.drift(edit self, chart: Chart, waters: Waters) -> List<Happening> {
   claim @ducks.afloat == carried(old @ducks.afloat, waters).filter(it => not waters.is_land(it.at))
   claim @ducks.total_released == old @ducks.total_released
   claim self == Voyage { ..old self, ducks: @ducks, logbooks: @logbooks }
-  claim ends_outdated_logs(old self, self, chart)
+  claim freezes_outdated_logs(old self, self, chart)
 
   for edit logbook in @logbooks { logbook.watch(chart) }
   beached_before = @ducks.beached.size
@@ -219,7 +220,7 @@ fn Voyage.drift(edit self, chart: Chart, waters: Waters) -> List<Happening> {
   proof rings_are_chimes(old @ducks.afloat, chart, waters, @ms)
   for done, ring in rings {
     invariant happenings == chimes_for(rings[..done], chart.gates, @ms)
-    invariant ends_outdated_logs(old self, self, chart)
+    invariant freezes_outdated_logs(old self, self, chart)
 
     gate = chart.gates[ring.gate]
     @logbooks[Int(ring.color)].note(ring, gate, @ms)
@@ -276,10 +277,10 @@ spec fn keeps_time(earlier: Voyage, later: Voyage, ticks: Int, chart: Chart) -> 
   }
 }
 
-spec fn ends_outdated_logs(earlier: Voyage, later: Voyage, chart: Chart) -> Bool {
+spec fn freezes_outdated_logs(earlier: Voyage, later: Voyage, chart: Chart) -> Bool {
   every i in 0..max_containers {
     (before, after) = (earlier.logbooks[i], later.logbooks[i])
-    if before.is_outdated_by(chart) { after.has_ended() and after.dots() == before.dots() }
+    if before.is_outdated_by(chart) { after.is_outdated() and after.dots() == before.dots() }
   }
 }
 

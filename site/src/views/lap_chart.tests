@@ -81,7 +81,7 @@ fn remove_chime(tab: BrowserTab, note: Str) {
   tab.click("Remove")
 }
 
-test "the log ends when its chime is removed, even if that's undone, until the next spill" {
+test "the log is outdated when its chime is removed, even if that's undone, until the next spill" {
   set_time_limit(3m)
   tab = open_for_long_waits()
   tab.click("Spill the ducks")
@@ -117,7 +117,7 @@ type Meddling =
   | reverse_small_swirl
   | drag_chime_and_escape
 
-test "the log ends when a current is changed or its chime is dragged, even if that's taken back" {
+test "the log is outdated when a current is changed or its chime is dragged, even if that's taken back" {
   set_time_limit(5m)
   meddling = each(Meddling.all)
   tab = open_for_long_waits()
@@ -143,7 +143,7 @@ test "the log ends when a current is changed or its chime is dragged, even if th
   expect log_of(tab) == (7, changed) and duck_count(tab) == [7, 7, 0, 0]
 }
 
-test "a log that has no chime yet ends when one is strung" {
+test "a log that has no chime yet is outdated when one is strung" {
   set_time_limit(3m)
   tab = open_for_long_waits()
   for note in ["C5", "G4", "E5", "C4", "A4"] { remove_chime(tab, note) }
@@ -159,7 +159,7 @@ test "a log that has no chime yet ends when one is strung" {
   expect log_of(tab) == (7, "The phrase first rang C5 for 2.8 s.")
 }
 
-test "moving a chime ends just the log that it times" {
+test "moving a chime outdates just the log that it times" {
   set_time_limit(3m)
   tab = open_ready_made("Three Against Four")
   tab.click("Spill the ducks")
@@ -173,7 +173,7 @@ test "moving a chime ends just the log that it times" {
   expect log_of(tab) == (4, changed)
 }
 
-test "tuning, other chimes, islands, containers, rows and the net don't end the log" {
+test "tuning, other chimes, islands, containers, rows and the net don't outdate the log" {
   set_time_limit(3m)
   tab = open_for_long_waits()
   tab.click("Spill the ducks")
@@ -235,7 +235,7 @@ test "a chime that's tuned in a pause has its new name in the sentence at once" 
   expect log_of(tab) == (7, "The phrase first rang D5 for 2.8 s.")
 }
 
-test "a change in another tab ends the log, but not one that no spill has begun" {
+test "a change in another tab outdates the log, but not one that no spill has begun" {
   set_time_limit(2m)
   unspilled = (0, "Spill the ducks past a chime to see their rhythm here, with a row for each lap.")
   tab = open_for_long_waits()
