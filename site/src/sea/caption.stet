@@ -4,16 +4,16 @@ import ./flotilla { Flotilla }
 import ./logbook { Logbook, max_laps }
 import ./report { seconds_text }
 
-pub fn caption_for(take book: Logbook, ducks: Flotilla, chart: Chart) -> Text {
-  // While the sea is paused or at rest, no tick shows the log a change.
-  book.watch(chart)
+// The chart may have a change that the log hasn't seen, if the sea is paused or at rest.
+pub fn caption_for(book: Logbook, ducks: Flotilla, chart: Chart) -> Text {
   lost = losses(book, ducks, "the phrase's")
-  if book.is_outdated() {
-    return "The sea has changed since this spill. Spill again to start afresh.{lost}"
+  chime = match book.standing_in(chart) {
+    :timed_by(gate) => gate
+    :no_chime =>
+      return "Spill the ducks past a chime to see their rhythm here, with a row for each lap.{lost}"
+    :outdated => return "The sea has changed since this spill. Spill again to start afresh.{lost}"
   }
 
-  chime = book.chime()
-    else return "Spill the ducks past a chime to see their rhythm here, with a row for each lap.{lost}"
   note = chart.scale.note_name(chime.note)
   left = book.among(ducks.afloat)
   if not book.is_phrase_complete or (left.duck_count() > 0 and left.whole_laps().is_empty()) {

@@ -23,6 +23,9 @@ data Finish { chime: Gate, is_from_right: Bool }
 
 type Stage = unspilled | open | outdated
 
+// How a log stands in a sea, and which chime times its laps there.
+pub type Standing = no_chime | timed_by(Gate) | outdated
+
 pub type Logbook {
   stage: Stage = :unspilled,
   tracks: List<Track> = [],
@@ -48,9 +51,6 @@ pub fn Logbook.opened_in(chart: Chart) -> Logbook {
 pub fn Logbook.duck_count(self) -> Size { @tracks.size }
 pub fn Logbook.is_outdated(self) -> Bool { @stage == :outdated }
 
-// The chime that times the laps.
-pub fn Logbook.chime(self) -> Gate? { @finish?.chime }
-
 pub fn Logbook.follow(edit self, duck: Int) {
   if not @is_phrase_complete { @tracks.push(Track { duck }) }
 }
@@ -63,23 +63,30 @@ pub fn Logbook.complete_phrase(edit self) {
 
 // Other currents make other lanes, and a chime that has been away has missed some ducks. So either
 // outdates the log. Until one chime times the laps, any of them might.
+pub fn Logbook.standing_in(self, chart: Chart) -> Standing {
+  if @stage == :unspilled { return :no_chime }
+  if @stage == :outdated or chart.currents != @currents { return :outdated }
+  if @finish is some(finish) {
+    return :timed_by(chime_after(finish.chime, @gates, chart.gates) else return :outdated)
+  }
+
+  if chart.gate_lines() == @gates.map(gate => gate.line) { :no_chime } else { :outdated }
+}
+
+// The ducks are about to move in this sea, so what has changed in it can no longer be taken back.
 pub fn Logbook.watch(edit self, chart: Chart) {
   claim @dots() == (old self).dots() and @currents == old @currents
   claim if (old self).is_outdated_by(chart) { @is_outdated() }
 
   if @stage != :open { return }
-  if chart.currents != @currents { return @outdate() }
-  if @finish is some(finish) {
-    chime = chime_after(finish.chime, @gates, chart.gates) else return @outdate()
-    @finish = Finish { ..finish, chime }
-  } else if chart.gate_lines() != @gates.map(gate => gate.line) {
-    return @outdate()
+  match @standing_in(chart) {
+    :no_chime => {}
+    :timed_by(chime) => if edit @finish is some(finish) { finish.chime = chime }
+    :outdated => @stage = :outdated
   }
 
   @gates = chart.gates
 }
-
-fn Logbook.outdate(edit self) { @stage = :outdated }
 
 // What has become of a chime, unless it has been moved or removed. Another in the very same place
 // is told from it by its sound, so it has only been tuned if there's a new sound there.

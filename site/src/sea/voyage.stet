@@ -137,6 +137,7 @@ fn Voyage.tick(edit self, chart: Chart, waters: Waters) -> List<Happening> {
   claim @ducks.afloat == ends.filter(duck => not waters.is_land(duck.at))
 
   happenings = @release_all_due(chart, waters)
+  @watch_sea(chart)
   @ms += tick_ms
   happenings + @drift(chart, waters)
 }
@@ -202,6 +203,13 @@ fn Voyage.release_if_due(edit self, color: Color, chart: Chart, waters: Waters) 
   duck.at
 }
 
+fn Voyage.watch_sea(edit self, chart: Chart) {
+  claim self == Voyage { ..old self, logbooks: @logbooks }
+  claim freezes_outdated_logs(old self, self, chart)
+
+  for edit logbook in @logbooks { logbook.watch(chart) }
+}
+
 fn Voyage.drift(edit self, chart: Chart, waters: Waters) -> List<Happening> {
   claim result
     == chimes(old @ducks.afloat, chart, waters, @ms) + landings(old @ducks.afloat, waters, @ms)
@@ -211,16 +219,15 @@ fn Voyage.drift(edit self, chart: Chart, waters: Waters) -> List<Happening> {
   claim @ducks.afloat == carried(old @ducks.afloat, waters).filter(it => not waters.is_land(it.at))
   claim @ducks.total_released == old @ducks.total_released
   claim self == Voyage { ..old self, ducks: @ducks, logbooks: @logbooks }
-  claim freezes_outdated_logs(old self, self, chart)
+  claim leaves_outdated_logs_alone(old self, self)
 
-  for edit logbook in @logbooks { logbook.watch(chart) }
   beached_before = @ducks.beached.size
   rings = @ducks.drift(waters, chart.gate_lines())
   var happenings = List<Happening>()
   proof rings_are_chimes(old @ducks.afloat, chart, waters, @ms)
   for done, ring in rings {
     invariant happenings == chimes_for(rings[..done], chart.gates, @ms)
-    invariant freezes_outdated_logs(old self, self, chart)
+    invariant leaves_outdated_logs_alone(old self, self)
 
     gate = chart.gates[ring.gate]
     @logbooks[Int(ring.color)].note(ring, gate, @ms)
@@ -281,6 +288,12 @@ spec fn freezes_outdated_logs(earlier: Voyage, later: Voyage, chart: Chart) -> B
   every i in 0..max_containers {
     (before, after) = (earlier.logbooks[i], later.logbooks[i])
     if before.is_outdated_by(chart) { after.is_outdated() and after.dots() == before.dots() }
+  }
+}
+
+spec fn leaves_outdated_logs_alone(earlier: Voyage, later: Voyage) -> Bool {
+  every i in 0..max_containers {
+    if earlier.logbooks[i].is_outdated() { later.logbooks[i] == earlier.logbooks[i] }
   }
 }
 
