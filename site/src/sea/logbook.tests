@@ -58,9 +58,10 @@ test "a pass with no duck isn't the phrase, so with Repeat the next one is" {
 
   // A pass lasts 800 ms.
   _ = voyage.advance(1500, empty, waters)
-  expect not voyage.logbooks[0].is_phrase_complete
+  expect not voyage.logbook_of(:yellow).is_phrase_complete
   _ = voyage.advance(4000, filled, waters)
-  expect voyage.logbooks[0].is_phrase_complete and voyage.logbooks[0].duck_count() == 2
+  expect voyage.logbook_of(:yellow).is_phrase_complete
+    and voyage.logbook_of(:yellow).duck_count() == 2
 }
 
 test "no lap is counted after a change of current, even once it's undone" {
@@ -93,7 +94,7 @@ fn logged_in_three_laps(lines: [Line]) -> Int {
   var voyage = Voyage {}
   voyage.spill(chart)
   _ = voyage.advance(3 * times[0], chart, waters)
-  voyage.logbooks[0].laps().size
+  voyage.logbook_of(:yellow).laps().size
 }
 
 test "a chime that meets a winding lane four times still counts one lap" {

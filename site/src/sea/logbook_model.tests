@@ -89,8 +89,9 @@ fn ModelLog.hear(edit self, happening: Happening) {
 
 fn expect_alike(logs: [ModelLog], voyage: Voyage, chart: Chart) {
   for i, log in logs {
-    caption = caption_for(voyage.logbooks[i], voyage.ducks, chart)
-    expect voyage.logbooks[i].laps().sum(lap => lap.arrivals.size) == log.dots
+    book = voyage.logbook_of(Color.all[i])
+    caption = caption_for(book, voyage.ducks, chart)
+    expect book.laps().sum(lap => lap.arrivals.size) == log.dots
     expect caption.starts_with("The sea has changed since this spill.") == log.is_outdated
     if log.chime is some(note) and not log.is_outdated {
       expect caption.contains(chart.scale.note_name(note))
@@ -163,7 +164,7 @@ test "any phrase is timed just when its first pass is over and has all rung, or 
     }
 
     is_whole = frame > collect_frame or (voyage.ms > pass_ms and rings.size == phrase_size)
-    expect caption_for(voyage.logbooks[0], voyage.ducks, chart).starts_with(
+    expect caption_for(voyage.logbook_of(:yellow), voyage.ducks, chart).starts_with(
       if rings.is_empty() {
         "Spill the ducks past a chime"
       } else if is_whole {

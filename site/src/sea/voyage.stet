@@ -17,17 +17,21 @@ pub type Cause = spilled | rang(Gate) | beached
 // Something to be seen and heard. `ms` is on the voyage's own clock, and `color` is the duck's.
 pub data Happening { ms: Int, color: Color, at: Point, cause: Cause }
 
-// Each color has its own place in `spills` and in `logbooks`.
+// One container's share of a voyage. Its log follows its first phrase of the latest spill.
+type Berth { spill: Spill = Spill {}, logbook: Logbook = Logbook() }
+
 pub data Voyage {
   ms: Int = 0,
   ducks: Flotilla = Flotilla(),
-  spills: [Spill; max_containers] = [Spill {}; max_containers],
   repeats: Bool = false,
-  // These follow each container's first phrase of the latest spill.
-  logbooks: [Logbook; max_containers] = [Logbook(); max_containers],
+  berths: [Berth; max_containers] = [Berth {}; max_containers],
 }
 
-pub fn Voyage.spill_of(self, color: Color) -> Spill { @spills[Int(color)] }
+fn Voyage.berth(self, color: Color) -> edit Berth { @berths[Int(color)] }
+
+pub fn Voyage.spill_of(self, color: Color) -> Spill { @berth(color).spill }
+pub fn Voyage.logbook_of(self, color: Color) -> read Logbook { @berth(color).logbook }
+pub fn Voyage.is_spilling(self) -> Bool { @berths.any(it => it.spill.playhead is not none) }
 
 pub fn Voyage.spill(edit self, chart: Chart) {
   claim @has_just_spilled(chart) and @ducks.has_same_ducks_as(old @ducks) and @ms == old @ms
@@ -37,20 +41,24 @@ pub fn Voyage.spill(edit self, chart: Chart) {
   claim @ducks.count().collected == 0
 
   @ducks.restart_count()
-  @spills.fill(Spill {})
-  @clear_logbooks()
+  @forget_spills()
   for container in chart.containers {
-    @spills[Int(container.color)].playhead = Playhead()
-    @logbooks[Int(container.color)] = Logbook.opened_in(chart)
+    @berth(container.color) = Berth {
+      spill: Spill { playhead: Playhead() },
+      logbook: Logbook.opened_in(chart),
+    }
   }
 }
 
 pub fn Voyage.stop_spilling(edit self) {
-  @spills.fill(Spill {})
-  for edit logbook in @logbooks { logbook.complete_phrase() }
+  for edit berth in @berths {
+    berth.spill = Spill {}
+    berth.logbook.complete_phrase()
+  }
 }
 
-pub fn Voyage.clear_logbooks(edit self) { @logbooks.fill(Logbook()) }
+// Stops every container's spill, and forgets its log.
+pub fn Voyage.forget_spills(edit self) { @berths.fill(Berth {}) }
 
 // A container that has gone takes its ducks, its spill and its log with it.
 pub fn Voyage.dismiss(edit self, color: Color) {
@@ -63,8 +71,7 @@ pub fn Voyage.dismiss(edit self, color: Color) {
   }
 
   @ducks.collect_color(color)
-  @spills[Int(color)] = Spill {}
-  @logbooks[Int(color)] = Logbook()
+  @berth(color) = Berth {}
 }
 
 // Runs every tick that ends by `until_ms`.
@@ -195,19 +202,19 @@ fn Voyage.release_if_due(edit self, color: Color, chart: Chart, waters: Waters) 
   container = try chart.container(color)
   before = copy @spill_of(color)
   turn = before.turn(container.row, chart.tempo, @repeats)
-  @spills[Int(color)] = turn.next
-  if turn.completes_pass { @logbooks[Int(color)].complete_phrase() }
+  @berth(color).spill = turn.next
+  if turn.completes_pass { @berth(color).logbook.complete_phrase() }
   if not turn.releases { return none }
   duck = @ducks.release(color, waters.slots(container.at, container.crack)[before.slot])
-  @logbooks[Int(color)].follow(duck.number)
+  @berth(color).logbook.follow(duck.number)
   duck.at
 }
 
 fn Voyage.watch_sea(edit self, chart: Chart) {
-  claim self == Voyage { ..old self, logbooks: @logbooks }
+  claim keeps_clock_and_spills(old self, self) and @ducks == old @ducks
   claim freezes_outdated_logs(old self, self, chart)
 
-  for edit logbook in @logbooks { logbook.watch(chart) }
+  for edit berth in @berths { berth.logbook.watch(chart) }
 }
 
 fn Voyage.drift(edit self, chart: Chart, waters: Waters) -> List<Happening> {
@@ -218,7 +225,7 @@ fn Voyage.drift(edit self, chart: Chart, waters: Waters) -> List<Happening> {
   claim every it in result { it.ms == @ms }
   claim @ducks.afloat == carried(old @ducks.afloat, waters).filter(it => not waters.is_land(it.at))
   claim @ducks.total_released == old @ducks.total_released
-  claim self == Voyage { ..old self, ducks: @ducks, logbooks: @logbooks }
+  claim keeps_clock_and_spills(old self, self)
   claim leaves_outdated_logs_alone(old self, self)
 
   beached_before = @ducks.beached.size
@@ -230,7 +237,7 @@ fn Voyage.drift(edit self, chart: Chart, waters: Waters) -> List<Happening> {
     invariant leaves_outdated_logs_alone(old self, self)
 
     gate = chart.gates[ring.gate]
-    @logbooks[Int(ring.color)].note(ring, gate, @ms)
+    @berth(ring.color).logbook.note(ring, gate, @ms)
     happenings.push(Happening { ms: @ms, color: ring.color, at: ring.move.end, cause: :rang(gate) })
   }
 
@@ -284,23 +291,32 @@ spec fn keeps_time(earlier: Voyage, later: Voyage, ticks: Int, chart: Chart) -> 
   }
 }
 
+// Only the ducks and the logs can differ.
+spec fn keeps_clock_and_spills(earlier: Voyage, later: Voyage) -> Bool {
+  later.ms == earlier.ms
+    and later.repeats == earlier.repeats
+    and every color: Color { later.spill_of(color) == earlier.spill_of(color) }
+}
+
 spec fn freezes_outdated_logs(earlier: Voyage, later: Voyage, chart: Chart) -> Bool {
-  every i in 0..max_containers {
-    (before, after) = (earlier.logbooks[i], later.logbooks[i])
+  every color: Color {
+    (before, after) = (earlier.logbook_of(color), later.logbook_of(color))
     if before.is_outdated_by(chart) { after.is_outdated() and after.dots() == before.dots() }
   }
 }
 
 spec fn leaves_outdated_logs_alone(earlier: Voyage, later: Voyage) -> Bool {
-  every i in 0..max_containers {
-    if earlier.logbooks[i].is_outdated() { later.logbooks[i] == earlier.logbooks[i] }
+  every color: Color {
+    if earlier.logbook_of(color).is_outdated() {
+      later.logbook_of(color) == earlier.logbook_of(color)
+    }
   }
 }
 
 // Releasing a duck adds no dot, and doesn't change which logs are outdated.
 spec fn leaves_logs(earlier: Voyage, later: Voyage, chart: Chart) -> Bool {
-  every i in 0..max_containers {
-    (before, after) = (earlier.logbooks[i], later.logbooks[i])
+  every color: Color {
+    (before, after) = (earlier.logbook_of(color), later.logbook_of(color))
     after.dots() == before.dots() and after.is_outdated_by(chart) == before.is_outdated_by(chart)
   }
 }

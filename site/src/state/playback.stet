@@ -23,14 +23,13 @@ var net: Point? = none
 
 pub live now_ms = @voyage.ms
 pub live ducks = @voyage.ducks
-pub live logbook = @voyage.logbooks[Int(workbench.chosen.color)]
+pub live logbook = @voyage.logbook_of(workbench.chosen.color)
 pub live repeats = @voyage.repeats
-
-// The box that each color's playhead is in.
-pub live playing_boxes = @voyage.spills.map(spill => spill.playhead?.box())
-pub live is_spilling = @playing_boxes.any(box => box is not none)
-
+pub live is_spilling = @voyage.is_spilling()
 pub live is_under_way = @is_spilling or not @ducks.afloat.is_empty() or not @recent.is_empty()
+
+// The box that a container's playhead is in, while it's spilling.
+pub fn playing_box(color: Color) -> Int? { @voyage.spill_of(color).playhead?.box() }
 
 pub fn spill() {
   if not workbench.chart.containers.any(container => container.row.has_duck()) {
@@ -62,7 +61,7 @@ pub fn end_voyage() {
 
   collect_all()
   @voyage.ducks.restart_count()
-  @voyage.clear_logbooks()
+  @voyage.forget_spills()
 }
 
 // This can't wait for a frame, since the container might be back by then.

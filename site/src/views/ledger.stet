@@ -20,9 +20,7 @@ pub view Ledger() {
       <Figure label="collected" count={@count.collected}/>
     </dl>
     if @total > 0 {
-      <p class="hint total">
-        "{@total.with_noun("duck")} spilled since this page was opened"
-      </p>
+      <p class="hint total">"{@total.with_noun("duck")} spilled since this page was opened"</p>
     }
   </section>
 }

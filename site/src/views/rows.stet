@@ -18,6 +18,7 @@ pub view Rows() {
 // A click anywhere in it chooses the container, and so does a key that presses one of its buttons.
 view Row(container: Container) {
   live afloat = playback.ducks.afloat.count(duck => duck.color == container.color)
+  live playing_box = playback.playing_box(container.color)
   color = container.color
   is_chosen = workbench.chosen.color == color
 
@@ -44,16 +45,17 @@ view Row(container: Container) {
           index={i}
           has_duck={has_duck}
           is_played={i < container.row.length}
+          has_playhead={@playing_box == i}
         />
       }
     </div>
   </div>
 }
 
-view RhythmBox(color: Color, index: Int, has_duck: Bool, is_played: Bool) {
+view RhythmBox(color: Color, index: Int, has_duck: Bool, is_played: Bool, has_playhead: Bool) {
   <button
     class="plain box"
-    class.playing={is_played and playback.playing_boxes[Int(color)] == index}
+    class.playing={is_played and has_playhead}
     class.listening={tapping.is_open(color, index)}
     aria-label="Box {index + 1}"
     aria-pressed={has_duck}
