@@ -74,10 +74,6 @@ proof fn level_joined(front: [Duck], other_front: [Duck], back: [Duck], other_ba
   claim are_level(front + back, other_front + other_back)
 }
 
-spec fn sailing_on(ducks: [Duck], waters: Waters) -> [Duck] {
-  carried(ducks, waters).filter(it => not waters.is_land(it.at))
-}
-
 // They differ only in their clocks, their logbooks, their ducks' numbers and the ducks that are
 // lost.
 spec fn are_in_step(one: Voyage, other: Voyage) -> Bool {
@@ -154,10 +150,7 @@ proof fn drift_alike(
     == piece_of(chimes(others, chart, waters, other_ms), other_began)
   claim piece_of(landings(ducks, waters, ms), began)
     == piece_of(landings(others, waters, other_ms), other_began)
-  claim are_level(
-    carried(ducks, waters).filter(it => not waters.is_land(it.at)),
-    carried(others, waters).filter(it => not waters.is_land(it.at)),
-  )
+  claim are_level(sailing_on(ducks, waters), sailing_on(others, waters))
 
   if ducks.size > 0 {
     drift_alike(
