@@ -3,6 +3,7 @@ import worker
 import ../sea/chart { Chart, Gate }
 import ../sea/container { Container }
 import ../sea/survey { Survey }
+import ./selection
 import ./workbench
 
 // A drag changes the chart in every frame, so the survey waits for a lull.
@@ -17,7 +18,7 @@ pub live layout = Chart {
   currents: workbench.chart.currents,
   gates: workbench.chart.gates.map(gate => Gate { line: gate.line, note: 0 }),
   islands: workbench.chart.islands,
-  containers: [Container { at: workbench.chosen.at, crack: workbench.chosen.crack }],
+  containers: [Container { at: selection.chosen.at, crack: selection.chosen.crack }],
 }
 
 pub live is_stale = @surveyed != @layout
@@ -26,7 +27,7 @@ pub fn set_shown(is_on: Bool) { @is_shown = is_on }
 
 pub fn move_container_to(index: Size) {
   site = @findings.trials[index].site
-  workbench.change(chart => workbench.in_chosen(edit chart, it => it.at = site))
+  selection.change_chosen(it => it.at = site)
 }
 
 task trace_trial_ducks {

@@ -2,6 +2,7 @@
 import widgets/shortcuts { Command, Listener }
 import ./gestures { Tool }
 import ./playback
+import ./selection
 import ./tapping
 import ./workbench
 
@@ -39,7 +40,7 @@ pub fn press(key: KeyEvent) {
     :pause => playback.toggle_pause()
     :collect => playback.collect_all()
     :choose(tool) => gestures.choose(tool)
-    :remove => workbench.remove_selected()
+    :remove => selection.remove_selected()
     :let_go => gestures.let_go()
     :undo => workbench.step_back()
     :redo => workbench.step_forward()

@@ -7,6 +7,7 @@ import ../sea/line { Line }
 import ../sea/point { Point, sea_width }
 import ../sea/vector { Vector }
 import ./playback
+import ./selection
 import ./workbench
 
 // A press that strays less than this is a click, which selects a piece and doesn't move it.
@@ -39,7 +40,7 @@ pub fn choose(chosen: Tool) {
 
 pub fn let_go() {
   cancel()
-  workbench.select(none)
+  selection.select(none)
 }
 
 // The first to hear a press keeps it, so a buoy wins over its whole gate.
@@ -54,7 +55,7 @@ pub fn put_down(pointer: Int, place: Vector, under_pointer: Grip?) {
   if @gesture is some(other) and other.pointer != pointer { return }
   grip = if @tool == :net { none } else { under_pointer }
   @gesture = Gesture { pointer, tool: @tool, grip, chart: workbench.settled, trail: [place] }
-  if grip is some(held) { workbench.select(held.piece()) }
+  if grip is some(held) { selection.select(held.piece()) }
   move_to(pointer, place)
 }
 
@@ -79,8 +80,8 @@ pub fn finish(pointer: Int) {
     workbench.keep_preview()
   } else if ended.is_click()
       and ended.tool is not :island | :container
-      and workbench.selected is not none {
-    workbench.select(none)
+      and selection.selected is not none {
+    selection.select(none)
   } else {
     add_piece(ended) catch refusal { toasts.show(refusal.message) }
   }
@@ -113,11 +114,11 @@ fn add_piece(drawn: Gesture) {
     :chime => editing.add_gate(edit chart, drawn.line())
     :island => editing.add_island(edit chart, drawn.line())
     :net => return
-    :container => editing.add_container(edit chart, workbench.chosen, drawn.line().end)
+    :container => editing.add_container(edit chart, selection.chosen, drawn.line().end)
   }
 
   workbench.settle(chart)
-  workbench.select(piece)
+  selection.select(piece)
 }
 
 fn place_of(event: PointerEvent) -> Vector {

@@ -5,6 +5,7 @@ import ../sea/flotilla { Count }
 import ../sea/point { Point }
 import ../sea/voyage { Cause, Happening, Voyage }
 import ./audio
+import ./selection
 import ./workbench
 
 // How long a happening leaves a mark on the water.
@@ -23,7 +24,7 @@ var net: Point? = none
 
 pub live now_ms = @voyage.ms
 pub live ducks = @voyage.ducks
-pub live logbook = @voyage.logbook_of(workbench.chosen.color)
+pub live logbook = @voyage.logbook_of(selection.chosen.color)
 pub live repeats = @voyage.repeats
 pub live is_spilling = @voyage.is_spilling()
 pub live is_under_way = @is_spilling or not @ducks.afloat.is_empty() or not @recent.is_empty()

@@ -5,6 +5,7 @@ import ../sea/desk { Choice, latest_of }
 import ./gestures
 import ./locker
 import ./playback
+import ./selection
 import ./tapping
 import ./workbench
 
@@ -35,7 +36,7 @@ fn follow_other_tab() {
 // Nothing that was under way in one sea carries on in the next.
 fn leave_sea() {
   gestures.let_go()
-  workbench.forget_choice()
+  selection.forget_choice()
   tapping.end_take()
   playback.end_voyage()
 }

@@ -4,6 +4,7 @@ import ../sea/editing { Grip }
 import ../sea/point { Point, sea_height, sea_width }
 import ../sea/vector { Vector }
 import ./gestures
+import ./selection
 import ./workbench
 
 const short_nudge = 5.0
@@ -19,7 +20,7 @@ pub var is_cursor_focused = false
 pub fn press_key_on(grip: Grip, key: KeyEvent) {
   offset = if is_enter_or_space(key) { Vector {} } else { nudge_of(key) else return }
   key.prevent_default()
-  workbench.select(grip.piece())
+  selection.select(grip.piece())
 
   // A key that's held makes one step to undo, however far the piece goes.
   if not key.repeat { workbench.end_run(:held_key) }

@@ -2,6 +2,7 @@
 import ../music/rhythm { box_count, box_ms }
 import ../sea/container { Color }
 import ./playback
+import ./selection
 import ./workbench
 
 // Someone who taps on past the last box doesn't mean to wipe their rhythm and start again.
@@ -13,10 +14,10 @@ var recording: Take? = none
 
 // The box that a tap would fill now. It's none until the first tap, and again after the last box.
 var open_box: Int? = none
-live is_row_chosen = @recording?.color == workbench.chosen.color
+live is_row_chosen = @recording?.color == selection.chosen.color
 
 pub fn is_open(color: Color, box: Int) -> Bool {
-  @is_row_chosen and color == workbench.chosen.color and @open_box == box
+  @is_row_chosen and color == selection.chosen.color and @open_box == box
 }
 
 // The first tap clears the row up to its length, and fills its first box. The whole take is one
@@ -26,26 +27,26 @@ pub fn tap(made_ms: F64) {
   if not @is_row_chosen { end_take() }
   if @recording is some(recording) {
     box = ((made_ms - recording.first_tap_ms) / recording.box_ms).round().to_int_clamped()
-    if box < workbench.chosen.row.length {
-      workbench.amend(
-        :taps,
-        chart => workbench.in_chosen(edit chart, it => it.row.boxes[box] = true),
-      )
+    if box < selection.chosen.row.length {
+      selection.preview_chosen(it => it.row.boxes[box] = true)
+      workbench.amend_with_preview(:taps)
     }
   } else {
     run_along_boxes(Take {
-      color: workbench.chosen.color,
+      color: selection.chosen.color,
       first_tap_ms: made_ms,
       box_ms: box_ms(workbench.chart.tempo),
     })
 
     workbench.end_run(:taps)
-    workbench.amend(:taps, chart => workbench.in_chosen(edit chart, it => {
+    selection.preview_chosen(it => {
       for box in 0..it.row.length { it.row.boxes[box] = box == 0 }
-    }))
+    })
+
+    workbench.amend_with_preview(:taps)
   }
 
-  playback.audition(:spilled, workbench.chosen.at)
+  playback.audition(:spilled, selection.chosen.at)
 }
 
 pub fn end_take() {

@@ -3,21 +3,16 @@ import router
 import extra/undo { History }
 import widgets/toasts
 import ../sea/chart { Chart }
-import ../sea/container { Color, Container }
 import ../sea/desk { Choice, Desk, OwnSea }
-import ../sea/editing { Piece }
 import ../sea/flow { Flow }
 import ../sea/waters { Waters }
 import ./locker
 import ./playback
+import ./selection
 
 const undo_steps = 200
 
 var desk = Desk(locker.read_all(), locker.recent)
-pub var selected: Piece? = none
-
-// The container that was last placed or clicked in this sea. It may have gone since.
-var picked: Color? = none
 
 // The chart as it would be if the drag that's under way ended now.
 var draft: Chart? = none
@@ -36,7 +31,6 @@ pub live showing = @desk.showing
 pub live sea_name = @desk.shown_name()
 pub live settled = @desk.shown()
 pub live chart = @draft else @settled
-pub live chosen = @chart.containers.first_where(it => it.color == @picked) else @chart.containers[0]
 pub live can_undo = @showing is :own(id) and @histories.get(id)?.can_undo() == true
 pub live can_redo = @showing is :own(id) and @histories.get(id)?.can_redo() == true
 
@@ -44,19 +38,6 @@ pub live can_redo = @showing is :own(id) and @histories.get(id)?.can_redo() == t
 live currents = @chart.currents
 pub live flow = Flow(@currents)
 pub live waters = Waters { flow: @flow, islands: @chart.islands }
-
-pub fn select(piece: Piece?) {
-  @selected = piece
-  if piece is :container(color) { @picked = color }
-}
-
-// A container that's selected is always the chosen one, so Remove can't take another by surprise.
-pub fn choose(color: Color) {
-  @picked = color
-  if @selected is :container(_) { @selected = :container(color) }
-}
-
-pub fn forget_choice() { @picked = none }
 
 // Shows a change to the settled chart, in place of any that was being shown.
 pub fn preview(make_change: fn(edit Chart)) {
@@ -73,11 +54,6 @@ pub fn keep_preview() { settle(@chart) }
 pub fn change(make_change: fn(edit Chart)) {
   preview(make_change)
   keep_preview()
-}
-
-// Makes a change to just the chosen container, in a chart that `change` or the like has passed on.
-pub fn in_chosen(edit chart: Chart, make_change: fn(edit Container)) {
-  chart.change_container(@chosen.color, make_change)
 }
 
 pub fn settle(next: Chart) {
@@ -122,12 +98,6 @@ pub fn end_run(run: Run) {
   if @amending == run { @amending = none }
 }
 
-pub fn remove_selected() {
-  piece = @selected else return
-  @selected = none
-  change(it => editing.remove(edit it, piece))
-}
-
 pub fn step_back() { retrace((history, chart) => history.undo(edit chart)) }
 pub fn step_forward() { retrace((history, chart) => history.redo(edit chart)) }
 
@@ -143,7 +113,7 @@ fn retrace(step: fn(edit History<Chart>, edit Chart) -> Bool) {
 // A piece is known by its position, which means nothing in another chart.
 fn let_go() {
   @draft = none
-  @selected = none
+  selection.select(none)
   @amending = none
 }
 

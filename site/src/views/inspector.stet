@@ -6,6 +6,7 @@ import ../sea/current { fastest_pace, slowest_pace }
 import ../sea/editing { Piece }
 import ../sea/land { largest_island, smallest_island }
 import ../state/playback
+import ../state/selection
 import ../state/workbench
 import ./shapes { hue_of }
 import ./slider { Slider }
@@ -25,7 +26,7 @@ pub view Inspector(piece: Piece) {
         class="ghost icon small end"
         aria-label="Remove"
         data-tip="Remove"
-        on.click={workbench.remove_selected()}
+        on.click={selection.remove_selected()}
       >
         <Icon name={icons.trash_2}/>
       </button>

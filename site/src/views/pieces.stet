@@ -6,6 +6,7 @@ import ../sea/editing { Grip, Piece }
 import ../sea/land { Island }
 import ../sea/point { Point }
 import ../state/gestures
+import ../state/selection
 import ../state/steering
 import ../state/workbench
 import ./shapes { facing_downstream, hue_of, path_through, placed_at }
@@ -19,7 +20,7 @@ pub view Pieces() {
   for i, gate in workbench.chart.gates key i { <Chime index={i} gate={gate}/> }
 
   // The chosen one is on top, so that it can be dragged off another.
-  for container in workbench.chart.containers.sorted_by(it => it.color == workbench.chosen.color) {
+  for container in workbench.chart.containers.sorted_by(it => it.color == selection.chosen.color) {
     <ContainerMark container={container}/>
   }
 }
@@ -27,10 +28,10 @@ pub view Pieces() {
 view Movable(piece: Piece, children: view(), ...g) {
   <g
     class="piece"
-    class.selected={workbench.selected == piece}
+    class.selected={selection.selected == piece}
     role="button"
     tabindex="0"
-    aria-pressed={workbench.selected == piece}
+    aria-pressed={selection.selected == piece}
     on.keydown={steering.press_key_on(:whole(piece), event)}
     on.pointerdown={gestures.take_hold(:whole(piece))}
     ...
@@ -45,7 +46,7 @@ view IslandMark(index: Size, island: Island) {
   <Movable piece={:island(index)} aria-label="Island {index + 1}">
     <path class="reach" d={shore}/>
   </Movable>
-  if workbench.selected == Piece.island(index) {
+  if selection.selected == Piece.island(index) {
     <path class="course" d="{path_through(island.outline(scale: 1.15))}Z"/>
   }
 }
@@ -53,7 +54,7 @@ view IslandMark(index: Size, island: Island) {
 view CurrentMark(index: Size, current: Current) {
   kind = if current.shape is :swirl(_) { "Swirl" } else { "Stream" }
 
-  if workbench.selected == Piece.current(index) {
+  if selection.selected == Piece.current(index) {
     <path class="course" d={path_through(current.outline())}/>
   }
   <Movable
@@ -95,7 +96,7 @@ view Chime(index: Size, gate: Gate) {
       </g>
     </g>
   </Movable>
-  if workbench.selected == Piece.gate(index) {
+  if selection.selected == Piece.gate(index) {
     <BuoyHandle label="Small buoy" grip={:start_buoy(index)} at={line.start}/>
     <BuoyHandle label="Large buoy" grip={:end_buoy(index)} at={line.end}/>
   }
@@ -128,7 +129,7 @@ view ContainerMark(container: Container) {
     transform={facing_downstream(container.at, workbench.flow)}
   >
     <g class="token">
-      if workbench.chosen.color == color {
+      if selection.chosen.color == color {
         <rect class="halo" x="-61" y="-20" width="65" height="40" rx="6"/>
       }
       <rect class="hull" x="-57" y="-16" width="57" height="32" rx="2"/>

@@ -4,6 +4,7 @@ import ../music/rhythm { box_count, fastest_tempo, slowest_tempo }
 import ../music/tuning { Pitch, Scale }
 import ../sea/waters { narrowest_crack, widest_crack }
 import ../state/playback
+import ../state/selection
 import ../state/tapping
 import ../state/workbench
 import ./rows { ChosenName, Rows }
@@ -21,7 +22,7 @@ pub view RhythmBar() {
 }
 
 view ChosenSettings() {
-  <div class="settings own" role="group" aria-label="{workbench.chosen.color.label}'s settings">
+  <div class="settings own" role="group" aria-label="{selection.chosen.color.label}'s settings">
     <ChosenName/>
     <button
       class="ghost small"
@@ -33,29 +34,25 @@ view ChosenSettings() {
     </button>
     <Slider
       label="Length"
-      amount={workbench.chosen.row.length}
+      amount={selection.chosen.row.length}
       least={1}
       most={box_count}
-      on.slide={workbench.preview(
-        chart => workbench.in_chosen(edit chart, it => it.row.length = value)
-      )}
+      on.slide={selection.preview_chosen(it => it.row.length = value)}
     />
     <Slider
       label="Crack"
-      amount={workbench.chosen.crack}
+      amount={selection.chosen.crack}
       least={narrowest_crack}
       most={widest_crack}
-      on.slide={workbench.preview(chart => workbench.in_chosen(edit chart, it => it.crack = value))}
+      on.slide={selection.preview_chosen(it => it.crack = value)}
     />
     <label class="setting">
       "Pitch"
       <select
         class="compact"
         aria-label="Pitch"
-        value={workbench.chosen.pitch}
-        on.change={workbench.change(
-          chart => workbench.in_chosen(edit chart, it => it.pitch = value)
-        )}
+        value={selection.chosen.pitch}
+        on.change={selection.change_chosen(it => it.pitch = value)}
       >
         for pitch in Pitch.all { <option value={pitch.name}>{pitch.label}</option> }
       </select>

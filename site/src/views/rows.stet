@@ -1,6 +1,7 @@
 // Each container's row of boxes.
 import ../sea/container { Color, Container }
 import ../state/playback
+import ../state/selection
 import ../state/tapping
 import ../state/workbench
 import ./ducks { RubberDuck }
@@ -20,20 +21,20 @@ view Row(container: Container) {
   live afloat = playback.ducks.afloat.count(duck => duck.color == container.color)
   live playing_box = playback.playing_box(container.color)
   color = container.color
-  is_chosen = workbench.chosen.color == color
+  is_chosen = selection.chosen.color == color
 
   <div
     class="phrase wears-{color.name}"
     class.chosen={is_chosen}
     role="presentation"
-    on.click={workbench.choose(color)}
+    on.click={selection.choose(color)}
   >
     <button
       class="plain tag"
       aria-label="Choose {color.label}"
       aria-describedby="afloat-{color.name}"
       aria-pressed={is_chosen}
-      on.click={workbench.select(:container(color))}
+      on.click={selection.select(:container(color))}
     >
       <span class="owner">{color.label}</span>
       <span class="tally" id="afloat-{color.name}">"{@afloat} afloat"</span>
@@ -72,7 +73,7 @@ view RhythmBox(color: Color, index: Int, has_duck: Bool, is_played: Bool, has_pl
 
 // Says which container a panel or a setting belongs to.
 pub view ChosenName() {
-  color = workbench.chosen.color
+  color = selection.chosen.color
 
   <span class="whose wears-{color.name}">{color.label}</span>
 }

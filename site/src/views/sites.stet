@@ -5,6 +5,7 @@ import ../sea/labels { Label, labels_for }
 import ../sea/report { mean_lap, site_letter }
 import ../sea/trial { Trial }
 import ../state/advice
+import ../state/selection
 import ../state/workbench
 import ./shapes { coordinates, path_through, placed_at }
 
@@ -25,7 +26,7 @@ pub view Sites() {
 view Labels() {
   live labeled = List
     .filled_by(advice.findings.trials.size, i => (i, advice.findings.trials[i]))
-    .filter(((_, trial)) => trial.site != workbench.chosen.at)
+    .filter(((_, trial)) => trial.site != selection.chosen.at)
 
   // Finding room is slow, so it follows where the pieces are and not the whole chart.
   live pieces = Chart {

@@ -1,8 +1,8 @@
 // The tools, with a hint for the one that's chosen.
 import icons { Icon }
 import ../state/gestures { Tool }
+import ../state/selection
 import ../state/steering
-import ../state/workbench
 import ./inspector { Inspector }
 
 table label_of(tool: Tool) -> Str {
@@ -34,7 +34,7 @@ pub view Toolbar() {
         </button>
       }
     </div>
-    if workbench.selected is some(piece) {
+    if selection.selected is some(piece) {
       <Inspector piece={piece}/>
     } else if steering.is_cursor_focused {
       <p class="hint">

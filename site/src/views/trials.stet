@@ -3,6 +3,7 @@ import extra/data_table
 import ../sea/report { TrialRow, row_for, site_letter }
 import ../sea/waters { slot_count }
 import ../state/advice
+import ../state/selection
 import ../state/workbench
 import ./rows { ChosenName }
 
@@ -38,7 +39,7 @@ view Recommendation() {
     none => <p>
       "No site brings all its ducks round. Paint a swirl, and string a chime across it."
     </p>
-    some(best) if advice.findings.trials[best].site == workbench.chosen.at => <p>
+    some(best) if advice.findings.trials[best].site == selection.chosen.at => <p>
       "The container is at {site_letter(best)}, where your phrase should hold together longest."
     </p>
     some(best) => {
@@ -79,7 +80,7 @@ view SiteButton(row: TrialRow) {
   >
     {row.site}
   </button>
-  if advice.findings.trials.get(row.index)?.site == workbench.chosen.at {
+  if advice.findings.trials.get(row.index)?.site == selection.chosen.at {
     <span class="here">"here"</span>
   }
 }
