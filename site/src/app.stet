@@ -5,6 +5,7 @@ import ./sea/flotilla { Flotilla }
 import ./sea/logbook { Logbook }
 import ./sea/voyage { Voyage }
 import ./state/commands
+import ./state/history
 import ./state/locker
 import ./state/playback
 import ./state/seas
@@ -41,8 +42,7 @@ view Page() {
     class="app dark"
     style.--rows={workbench.chart.containers.size}
     on.keydown={commands.press(event)}
-    // A key that's still held when the focus moves begins another step to undo.
-    on.focusout={workbench.end_run(:held_key)}
+    on.focusout={history.note_focus_move()}
   >
     <Masthead/>
     <main><Sea/><Toolbar/><RhythmBar/></main>

@@ -1,10 +1,10 @@
 // The keyboard's shortcuts.
 import widgets/shortcuts { Command, Listener }
 import ./gestures { Tool }
+import ./history
 import ./playback
 import ./selection
 import ./tapping
-import ./workbench
 
 pub type Order = spill | tap | pause | collect | choose(Tool) | remove | let_go | undo | redo
 
@@ -42,7 +42,7 @@ pub fn press(key: KeyEvent) {
     :choose(tool) => gestures.choose(tool)
     :remove => selection.remove_selected()
     :let_go => gestures.let_go()
-    :undo => workbench.step_back()
-    :redo => workbench.step_forward()
+    :undo => history.step_back()
+    :redo => history.step_forward()
   }
 }

@@ -117,7 +117,7 @@ fn add_piece(drawn: Gesture) {
     :container => editing.add_container(edit chart, selection.chosen, drawn.line().end)
   }
 
-  workbench.settle(chart)
+  workbench.change(it => it = copy chart)
   selection.select(piece)
 }
 

@@ -1,6 +1,7 @@
 // The piece that's selected, and the container that's chosen.
 import ../sea/container { Color, Container }
 import ../sea/editing { Piece }
+import ./history { Input }
 import ./workbench
 
 pub var selected: Piece? = none
@@ -8,7 +9,8 @@ pub var selected: Piece? = none
 // The container that was last placed or clicked in this sea. It may have gone since.
 var picked: Color? = none
 
-pub live chosen = workbench.chart.containers.first_where(it => it.color == @picked) else workbench.chart.containers[0]
+pub live chosen = workbench.chart.containers.first_where(it => it.color == @picked)
+  else workbench.chart.containers[0]
 
 pub fn select(piece: Piece?) {
   @selected = piece
@@ -33,7 +35,7 @@ pub fn preview_chosen(make_change: fn(edit Container)) {
   workbench.preview(chart => chart.change_container(@chosen.color, make_change))
 }
 
-pub fn change_chosen(make_change: fn(edit Container)) {
+pub fn change_chosen(make_change: fn(edit Container), input: Input = :single) {
   preview_chosen(make_change)
-  workbench.keep_preview()
+  workbench.keep_preview(input: input)
 }

@@ -21,10 +21,10 @@ pub fn press_key_on(grip: Grip, key: KeyEvent) {
   offset = if is_enter_or_space(key) { Vector {} } else { nudge_of(key) else return }
   key.prevent_default()
   selection.select(grip.piece())
-
-  // A key that's held makes one step to undo, however far the piece goes.
-  if not key.repeat { workbench.end_run(:held_key) }
-  workbench.amend(:held_key, chart => editing.move(edit chart, grip, offset))
+  workbench.change(
+    chart => editing.move(edit chart, grip, offset),
+    input: :key(is_repeat: key.repeat),
+  )
 }
 
 // Enter or Space puts the tool down, and then lifts it.

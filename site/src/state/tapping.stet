@@ -1,5 +1,5 @@
 // Fills the chosen row of boxes from a rhythm that's tapped out in time.
-import ../music/rhythm { box_count, box_ms }
+import ../music/rhythm { Row, box_count, box_ms }
 import ../sea/container { Color }
 import ./playback
 import ./selection
@@ -20,16 +20,13 @@ pub fn is_open(color: Color, box: Int) -> Bool {
   @is_row_chosen and color == selection.chosen.color and @open_box == box
 }
 
-// The first tap clears the row up to its length, and fills its first box. The whole take is one
-// step to undo. `made_ms` is the event's own time stamp, since a busy page may only hear of it much
-// later.
+// `made_ms` is the event's own time stamp, since a busy page may only hear of it much later.
 pub fn tap(made_ms: F64) {
   if not @is_row_chosen { end_take() }
   if @recording is some(recording) {
     box = ((made_ms - recording.first_tap_ms) / recording.box_ms).round().to_int_clamped()
     if box < selection.chosen.row.length {
-      selection.preview_chosen(it => it.row.boxes[box] = true)
-      workbench.amend_with_preview(:taps)
+      selection.change_chosen(it => it.row.boxes[box] = true, input: :tap(is_first: false))
     }
   } else {
     run_along_boxes(Take {
@@ -38,15 +35,15 @@ pub fn tap(made_ms: F64) {
       box_ms: box_ms(workbench.chart.tempo),
     })
 
-    workbench.end_run(:taps)
-    selection.preview_chosen(it => {
-      for box in 0..it.row.length { it.row.boxes[box] = box == 0 }
-    })
-
-    workbench.amend_with_preview(:taps)
+    selection.change_chosen(it => begin_rhythm(edit it.row), input: :tap(is_first: true))
   }
 
   playback.audition(:spilled, selection.chosen.at)
+}
+
+// The first tap clears the row up to its length, and fills its first box.
+fn begin_rhythm(edit row: Row) {
+  for box in 0..row.length { row.boxes[box] = box == 0 }
 }
 
 pub fn end_take() {

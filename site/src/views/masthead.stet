@@ -1,6 +1,7 @@
 // The page's title, the open sea's name, and the buttons that act on the whole chart.
 import icons { Icon }
 import ../state/audio
+import ../state/history
 import ../state/links
 import ../state/locker
 import ../state/workbench
@@ -22,8 +23,8 @@ pub view Masthead() {
         class="ghost icon"
         aria-label="Undo"
         data-tip="Undo"
-        disabled={not workbench.can_undo}
-        on.click={workbench.step_back()}
+        disabled={not history.can_undo}
+        on.click={history.step_back()}
       >
         <Icon name={icons.undo_2}/>
       </button>
@@ -31,8 +32,8 @@ pub view Masthead() {
         class="ghost icon"
         aria-label="Redo"
         data-tip="Redo"
-        disabled={not workbench.can_redo}
-        on.click={workbench.step_forward()}
+        disabled={not history.can_redo}
+        on.click={history.step_forward()}
       >
         <Icon name={icons.redo_2}/>
       </button>

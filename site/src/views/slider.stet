@@ -13,14 +13,8 @@ pub view Slider(label: Str, amount: Int, least: Int, most: Int, on.slide: Int) {
     on.slide(to)
   }
 
-  fn end_slide(settle: fn()) {
-    if replace(edit @is_sliding, false) { settle() }
-  }
-
-  // A key that's held makes a change each time that it repeats.
-  fn keep_change() {
-    if not @is_key_repeat { workbench.end_run(:held_key) }
-    workbench.amend_with_preview(:held_key)
+  fn end_slide(finish: fn()) {
+    if replace(edit @is_sliding, false) { finish() }
   }
 
   task drop_slide_when_removed {
@@ -39,10 +33,11 @@ pub view Slider(label: Str, amount: Int, least: Int, most: Int, on.slide: Int) {
       on.input={slide(value)}
       on.keydown={@is_key_repeat = event.repeat}
       on.keyup={@is_key_repeat = false}
-      on.change={end_slide(keep_change)}
+      // A key that's held sends a change each time that it repeats.
+      on.change={end_slide(() => workbench.keep_preview(input: :key(is_repeat: @is_key_repeat)))}
       // A browser sends no change if the slider is let go where it began, though a key may have
       // changed the chart meanwhile.
-      on.pointerup={end_slide(workbench.keep_preview)}
+      on.pointerup={end_slide(() => workbench.keep_preview())}
       on.pointercancel={end_slide(workbench.discard_preview)}
     />
     <span class="reading" aria-hidden="true">"{amount}"</span>
