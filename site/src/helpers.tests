@@ -45,6 +45,12 @@ pub fn listed_seas(tab: BrowserTab) -> List<Text> {
   names.map(name => if marked.has(name) { "{name} (showing)" } else { name })
 }
 
+pub fn rename_sea(tab: BrowserTab, name: Str, typed: Str) {
+  choose_sea(tab, "Rename {name}")
+  tab.type("Name", typed)
+  tab.press("enter")
+}
+
 pub fn delete_sea(tab: BrowserTab, name: Str) {
   choose_sea(tab, "Delete {name}")
   tab.click(role(:button, "Delete"))

@@ -7,6 +7,7 @@ import ../sea/line { Line }
 import ../sea/point { Point, sea_width }
 import ../sea/vector { Vector }
 import ./playback
+import ./seas
 import ./selection
 import ./workbench
 
@@ -54,7 +55,7 @@ pub fn begin(event: PointerEvent) {
 pub fn put_down(pointer: Int, place: Vector, under_pointer: Grip?) {
   if @gesture is some(other) and other.pointer != pointer { return }
   grip = if @tool == :net { none } else { under_pointer }
-  @gesture = Gesture { pointer, tool: @tool, grip, chart: workbench.settled, trail: [place] }
+  @gesture = Gesture { pointer, tool: @tool, grip, chart: seas.settled, trail: [place] }
   if grip is some(held) { selection.select(held.piece()) }
   move_to(pointer, place)
 }
@@ -102,7 +103,7 @@ fn cancel() {
 fn gesture_of(pointer: Int) -> Gesture? {
   under_way = try @gesture
   if under_way.pointer != pointer { return none }
-  if under_way.chart == workbench.settled { return under_way }
+  if under_way.chart == seas.settled { return under_way }
   cancel()
   none
 }

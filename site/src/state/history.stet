@@ -1,6 +1,7 @@
 // Each sea's steps to undo, and which changes make one step.
 import extra/undo { History }
 import ../sea/chart { Chart }
+import ./seas
 import ./workbench
 
 const max_steps = 200
@@ -16,13 +17,13 @@ var histories = Map<Text, History<Chart>>()
 // The run that made the latest step, while it can add more changes to it.
 var open_run: Run? = none
 
-pub live can_undo = workbench.showing is :own(id) and @histories.get(id)?.can_undo() == true
-pub live can_redo = workbench.showing is :own(id) and @histories.get(id)?.can_redo() == true
+pub live can_undo = seas.showing is :own(id) and @histories.get(id)?.can_undo() == true
+pub live can_redo = seas.showing is :own(id) and @histories.get(id)?.can_redo() == true
 
 // Notes what an input has done to the sea that's showing, which may be nothing.
 pub fn record(input: Input, before: Chart, after: Chart) {
-  if input is :key(false) { end_run(:held_key) }
-  if input is :tap(true) { end_run(:taps) }
+  if input is :key(is_repeat: false) { end_run(:held_key) }
+  if input is :tap(is_first: true) { end_run(:taps) }
   if after == before { return }
   run: Run? = match input {
     :single => none
@@ -31,7 +32,7 @@ pub fn record(input: Input, before: Chart, after: Chart) {
   }
 
   if run is none or run != @open_run {
-    :own(id) = workbench.showing else panic("a sea that has been changed is the listener's own")
+    :own(id) = seas.showing else panic("a sea that has been changed is the listener's own")
     @histories.get_or_insert(id, History<Chart>.new(max_steps)).record(before)
   }
 
@@ -45,6 +46,7 @@ fn end_run(run: Run) {
   if @open_run == run { @open_run = none }
 }
 
+// No later change joins the latest step.
 pub fn close_step() { @open_run = none }
 
 pub fn step_back() { retrace((history, chart) => history.undo(edit chart)) }
@@ -52,10 +54,10 @@ pub fn step_forward() { retrace((history, chart) => history.redo(edit chart)) }
 
 fn retrace(step: fn(edit History<Chart>, edit Chart) -> Bool) {
   workbench.clear()
-  :own(id) = workbench.showing else return
-  var restored = copy workbench.settled
+  :own(id) = seas.showing else return
+  var restored = copy seas.settled
   if edit @histories.get(id) is some(history) and step(edit history, edit restored) {
-    workbench.save(restored)
+    seas.save(restored)
   }
 }
 

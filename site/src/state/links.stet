@@ -17,6 +17,11 @@ pub action copy_link() {
   }
 }
 
+// A shared link that stayed in the address would bring its sea back after a reload.
+pub fn leave_link() {
+  if not router.fragment().is_empty() { router.replace("#") }
+}
+
 task open_shared_sea {
   restart on router.url
 

@@ -5,6 +5,7 @@ import ../sea/flotilla { Count }
 import ../sea/point { Point }
 import ../sea/voyage { Cause, Happening, Voyage }
 import ./audio
+import ./seas
 import ./selection
 import ./workbench
 
@@ -68,7 +69,7 @@ pub fn end_voyage() {
 // This can't wait for a frame, since the container might be back by then.
 pub fn dismiss_lost_containers() {
   for color in Color.all {
-    if workbench.settled.container(color) is none { @voyage.dismiss(color) }
+    if seas.settled.container(color) is none { @voyage.dismiss(color) }
   }
 }
 

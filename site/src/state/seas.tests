@@ -1,7 +1,7 @@
 import test_tabs { BrowserTab, css, wait }
 import ../helpers {
   SilentSpeaker, choose_sea, chosen, click_chime, delete_sea, duck_count, duck_total, listed_seas,
-  open_page, pattern, rows, set_slider, usual,
+  open_page, pattern, rename_sea, rows, set_slider, usual,
 }
 import ../music/speaker { Speaker }
 import ../sea/presets { Preset }
@@ -107,16 +107,10 @@ test "a rhythm that's being tapped starts afresh in another sea" {
   expect tab.count(css(".box.listening")) == 1 and pattern(tab) == "x..............."
 }
 
-fn rename(tab: BrowserTab, name: Str, typed: Str) {
-  choose_sea(tab, "Rename {name}")
-  tab.type("Name", typed)
-  tab.press("enter")
-}
-
 test "a sea can be renamed without being opened, even to its own name in other capitals" {
   tab = open_two_seas()
-  rename(tab, "My North Pacific", "  Slow <b>tide</b> ")
-  rename(tab, "My Sea Harp", "my sea harp")
+  rename_sea(tab, "My North Pacific", "  Slow <b>tide</b> ")
+  rename_sea(tab, "My Sea Harp", "my sea harp")
   tab.reload()
   expect listed_seas(tab) == ["Slow <b>tide</b>", "my sea harp (showing)"]
   choose_sea(tab, "Slow <b>tide</b>")
@@ -133,7 +127,7 @@ test "a blank or taken name is refused, with the reason" {
     ("My Sea Harp", taken),
     (" my SEA harp", taken),
   ] {
-    rename(tab, "My North Pacific", typed)
+    rename_sea(tab, "My North Pacific", typed)
     expect tab.texts(css("dialog [role=alert].danger")) == [reason]
     tab.click("Cancel")
   }

@@ -3,7 +3,8 @@ import json
 import random
 import test_tabs { BrowserTab, css }
 import ../helpers {
-  all_stored, choose_sea, click_chime, delete_sea, listed_seas, open_page, pattern, set_slider,
+  all_stored, choose_sea, click_chime, delete_sea, listed_seas, open_page, pattern, rename_sea,
+  set_slider,
 }
 import ../sea/desk { OwnSea }
 
@@ -89,10 +90,8 @@ fn Model.act(edit self, tab: BrowserTab, who: Int, deed: Deed, target: Int, now:
       @showing[who] = target
     }
     :rename => if edit @seas.get(target) is some(sea) {
-      choose_sea(tab, "Rename {sea.name}")
+      rename_sea(tab, sea.name, "Sea {now}")
       sea.name = "Sea {now}"
-      tab.type("Name", sea.name)
-      tab.press("enter")
     }
     :delete => {
       delete_sea(tab, @seas.get(target)?.name else return)

@@ -4,7 +4,7 @@ import ../state/audio
 import ../state/history
 import ../state/links
 import ../state/locker
-import ../state/workbench
+import ../state/seas
 import ./help { Help }
 import ./sea_menu { SeaMenu }
 
@@ -12,7 +12,7 @@ pub view Masthead() {
   <header class="masthead">
     <hgroup>
       <h1>"Ducks on the Gyre"</h1>
-      <p class="sea-name" title={workbench.sea_name}>{workbench.sea_name}</p>
+      <p class="sea-name" title={seas.shown_name}>{seas.shown_name}</p>
       <p class="tagline">"Spill a rhythm into the sea, and hear it unravel with every lap."</p>
     </hgroup>
     <div class="actions">

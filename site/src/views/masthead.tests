@@ -1,6 +1,7 @@
 import test_tabs { css, wait }
 import ../helpers {
-  choose_sea, delete_sea, duck_count, duck_total, open_page, open_shared, pattern, with_pink,
+  choose_sea, delete_sea, duck_count, duck_total, open_page, open_shared, pattern, rename_sea,
+  with_pink,
 }
 
 with test_tabs
@@ -33,9 +34,7 @@ test "the open sea's name shows, whether it's shared, ready-made or your own" {
   expect tab.texts(name) == ["Sea Harp"]
   tab.click("Box 2")
   expect tab.texts(name) == ["My Sea Harp"]
-  choose_sea(tab, "Rename My Sea Harp")
-  tab.type("Name", "Slow tide")
-  tab.press("enter")
+  rename_sea(tab, "My Sea Harp", "Slow tide")
   expect tab.texts(name) == ["Slow tide"]
   delete_sea(tab, "Slow tide")
   expect tab.texts(name) == ["North Pacific"]

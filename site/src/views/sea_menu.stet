@@ -4,8 +4,8 @@ import widgets/dialog
 import widgets/menus
 import ../sea/desk { Choice }
 import ../sea/presets { Preset }
+import ../state/links
 import ../state/seas
-import ../state/workbench
 
 // Each has the id of the sea that its dialog is open for.
 var renaming: Text? = none
@@ -21,10 +21,10 @@ pub view SeaMenu() {
       }
     </Group>
   </menus.Menu>
-  if @renaming is some(id) and workbench.own_seas.get(id) is some(sea) {
+  if @renaming is some(id) and seas.own.get(id) is some(sea) {
     <RenameDialog sea_id={id} name={sea.name}/>
   }
-  if @deleting is some(id) and workbench.own_seas.get(id) is some(sea) {
+  if @deleting is some(id) and seas.own.get(id) is some(sea) {
     <DeleteDialog sea_id={id} name={sea.name}/>
   }
 }
@@ -37,7 +37,7 @@ view Group(title: Str, children: view()) {
 }
 
 view OwnSeaList() {
-  live listed = workbench.own_seas.map((id, sea) => (sea.place, id, sea.name)).sorted()
+  live listed = seas.own.map((id, sea) => (sea.place, id, sea.name)).sorted()
 
   if @listed.is_empty() { <p class="hint">"Change any sea, and it's kept here."</p> }
   for (_, id, name) in @listed key id {
@@ -64,11 +64,7 @@ view OwnSeaList() {
 }
 
 view SeaItem(choice: Choice, name: Str, blurb: Str? = none) {
-  <menus.RadioItem
-    aria-label={name}
-    checked={workbench.showing == choice}
-    on.click={choose(choice)}
-  >
+  <menus.RadioItem aria-label={name} checked={seas.showing == choice} on.click={choose(choice)}>
     <span class="name">
       {name}
       if blurb is some(text) { <small class="hint">{text}</small> }
@@ -81,7 +77,7 @@ view RenameDialog(sea_id: Str, name: Str) {
   var problem = ""
 
   fn rename() {
-    workbench.rename(sea_id, @typed) catch refusal {
+    seas.rename(sea_id, @typed) catch refusal {
       @problem = refusal.message
       return
     }
@@ -130,6 +126,6 @@ pub view DeleteDialog(sea_id: Str, name: Str) {
 }
 
 fn choose(choice: Choice) {
-  workbench.leave_link()
+  links.leave_link()
   seas.open(choice)
 }
