@@ -1,7 +1,7 @@
 import test_tabs { BrowserTab, css, role, wait }
 import ./helpers {
-  choose_sea, click_chime, duck_count, duck_total, open_page, open_ready_made, open_whirlpool,
-  place_container,
+  choose_sea, click_chime, duck_count, duck_total, open_for_long_waits, open_page, open_ready_made,
+  open_whirlpool, place_container, set_slider,
 }
 
 with test_tabs
@@ -10,6 +10,28 @@ test "the page opens on a sea that's ready to play" {
   tab = open_page()
   expect tab.texts(css(".chime text")) == ["C5", "G4", "E5", "C4", "A4"]
   expect tab.count(css(".current")) == 2 and tab.count(css(".island")) == 1
+}
+
+fn spill_for_three_laps(tab: BrowserTab) -> Text {
+  tab.click("Spill the ducks")
+  wait(26s)
+  tab.texts(css(".laps .hint"))[0]
+}
+
+test "the first piece in README.md plays as it says" {
+  set_time_limit(3m)
+  tab = open_for_long_waits()
+  expect spill_for_three_laps(tab) == "The phrase first rang C5 for 2.8 s. On lap 3 it took 2.9 s."
+  expect duck_count(tab) == [7, 7, 0, 0]
+
+  tab.click("Collect all")
+  set_slider(tab, "Crack", 20)
+  expect tab.is_visible("Added “My North Pacific” to your seas.")
+  expect spill_for_three_laps(tab) == "The phrase first rang C5 for 2.8 s. On lap 3 it took 3.3 s."
+
+  expect tab.is_visible("Your phrase should hold together longest from E.")
+  for name in ["Move there", "Collect all"] { tab.click(name) }
+  expect spill_for_three_laps(tab) == "The phrase first rang A4 for 2.8 s. On lap 3 it took 3.1 s."
 }
 
 test "Help lists the keys, and closes again" {
